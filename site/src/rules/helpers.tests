@@ -1,0 +1,46 @@
+import ./meter { Estimate }
+import ./section { Reading, Section }
+import ./units { Depth, Meters, Speed, Tape }
+
+pub fn edge(tape: Tape) -> Reading { Reading { tape, depth: 0 } }
+
+pub fn vertical(tape: Tape, depth: Depth, speed: Estimate) -> Reading {
+  Reading { tape, depth, current: :estimated(speed) }
+}
+
+pub fn section_of(readings: [Reading]) -> Section {
+  var section = Section()
+  for reading in readings { section.add(reading) }
+  section
+}
+
+// Two channels, with an island from 7 m to 9 m, uneven spacing, and an eddy by the far bank.
+pub fn braided() -> Section {
+  section_of([
+    edge(1), vertical(2, 0.5, 0.4), vertical(4, 1, 0.8), vertical(5, 0.6, 0.5), edge(7),
+    edge(9), vertical(10, 0.4, 0.5), vertical(11, 0.2, -0.25), edge(11.5),
+  ])
+}
+
+// Generated tapes and depths are far apart and seldom dry, so rivers are built from these.
+pub type Small = Int where 0 <= it <= 40
+pub type Point = dry | wall(Small, i8) | open(Small, i8) | sounded(Small)
+
+pub fn river_of(points: [(Small, Point)]) -> Section {
+  var section = Section(), tape: Meters = 0
+  for (step, point) in points {
+    tape += Meters.units(step * 3 + 1)
+    section.add(match point {
+      :dry => edge(tape)
+      :wall(depth, speed) => Reading { ..flowing(tape, depth, speed), is_wall: true }
+      :open(depth, speed) => flowing(tape, depth, speed)
+      :sounded(depth) => Reading { tape, depth: Meters.units(depth) }
+    })
+  }
+
+  section
+}
+
+fn flowing(tape: Tape, depth: Small, speed: i8) -> Reading {
+  vertical(tape, Meters.units(depth), Speed.units(Int(speed) * 7))
+}
