@@ -1,6 +1,6 @@
 // Turns what a current meter counted into the speed of the water.
 import json { Json }
-import ./units { Speed }
+import ./units { Speed, WaterSpeed }
 
 pub type Coefficient = Decimal(4)
 pub type Pitch = Coefficient where 0 < it <= 2, "must be above 0, and at most 2 m"
@@ -34,9 +34,8 @@ pub type Current =
 pub Current is Json
 
 // The speed that one count stands for, to the nearest millimeter a second.
-pub fn Meter.speed_of(self, count: Count) -> Speed {
+pub fn Meter.speed_of(self, count: Count) -> WaterSpeed {
   claim if count.is_backward { result <= 0 } else { result >= 0 }
-  claim -101 <= result <= 101
 
   // The offset makes up for friction, so it doesn't apply to a meter that never turned.
   claim if count.turns == 0 { result == 0 }
@@ -54,9 +53,8 @@ pub fn Meter.speed_of(self, count: Count) -> Speed {
 }
 
 // The mean speed in a vertical, or none if any count that it needs is missing.
-pub fn Meter.mean_speed(self, current: Current) -> Speed? {
+pub fn Meter.mean_speed(self, current: Current) -> WaterSpeed? {
   claim (result is none) == (current is :unmeasured | :two_point(none, _) | :two_point(_, none))
-  claim if result is some(speed) { -101 <= speed <= 101 }
 
   match current {
     :unmeasured => none

@@ -2,9 +2,10 @@
 // halfway to the reading before it to halfway to the one after it.
 import ./meter { Meter }
 import ./section { Reading, Section, dry_up_to }
-import ./units { Area, FineMeters, Flow, Meters, Speed }
+import ./units { Area, FineMeters, Flow, Meters, WaterSpeed }
 
-pub data Strip { reading: Reading, from: FineMeters, to: FineMeters, speed: Speed? }
+pub data Strip { reading: Reading, from: FineMeters, to: FineMeters, speed: WaterSpeed? }
+  where 0 <= from <= to <= 5000
 
 pub fn Strip.width(self) -> FineMeters { @to - @from }
 

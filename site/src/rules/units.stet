@@ -18,3 +18,6 @@ pub type Flow = Decimal(8)
 // These limits leave room for any river that a current meter is lowered into.
 pub type Tape = Meters where 0 <= it <= 5000, "must be from 0 to 5000 m"
 pub type Depth = Meters where 0 <= it <= 100, "must be from 0 to 100 m"
+
+// No meter and count can give more than this, which keeps a strip's flow from overflowing.
+pub type WaterSpeed = Speed where -101 <= it <= 101

@@ -1,0 +1,116 @@
+// Adds up the strips. There's no total until everything that it depends on has been measured.
+import ./meter { Meter }
+import ./section { Section }
+import ./strips { Strip, strip_at, strips_of }
+import ./units { Flow, Tape }
+
+// Water may lie beyond the first or the last reading, unless that's an edge.
+pub fn is_open_bank(section: Section, index: Int) -> Bool {
+  require 0 <= index < section.readings.size
+
+  (index == 0 or index == section.readings.size - 1) and not section.readings[index].is_edge()
+}
+
+// An edge with dry ground on both sides is the edge of a channel that has no verticals yet.
+pub fn is_stranded(section: Section, index: Int) -> Bool {
+  require 0 <= index < section.readings.size
+
+  section.readings[index].is_edge() and not section.is_wet(index - 1) and not section.is_wet(index)
+}
+
+// Whether the readings go from bank to bank, and skip no channel.
+pub fn is_bank_to_bank(section: Section) -> Bool {
+  claim result
+    == (section.readings.size > 0 and every i in 0..section.readings.size {
+      not is_open_bank(section, i) and not is_stranded(section, i)
+    })
+
+  for index in 0..section.readings.size {
+    if is_open_bank(section, index) or is_stranded(section, index) { return false }
+  }
+
+  not section.readings.is_empty()
+}
+
+// The flow through the strips whose speeds are known. It isn't the river's, unless they all are.
+pub fn flow_so_far(strips: [Strip]) -> Flow {
+  claim result.units == strips.sum(known_units)
+  claim result == downstream_flow(strips) - upstream_flow(strips)
+
+  Flow.units(strips.sum(known_units))
+}
+
+fn known_units(strip: Strip) -> Int { strip.flow()?.units else 0 }
+
+pub fn downstream_flow(strips: [Strip]) -> Flow {
+  Flow.units(strips.sum(strip => max(known_units(strip), 0)))
+}
+
+pub fn upstream_flow(strips: [Strip]) -> Flow {
+  claim result >= 0
+
+  Flow.units(strips.sum(strip => max(-known_units(strip), 0)))
+}
+
+pub fn total_flow(section: Section, meter: Meter) -> Flow? {
+  spec has_every_speed = every reading in section.readings {
+    reading.depth == 0 or meter.mean_speed(reading.current) is not none
+  }
+
+  claim (result is not none) == (is_bank_to_bank(section) and has_every_speed)
+  claim if result is some(total) { total == flow_so_far(strips_of(section, meter)) }
+
+  strips = strips_of(section, meter)
+  if not is_bank_to_bank(section) or strips.any(strip => strip.flow() is none) { return none }
+  flow_so_far(strips)
+}
+
+// A strip's flow goes the way that its current does, so an eddy can never add to the total.
+pub proof fn backward_currents_subtract(section: Section, meter: Meter, index: Int) {
+  require 0 <= index < section.readings.size
+
+  spec strip = strip_at(section, index, meter)
+  claim if strip.speed is some(speed) and speed < 0 and strip.area() > 0 {
+    strip.flow() is some(flow) and flow < 0
+  }
+
+  claim strip.area() >= 0
+}
+
+// Walking the same tape from its other end, or in any other order, gives the same flow.
+pub proof fn any_order_gives_the_same_flow(one: Section, other: Section, meter: Meter) {
+  require is_permutation(one.readings, other.readings)
+  claim total_flow(one, meter) == total_flow(other, meter)
+
+  permutation_sorted(one.readings, other.readings, (a, b) => a.tape < b.tape)
+}
+
+// So does stringing the tape from the opposite bank.
+pub proof fn either_bank_gives_the_same_flow(section: Section, meter: Meter, length: Tape) {
+  require every reading in section.readings { reading.tape <= length }
+  claim total_flow(section.from_opposite_bank(length), meter) == total_flow(section, meter)
+
+  spec opposite = section.from_opposite_bank(length)
+  spec last = section.readings.size - 1
+  prove every gap in -1..=last { opposite.is_wet(last - 1 - gap) == section.is_wet(gap) }
+  prove every gap in -1..=last { opposite.water_in(last - 1 - gap) == section.water_in(gap) }
+  prove every i in 0..=last {
+    is_open_bank(opposite, last - i) == is_open_bank(section, i)
+      and is_stranded(opposite, last - i) == is_stranded(section, i)
+  }
+
+  prove is_bank_to_bank(opposite) == is_bank_to_bank(section)
+  prove every i in 0..=last {
+    strip_at(opposite, last - i, meter).flow() == strip_at(section, i, meter).flow()
+  }
+
+  same_sum_backward(strips_of(section, meter), strips_of(opposite, meter))
+}
+
+proof fn same_sum_backward(one: [Strip], other: [Strip]) {
+  require one.size == other.size
+  require every i, strip in one { known_units(strip) == known_units(other[other.size - 1 - i]) }
+  claim one.sum(known_units) == other.sum(known_units)
+
+  if one.size > 0 { same_sum_backward(one[1..], other[..other.size - 1]) }
+}
