@@ -1,6 +1,8 @@
-import ./meter { Estimate }
+import time
+import ./logbook { Visit }
+import ./meter { Estimate, price_aa }
 import ./section { Reading, Section }
-import ./units { Depth, Meters, Speed, Tape }
+import ./units { Depth, Level, Meters, Speed, Tape }
 
 pub fn edge(tape: Tape) -> Reading { Reading { tape, depth: 0 } }
 
@@ -43,4 +45,9 @@ pub fn river_of(points: [(Small, Point)]) -> Section {
 
 fn flowing(tape: Tape, depth: Small, speed: i8) -> Reading {
   vertical(tape, Meters.units(depth), Speed.units(Int(speed) * 7))
+}
+
+pub fn visit_on(date: Str, section: Section, level: Level? = 1, id: Int = 0) -> Visit {
+  day = time.Date.parse(date) else panic("a test's dates are valid")
+  Visit { id, date: day, level, meter: price_aa, tape_from: :left, section }
 }

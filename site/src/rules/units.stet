@@ -21,3 +21,6 @@ pub type Depth = Meters where 0 <= it <= 100, "must be from 0 to 100 m"
 
 // No meter and count can give more than this, which keeps a strip's flow from overflowing.
 pub type WaterSpeed = Speed where -101 <= it <= 101
+
+// What the staff gauge reads. Some gauges count from sea level, and some go below their zero.
+pub type Level = FineMeters where -500 <= it <= 9000, "must be from -500 to 9000 m"

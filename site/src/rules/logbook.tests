@@ -1,0 +1,50 @@
+import json
+import ./helpers { braided, visit_on }
+
+fn site_with(name: Str, dates: [Str]) -> Site {
+  Site { id: 0, name, visits: dates.map(date => visit_on(date, braided())) }
+}
+
+fn contents(book: Logbook) -> List<Text> {
+  book.sites.map(site => {
+    visits = site.newest_first().map(visit => "{visit.date} #{visit.id}")
+    "{site.name}: {visits.join(", ")}"
+  })
+}
+
+test "visits are listed by date, and those on one day by when they were started" {
+  var book = Logbook {}
+  expect book.add_site(site_with("Mill", ["2026-05-01", "2026-03-01"])) == 3
+  expect book.add_visit(1, visit_on("2026-03-01", braided())) == 4
+  expect book.add_visit(99, visit_on("2026-03-01", braided())) is none
+  expect contents(book) == ["Mill: 2026-05-01 #3, 2026-03-01 #4, 2026-03-01 #2"]
+}
+
+test "a site goes with its last visit" {
+  var book = Logbook {}
+  _ = book.add_site(site_with("Mill", ["2026-03-01", "2026-05-01"]))
+  book.remove_visit(2)
+  expect contents(book) == ["Mill: 2026-05-01 #3"]
+  book.remove_visit(3)
+  expect book.sites == []
+}
+
+test "a backup adds only what's new, and replaces nothing" {
+  var book = Logbook {}, backup = Logbook {}
+  _ = book.add_site(site_with("Mill", ["2026-03-01"]))
+  _ = backup.add_site(site_with("Ford", ["2026-01-01"]))
+  _ = backup.add_site(site_with("Mill", ["2026-03-01", "2026-05-01"]))
+  expect book.merge(backup) == [4, 5]
+  expect book.merge(backup) == []
+  expect contents(book) == ["Mill: 2026-05-01 #5, 2026-03-01 #2", "Ford: 2026-01-01 #4"]
+  expect json.try_decode<Logbook>(json.encode(book)) == book
+}
+
+test "turning the tape around renumbers the readings and keeps the flow" {
+  var visit = visit_on("2026-03-01", braided())
+  expect not visit.turn_tape_around(11)
+  expect visit.turn_tape_around(12)
+  expect visit.tape_from == :right
+  expect visit.section.readings[..2].map(reading => "{reading.tape}") == ["0.50", "1.00"]
+  expect visit.flow() == 2.1125
+}
