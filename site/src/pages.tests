@@ -1,0 +1,21 @@
+// Helpers for the tests that open the page.
+import json
+import test_tabs { BrowserTab, css, open_tab }
+import ./rules/helpers { visit_on }
+import ./rules/logbook { Logbook, Site, Visit }
+import ./rules/section { Section }
+import ./rules/units { Tape }
+
+// Opens the page on a site that has just these visits.
+pub fn open_site(visits: List<Visit>, span: Tape? = none) -> BrowserTab {
+  var book = Logbook {}
+  _ = book.add_site(Site { id: 0, name: "Mill Brook", span, visits })
+  tab = open_tab("/")
+  tab.store(:unsent, "logbook", json.encode(book))
+  tab.reload()
+  tab
+}
+
+pub fn open_section(section: Section) -> BrowserTab { open_site([visit_on("2026-06-01", section)]) }
+
+pub fn flow_shown(tab: BrowserTab) -> Text { tab.texts(css(".total .amount")).join("|") }

@@ -1,0 +1,35 @@
+// How numbers are written on the page. They're only rounded here, after all the sums are done.
+import ./units { Flow }
+
+// Writes a flow in cubic meters a second, with more decimals for a smaller stream.
+pub fn flow_text(flow: Flow) -> Text { flow_text_like(flow, flow) }
+
+// Writes a part of a flow with as many decimals as the whole has.
+pub fn flow_text_like(flow: Flow, whole: Flow) -> Text {
+  places = decimals_for(whole.abs())
+  F64(flow.round(places, :half_up) else flow).to_fixed(places)
+}
+
+fn decimals_for(size: Flow) -> Int {
+  if size >= 100 { return 1 }
+  if size >= 0.1 or size == 0 { return 3 }
+  if size >= 0.01 { 4 } else { 5 }
+}
+
+pub fn percent(fraction: F64) -> Text { "{fixed(fraction * 100.0, 1)}%" }
+
+// Writes a change, with a plus sign if it's a rise.
+pub fn signed(number: F64, places: Int) -> Text {
+  if number.round_to(places) > 0.0 { "+{fixed(number, places)}" } else { fixed(number, places) }
+}
+
+// Unlike `to_fixed`, this never writes a zero with a minus sign.
+pub fn fixed(number: F64, places: Int) -> Text { (number.round_to(places) + 0.0).to_fixed(places) }
+
+expect flow_text(2.1125) == "2.113"
+expect flow_text(-0.0375) == "-0.0375"
+expect flow_text(0.00042) == "0.00042"
+expect flow_text(1234.56) == "1234.6"
+expect flow_text_like(-0.0001, 2) == "0.000"
+expect percent(-0.0001) == "0.0%"
+expect signed(0.025, 3) == "+0.025" and signed(-0.0001, 2) == "0.00"

@@ -1,0 +1,114 @@
+.cross-section {
+  --shares-height: 6rem;
+  --tape-height: 1.375rem;
+  --river-height: 13rem;
+  --hatching: repeating-linear-gradient(135deg, var(--muted-foreground) 0 1.5px, var(--card) 1.5px 7px);
+
+  margin: 0;
+  print-color-adjust: exact;
+}
+
+.drawing {
+  position: relative;
+  height: calc(var(--shares-height) + 0.375rem + var(--tape-height) + var(--river-height));
+  overflow: hidden;
+  border-radius: 0 0 var(--radius) var(--radius);
+  font-size: 0.75rem;
+  font-variant-numeric: tabular-nums;
+}
+
+.shares, .river, .tape { position: absolute; left: 0; right: 0; }
+.shares { top: 0; height: var(--shares-height); }
+.river { bottom: 0; height: var(--river-height); }
+.overlay, .tape { pointer-events: none; }
+.overlay > *, .tape > * { position: absolute; }
+
+/* A strip is a column through the whole drawing, and the ground is drawn over its foot. */
+
+.strip {
+  --tint: var(--water);
+
+  position: absolute;
+  top: 0;
+  bottom: 0;
+}
+
+.strip.backward { --tint: var(--eddy); }
+.strip:hover { background: color-mix(in srgb, var(--water) 10%, transparent); }
+
+.water {
+  position: absolute;
+  inset: var(--surface) 0 0;
+  border-right: 1px solid color-mix(in srgb, var(--card) 55%, transparent);
+  background: color-mix(in oklab, var(--tint) calc(22% + var(--pace) * 78%), var(--card));
+}
+
+.backward .water { background: color-mix(in oklab, var(--tint) calc(45% + var(--pace) * 55%), var(--card)); }
+.missing .water { background: var(--hatching); }
+
+.bar {
+  position: absolute;
+  left: 0;
+  right: 1px;
+  min-height: 1px;
+  border-radius: 2px;
+  background: color-mix(in oklab, var(--tint) 50%, var(--card));
+  transition: top 0.2s, height 0.2s;
+}
+
+.heavy .bar { background: var(--heavy); }
+
+.bar span, .missing .shares :global(svg) {
+  position: absolute;
+  left: 50%;
+  translate: -50%;
+}
+
+.bar span { bottom: 100%; color: var(--heavy-text); font-weight: 600; }
+.missing .shares :global(svg) { bottom: 0.75rem; color: var(--muted-foreground); font-size: 1rem; }
+
+.zero, .limit { left: 0; right: 0; }
+.zero { border-top: 1px solid var(--border); }
+.limit { border-top: 1px dashed var(--heavy-text); }
+.limit span { position: absolute; right: 0; bottom: 0; color: var(--heavy-text); }
+
+.tape {
+  bottom: var(--river-height);
+  height: var(--tape-height);
+  border-radius: 2px;
+  background: #f6d860;
+  color: #3d3200;
+}
+
+.tape i { height: 0.25rem; border-left: 1px solid; opacity: 0.55; }
+.tape span { height: 100%; padding: 0.2rem 0 0 0.2rem; border-left: 1px solid; font-weight: 600; line-height: 1.1rem; }
+
+.river svg { width: 100%; height: 100%; }
+.ground { fill: var(--ground); }
+.bed { fill: none; stroke: var(--bed); stroke-width: 2; stroke-linejoin: round; vector-effect: non-scaling-stroke; }
+
+.meter {
+  width: 5px;
+  height: 5px;
+  border-radius: 50%;
+  background: white;
+  box-shadow: 0 0 0 1px #0004;
+  translate: -50% -50%;
+}
+
+.depth, .dry, .bank { color: var(--ground-text); }
+.depth { left: 0.5rem; translate: 0 -50%; }
+.dry { top: var(--surface); translate: -50% -30%; font-style: italic; }
+.bank { bottom: 0.25rem; font-weight: 600; }
+.bank.left { left: 0.5rem; }
+.bank.right { right: 0.5rem; }
+
+.swatch.speeds { width: 2rem; background: linear-gradient(90deg, color-mix(in oklab, var(--water) 22%, var(--card)), var(--water)); }
+.swatch.backward { background: var(--eddy); }
+.swatch.missing { background: var(--hatching); }
+.swatch.heavy { background: var(--heavy); }
+
+@media screen and (max-width: 40rem) {
+  .cross-section { --shares-height: 4rem; --river-height: 9rem; }
+  .bar span { display: none; }
+}

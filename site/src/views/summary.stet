@@ -1,0 +1,50 @@
+// The flow, and the figures that go with it.
+import ../rules/gauging { Gauging }
+import ../rules/wording { fixed, flow_text, flow_text_like, percent }
+
+pub view Summary(gauging: Gauging) {
+  <div class="summary">
+    <Total gauging={gauging}/>
+    <dl class="figures">
+      <Figure name="Wetted width" amount="{gauging.wetted_width} m">
+        if gauging.dry_width > 0 { "{gauging.dry_width} m dry left out" }
+      </Figure>
+      <Figure name="Area" amount="{fixed(F64(gauging.area), 2)} m²">
+        {gauging.vertical_count().with_noun("vertical", "verticals")}
+      </Figure>
+      <Figure name="Mean speed" amount={gauging.mean_speed().map(speed => "{fixed(speed, 3)} m/s")}>
+        ""
+      </Figure>
+      <Figure name="Largest strip" amount={gauging.largest_share().map(share => percent(share))}>
+        "limit {gauging.limit}%"
+      </Figure>
+    </dl>
+  </div>
+}
+
+view Total(gauging: Gauging) {
+  <div class="total" role="status">
+    <h2>"Flow"</h2>
+    if gauging.total is some(total) {
+      <p class="amount">{flow_text(total)} <span>" m³/s"</span></p>
+      if gauging.upstream > 0 {
+        <p class="remark">
+          "after subtracting {flow_text_like(gauging.upstream, total)} that runs backward"
+        </p>
+      }
+    } else {
+      <p class="amount unknown">"Not known yet"</p>
+      if gauging.strips.any(strip => strip.speed is not none) {
+        <p class="remark">"{flow_text(gauging.so_far)} m³/s in the strips measured so far"</p>
+      }
+    }
+  </div>
+}
+
+view Figure(name: Str, amount: Text?, children: view()) {
+  <div>
+    <dt>{name}</dt>
+    <dd class="amount">{amount else "–"}</dd>
+    <dd class="remark">children()</dd>
+  </div>
+}
