@@ -24,6 +24,8 @@ pub const max_turns_a_second = 50
 pub data Count is Json { turns: Turns, seconds: Seconds, is_backward: Bool = false }
   where turns * 10 <= max_turns_a_second * seconds.units, "is faster than a meter can turn"
 
+pub fn Count.seconds_text(self) -> Text { "{@seconds}".replace(".0", "") }
+
 // What's known of the current in one vertical.
 pub type Current =
   | unmeasured
