@@ -2,6 +2,7 @@ import widgets/tooltips
 import ./notebook
 import ./rules/gauging { Gauging }
 import ./views/cross_section { CrossSection }
+import ./views/sheet { Sheet }
 import ./views/summary { Summary }
 
 view Page() {
@@ -13,6 +14,7 @@ view Page() {
         <Summary gauging={gauging}/>
         <CrossSection visit={visit} gauging={gauging}/>
       </section>
+      <Sheet gauging={gauging}/>
     }
     <tooltips.Tooltips/>
   </main>

@@ -1,0 +1,8 @@
+.edge span { color: var(--muted-foreground); }
+.backward [data-field="speed"], .backward [data-field="flow"] { color: var(--eddy); font-weight: 600; }
+.heavy { --row-background: color-mix(in srgb, var(--heavy) 13%, var(--card)); }
+.heavy [data-field="share"] { color: var(--heavy-text); font-weight: 600; }
+.missing [data-field="speed"], .missing [data-field="flow"] { color: var(--destructive); font-weight: 600; }
+[data-field="tape"] { font-weight: 600; }
+
+.totals td { border-top: 2px solid var(--border); font-weight: 600; text-align: end; font-variant-numeric: tabular-nums; }

@@ -1,0 +1,56 @@
+// The table of readings, with the arithmetic for each strip.
+import extra/data_table { Query, column }
+import ../rules/gauging { Gauging }
+import ../rules/lines { line_for, total_line }
+
+const columns = [
+  number_column("tape", "Tape, m"),
+  number_column("depth", "Depth, m"),
+  column("counts", "Turns", sortable: false, cell_class: "counts"),
+  number_column("speed", "Speed, m/s"),
+  number_column("width", "Width, m"),
+  number_column("area", "Area, m²"),
+  number_column("flow", "Flow, m³/s"),
+  number_column("share", "Share"),
+]
+
+// The lines stay in the order of the tape, since each strip depends on its neighbors.
+fn number_column(field: Str, label: Str) -> data_table.Column {
+  column(field, label, sortable: false, numeric: true)
+}
+
+pub view Sheet(gauging: Gauging) {
+  live lines = gauging.strips.map(strip => line_for(strip, gauging))
+  live table =
+    data_table.table(@lines, line => line.tape, columns, Query { page_size: max(@lines.size, 1) })
+
+  <data_table.Table
+    table={@table}
+    label="Readings"
+    empty="No readings yet."
+    cards={false}
+    class="sheet"
+  >
+    view row(index, row) {
+      strip = gauging.strips.get(index) else return
+      <data_table.TableRow
+        table={@table}
+        index={index}
+        row={row}
+        class.edge={strip.reading.depth == 0}
+        class.heavy={gauging.is_heavy(strip)}
+        class.backward={strip.speed is some(speed) and speed < 0}
+        class.missing={strip.flow() is none}
+      >
+        view cell(line, field) {
+          <span data-field={field}>{@table.cell_text(line, field)}</span>
+        }
+      </data_table.TableRow>
+      if index == gauging.strips.size - 1 {
+        <tr class="totals">
+          for i, text in @table.cell_texts(total_line(gauging), columns) key i { <td>{text}</td> }
+        </tr>
+      }
+    }
+  </data_table.Table>
+}
