@@ -1,21 +1,15 @@
+import widgets/dialog
 import widgets/tooltips
 import ./notebook
-import ./rules/gauging { Gauging }
-import ./views/cross_section { CrossSection }
-import ./views/sheet { Sheet }
-import ./views/summary { Summary }
+import ./views/measurement { Measurement }
 
 view Page() {
-  <main class="flow">
+  <main>
     if notebook.open is some((site, visit)) {
-      gauging = Gauging(visit, 10)
       <h1>{site.name}</h1>
-      <section class="card stack">
-        <Summary gauging={gauging}/>
-        <CrossSection visit={visit} gauging={gauging}/>
-      </section>
-      <Sheet gauging={gauging}/>
+      <Measurement visit={visit}/>
     }
+    <dialog.ConfirmDialog/>
     <tooltips.Tooltips/>
   </main>
 }

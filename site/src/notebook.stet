@@ -21,3 +21,12 @@ fn find(logbook: Logbook, visit_id: Int?) -> (Site, Visit)? {
   site = try logbook.sites.last()
   (site, try site.newest_first().first())
 }
+
+pub fn change_open_visit<R: Owned, E>(make_change: pure fn(edit Visit) -> R fails E) -> R? fails E {
+  id = (try @open).1.id
+  @saved.change(it => {
+    outcome = make_change(edit try it.visit(id))
+    it.last_changed = id
+    some(outcome)
+  })
+}

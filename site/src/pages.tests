@@ -19,3 +19,25 @@ pub fn open_site(visits: List<Visit>, span: Tape? = none) -> BrowserTab {
 pub fn open_section(section: Section) -> BrowserTab { open_site([visit_on("2026-06-01", section)]) }
 
 pub fn flow_shown(tab: BrowserTab) -> Text { tab.texts(css(".total .amount")).join("|") }
+
+pub fn add_edge(tab: BrowserTab, tape: Str) {
+  tab.click(css("button", text: "Water's edge"))
+  tab.type("Tape, m", tape)
+  tab.click("Add reading")
+}
+
+pub fn type_vertical(tab: BrowserTab, tape: Str, depth: Str, turns: Str, seconds: Str = "40") {
+  tab.type("Tape, m", tape)
+  tab.type("Depth, m", depth)
+  tab.type("Turns", turns)
+  tab.type("Seconds", seconds)
+}
+
+pub fn add_vertical(tab: BrowserTab, tape: Str, depth: Str, turns: Str) {
+  type_vertical(tab, tape, depth, turns)
+  tab.click("Add reading")
+}
+
+pub fn column_shown(tab: BrowserTab, field: Str) -> List<Text> {
+  tab.texts(css("[data-field={field}]"))
+}

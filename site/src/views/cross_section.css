@@ -31,10 +31,12 @@
   position: absolute;
   top: 0;
   bottom: 0;
+  cursor: pointer;
 }
 
 .strip.backward { --tint: var(--eddy); }
-.strip:hover { background: color-mix(in srgb, var(--water) 10%, transparent); }
+.strip.editing .water { box-shadow: inset 0 0 0 2px var(--foreground); }
+.strip:hover, .strip.editing { background: color-mix(in srgb, var(--water) 10%, transparent); }
 
 .water {
   position: absolute;

@@ -1,5 +1,6 @@
 // The river as it's seen looking downstream, under the tape, with each strip's share above that.
 import icons { Icon }
+import ../entry
 import ../rules/gauging { Gauging }
 import ../rules/logbook { Visit }
 import ../rules/section { Reading, Section }
@@ -23,12 +24,14 @@ pub view CrossSection(visit: Visit, gauging: Gauging) {
         (left, width) = @across.stretch(F64(strip.from), F64(strip.to))
         <div
           class="strip"
+          class.editing={entry.draft.original == strip.reading}
           class.heavy={gauging.is_heavy(strip)}
           class.backward={strip.speed is some(speed) and speed < 0}
           class.missing={strip.flow() is none}
           style.left="{left}%"
           style.width="{width}%"
           data-tip={describe(strip, gauging)}
+          on.click={entry.correct(strip.reading)}
         >
           <div class="shares"><Bar strip={strip} gauging={gauging} shares={@shares}/></div>
           <div class="river"><div class="water" style.--pace={pace(strip, @fastest)}></div></div>

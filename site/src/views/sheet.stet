@@ -1,5 +1,7 @@
 // The table of readings, with the arithmetic for each strip.
+import icons { Icon }
 import extra/data_table { Query, column }
+import ../entry
 import ../rules/gauging { Gauging }
 import ../rules/lines { line_for, total_line }
 
@@ -12,6 +14,7 @@ const columns = [
   number_column("area", "Area, m²"),
   number_column("flow", "Flow, m³/s"),
   number_column("share", "Share"),
+  data_table.actions_column("Edit", width: 48),
 ]
 
 // The lines stay in the order of the tape, since each strip depends on its neighbors.
@@ -37,13 +40,24 @@ pub view Sheet(gauging: Gauging) {
         table={@table}
         index={index}
         row={row}
+        class.editing={entry.draft.original == strip.reading}
         class.edge={strip.reading.depth == 0}
         class.heavy={gauging.is_heavy(strip)}
         class.backward={strip.speed is some(speed) and speed < 0}
         class.missing={strip.flow() is none}
       >
         view cell(line, field) {
-          <span data-field={field}>{@table.cell_text(line, field)}</span>
+          if field == "actions" {
+            <button
+              class="ghost icon small row-link"
+              aria-label="Edit the reading at {line.tape} m"
+              on.click={entry.correct(strip.reading)}
+            >
+              <Icon name={icons.pencil}/>
+            </button>
+          } else {
+            <span data-field={field}>{@table.cell_text(line, field)}</span>
+          }
         }
       </data_table.TableRow>
       if index == gauging.strips.size - 1 {

@@ -1,0 +1,96 @@
+// The reading that's being typed, and what can be done with it.
+import storage
+import widgets/dialog
+import ./notebook
+import ./rules/draft { Draft, Field, Problem }
+import ./rules/pacing { fresh_after, has_unsaved_work, likely_next_tape, next_blank }
+import ./rules/section { Reading }
+
+// Each visit has its own draft. They outlast a reload, since a phone may drop the tab while its
+// owner is using the stopwatch.
+live drafts = storage.slot("drafts", Map<Int, Draft>(), area: :tab, shows_notice: false)
+
+live visit_id = notebook.open?.1.id else 0
+
+pub live draft = @drafts.value.get(@visit_id) else first_draft()
+
+// Why the draft was last refused. It's forgotten as soon as the draft changes.
+var refusal: (Draft, Problem)? = none
+
+pub live problem: Problem? = if @refusal is some((refused, why)) and refused == @draft {
+  why
+} else {
+  none
+}
+
+fn first_draft() -> Draft {
+  is_empty = notebook.open?.1.section.readings.is_empty() else true
+  Draft { kind: if is_empty { :edge } else { :vertical } }
+}
+
+pub fn set(next: Draft) {
+  id = @visit_id
+  @drafts.change(it => it[id] = copy next)
+}
+
+pub fn type_in(field: Field, text: Str) {
+  var next = copy @draft
+  next.texts[field] = text
+  set(next)
+}
+
+pub fn focus(field: Field) { Window.focus("field-{field.name}") }
+
+fn begin(next: Draft) {
+  set(next)
+  focus(next_blank(next, none) else :tape)
+}
+
+pub fn save() {
+  typed = copy @draft
+  saved = notebook.change_open_visit(visit => typed.save_in(edit visit.section)) catch e {
+    @refusal = (typed, e)
+    return focus(e.field)
+  }
+
+  reading = saved else return
+  (_, visit) = notebook.open else return
+  begin(
+    fresh_after(
+      typed,
+      if typed.original is none { likely_next_tape(visit.section, reading) } else { none },
+    )
+  )
+}
+
+pub fn cancel() { begin(fresh_after(@draft, none)) }
+
+pub fn delete() {
+  reading = @draft.original else return
+  _ = notebook.change_open_visit(visit => {
+    if visit.section.readings.has(reading) { visit.section.remove(reading.tape) }
+  })
+
+  cancel()
+}
+
+pub fn correct(reading: Reading) {
+  if @draft.original == reading { focus(:tape) } else { switch_to(Draft.of(reading)) }
+}
+
+action switch_to(next: Draft) {
+  skip if running
+
+  if has_unsaved_work(@draft) {
+    if not await dialog.confirm(
+      "Discard the reading that you're typing?",
+      accept: "Discard",
+      decline: "Keep it",
+    ) {
+      return
+    }
+  }
+
+  begin(next)
+  Window.scroll_into_view("reading-form")
+}

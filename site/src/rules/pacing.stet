@@ -1,0 +1,52 @@
+// Saves keystrokes for someone with one free hand, by guessing what they'll type next.
+import ./draft { Draft, Field }
+import ./section { Reading, Section }
+import ./units { Tape }
+
+// The fields that the form shows, in order.
+pub fn fields_of(draft: Draft) -> List<Field> {
+  if draft.kind == :edge { return [:tape] }
+  match draft.method {
+    :one_point => [:tape, :depth, :turns, :seconds]
+    :two_point => [:tape, :depth, :turns, :seconds, :lower_turns, :lower_seconds]
+    :estimate => [:tape, :depth, :estimate]
+  }
+}
+
+// Where Enter goes from a field. If there's no blank field after it, Enter saves the reading.
+pub fn next_blank(draft: Draft, after: Field?) -> Field? {
+  fields = fields_of(draft)
+  start = if after is some(field) and fields.find(field) is some(index) { index + 1 } else { 0 }
+  fields[start..].first_where(field => draft.text(field).is_blank())
+}
+
+// Whether it holds something that was measured, and that would be lost with it.
+pub fn has_unsaved_work(draft: Draft) -> Bool {
+  untouched = draft.original.map(reading => Draft.of(reading)) else Draft {}
+  [Field.depth, :turns, :lower_turns, :estimate].any(
+    field => draft.text(field) != untouched.text(field)
+  )
+}
+
+// A fresh draft that keeps the method and the seconds, but nothing that was measured.
+pub fn fresh_after(draft: Draft, tape: Tape?) -> Draft {
+  var fresh = Draft { method: if draft.method == :estimate { :one_point } else { draft.method } }
+  for field in [Field.seconds, :lower_seconds] { fresh.texts[field] = draft.text(field) }
+  if tape is some(known) { fresh.texts[:tape] = "{known}" }
+  fresh
+}
+
+// After two equal steps across the river, in either direction, the next is likely to be the same.
+pub fn likely_next_tape(section: Section, added: Reading) -> Tape? {
+  if section.readings.size < 3 or added.is_edge() { return none }
+  walked = if section.readings[0] == added {
+    section.readings.reversed()
+  } else {
+    section.readings.list()
+  }
+
+  [first, second, third] = walked.last_items(3) else return none
+  step = third.tape - second.tape
+  if third != added or second.tape - first.tape != step { return none }
+  Tape.of(third.tape + step)
+}

@@ -1,0 +1,17 @@
+import ./helpers { edge, section_of, vertical }
+
+fn guess(tapes: [Tape], added: Tape) -> Tape? {
+  likely_next_tape(section_of(tapes.map(tape => vertical(tape, 1, 1))), vertical(added, 1, 1))
+}
+
+test "even steps go on in the same direction" {
+  expect guess([1, 1.5, 2], 2) == 2.5
+  expect guess([1, 1.5, 2], 1) == 0.5
+}
+
+test "there's no guess after uneven steps, in mid-river, past zero or at the far bank" {
+  expect guess([1, 1.5, 2.1], 2.1) is none
+  expect guess([1, 1.5, 2], 1.5) is none
+  expect guess([0.2, 1.2, 2.2], 0.2) is none
+  expect likely_next_tape(section_of([edge(0), vertical(1, 1, 1), edge(2)]), edge(2)) is none
+}

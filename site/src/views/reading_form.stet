@@ -1,0 +1,146 @@
+// The form for adding a reading, or correcting one.
+import ../entry
+import ../rules/draft { Draft, Field, Kind, Method }
+import ../rules/meter { Meter }
+import ../rules/pacing { next_blank }
+import ../rules/typed { read_number }
+import ../rules/units { Meters }
+
+pub view ReadingForm(meter: Meter) {
+  live draft = entry.draft
+
+  <form id="reading-form" class="card" aria-label="Reading" on.submit={entry.save()}>
+    <h2>
+      if @draft.original is some(reading) {
+        "Edit the reading at {reading.tape} m"
+      } else {
+        "Add a reading"
+      }
+    </h2>
+    <div class="segmented" role="group" aria-label="Kind of reading">
+      for kind in Kind.all {
+        <button
+          type="button"
+          aria-pressed={@draft.kind == kind}
+          on.click={entry.set(Draft { ..@draft, kind })}
+        >
+          {kind.label}
+        </button>
+      }
+    </div>
+    <div class="fields">
+      <NumberField field={:tape} label="Tape, m"/>
+      if @draft.kind != :edge { <NumberField field={:depth} label="Depth, m"/> }
+    </div>
+    match @draft.kind {
+      :edge => <p class="hint">
+        "Where the water meets a bank or an island. The ground between two edges in a row counts as dry."
+      </p>
+      :wall => <p class="hint">"An edge where the water is still deep, such as a pier's face."</p>
+      :vertical => {}
+    }
+    if @draft.kind != :edge { <SpeedFields draft={@draft} meter={meter}/> }
+    if entry.problem is some(problem) {
+      <p id="reading-problem" class="danger" role="alert">{problem.message}</p>
+    }
+    <div class="buttons">
+      if @draft.original is none {
+        <button class="primary">"Add reading"</button>
+      } else {
+        <button class="primary">"Save"</button>
+        <button type="button" on.click={entry.cancel()}>"Cancel"</button>
+        <button type="button" class="danger" on.click={entry.delete()}>"Delete"</button>
+      }
+    </div>
+  </form>
+}
+
+view SpeedFields(draft: Draft, meter: Meter) {
+  <div class="segmented" role="group" aria-label="How the speed is found">
+    for method in Method.all {
+      <button
+        type="button"
+        aria-pressed={draft.method == method}
+        on.click={entry.set(Draft { ..draft, method })}
+      >
+        {method.label}
+      </button>
+    }
+  </div>
+  <fieldset class="fields count">
+    match draft.method {
+      :one_point => <legend>{meter_position(draft, 0.6)}</legend>
+      :two_point => <legend>{meter_position(draft, 0.2)}</legend>
+      :estimate => <legend>"Where the meter can't be used"</legend>
+    }
+    if draft.method == :estimate {
+      <NumberField field={:estimate} label="Speed, m/s"/>
+    } else {
+      <NumberField field={:turns} label="Turns"/>
+      <NumberField field={:seconds} label="Seconds"/>
+    }
+    <label class="backward">
+      <input
+        type="checkbox"
+        checked={draft.is_backward}
+        on.change={entry.set(Draft { ..draft, is_backward: checked })}
+      />
+      "Backward"
+    </label>
+  </fieldset>
+  if draft.method == :two_point { <LowerCount draft={draft}/> }
+  <output class="speed">{speed_preview(draft, meter)}</output>
+}
+
+view LowerCount(draft: Draft) {
+  <fieldset class="fields count">
+    <legend>{meter_position(draft, 0.8)}</legend>
+    <NumberField field={:lower_turns} label="Turns" full_label="Turns at the lower point"/>
+    <NumberField field={:lower_seconds} label="Seconds" full_label="Seconds at the lower point"/>
+    <label class="backward">
+      <input
+        type="checkbox"
+        aria-label="Backward at the lower point"
+        checked={draft.is_lower_backward}
+        on.change={entry.set(Draft { ..draft, is_lower_backward: checked })}
+      />
+      "Backward"
+    </label>
+  </fieldset>
+}
+
+view NumberField(field: Field, label: Str, full_label: Str? = none) {
+  live is_wrong = entry.problem?.field == field
+
+  <label>
+    {label}
+    <input
+      id="field-{field.name}"
+      inputmode="decimal"
+      autocomplete="off"
+      aria-label={full_label}
+      aria-invalid={@is_wrong}
+      aria-describedby={if @is_wrong { "reading-problem" }}
+      value={entry.draft.text(field)}
+      on.input={entry.type_in(field, value)}
+      on.keydown.enter={
+        if next_blank(entry.draft, field) is some(next) {
+          event.prevent_default()
+          entry.focus(next)
+        }
+      }
+    />
+  </label>
+}
+
+fn meter_position(draft: Draft, fraction: F64) -> Text {
+  place = "Meter at {fraction} of the depth"
+  depth = read_number<Meters>(draft.text(:depth)) catch _ { return place }
+  if depth <= 0 { place } else { "{place}, {(F64(depth) * fraction).to_fixed(2)} m down" }
+}
+
+fn speed_preview(draft: Draft, meter: Meter) -> Text {
+  current = draft.current() catch _ { return "No speed yet" }
+  speed = meter.mean_speed(current) else return "No speed yet. You can add it later."
+  if speed < 0 { "{speed} m/s, backward" } else { "{speed} m/s" }
+}

@@ -1,0 +1,94 @@
+import test_tabs { css, role }
+import ../pages { add_edge, add_vertical, column_shown, flow_shown, open_section, type_vertical }
+import ../rules/helpers { braided }
+import ../rules/section { Section }
+
+with test_tabs
+
+test "a river is measured from either bank, with the same flow" {
+  is_from_far_bank = each(false, true)
+  tab = open_section(Section())
+  add_edge(tab, if is_from_far_bank { "6" } else { "1" })
+  var verticals = [("2", "0.5", "60"), ("4", "1", "40")]
+  if is_from_far_bank { verticals.reverse() }
+  for (tape, depth, turns) in verticals { add_vertical(tab, tape, depth, turns) }
+  expect flow_shown(tab) == "Not known yet"
+  add_edge(tab, if is_from_far_bank { "1" } else { "6" })
+  expect flow_shown(tab) == "2.114 m³/s"  // 1.5 × 0.5 × 1.013 + 2 × 1 × 0.677
+  tab.reload()
+  expect flow_shown(tab) == "2.114 m³/s"
+}
+
+test "the speed and the meter's depth are shown while typing" {
+  tab = open_section(braided())
+  type_vertical(tab, "3", "0,8", "20", seconds: "50")
+  expect tab.is_visible("Meter at 0.6 of the depth, 0.48 m down")
+  expect tab.texts(css("output")) == ["0.274 m/s"]
+  tab.click(role(:checkbox, "Backward"))
+  expect tab.texts(css("output")) == ["-0.274 m/s, backward"]
+  tab.click("Add reading")
+  expect flow_shown(tab) == "1.393 m³/s"  // 1.6125 - 0.8 × 0.274
+  expect not tab.is_checked(role(:checkbox, "Backward"))
+}
+
+test "Enter goes to the next blank field, and even steps carry on" {
+  tab = open_section(Section())
+  add_edge(tab, "1")
+  add_vertical(tab, "1.5", "0.3", "20")
+  expect tab.is_focused("Tape, m")
+  for (field, text) in [("Tape, m", "2"), ("Depth, m", "0.4"), ("Turns", "30")] {
+    expect tab.is_focused(field)
+    tab.type(field, text)
+    tab.press("enter")
+  }
+
+  expect column_shown(tab, "counts") == ["Water's edge", "20 in 40 s", "30 in 40 s"]
+  expect tab.value("Tape, m") == "2.50" and tab.value("Turns") == "" and tab.is_focused("Depth, m")
+}
+
+test "a mistake is pointed out, and nothing is saved or cleared" {
+  tab = open_section(braided())
+  add_vertical(tab, "4", "0.9", "30")
+  expect tab.texts(css("#reading-problem")) == ["There's already a reading at 4.00 m."]
+  expect tab.is_focused("Tape, m") and tab.value("Turns") == "30"
+  expect flow_shown(tab) == "2.113 m³/s"
+  tab.type("Tape, m", "3")
+  expect tab.count(css("#reading-problem")) == 0
+}
+
+test "a depth can be sounded first, and its two counts added later" {
+  tab = open_section(braided())
+  add_vertical(tab, "3", "0.8", "")
+  expect flow_shown(tab) == "Not known yet"
+  tab.click("Edit the reading at 3.00 m")
+  tab.click("Two points")
+  type_vertical(tab, "3", "0.8", "60")
+  tab.type("Turns at the lower point", "20")
+  tab.type("Seconds at the lower point", "50")
+  tab.click("Backward at the lower point")
+  tab.click("Save")
+  expect flow_shown(tab) == "1.909 m³/s"  // 1.6125 + 0.8 × 0.370
+}
+
+test "an edit can be canceled, and a reading deleted from the drawing" {
+  tab = open_section(braided())
+  tab.click("Edit the reading at 4.00 m")
+  tab.type("Speed, m/s", "3")
+  tab.click("Cancel")
+  expect flow_shown(tab) == "2.113 m³/s"
+  tab.click(css(".strip.backward"))
+  tab.click("Delete")
+  expect flow_shown(tab) == "2.200 m³/s"  // The strip at 10 m is now 1.25 m wide.
+}
+
+test "a half-typed reading outlasts a reload, and isn't dropped without asking" {
+  tab = open_section(braided())
+  type_vertical(tab, "3", "0.8", "57")
+  tab.reload()
+  tab.click("Edit the reading at 4.00 m")
+  tab.click("Keep it")
+  expect tab.value("Turns") == "57"
+  tab.click("Edit the reading at 4.00 m")
+  tab.click("Discard")
+  expect tab.value("Tape, m") == "4.00"
+}
