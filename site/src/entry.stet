@@ -5,6 +5,7 @@ import ./notebook
 import ./rules/draft { Draft, Field, Problem }
 import ./rules/pacing { fresh_after, has_unsaved_work, likely_next_tape, next_blank }
 import ./rules/section { Reading }
+import ./rules/units { Tape }
 
 // Each visit has its own draft. They outlast a reload, since a phone may drop the tab while its
 // owner is using the stopwatch.
@@ -76,6 +77,15 @@ pub fn delete() {
 
 pub fn correct(reading: Reading) {
   if @draft.original == reading { focus(:tape) } else { switch_to(Draft.of(reading)) }
+}
+
+pub fn measure_at(tape: Tape) {
+  if @draft.original is none and @draft.text(:tape) == "{tape}" { return begin(@draft) }
+  switch_to(fresh_after(@draft, tape))
+}
+
+pub fn add_edge() {
+  switch_to(Draft { ..fresh_after(@draft, none), kind: :edge })
 }
 
 action switch_to(next: Draft) {

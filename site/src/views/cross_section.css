@@ -85,7 +85,7 @@
 .tape i { height: 0.25rem; border-left: 1px solid; opacity: 0.55; }
 .tape span { height: 100%; padding: 0.2rem 0 0 0.2rem; border-left: 1px solid; font-weight: 600; line-height: 1.1rem; }
 
-.river svg { width: 100%; height: 100%; }
+.river > svg { width: 100%; height: 100%; }
 .ground { fill: var(--ground); }
 .bed { fill: none; stroke: var(--bed); stroke-width: 2; stroke-linejoin: round; vector-effect: non-scaling-stroke; }
 
@@ -104,6 +104,26 @@
 .bank { bottom: 0.25rem; font-weight: 600; }
 .bank.left { left: 0.5rem; }
 .bank.right { right: 0.5rem; }
+
+.pin { top: 1rem; height: calc(var(--surface) + 1rem); border-left: 2px solid var(--heavy); translate: -1px; }
+
+.pin button {
+  position: absolute;
+  display: grid;
+  width: 1.25rem;
+  height: 1.25rem;
+  min-height: 0;
+  place-content: center;
+  padding: 0;
+  border-radius: 50%;
+  background: var(--heavy);
+  box-shadow: 0 0 0 1.5px var(--card);
+  color: #2b1500;
+  pointer-events: auto;
+  translate: calc(-50% - 1px) -55%;
+}
+
+.pin button:hover { scale: 1.15; }
 
 .swatch.speeds { width: 2rem; background: linear-gradient(90deg, color-mix(in oklab, var(--water) 22%, var(--card)), var(--water)); }
 .swatch.backward { background: var(--eddy); }

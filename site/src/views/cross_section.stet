@@ -5,6 +5,7 @@ import ../rules/gauging { Gauging }
 import ../rules/logbook { Visit }
 import ../rules/section { Reading, Section }
 import ../rules/strips { Strip }
+import ../rules/units { Tape }
 import ../rules/wording { percent }
 import ./axis { Axis, plot }
 import ./ground { filled_below, ground_outline }
@@ -40,6 +41,11 @@ pub view CrossSection(visit: Visit, gauging: Gauging) {
       <div class="shares overlay"><Limit gauging={gauging} shares={@shares}/></div>
       <TapeMeasure across={@across}/>
       <div class="river overlay"><Bed section={visit.section} across={@across} down={@down}/></div>
+      <div class="river overlay">
+        for suggestion in gauging.suggestions key suggestion.tape {
+          <Pin tape={suggestion.tape} across={@across}/>
+        }
+      </div>
     </div>
     <Legend gauging={gauging}/>
   </figure>
@@ -148,6 +154,20 @@ fn meter_depths(reading: Reading) -> List<F64> {
   }
 
   fractions.map(fraction => fraction * F64(reading.depth))
+}
+
+// The list beside the drawing has the same buttons, for a keyboard or a screen reader.
+view Pin(tape: Tape, across: Axis) {
+  <div class="pin" style.left="{across.at(F64(tape))}%" aria-hidden="true">
+    <button
+      class="plain"
+      tabindex="-1"
+      data-tip="Measure at {tape} m"
+      on.click={entry.measure_at(tape)}
+    >
+      <Icon name={icons.plus}/>
+    </button>
+  </div>
 }
 
 view Legend(gauging: Gauging) {

@@ -1,0 +1,52 @@
+import test_tabs { css }
+import ../pages { add_vertical, flow_shown, open_section }
+import ../rules/helpers { braided, edge, section_of, vertical }
+import ../rules/section { Reading }
+import ../rules/units { Meters }
+
+with test_tabs
+
+test "the suggestions follow the limit" {
+  tab = open_section(braided())
+  expect tab.is_visible("3 strips carry more than 10% of the flow. Take another reading at:")
+  expect tab.texts(css(".suggestions button")) == ["1.50 m", "3.00 m", "4.50 m", "6.00 m"]
+  tab.type("Strip limit", "20%")
+  expect tab.texts(css(".suggestions button")) == ["3.00 m", "4.50 m", "6.00 m"]
+  expect tab.count(css(".pin")) == 3 and tab.count(css("tr.heavy")) == 2
+}
+
+test "taking a suggested reading settles the strip" {
+  // Twelve strips are 1 m wide, and the one at 13 m is 1.5 m wide and carries 10.7%.
+  even = List.filled_by(13, i => vertical(Meters(i + 1), 1, 1))
+  tab = open_section(section_of([edge(0), edge(15)].list() + even))
+  expect tab.texts(css(".suggestions button")) == ["12.50 m", "14.00 m"]
+  tab.click(css(".pin:last-child button"))
+  expect tab.value("Tape, m") == "14.00" and tab.is_focused("Depth, m")
+  add_vertical(tab, "14.00", "0.5", "40")
+  expect tab.is_visible("No strip carries more than 10% of the flow.")
+  expect tab.count(css(".pin")) == 0
+}
+
+test "what's missing is listed in place of suggestions, and leads to the form" {
+  tab = open_section(section_of([edge(0), Reading { tape: 1, depth: 1 }]))
+  expect tab.texts(css(".next-steps li span"))
+    == ["The water's edge beyond 1.00 m is missing.", "The speed at 1.00 m is missing."]
+  tab.click("Add the speed at 1.00 m")
+  expect tab.is_focused("Turns")
+  tab.click("Estimate")
+  tab.type("Speed, m/s", "0.25")
+  tab.press("enter")
+  tab.click("Add the edge beyond 1.00 m")
+  tab.type("Tape, m", "2")
+  tab.press("enter")
+  expect flow_shown(tab) == "0.250 m³/s"
+  expect tab.texts(css(".doubts li")) == ["The speed at 1.00 m is an estimate."]
+}
+
+test "a strip that can't be split isn't passed as fine" {
+  tab = open_section(section_of([edge(0), vertical(0.05, 1, 1), edge(0.1)]))
+  expect tab.has_text(
+    css(".next-steps"),
+    "1 strip carries more than 10% of the flow, but there's no room",
+  )
+}
