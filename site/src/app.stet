@@ -1,15 +1,53 @@
+import icons { Icon }
+import locale
 import widgets/dialog
 import widgets/tooltips
+import ./entry
 import ./notebook
+import ./rules/details { Details }
+import ./views/details_dialog { DetailsDialog }
+import ./views/heading { Heading }
 import ./views/measurement { Measurement }
 
+// The details that the dialog opened with, while it's open.
+var asking: Details? = none
+
 view Page() {
-  <main>
-    if notebook.open is some((site, visit)) {
-      <h1>{site.name}</h1>
-      <Measurement visit={visit}/>
+  <div class="page">
+    <header class="top-bar">
+      <span class="name">
+        <Icon name={icons.waves}/>"River Flow" <span class="wide-only">"Measurement Sheet"</span>
+      </span>
+      if notebook.open is some((site, visit)) {
+        <button on.click={@asking = Details.after(site, visit, locale.local_date(Clock.now()))}>
+          <Icon name={icons.plus}/>"New visit"
+        </button>
+      }
+    </header>
+    <main>
+      if notebook.open is some((site, visit)) {
+        <Heading
+          site={site}
+          visit={visit}
+          on.edit={@asking = Details.of(site, visit)}
+          on.new_site={ask_for_site()}
+        />
+        <Measurement visit={visit}/>
+      }
+    </main>
+    if @asking is some(details) {
+      <DetailsDialog initial={details} on.close={@asking = none} on.save={finish_asking()}/>
     }
     <dialog.ConfirmDialog/>
     <tooltips.Tooltips/>
-  </main>
+  </div>
+}
+
+fn ask_for_site() {
+  @asking = Details { purpose: :new_site, date: locale.local_date(Clock.now()) }
+}
+
+fn finish_asking() {
+  if @asking?.purpose is not some(:change(_, _)) { entry.focus(:tape) }
+  @asking = none
 }

@@ -3,7 +3,7 @@ import storage
 import widgets/dialog
 import ./notebook
 import ./rules/draft { Draft, Field, Problem }
-import ./rules/pacing { fresh_after, has_unsaved_work, likely_next_tape, next_blank }
+import ./rules/pacing { draft_after, fresh_after, has_unsaved_work, next_blank }
 import ./rules/section { Reading }
 import ./rules/units { Tape }
 
@@ -49,26 +49,20 @@ fn begin(next: Draft) {
 
 pub fn save() {
   typed = copy @draft
-  saved = notebook.change_open_visit(visit => typed.save_in(edit visit.section)) catch e {
+  notebook.change_open_visit(visit => _ = typed.save_in(edit visit.section)) catch e {
     @refusal = (typed, e)
     return focus(e.field)
   }
 
-  reading = saved else return
   (_, visit) = notebook.open else return
-  begin(
-    fresh_after(
-      typed,
-      if typed.original is none { likely_next_tape(visit.section, reading) } else { none },
-    )
-  )
+  begin(draft_after(typed, visit.section))
 }
 
 pub fn cancel() { begin(fresh_after(@draft, none)) }
 
 pub fn delete() {
   reading = @draft.original else return
-  _ = notebook.change_open_visit(visit => {
+  notebook.change_open_visit(visit => {
     if visit.section.readings.has(reading) { visit.section.remove(reading.tape) }
   })
 

@@ -36,8 +36,14 @@ pub fn fresh_after(draft: Draft, tape: Tape?) -> Draft {
   fresh
 }
 
+// The draft to go on with, once this one has been saved in the section.
+pub fn draft_after(saved: Draft, section: Section) -> Draft {
+  added = saved.to_reading() catch _ { panic("a draft that was saved is valid") }
+  fresh_after(saved, if saved.original is none { likely_next_tape(section, added) } else { none })
+}
+
 // After two equal steps across the river, in either direction, the next is likely to be the same.
-pub fn likely_next_tape(section: Section, added: Reading) -> Tape? {
+fn likely_next_tape(section: Section, added: Reading) -> Tape? {
   if section.readings.size < 3 or added.is_edge() { return none }
   walked = if section.readings[0] == added {
     section.readings.reversed()

@@ -1,0 +1,80 @@
+import test_tabs { css, open_tab, role }
+import ./pages { add_edge, add_vertical, flow_shown, open_section }
+import ./rules/helpers { braided }
+
+with test_tabs
+
+test "a new site is measured with its own meter, and the old one is still there" {
+  tab = open_section(braided())
+  tab.click(css("#sites"))
+  tab.click("New site")
+  tab.type("Site name", "Ford")
+  tab.type("Current meter", "Another meter")
+  tab.type("Pitch, m a turn", "0.25")
+  tab.type("Offset, m/s", "0.01")
+  tab.click("Start measuring")
+  expect tab.texts(css(".fact"))
+    == ["No water level", "Meter 0.2500 n + 0.0100", "Tape from the left bank"]
+  expect tab.is_focused("Tape, m")
+  add_edge(tab, "0")
+  add_vertical(tab, "1", "0.5", "80")
+  add_edge(tab, "2")
+  expect flow_shown(tab) == "0.255 m³/s"
+  tab.click(css("#sites"))
+  tab.click(role(:menuitemradio, "Mill Brook"))
+  expect flow_shown(tab) == "2.113 m³/s"
+}
+
+test "a new visit starts empty, and each visit keeps its own half-typed reading" {
+  tab = open_section(braided())
+  tab.type("Depth, m", "0.77")
+  tab.click("New visit")
+  expect tab.value("Water level, m") == ""
+  tab.type("Date", "2026-07-04")
+  tab.click("Start measuring")
+  expect tab.is_visible("No readings yet.")
+  tab.click(css("#visits"))
+  expect tab.texts(css("[role=menuitemradio] span"))
+    == ["Jul 4, 2026", "unfinished", "Jun 1, 2026", "2.113 m³/s"]
+  tab.click(css("[role=menuitemradio]:last-child"))
+  expect tab.value("Depth, m") == "0.77"
+}
+
+test "changing the meter works the speeds out again from the turns" {
+  tab = open_section(braided())
+  add_vertical(tab, "3", "1", "60")
+  tab.click("Edit details")
+  tab.type("Current meter", "Pygmy")
+  tab.click("Save details")
+  expect flow_shown(tab) == "2.062 m³/s"  // 1.6125 + 0.449
+}
+
+test "details that are wrong are refused, and Cancel changes nothing" {
+  tab = open_section(braided())
+  tab.click(css("#sites"))
+  tab.click("New site")
+  for (field, text, message) in [
+    ("Site name", " ", "Give the site a name."),
+    ("Site name", "Mill Brook", "There's already a site with that name."),
+    ("Site name", "Ford", "The water level must be a number."),
+  ] {
+    tab.type("Water level, m", "high")
+    tab.type(field, text)
+    tab.click("Start measuring")
+    expect tab.texts(css("dialog .danger")) == [message]
+  }
+
+  tab.click("Cancel")
+  expect tab.texts(css("h1")) == ["Mill Brook"]
+}
+
+test "two tabs add readings to one sheet, and neither loses the other's" {
+  first = open_section(braided())
+  second = open_tab("/")
+  first.type("Tape, m", "6")
+  add_vertical(second, "3", "1", "60")
+  expect first.value("Tape, m") == "6"
+  add_vertical(first, "6", "0.3", "0")
+  expect flow_shown(first) == "2.476 m³/s"  // 1.6125 + 1.013 - 0.15
+  expect flow_shown(second) == "2.476 m³/s"
+}

@@ -1,0 +1,144 @@
+// A site's and a visit's details as they're being typed, and how they go into the logbook.
+import time
+import unicode
+import ./logbook { Bank, Logbook, Site, Visit }
+import ./meter { Coefficient, Meter, Offset, Pitch, price_aa, pygmy }
+import ./typed { read_number }
+import ./units { FineMeters, Level, Meters, Tape }
+
+pub table Model | label: Str {
+  price_aa      | "Price AA"
+  pygmy         | "Pygmy"
+  other         | "Another meter"
+}
+
+pub fn model_of(meter: Meter) -> Model {
+  if meter == price_aa { :price_aa } else if meter == pygmy { :pygmy } else { :other }
+}
+
+pub type Purpose = new_site | new_visit(site_id: Int) | change(site_id: Int, visit_id: Int)
+
+pub data Details {
+  purpose: Purpose,
+  site_name: Text = "",
+  span: Text = "",
+  date: time.Date?,
+  level: Text = "",
+  tape_from: Bank = :left,
+  model: Model = :price_aa,
+  pitch: Text = "",
+  offset: Text = "",
+  note: Text = "",
+}
+
+pub data Mistake { message: Text }
+
+pub fn Details.of(site: Site, visit: Visit) -> Details {
+  Details {
+    purpose: :change(site.id, visit.id),
+    site_name: site.name,
+    span: site.span.map(span => "{span}") else "",
+    date: visit.date,
+    level: visit.level.map(level => "{level}") else "",
+    tape_from: visit.tape_from,
+    model: model_of(visit.meter),
+    pitch: "{visit.meter.pitch}",
+    offset: "{visit.meter.offset}",
+    note: visit.note,
+  }
+}
+
+// A new visit has the same equipment as the one that's open, but nothing that was observed then.
+pub fn Details.after(site: Site, visit: Visit, today: time.Date?) -> Details {
+  Details {
+    ..Details.of(site, visit),
+    purpose: :new_visit(site.id),
+    date: today,
+    level: "",
+    note: "",
+  }
+}
+
+// Returns the id of the visit that was added or changed.
+pub fn Details.save_in(self, edit book: Logbook) -> Int fails Mistake {
+  (name, span, visit) = (@unused_name(book), @read_span(), @read_visit())
+  site_id =
+    @site_id() else return book.add_site(Site { id: 0, name, span, visits: [visit] }) else gone()
+
+  id = if @purpose is :change(_, visit_id) {
+    edit kept = book.visit(visit_id) else gone()
+    kept = Visit { ..visit, id: visit_id, section: kept.section }
+    visit_id
+  } else {
+    book.add_visit(site_id, visit) else gone()
+  }
+
+  for edit site in book.sites {
+    if site.id == site_id { (site.name, site.span) = (copy name, span) }
+  }
+
+  id
+}
+
+fn gone() -> never fails Mistake {
+  fail Mistake { message: "This has been deleted in another tab." }
+}
+
+fn Details.site_id(self) -> Int? {
+  match @purpose {
+    :new_site => none
+    :new_visit(id) | :change(id, _) => id
+  }
+}
+
+fn Details.unused_name(self, book: Logbook) -> Text fails Mistake {
+  name = Text(unicode.trim(@site_name))
+  if name.is_empty() { fail Mistake { message: "Give the site a name." } }
+  if book.sites.any(site => site.name == name and site.id != @site_id()) {
+    fail Mistake { message: "There's already a site with that name." }
+  }
+
+  name
+}
+
+fn Details.read_span(self) -> Tape? fails Mistake {
+  if @span.is_blank() { return none }
+  Tape.of(number<Meters>(@span, "distance between the markers"))
+    else fail Mistake { message: "The distance between the markers must be from 0 to 5000 m." }
+}
+
+fn Details.read_level(self) -> Level? fails Mistake {
+  if @level.is_blank() { return none }
+  Level.of(number<FineMeters>(@level, "water level"))
+    else fail Mistake { message: "The water level must be from -500 to 9000 m." }
+}
+
+fn Details.read_meter(self) -> Meter fails Mistake {
+  match @model {
+    :price_aa => price_aa
+    :pygmy => pygmy
+    :other => {
+      pitch = Pitch.of(number<Coefficient>(@pitch, "pitch"))
+        else fail Mistake { message: "The pitch must be above 0, and at most 2 m." }
+      offset = Offset.of(number<Coefficient>(@offset, "offset"))
+        else fail Mistake { message: "The offset must be from 0 to 0.5 m/s." }
+      Meter { pitch, offset }
+    }
+  }
+}
+
+fn Details.read_visit(self) -> Visit fails Mistake {
+  date = @date else fail Mistake { message: "Enter the date." }
+  Visit {
+    id: 0,
+    date,
+    level: @read_level(),
+    meter: @read_meter(),
+    tape_from: @tape_from,
+    note: @note.trim(),
+  }
+}
+
+fn number<D: Decimal>(text: Str, noun: Str) -> D fails Mistake {
+  read_number<D>(text) catch e { fail Mistake { message: e.explain(noun) } }
+}

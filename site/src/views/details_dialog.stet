@@ -1,0 +1,88 @@
+// Asks for a site's and a visit's details.
+import widgets/dialog
+import ../notebook
+import ../rules/details { Details, Model }
+
+pub view DetailsDialog(initial: Details, on.close, on.save) {
+  var details = copy initial
+  var mistake: Text? = none
+
+  live title = match initial.purpose {
+    :new_site => "New site"
+    :new_visit(_) => "New visit"
+    :change(_, _) => "Site and visit"
+  }
+
+  fn save() {
+    typed = copy @details
+    notebook.change(book => typed.save_in(edit book)) catch e {
+      @mistake = e.message
+      return
+    }
+
+    on.save()
+  }
+
+  <dialog.AlertDialog aria-label={@title} on.close={on.close()}>
+    <form on.submit={save()} on.input={@mistake = none}>
+      <h2>{@title}</h2>
+      <div class="pair">
+        <label>"Site name" <input maxlength="80" value={edit @details.site_name}/></label>
+        <label>
+          "Marker to marker, m"
+          <input inputmode="decimal" placeholder="Optional" value={edit @details.span}/>
+        </label>
+        <small>
+          "The distance between the banks' markers lines up tapes that start on opposite banks."
+        </small>
+      </div>
+      <div class="pair">
+        <label>"Date" <input type="date" value={edit @details.date}/></label>
+        <label>
+          "Water level, m"
+          <input
+            autofocus={initial.purpose is :new_visit(_)}
+            placeholder="Optional"
+            value={edit @details.level}
+          />
+        </label>
+        <small>"The level on the staff gauge is needed to compare this visit with others."</small>
+      </div>
+      <Equipment details={edit @details}/>
+      <label>"Note" <textarea value={edit @details.note}></textarea></label>
+      if @mistake is some(message) { <p class="danger" role="alert">{message}</p> }
+      <footer>
+        <button type="button" on.click={on.close()}>"Cancel"</button>
+        <button class="primary">
+          if initial.purpose is :change(_, _) { "Save details" } else { "Start measuring" }
+        </button>
+      </footer>
+    </form>
+  </dialog.AlertDialog>
+}
+
+view Equipment(edit details: Details) {
+  <div class="pair">
+    <label>
+      "Tape's zero is on the"
+      <select value={edit @details.tape_from}>
+        <option value="left">"Left bank"</option>
+        <option value="right">"Right bank"</option>
+      </select>
+    </label>
+    <label>
+      "Current meter"
+      <select value={edit @details.model}>
+        for model in Model.all { <option value={model.name}>{model.label}</option> }
+      </select>
+    </label>
+    <small>"Left and right are as you look downstream."</small>
+  </div>
+  if @details.model == :other {
+    <div class="pair">
+      <label>"Pitch, m a turn" <input inputmode="decimal" value={edit @details.pitch}/></label>
+      <label>"Offset, m/s" <input inputmode="decimal" value={edit @details.offset}/></label>
+      <small>"From the meter's calibration: speed = pitch × turns a second + offset."</small>
+    </div>
+  }
+}
