@@ -51,3 +51,12 @@ pub fn visit_on(date: Str, section: Section, level: Level? = 1, id: Int = 0) -> 
   day = time.Date.parse(date) else panic("a test's dates are valid")
   Visit { id, date: day, level, meter: price_aa, tape_from: :left, section }
 }
+
+// A channel with walls at 1 m and 11 m, whose bed slopes evenly from one to the other.
+pub fn flume(left_depth: Depth, right_depth: Depth, speed: Estimate) -> Section {
+  section_of([
+    Reading { ..vertical(1, left_depth, speed), is_wall: true },
+    vertical(6, (left_depth + right_depth).div(2, :down), speed),
+    Reading { ..vertical(11, right_depth, speed), is_wall: true },
+  ])
+}

@@ -1,0 +1,105 @@
+// Compares a visit with the earlier ones at similar water levels. A river that's unchanged carries
+// the same flow at the same level, so a difference means that something has moved.
+import ./bed { Bed, BedChange }
+import ./logbook { Site, Visit }
+import ./strips { strips_of }
+import ./units { FineMeters, Flow, Level, Tape }
+
+// A visit that has both a water level and a total, which is all that can be compared.
+pub data Gauged { visit: Visit, level: Level, flow: Flow }
+
+pub fn Gauged.of(visit: Visit) -> Gauged? {
+  claim (result is none) == (visit.level is none or visit.flow() is none)
+  claim if result is some(gauged) {
+    gauged.visit == visit and gauged.level == visit.level and gauged.flow == visit.flow()
+  }
+
+  Gauged { visit, level: try visit.level, flow: try visit.flow() }
+}
+
+pub fn gauged_visits(site: Site) -> List<Gauged> {
+  site.newest_first().filter_map(visit => Gauged.of(visit))
+}
+
+pub fn similar_and_earlier(all: [Gauged], now: Gauged, tolerance: FineMeters) -> List<Gauged> {
+  claim every found in result {
+    all.has(found)
+      and found.visit.date <= now.visit.date
+      and found.visit != now.visit
+      and now.level - tolerance <= found.level <= now.level + tolerance
+  }
+
+  claim every other in all {
+    if other.visit.date < now.visit.date
+        and now.level - tolerance <= other.level <= now.level + tolerance {
+      result.has(other)
+    }
+  }
+
+  all.filter(
+    other => other.visit.is_before(now.visit) and (other.level - now.level).abs() <= tolerance
+  )
+}
+
+fn Gauged.mean_depth(self) -> F64 {
+  area = strips_of(@visit.section, @visit.meter).sum(strip => strip.area())
+  F64(area) / F64(@visit.section.wetted_width())
+}
+
+// What this channel would carry at a nearby level. By Manning's formula, the flow in a wide channel
+// goes with its mean depth to the power of 5/3.
+pub fn Gauged.flow_at(self, level: F64) -> F64 {
+  depth = @mean_depth()
+  F64(@flow) * (max(depth + level - F64(@level), 0.0) / depth).pow(5.0 / 3.0)
+}
+
+pub type Verdict = steady | filled | scoured | reshaped | flow_changed
+
+pub data Comparison {
+  earlier: Gauged,
+  before: Bed,
+  after: Bed,
+  bed: BedChange,
+  // The beds were lined up by their water, for want of the distance between the markers.
+  is_roughly_aligned: Bool,
+  expected_flow: F64,
+  // As a fraction of the expected flow, unless that's zero.
+  flow_change: F64?,
+  verdict: Verdict,
+}
+
+// Two fair measurements of one flow can differ by this much.
+pub const flow_noise = 0.08
+
+// A rod stands on stones, so a mean change of under 3 cm, or a twentieth of the depth, means
+// little.
+fn bed_noise(mean_depth: F64) -> F64 { max(0.03, mean_depth / 20.0) }
+
+pub fn compare(earlier: Gauged, now: Gauged, span: Tape?) -> Comparison {
+  after = Bed.of(now.visit, now.level)
+  is_turned = earlier.visit.tape_from != now.visit.tape_from
+  as_measured = Bed.of(earlier.visit, earlier.level)
+  before = if is_turned { as_measured.turned_to_match(after, span) } else { as_measured }
+  bed = BedChange.between(before, after)
+
+  expected_flow = earlier.flow_at(F64(now.level))
+  excess = F64(now.flow) - expected_flow
+  has_flow_changed = excess.abs() > flow_noise * expected_flow.abs()
+  Comparison {
+    verdict: judge(bed, bed_noise(now.mean_depth()), has_flow_changed),
+    is_roughly_aligned: is_turned and span is none,
+    flow_change: if expected_flow == 0.0 { none } else { excess / expected_flow },
+    expected_flow,
+    earlier,
+    before,
+    after,
+    bed,
+  }
+}
+
+fn judge(bed: BedChange, noise: F64, has_flow_changed: Bool) -> Verdict {
+  if bed.mean_rise() > noise { return :filled }
+  if bed.mean_rise() < -noise { return :scoured }
+  if min(bed.fill, bed.scour) > noise { return :reshaped }
+  if has_flow_changed { :flow_changed } else { :steady }
+}
