@@ -9,6 +9,9 @@
   --heavy-text: light-dark(#a34d00, #f5b06b);
   --ground: light-dark(#e6d9bd, #3f382a);
   --ground-text: light-dark(#66552f, #d2c39f);
+  --fill: light-dark(#d9892b, #d9953f);
+  --scour: light-dark(#c2415d, #f07f98);
+  --tape-height: 1.375rem;
   --bed: light-dark(#7d683c, #b5a274);
 }
 
@@ -23,3 +26,14 @@
 
 .legend > span:has(.swatch) { display: inline-flex; gap: 0.375rem; align-items: center; }
 .swatch { width: 0.75rem; height: 0.75rem; border-radius: 2px; print-color-adjust: exact; }
+
+.setting {
+  display: flex;
+  gap: 0.5rem;
+  align-items: center;
+  color: var(--muted-foreground);
+  font-weight: 400;
+  white-space: nowrap;
+}
+
+.setting select { width: auto; }

@@ -7,7 +7,9 @@ import ./notebook
 import ./rules/details { Details }
 import ./views/details_dialog { DetailsDialog }
 import ./views/heading { Heading }
-import ./views/measurement { Measurement }
+import ./views/screens { Screen, Screens }
+
+var screen = Screen.measure
 
 // The details that the dialog opened with, while it's open.
 var asking: Details? = none
@@ -32,7 +34,12 @@ view Page() {
           on.edit={@asking = Details.of(site, visit)}
           on.new_site={ask_for_site()}
         />
-        <Measurement visit={visit}/>
+        <Screens
+          site={site}
+          visit={visit}
+          selected={edit @screen}
+          on.edit={@asking = Details.of(site, visit)}
+        />
       }
     </main>
     if @asking is some(details) {
@@ -48,6 +55,10 @@ fn ask_for_site() {
 }
 
 fn finish_asking() {
-  if @asking?.purpose is not some(:change(_, _)) { entry.focus(:tape) }
+  if @asking?.purpose is not some(:change(_, _)) {
+    @screen = :measure
+    entry.focus(:tape)
+  }
+
   @asking = none
 }

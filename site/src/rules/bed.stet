@@ -24,7 +24,8 @@ pub fn Bed.end(self) -> F64 { @points.last()?.0 else 0.0 }
 // The same bed, on the tape of a visit that started from the other bank. If the distance between
 // the markers isn't known, the best guess is that the water's middle hasn't moved.
 pub fn Bed.turned_to_match(self, other: Bed, span: Tape?) -> Bed {
-  length = span.map(known => F64(known)) else ((@start() + @end() + other.start() + other.end()) / 2.0)
+  length =
+    span.map(known => F64(known)) else ((@start() + @end() + other.start() + other.end()) / 2.0)
   Bed { level: @level, points: @points.reversed().map(((tape, height)) => (length - tape, height)) }
 }
 
@@ -52,7 +53,11 @@ pub fn BedChange.between(before: Bed, after: Bed) -> BedChange {
   step = (max(before.end(), after.end()) - start) / F64(sample_count)
   samples = List.filled_by(sample_count, i => {
     tape = start + (F64(i) + 0.5) * step
-    Sample { tape, before: min(before.height_at(tape), surface), after: min(after.height_at(tape), surface) }
+    Sample {
+      tape,
+      before: min(before.height_at(tape), surface),
+      after: min(after.height_at(tape), surface),
+    }
   })
 
   wet_count = F64(max(samples.count(sample => min(sample.before, sample.after) < surface), 1))

@@ -53,7 +53,13 @@ pub fn Gauged.flow_at(self, level: F64) -> F64 {
   F64(@flow) * (max(depth + level - F64(@level), 0.0) / depth).pow(5.0 / 3.0)
 }
 
-pub type Verdict = steady | filled | scoured | reshaped | flow_changed
+pub table Verdict | label: Str         | headline: Str {
+  steady          | "Steady"           | "No sign of a shifting bed"
+  filled          | "Bed has risen"    | "The bed has risen"
+  scoured         | "Bed has dropped"  | "The bed has been scoured"
+  reshaped        | "Bed has moved"    | "The bed has moved sideways"
+  flow_changed    | "Flow has changed" | "The bed here is steady, but the flow has changed"
+}
 
 pub data Comparison {
   earlier: Gauged,
@@ -95,6 +101,12 @@ pub fn compare(earlier: Gauged, now: Gauged, span: Tape?) -> Comparison {
     after,
     bed,
   }
+}
+
+// Compares a visit with each similar one before it, newest first.
+pub fn compare_with_earlier(site: Site, now: Gauged, tolerance: FineMeters) -> List<Comparison> {
+  similar_and_earlier(gauged_visits(site), now, tolerance)
+    .map(earlier => compare(earlier, now, site.span))
 }
 
 fn judge(bed: BedChange, noise: F64, has_flow_changed: Bool) -> Verdict {

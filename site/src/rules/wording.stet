@@ -16,6 +16,13 @@ fn decimals_for(size: Flow) -> Int {
   if size >= 0.01 { 4 } else { 5 }
 }
 
+// Writes a flow that was predicted and not measured, with one decimal fewer.
+pub fn rough_flow_text(flow: F64) -> Text {
+  fixed(flow, decimals_for(Flow.from_float(flow.abs(), :down) else 100) - 1)
+}
+
+pub fn centimeters(meters: F64) -> Text { "{fixed(meters * 100.0, 0)} cm" }
+
 pub fn percent(fraction: F64) -> Text { "{fixed(fraction * 100.0, 1)}%" }
 
 // Writes a change, with a plus sign if it's a rise.

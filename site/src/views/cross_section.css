@@ -1,6 +1,5 @@
 .cross-section {
   --shares-height: 6rem;
-  --tape-height: 1.375rem;
   --river-height: 13rem;
   --hatching: repeating-linear-gradient(135deg, var(--muted-foreground) 0 1.5px, var(--card) 1.5px 7px);
 
@@ -17,11 +16,12 @@
   font-variant-numeric: tabular-nums;
 }
 
-.shares, .river, .tape { position: absolute; left: 0; right: 0; }
+.shares, .river, .tape-row { position: absolute; left: 0; right: 0; }
 .shares { top: 0; height: var(--shares-height); }
 .river { bottom: 0; height: var(--river-height); }
-.overlay, .tape { pointer-events: none; }
-.overlay > *, .tape > * { position: absolute; }
+.tape-row { bottom: var(--river-height); }
+.overlay, .tape-row { pointer-events: none; }
+.overlay > * { position: absolute; }
 
 /* A strip is a column through the whole drawing, and the ground is drawn over its foot. */
 
@@ -73,17 +73,6 @@
 .zero { border-top: 1px solid var(--border); }
 .limit { border-top: 1px dashed var(--heavy-text); }
 .limit span { position: absolute; right: 0; bottom: 0; color: var(--heavy-text); }
-
-.tape {
-  bottom: var(--river-height);
-  height: var(--tape-height);
-  border-radius: 2px;
-  background: #f6d860;
-  color: #3d3200;
-}
-
-.tape i { height: 0.25rem; border-left: 1px solid; opacity: 0.55; }
-.tape span { height: 100%; padding: 0.2rem 0 0 0.2rem; border-left: 1px solid; font-weight: 600; line-height: 1.1rem; }
 
 .river > svg { width: 100%; height: 100%; }
 .ground { fill: var(--ground); }

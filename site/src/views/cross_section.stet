@@ -9,6 +9,7 @@ import ../rules/units { Tape }
 import ../rules/wording { percent }
 import ./axis { Axis, plot }
 import ./ground { filled_below, ground_outline }
+import ./tape_measure { TapeMeasure }
 
 pub view CrossSection(visit: Visit, gauging: Gauging) {
   live across = tape_axis(visit)
@@ -32,6 +33,7 @@ pub view CrossSection(visit: Visit, gauging: Gauging) {
           style.left="{left}%"
           style.width="{width}%"
           data-tip={describe(strip, gauging)}
+          role="presentation"
           on.click={entry.correct(strip.reading)}
         >
           <div class="shares"><Bar strip={strip} gauging={gauging} shares={@shares}/></div>
@@ -39,7 +41,7 @@ pub view CrossSection(visit: Visit, gauging: Gauging) {
         </div>
       }
       <div class="shares overlay"><Limit gauging={gauging} shares={@shares}/></div>
-      <TapeMeasure across={@across}/>
+      <div class="tape-row"><TapeMeasure across={@across}/></div>
       <div class="river overlay"><Bed section={visit.section} across={@across} down={@down}/></div>
       <div class="river overlay">
         for suggestion in gauging.suggestions key suggestion.tape {
@@ -109,15 +111,6 @@ view Limit(gauging: Gauging, shares: Axis) {
   }
 }
 
-view TapeMeasure(across: Axis) {
-  <div class="tape" aria-hidden="true">
-    for tick in across.ticks(120) { <i style.left="{tick.percent}%"></i> }
-    for tick in across.ticks(12) if tick.value >= 0.0 and tick.percent < 98.0 {
-      <span style.left="{tick.percent}%">{tick.label}</span>
-    }
-  </div>
-}
-
 view Bed(section: Section, across: Axis, down: Axis) {
   live outline = ground_outline(section, across, down)
 
@@ -162,6 +155,7 @@ view Pin(tape: Tape, across: Axis) {
     <button
       class="plain"
       tabindex="-1"
+      aria-label="Measure here"
       data-tip="Measure at {tape} m"
       on.click={entry.measure_at(tape)}
     >

@@ -4,9 +4,6 @@ h2, h3, p, ul { margin: 0; }
 h2 { font-size: 1rem; }
 h3 { font-size: 0.875rem; }
 
-label { display: flex; gap: 0.5rem; align-items: center; color: var(--muted-foreground); font-weight: 400; white-space: nowrap; }
-select { width: auto; }
-
 ul { display: grid; gap: 0.375rem; padding: 0; list-style: none; }
 li { display: flex; gap: 0.75rem; align-items: center; justify-content: space-between; }
 li button { flex: none; }

@@ -38,7 +38,7 @@ pub view NextSteps(section: Section, gauging: Gauging) {
 const limits: List<ShareLimit> = [5, 10, 15, 20]
 
 view LimitChoice() {
-  <label>
+  <label class="setting">
     "Strip limit"
     <select value={preferences.share_limit} on.change={preferences.set_share_limit(value)}>
       for limit in limits { <option value="{limit}">"{limit}%"</option> }

@@ -1,0 +1,4 @@
+.history { display: grid; grid-template-columns: minmax(0, 1fr); gap: 1rem; }
+section { display: grid; grid-template-columns: minmax(0, 1fr); gap: 1rem; align-content: start; }
+header { display: flex; gap: 1rem; align-items: center; justify-content: space-between; }
+h2 { margin: 0; font-size: 1rem; }

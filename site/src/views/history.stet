@@ -1,0 +1,74 @@
+// Sets a visit beside the earlier ones at similar water levels.
+import ../preferences { Tolerance }
+import ../rules/comparison { Comparison, Gauged, gauged_visits }
+import ../rules/logbook { Site, Visit }
+import ./bed_overlay { BedOverlay }
+import ./finding { Finding }
+import ./similar_visits { SimilarVisits }
+
+pub view History(site: Site, now: Gauged, comparisons: List<Comparison>) {
+  var chosen_id: Int? = none
+
+  live shown: Comparison? =
+    comparisons.first_where(it => it.earlier.visit.id == @chosen_id) else comparisons.first()
+
+  <div class="history">
+    <section class="card" aria-label="Finding">
+      if @shown is some(comparison) {
+        <Finding comparison={comparison} now={now}/>
+        <BedOverlay comparison={comparison} now={now}/>
+      } else {
+        <NoneSimilar site={site} now={now}/>
+      }
+    </section>
+    <section class="card visits" aria-label="Earlier visits">
+      <header><h2>"Earlier visits at a similar level"</h2><ToleranceChoice/></header>
+      <SimilarVisits
+        comparisons={comparisons}
+        shown_id={@shown?.earlier.visit.id}
+        on.choose={@chosen_id = value}
+      />
+    </section>
+  </div>
+}
+
+const tolerances: List<Tolerance> = [2, 5, 10, 20, 30]
+
+view ToleranceChoice() {
+  <label class="setting">
+    "Within"
+    <select value={preferences.tolerance_cm} on.change={preferences.set_tolerance(value)}>
+      for centimeters in tolerances { <option value="{centimeters}">"{centimeters} cm"</option> }
+    </select>
+  </label>
+}
+
+view NoneSimilar(site: Site, now: Gauged) {
+  live nearest = gauged_visits(site)
+    .filter(other => other.visit.is_before(now.visit))
+    .map(other => (other.level - now.level).abs())
+    .min()
+
+  <div class="empty">
+    <h2>"Nothing to compare with yet"</h2>
+    if @nearest is some(distance) {
+      <p>"The nearest earlier water level is {distance} m away from this one."</p>
+    } else {
+      <p>"This site has no earlier visit with both a flow and a water level."</p>
+    }
+  </div>
+}
+
+pub view NothingToCompare(visit: Visit, on.measure, on.edit) {
+  <div class="card empty">
+    if visit.level is none {
+      <h2>"This visit has no water level"</h2>
+      <p>"Flows and beds can only be compared at similar levels on the staff gauge."</p>
+      <button on.click={on.edit()}>"Enter the water level"</button>
+    } else {
+      <h2>"This measurement isn't finished"</h2>
+      <p>"A flow with something missing would look like a change in the river."</p>
+      <button on.click={on.measure()}>"See what's missing"</button>
+    }
+  </div>
+}

@@ -1,0 +1,85 @@
+import test_tabs { BrowserTab, css }
+import ../pages { open_site }
+import ../rules/helpers { edge, flume, section_of, vertical, visit_on }
+
+with test_tabs
+
+fn open_comparison(visits: List<Visit>) -> BrowserTab {
+  tab = open_site(visits)
+  tab.click(css("[role=tab]:last-child"))
+  tab
+}
+
+// The bed was flat at 0 m on the gauge, and now slopes from 0.5 m down to -0.1 m.
+fn three_visits() -> List<Visit> {
+  [
+    visit_on("2026-01-01", flume(1.2, 1.2, 1), level: 1.2),
+    visit_on("2026-02-01", flume(1, 1, 1), level: 1),
+    visit_on("2026-03-01", flume(0.5, 1.1, 1), level: 1),
+  ]
+}
+
+test "a risen bed is reported, with where it moved and what that did to the flow" {
+  tab = open_comparison(three_visits())
+  expect tab.texts(css("[role=tab] .badge")) == ["Bed has risen"]
+  expect tab.texts(css(".finding > *")) == [
+    "The bed has risen",
+    "Since Feb 1, 2026, the bed is 20 cm higher on average. It has filled by up to 50 cm near 1.0 m, and been scoured by up to 10 cm near 11.0 m.",
+    "At this water level, the river as it was then would carry about 10.00 m³/s. This visit measured 8.000 m³/s, which is 20.0% less.",
+  ]
+}
+
+test "a wider tolerance brings in another visit, whose flow is scaled to this level" {
+  tab = open_comparison(three_visits())
+  expect tab.count(css("tbody tr")) == 1
+  tab.type("Within", "20 cm")
+
+  // 12 × (1 / 1.2) to the power of 5/3 is 8.856.
+  expect tab.texts(css("tbody tr:last-child td"))
+    == ["Jan 1, 2026", "1.200", "12.000", "8.86", "-9.7%", "+20 cm", "Bed has risen"]
+  tab.click("Jan 1, 2026")
+  expect tab.has_text(css(".finding"), "Since Jan 1, 2026")
+}
+
+test "the overlay draws each bed, with the fill above the old one and the scour below" {
+  tab = open_comparison(three_visits())
+
+  // Its heights run from 1.154 m down to -0.254 m.
+  expect (tab.attribute(css("polyline.before"), "points") else "").contains(
+    "5.357,81.96 50,81.96 94.643,81.96"
+  )
+  expect (tab.attribute(css("polyline.after"), "points") else "").contains(
+    "5.357,46.449 50,67.756 94.643,89.063"
+  )
+  drawing = tab.bounding_box(css(".history .drawing"))
+  for (shape, top, bottom) in [("polygon.fill", 0.464, 0.82), ("polygon.scour", 0.82, 0.891)] {
+    box = tab.bounding_box(css(shape))
+    expect ((box.y - drawing.y) / drawing.height).is_near(top, 0.005)
+    expect ((box.y + box.height - drawing.y) / drawing.height).is_near(bottom, 0.005)
+  }
+}
+
+test "beds that could only be lined up roughly say so, until the markers' distance is entered" {
+  turned = Visit { ..visit_on("2026-01-01", flume(1.1, 0.5, 1)), tape_from: :right }
+  tab = open_comparison([turned, visit_on("2026-03-01", flume(0.5, 1.1, 1))])
+  expect tab.count(css(".history .alert")) == 1
+  tab.click("Edit details")
+  tab.type("Marker to marker, m", "12")
+  tab.click("Save details")
+  expect tab.count(css(".history .alert")) == 0
+  expect tab.is_visible("No sign of a shifting bed")
+}
+
+test "when there's nothing to compare, the page says why" {
+  finished = visit_on("2026-03-01", flume(1, 1, 1))
+  expect open_comparison([finished])
+    .is_visible("This site has no earlier visit with both a flow and a water level.")
+  expect open_comparison([visit_on("2026-01-01", flume(1, 1, 1), level: 1.45), finished])
+    .is_visible("The nearest earlier water level is 0.450 m away from this one.")
+  expect open_comparison([Visit { ..finished, level: none }])
+    .is_visible("This visit has no water level")
+
+  tab = open_comparison([Visit { ..finished, section: section_of([edge(0), vertical(1, 1, 1)]) }])
+  tab.click("See what's missing")
+  expect tab.is_visible("The water's edge beyond 1.00 m is missing.")
+}

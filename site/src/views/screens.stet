@@ -1,0 +1,48 @@
+// The two things to do with a visit, which are to measure it and to compare it.
+import widgets/tabs
+import ../preferences
+import ../rules/comparison { Gauged, compare_with_earlier }
+import ../rules/logbook { Site, Visit }
+import ./history { History, NothingToCompare }
+import ./measurement { Measurement }
+
+pub table Screen | label: Str {
+  measure        | "Measure"
+  compare        | "Compare"
+}
+
+pub view Screens(site: Site, visit: Visit, edit selected: Screen, on.edit) {
+  live now = Gauged.of(visit)
+  live comparisons =
+    @now.map(gauged => compare_with_earlier(site, gauged, preferences.tolerance)) else []
+
+  <tabs.Tabs
+    id="screens"
+    aria-label="Screens"
+    items={Screen.all}
+    selected={@selected}
+    on.select={@selected = value}
+  >
+    view label(screen) {
+      {screen.label}
+      if screen == :compare and @comparisons.first() is some(latest) {
+        <span
+          class="badge"
+          class.success={latest.verdict == :steady}
+          class.warning={latest.verdict != :steady}
+        >
+          {latest.verdict.label}
+        </span>
+      }
+    }
+  </tabs.Tabs>
+  <tabs.Panel id="screens">
+    if @selected == :measure {
+      <Measurement visit={visit}/>
+    } else if @now is some(gauged) {
+      <History key={visit.id} site={site} now={gauged} comparisons={@comparisons}/>
+    } else {
+      <NothingToCompare visit={visit} on.measure={@selected = :measure} on.edit={on.edit()}/>
+    }
+  </tabs.Panel>
+}

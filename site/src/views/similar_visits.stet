@@ -1,0 +1,65 @@
+// The table of earlier visits at a similar level, from which one is chosen to be drawn.
+import fields
+import locale
+import extra/data_table { Query, column }
+import ../rules/comparison { Comparison }
+import ../rules/wording { flow_text, rough_flow_text, signed }
+
+data Line {
+  id: Int,
+  date: Text,
+  level: Text,
+  flow: Text,
+  expected: Text,
+  flow_change: Text,
+  bed_change: Text,
+  verdict: Text,
+}
+
+pub Line is fields.Fields
+
+const columns = [
+  column("date", "Visit", sortable: false),
+  column("level", "Level, m", sortable: false, numeric: true),
+  column("flow", "Flow, m³/s", sortable: false, numeric: true),
+  column("expected", "At this level", sortable: false, numeric: true),
+  column("flow_change", "Flow since", sortable: false, numeric: true),
+  column("bed_change", "Bed since", sortable: false, numeric: true),
+  column("verdict", "Finding", sortable: false),
+]
+
+pub view SimilarVisits(comparisons: List<Comparison>, shown_id: Int?, on.choose: Int) {
+  live lines = comparisons.map(comparison => line_for(comparison))
+  live table =
+    data_table.table(@lines, line => "{line.id}", columns, Query { page_size: max(@lines.size, 1) })
+
+  <data_table.Table table={@table} label="Similar visits" empty="There are none this close.">
+    view cell(line, field) {
+      if field == "date" {
+        <button
+          class="link row-link"
+          aria-current={if line.id == shown_id { "true" }}
+          on.click={on.choose(line.id)}
+        >
+          {line.date}
+        </button>
+      } else {
+        "{@table.cell_text(line, field)}"
+      }
+    }
+  </data_table.Table>
+}
+
+fn line_for(comparison: Comparison) -> Line {
+  earlier = comparison.earlier
+  Line {
+    id: earlier.visit.id,
+    date: locale.date(earlier.visit.date),
+    level: "{earlier.level}",
+    flow: flow_text(earlier.flow),
+    expected: rough_flow_text(comparison.expected_flow),
+    flow_change: comparison.flow_change.map(change => "{signed(change * 100.0, 1)}%") else "–",
+    bed_change: "{signed(comparison.bed.mean_rise() * 100.0, 0)} cm",
+    verdict: comparison.verdict.label,
+  }
+}
