@@ -4,6 +4,7 @@ import ../rules/comparison { Comparison, Gauged, gauged_visits }
 import ../rules/logbook { Site, Visit }
 import ./bed_overlay { BedOverlay }
 import ./finding { Finding }
+import ./rating_chart { RatingChart }
 import ./similar_visits { SimilarVisits }
 
 pub view History(site: Site, now: Gauged, comparisons: List<Comparison>) {
@@ -20,6 +21,15 @@ pub view History(site: Site, now: Gauged, comparisons: List<Comparison>) {
       } else {
         <NoneSimilar site={site} now={now}/>
       }
+    </section>
+    <section class="card" aria-label="Every visit">
+      <h2>"Flow against water level"</h2>
+      <RatingChart
+        visits={gauged_visits(site)}
+        now={now}
+        earlier={@shown?.earlier}
+        tolerance={F64(preferences.tolerance)}
+      />
     </section>
     <section class="card visits" aria-label="Earlier visits">
       <header><h2>"Earlier visits at a similar level"</h2><ToleranceChoice/></header>

@@ -83,3 +83,19 @@ test "when there's nothing to compare, the page says why" {
   tab.click("See what's missing")
   expect tab.is_visible("The water's edge beyond 1.00 m is missing.")
 }
+
+test "each visit is plotted at its flow and level, and the curve goes through the earlier one" {
+  tab = open_comparison(three_visits())
+  chart = tab.bounding_box(css(".chart"))
+
+  // The chart runs from -1.2 to 13.2 m³/s, and from 1.23 m down to 0.87 m.
+  places = tab.bounding_boxes(css(".dot")).map(dot => {
+    flow = (dot.x + dot.width / 2.0 - chart.x) / chart.width * 14.4 - 1.2
+    level = 1.23 - (dot.y + dot.height / 2.0 - chart.y) / chart.height * 0.36
+    "{flow.to_fixed(0)} at {level.to_fixed(2)}"
+  })
+
+  expect places == ["12 at 1.20", "10 at 1.00", "8 at 1.00"]
+  expect tab.attribute(css(".dot.now"), "aria-label") == "Mar 1, 2026: 8.000 m³/s at 1.000 m"
+  expect (tab.attribute(css(".chart polyline"), "points") else "").contains(" 77.778,63.889 ")
+}
