@@ -1,13 +1,23 @@
-import icons { Icon }
 import locale
 import widgets/dialog
+import widgets/shortcuts { Command }
+import widgets/toasts
 import widgets/tooltips
+import ./commands
 import ./entry
 import ./notebook
 import ./rules/details { Details }
 import ./views/details_dialog { DetailsDialog }
 import ./views/heading { Heading }
 import ./views/screens { Screen, Screens }
+import ./views/top_bar { TopBar }
+
+type Shortcut = undo | redo
+
+const keys = [
+  Command { id: Shortcut.undo, label: "Undo", keys: "mod+z" },
+  Command { id: Shortcut.redo, label: "Redo", keys: "mod+shift+z" },
+]
 
 var screen = Screen.measure
 
@@ -15,17 +25,17 @@ var screen = Screen.measure
 var asking: Details? = none
 
 view Page() {
-  <div class="page">
-    <header class="top-bar">
-      <span class="name">
-        <Icon name={icons.waves}/>"River Flow" <span class="wide-only">"Measurement Sheet"</span>
-      </span>
-      if notebook.open is some((site, visit)) {
-        <button on.click={@asking = Details.after(site, visit, locale.local_date(Clock.now()))}>
-          <Icon name={icons.plus}/>"New visit"
-        </button>
-      }
-    </header>
+  var listener = shortcuts.Listener()
+
+  <div
+    class="page"
+    on.keydown={match @listener.press(event, keys) {
+      some(:undo) => notebook.undo()
+      some(:redo) => notebook.redo()
+      none => {}
+    }}
+  >
+    <TopBar on.new_visit={ask_for_visit()}/>
     <main>
       if notebook.open is some((site, visit)) {
         <Heading
@@ -40,18 +50,37 @@ view Page() {
           selected={edit @screen}
           on.edit={@asking = Details.of(site, visit)}
         />
+      } else {
+        <EmptyLogbook/>
       }
     </main>
     if @asking is some(details) {
       <DetailsDialog initial={details} on.close={@asking = none} on.save={finish_asking()}/>
     }
     <dialog.ConfirmDialog/>
+    <toasts.ToastList/>
     <tooltips.Tooltips/>
+  </div>
+}
+
+view EmptyLogbook() {
+  <div class="empty">
+    <h1>"The logbook is empty"</h1>
+    <p>"Name the place where you're measuring, and start a sheet for it."</p>
+    <div class="row">
+      <button class="primary" on.click={ask_for_site()}>"New site"</button>
+      <button on.click={commands.load_example()}>"Load the example"</button>
+    </div>
   </div>
 }
 
 fn ask_for_site() {
   @asking = Details { purpose: :new_site, date: locale.local_date(Clock.now()) }
+}
+
+fn ask_for_visit() {
+  (site, visit) = notebook.open else return
+  @asking = Details.after(site, visit, locale.local_date(Clock.now()))
 }
 
 fn finish_asking() {

@@ -58,6 +58,8 @@ pub fn save() {
   begin(draft_after(typed, visit.section))
 }
 
+pub fn clear() { set(fresh_after(@draft, none)) }
+
 pub fn cancel() { begin(fresh_after(@draft, none)) }
 
 pub fn delete() {

@@ -1,10 +1,18 @@
 // The page's state: the saved logbook, and which of its visits is open.
 import storage
+import extra/undo { History }
 import ./rules/example { example_logbook }
 import ./rules/logbook { Logbook, Site, Visit }
 
+// This is cleared when another tab saves, since undoing would then erase that tab's work.
+var history = History<Logbook>.new(max_steps: 100)
+
+pub live can_undo = @history.can_undo()
+pub live can_redo = @history.can_redo()
+
 // A measurement can't be taken again, so it's kept where it outlasts a crash of the browser.
-live saved = storage.slot("logbook", example_logbook(), area: :unsent)
+live saved =
+  storage.slot("logbook", example_logbook(), area: :unsent, on.outside_change: @history.clear())
 
 pub live book: Logbook = @saved.value
 
@@ -30,11 +38,33 @@ pub fn open_site(site: Site) { @chosen_id = site.newest_first().first()?.id }
 
 // The closure returns the id of the visit that it added or changed, and that one is opened.
 pub fn change<E>(make_change: pure fn(edit Logbook) -> Int? fails E) fails E {
-  @chosen_id = @saved.change(it => {
-    it.last_changed = make_change(edit it) else it.last_changed
-    it.last_changed
+  before = copy @book
+  changed_id = @saved.change(it => {
+    id = make_change(edit it)
+    it.last_changed = id else it.last_changed
+    id
   })
+
+  @chosen_id = changed_id else @chosen_id
+  if @book.sites != before.sites { @history.record(before) }
 }
+
+pub fn undo() {
+  var earlier = copy @book
+  if not @history.undo(edit earlier) { return }
+  @chosen_id = @book.last_changed
+  restore(earlier)
+}
+
+pub fn redo() {
+  var later = copy @book
+  if not @history.redo(edit later) { return }
+  @chosen_id = later.last_changed
+  restore(later)
+}
+
+// An id is never given out twice, or a new visit could get an undone one's half-typed reading.
+fn restore(version: Logbook) { @saved.set(Logbook { ..version, next_id: @book.next_id }) }
 
 pub fn change_open_visit<E>(make_change: pure fn(edit Visit) fails E) fails E {
   id = @open?.1.id else return

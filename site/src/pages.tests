@@ -41,3 +41,8 @@ pub fn add_vertical(tab: BrowserTab, tape: Str, depth: Str, turns: Str) {
 pub fn column_shown(tab: BrowserTab, field: Str) -> List<Text> {
   tab.texts(css("[data-field={field}]"))
 }
+
+pub fn choose_command(tab: BrowserTab, label: Str) {
+  tab.click("More")
+  tab.click(label)
+}

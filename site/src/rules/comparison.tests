@@ -65,7 +65,7 @@ test "a flow can change over a steady bed" {
 test "a visit from the opposite bank lines up, with or without the markers' distance" {
   span: Tape? = each(some(15), none)
   var turned = gauged(braided())
-  expect turned.visit.turn_tape_around(15)
+  turned.visit.turn_tape_around(15)
   found = compare(turned, gauged(braided()), span)
   expect found.bed.fill < 0.0001 and found.bed.scour < 0.0001
   expect found.is_roughly_aligned == (span is none)

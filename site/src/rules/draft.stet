@@ -145,14 +145,18 @@ pub fn Draft.save_in(self, edit section: Section) -> Reading fails Problem {
   claim every kept in old section.readings { kept == @original or section.readings.has(kept) }
 
   reading = @to_reading()
+  if @original is some(corrected) and not section.readings.has(corrected) {
+    fail Problem {
+      field: :tape,
+      message: "This reading has changed since you opened it. Press Cancel, and open it again.",
+    }
+  }
+
   if section.readings.any(other => other.tape == reading.tape and other != @original) {
     fail Problem { field: :tape, message: "There's already a reading at {reading.tape} m." }
   }
 
-  if @original is some(corrected) and section.readings.has(corrected) {
-    section.remove(corrected.tape)
-  }
-
+  if @original is some(corrected) { section.remove(corrected.tape) }
   section.add(reading)
   reading
 }

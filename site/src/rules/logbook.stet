@@ -31,12 +31,16 @@ pub fn Visit.is_before(self, other: Visit) -> Bool {
   @date < other.date or (@date == other.date and @id < other.id)
 }
 
-// Renumbers the readings from the other bank's marker, unless some of them lie beyond it.
-pub fn Visit.turn_tape_around(edit self, span: Tape) -> Bool {
-  if @section.readings.any(reading => reading.tape > span) { return false }
+pub data PastMarker { tape: Tape }
+
+// Renumbers the readings from the other bank's marker.
+pub fn Visit.turn_tape_around(edit self, span: Tape) {
+  if @section.readings.last() is some(last) and last.tape > span {
+    fail PastMarker { tape: last.tape }
+  }
+
   @section = @section.from_opposite_bank(span)
   @tape_from = @tape_from.opposite()
-  true
 }
 
 // `span` is the distance between the markers on the two banks, where the tape is tied.

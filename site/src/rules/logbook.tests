@@ -42,8 +42,8 @@ test "a backup adds only what's new, and replaces nothing" {
 
 test "turning the tape around renumbers the readings and keeps the flow" {
   var visit = visit_on("2026-03-01", braided())
-  expect not visit.turn_tape_around(11)
-  expect visit.turn_tape_around(12)
+  expect visit.turn_tape_around(11) fails PastMarker { tape: 11.5 }
+  visit.turn_tape_around(12)
   expect visit.tape_from == :right
   expect visit.section.readings[..2].map(reading => "{reading.tape}") == ["0.50", "1.00"]
   expect visit.flow() == 2.1125

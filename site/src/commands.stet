@@ -1,0 +1,59 @@
+// The commands that change a whole visit.
+import locale
+import widgets/dialog
+import widgets/toasts
+import ./entry
+import ./notebook
+import ./rules/example { example_logbook }
+import ./rules/pacing { has_unsaved_work }
+
+pub fn turn_tape_around() {
+  (site, visit) = notebook.open else return
+  span =
+    site.span else return warn("Enter the distance from marker to marker in the details first.")
+  if has_unsaved_work(entry.draft) { return warn("Finish the reading that you're typing first.") }
+
+  notebook.change_open_visit(it => it.turn_tape_around(span)) catch beyond {
+    return warn("The reading at {beyond.tape} m is past the far marker, at {span} m.")
+  }
+
+  entry.clear()
+  toasts.show("The tape now starts on the {visit.tape_from.opposite().name} bank.")
+}
+
+pub action delete_visit() {
+  skip if running
+
+  (site, visit) = copy notebook.open else return
+  detail = if site.visits.size == 1 {
+    "It's the only one, so {site.name} goes with it."
+  } else {
+    ""
+  }
+
+  question = "Delete the visit on {locale.date(visit.date)}?"
+  if not await dialog.confirm(
+    question,
+    detail: detail,
+    accept: "Delete visit",
+    is_destructive: true,
+  ) {
+    return
+  }
+
+  id = visit.id
+  notebook.change(book => {
+    book.remove_visit(id)
+    id
+  })
+
+  if notebook.book.sites.first_where(kept => kept.id == site.id) is some(kept) {
+    notebook.open_site(kept)
+  }
+}
+
+pub fn load_example() {
+  notebook.change(book => book.merge(example_logbook()).last())
+}
+
+fn warn(text: Str) { toasts.show(text, kind: :warning) }

@@ -1,0 +1,75 @@
+import test_tabs { BrowserTab, css, open_tab }
+import ./pages { add_vertical, choose_command, column_shown, flow_shown, open_section, open_site }
+import ./rules/helpers { braided, flume, visit_on }
+import ./rules/units { Tape }
+
+with test_tabs
+
+test "a change can be undone and redone, but a refused one is no step" {
+  tab = open_section(braided())
+  add_vertical(tab, "4", "1", "60")
+  expect tab.is_disabled("Undo")
+  add_vertical(tab, "3", "1", "60")
+  expect flow_shown(tab) == "2.626 m³/s"
+  tab.click("Undo")
+  expect flow_shown(tab) == "2.113 m³/s"
+  tab.press_in("Redo", "ctrl+shift+z")
+  expect flow_shown(tab) == "2.626 m³/s"
+}
+
+test "Undo can't erase another tab's reading" {
+  first = open_section(braided())
+  add_vertical(first, "3", "1", "60")
+  expect first.is_enabled("Undo")
+  add_vertical(open_tab("/"), "6", "0.3", "0")
+  expect first.is_disabled("Undo")
+}
+
+test "renumbering from the other bank changes the tapes and not the flow" {
+  tab = open_site([visit_on("2026-06-01", flume(1, 2, 1))], span: 15)
+  choose_command(tab, "Renumber from the other bank")
+  expect column_shown(tab, "tape") == ["4.00", "9.00", "14.00"]
+  expect column_shown(tab, "depth") == ["2.00", "1.50", "1.00"]
+  expect flow_shown(tab) == "15.000 m³/s" and tab.is_visible("Tape from the right bank")
+}
+
+test "an edit that was opened before an Undo can't land in the wrong place" {
+  tab = open_site([visit_on("2026-06-01", flume(1, 2, 1))], span: 15)
+  choose_command(tab, "Renumber from the other bank")
+  tab.click("Edit the reading at 9.00 m")
+  tab.click("Undo")
+  tab.click("Save")
+  expect tab.has_text(css("#reading-problem"), "This reading has changed")
+  expect column_shown(tab, "tape") == ["1.00", "6.00", "11.00"]
+}
+
+test "renumbering needs a far marker that's beyond every reading" {
+  (span, message): (Tape?, Str) = each(
+    (none, "Enter the distance from marker to marker in the details first."),
+    (some(11), "The reading at 11.50 m is past the far marker, at 11.00 m."),
+  )
+  tab = open_site([visit_on("2026-06-01", braided())], span: span)
+  choose_command(tab, "Renumber from the other bank")
+  expect tab.is_visible(message) and tab.is_visible("Tape from the left bank")
+}
+
+fn delete_open_visit(tab: BrowserTab) {
+  choose_command(tab, "Delete this visit")
+  tab.click("Delete visit")
+}
+
+test "visits are deleted until none is left, and Undo brings back the last one" {
+  tab = open_site([visit_on("2026-05-01", flume(1, 1, 1)), visit_on("2026-06-01", braided())])
+  choose_command(tab, "Delete this visit")
+  tab.click("Cancel")
+  expect flow_shown(tab) == "2.113 m³/s"
+  delete_open_visit(tab)
+  expect flow_shown(tab) == "10.000 m³/s"
+  delete_open_visit(tab)
+  expect tab.is_visible("The logbook is empty")
+  tab.click("Undo")
+  expect flow_shown(tab) == "10.000 m³/s"
+  tab.click("Redo")
+  tab.click("Load the example")
+  expect tab.texts(css("h1")) == ["Alder Creek (example)"]
+}

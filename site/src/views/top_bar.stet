@@ -1,0 +1,49 @@
+// The page's name, and the commands that apply to the whole visit or logbook.
+import icons { Icon }
+import widgets/menus
+import ../commands
+import ../notebook
+
+pub view TopBar(on.new_visit) {
+  <header class="top-bar">
+    <span class="name">
+      <Icon name={icons.waves}/>"River Flow" <span class="wide-only">"Measurement Sheet"</span>
+    </span>
+    <button
+      class="ghost icon"
+      aria-label="Undo"
+      data-tip="Undo"
+      disabled={not notebook.can_undo}
+      on.click={notebook.undo()}
+    >
+      <Icon name={icons.undo_2}/>
+    </button>
+    <button
+      class="ghost icon"
+      aria-label="Redo"
+      data-tip="Redo"
+      disabled={not notebook.can_redo}
+      on.click={notebook.redo()}
+    >
+      <Icon name={icons.redo_2}/>
+    </button>
+    if notebook.open is not none {
+      <button on.click={on.new_visit()}><Icon name={icons.plus}/>"New visit"</button>
+    }
+    <MoreMenu/>
+  </header>
+}
+
+view MoreMenu() {
+  live has_visit = notebook.open is not none
+
+  <menus.Menu class="ghost icon" aria-label="More">
+    view label() { <Icon name={icons.ellipsis_vertical}/> }
+    <menus.MenuItem disabled={not @has_visit} on.click={commands.turn_tape_around()}>
+      <Icon name={icons.arrow_left_right}/>"Renumber from the other bank"
+    </menus.MenuItem>
+    <menus.MenuItem disabled={not @has_visit} on.click={commands.delete_visit()}>
+      <Icon name={icons.trash}/>"Delete this visit"
+    </menus.MenuItem>
+  </menus.Menu>
+}
