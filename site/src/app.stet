@@ -10,6 +10,7 @@ import ./rules/details { Details }
 import ./views/details_dialog { DetailsDialog }
 import ./views/heading { Heading }
 import ./views/screens { Screen, Screens }
+import ./views/storage_notice { StorageNotice }
 import ./views/top_bar { TopBar }
 
 type Shortcut = undo | redo
@@ -37,6 +38,7 @@ view Page() {
   >
     <TopBar on.new_visit={ask_for_visit()}/>
     <main>
+      <StorageNotice/>
       if notebook.open is some((site, visit)) {
         <Heading
           site={site}

@@ -1,10 +1,13 @@
-// The commands that change a whole visit.
+// The commands that apply to a whole visit.
 import locale
 import widgets/dialog
 import widgets/toasts
 import ./entry
 import ./notebook
+import ./preferences
 import ./rules/example { example_logbook }
+import ./rules/export { sheet_csv }
+import ./rules/gauging { Gauging }
 import ./rules/pacing { has_unsaved_work }
 
 pub fn turn_tape_around() {
@@ -50,6 +53,12 @@ pub action delete_visit() {
   if notebook.book.sites.first_where(kept => kept.id == site.id) is some(kept) {
     notebook.open_site(kept)
   }
+}
+
+pub fn download_sheet() {
+  (site, visit) = notebook.open else return
+  text = sheet_csv(site, visit, Gauging(visit, preferences.share_limit))
+  Files.download(Files.from_bytes("{site.name} {visit.date}.csv", "text/csv", text))
 }
 
 pub fn load_example() {

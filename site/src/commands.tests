@@ -1,6 +1,8 @@
+import csv
 import test_tabs { BrowserTab, css, open_tab }
 import ./pages { add_vertical, choose_command, column_shown, flow_shown, open_section, open_site }
-import ./rules/helpers { braided, flume, visit_on }
+import ./rules/helpers { braided, edge, flume, section_of, vertical, visit_on }
+import ./rules/section { Reading }
 import ./rules/units { Tape }
 
 with test_tabs
@@ -72,4 +74,24 @@ test "visits are deleted until none is left, and Undo brings back the last one" 
   tab.click("Redo")
   tab.click("Load the example")
   expect tab.texts(css("h1")) == ["Alder Creek (example)"]
+}
+
+test "the CSV has the sheet, and says where a speed is missing" {
+  tab = open_section(section_of([
+    edge(0),
+    vertical(1, 1, -0.5),
+    Reading { tape: 2, depth: 1 },
+    edge(3),
+  ]))
+  choose_command(tab, "Download this sheet as CSV")
+  file = tab.downloads()[0]
+  expect file.name == "Mill Brook 2026-06-01.csv"
+  expect file.text().lines()[2] == "Water level (m),1.000"
+  expect csv.rows(file.text(), ',')[8..].map(cells => cells.join(",")) == [
+    "0.00,0.00,Water's edge,,0.500,0.000,0.000,",
+    "1.00,1.00,Estimate,-0.500,1.000,1.000,-0.500,",
+    "2.00,1.00,,missing,1.000,1.000,unknown,",
+    "3.00,0.00,Water's edge,,0.500,0.000,0.000,",
+    "Total,,,,3.000,2.000,unknown,",
+  ]
 }

@@ -11,10 +11,22 @@ pub live can_undo = @history.can_undo()
 pub live can_redo = @history.can_redo()
 
 // A measurement can't be taken again, so it's kept where it outlasts a crash of the browser.
-live saved =
-  storage.slot("logbook", example_logbook(), area: :unsent, on.outside_change: @history.clear())
+live saved = storage.slot(
+  "logbook",
+  example_logbook(),
+  area: :unsent,
+  shows_notice: false,
+  on.outside_change: @history.clear(),
+)
 
 pub live book: Logbook = @saved.value
+pub live has_save_failed = @saved.has_failed
+
+pub var unreadable_text: Text? = if @saved.is_unreadable {
+  Storage.get(:unsent, "logbook")
+} else {
+  none
+}
 
 var chosen_id: Int? = @saved.value.last_changed
 

@@ -58,6 +58,8 @@ fn Logbook.take_id(edit self) -> Int {
   @next_id - 1
 }
 
+pub fn Logbook.visit_count(self) -> Int { @sites.sum(site => site.visits.size) }
+
 pub fn Logbook.site_of(self, visit_id: Int) -> edit Site? {
   @sites.first_where(site => site.visits.any(visit => visit.id == visit_id))
 }

@@ -3,6 +3,7 @@ import icons { Icon }
 import widgets/menus
 import ../commands
 import ../notebook
+import ./backup_dialog { BackupDialog }
 
 pub view TopBar(on.new_visit) {
   <header class="top-bar">
@@ -35,10 +36,20 @@ pub view TopBar(on.new_visit) {
 }
 
 view MoreMenu() {
+  var is_backing_up = false
+
   live has_visit = notebook.open is not none
 
   <menus.Menu class="ghost icon" aria-label="More">
     view label() { <Icon name={icons.ellipsis_vertical}/> }
+    <menus.MenuItem disabled={not @has_visit} on.click={commands.download_sheet()}>
+      <Icon name={icons.sheet}/>"Download this sheet as CSV"
+    </menus.MenuItem>
+    <menus.MenuItem on.click={Window.print()}><Icon name={icons.printer}/>"Print"</menus.MenuItem>
+    <menus.MenuItem on.click={@is_backing_up = true}>
+      <Icon name={icons.archive}/>"Back up or restore"
+    </menus.MenuItem>
+    <hr/>
     <menus.MenuItem disabled={not @has_visit} on.click={commands.turn_tape_around()}>
       <Icon name={icons.arrow_left_right}/>"Renumber from the other bank"
     </menus.MenuItem>
@@ -46,4 +57,5 @@ view MoreMenu() {
       <Icon name={icons.trash}/>"Delete this visit"
     </menus.MenuItem>
   </menus.Menu>
+  if @is_backing_up { <BackupDialog on.close={@is_backing_up = false}/> }
 }

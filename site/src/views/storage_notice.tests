@@ -1,0 +1,25 @@
+import test_tabs { css, open_tab }
+import ../pages { add_vertical, choose_command, flow_shown, open_section }
+import ../rules/helpers { braided }
+
+with test_tabs
+
+test "when the browser's storage is full, the work goes on and can be backed up" {
+  tab = open_section(braided())
+  tab.set_storage_full(true)
+  add_vertical(tab, "3", "1", "60")
+  add_vertical(tab, "6", "0.3", "0")
+  expect flow_shown(tab) == "2.476 m³/s"
+  expect tab.has_text(css(".alert"), "couldn't save your last change")
+  choose_command(tab, "Back up or restore")
+  tab.click("Download a backup")
+  expect tab.downloads()[0].text().contains(`"turns":60`)
+}
+
+test "a logbook that can't be read is offered as a file" {
+  tab = open_tab("/")
+  tab.store(:unsent, "logbook", `{"sites": [broken`)
+  tab.reload()
+  tab.click("Download what was saved")
+  expect tab.downloads()[0].text() == `{"sites": [broken`
+}
