@@ -47,10 +47,24 @@ fn Gauged.mean_depth(self) -> F64 {
 }
 
 // What this channel would carry at a nearby level. By Manning's formula, the flow in a wide channel
-// goes with its mean depth to the power of 5/3.
+// goes with its depth to the power of 5/3.
 pub fn Gauged.flow_at(self, level: F64) -> F64 {
-  depth = @mean_depth()
+  depth = @flowing_depth() else return 0.0
   F64(@flow) * (max(depth + level - F64(@level), 0.0) / depth).pow(5.0 / 3.0)
+}
+
+// The mean depth, weighted by flow so that slack shallows don't count. It's a harmonic mean, since
+// a small rise changes each strip's flow in proportion to one over its depth.
+fn Gauged.flowing_depth(self) -> F64? {
+  var flow = 0.0, flow_per_depth = 0.0
+  for strip in strips_of(@visit.section, @visit.meter) {
+    if strip.reading.depth == 0 { continue }
+    size = F64(try strip.flow()).abs()
+    flow += size
+    flow_per_depth += size / F64(strip.reading.depth)
+  }
+
+  if flow == 0.0 { none } else { flow / flow_per_depth }
 }
 
 pub table Verdict | label: Str         | headline: Str {
@@ -74,8 +88,11 @@ pub data Comparison {
   verdict: Verdict,
 }
 
-// Two fair measurements of one flow can differ by this much.
-pub const flow_noise = 0.08
+// Two fair measurements of one flow can differ by 8%. Scaling a flow to another level is a guess,
+// so a quarter of what that changed is allowed as well.
+fn flow_noise(measured: F64, scaled: F64) -> F64 {
+  0.08 * scaled.abs() + (scaled - measured).abs() / 4.0
+}
 
 // A rod stands on stones, so a mean change of under 3 cm, or a twentieth of the depth, means
 // little.
@@ -90,7 +107,7 @@ pub fn compare(earlier: Gauged, now: Gauged, span: Tape?) -> Comparison {
 
   expected_flow = earlier.flow_at(F64(now.level))
   excess = F64(now.flow) - expected_flow
-  has_flow_changed = excess.abs() > flow_noise * expected_flow.abs()
+  has_flow_changed = excess.abs() > flow_noise(F64(earlier.flow), expected_flow)
   Comparison {
     verdict: judge(bed, bed_noise(now.mean_depth()), has_flow_changed),
     is_roughly_aligned: is_turned and span is none,

@@ -1,3 +1,4 @@
+import ./example { example_logbook }
 import ./helpers { braided, edge, flume, section_of, vertical, visit_on }
 import ./section { Reading, Section }
 
@@ -74,4 +75,16 @@ test "a visit from the opposite bank lines up, with or without the markers' dist
 test "a channel that stood still has no percentage, but its change is noticed" {
   found = compare(gauged(flume(1, 1, 0)), gauged(flume(1, 1, 1)), none)
   expect found.flow_change is none and found.verdict == :flow_changed
+}
+
+test "slack shallows don't change how a flow is scaled" {
+  marshy = section_of([edge(0), vertical(9, 0.1, 0), vertical(10, 1, 1), edge(11)])
+  expect gauged(marshy).flow_at(1.2).is_near(1.355, 0.001)
+}
+
+test "the example's flood is found, and nothing before it, even at the widest tolerance" {
+  site = example_logbook().sites[0]
+  verdicts =
+    gauged_visits(site).map(now => compare_with_earlier(site, now, 0.3).map(it => it.verdict))
+  expect verdicts == [[:filled, :filled, :filled], [:steady], [:steady], [:steady], []]
 }
