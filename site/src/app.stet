@@ -36,7 +36,7 @@ view Page() {
       none => {}
     }}
   >
-    <TopBar on.new_visit={ask_for_visit()}/>
+    <TopBar on.new_site={ask_for_site()} on.new_visit={ask_for_visit()}/>
     <main>
       <StorageNotice/>
       if notebook.open is some((site, visit)) {

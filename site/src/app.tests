@@ -7,7 +7,7 @@ with test_tabs
 test "a new site is measured with its own meter, and the old one is still there" {
   tab = open_section(braided())
   tab.click(css("#sites"))
-  tab.click("New site")
+  tab.click("Add a site")
   tab.type("Site name", "Ford")
   tab.type("Current meter", "Another meter")
   tab.type("Pitch, m a turn", "0.25")
@@ -30,6 +30,9 @@ test "a new visit starts empty, and each visit keeps its own half-typed reading"
   tab.type("Depth, m", "0.77")
   tab.click("New visit")
   expect tab.value("Water level, m") == ""
+
+  // A name typed here would rename the site, when a new one was meant.
+  expect tab.count("Site name") == 0
   tab.type("Date", "2026-07-04")
   tab.click("Start measuring")
   expect tab.is_visible("No readings yet.")
@@ -51,7 +54,6 @@ test "changing the meter works the speeds out again from the turns" {
 
 test "details that are wrong are refused, and Cancel changes nothing" {
   tab = open_section(braided())
-  tab.click(css("#sites"))
   tab.click("New site")
   for (field, text, message) in [
     ("Site name", " ", "Give the site a name."),
@@ -77,4 +79,14 @@ test "two tabs add readings to one sheet, and neither loses the other's" {
   add_vertical(first, "6", "0.3", "0")
   expect flow_shown(first) == "2.476 m³/s"  // 1.6125 + 1.013 - 0.15
   expect flow_shown(second) == "2.476 m³/s"
+}
+
+test "both screens fit a phone" {
+  tab = open_tab("/")
+  tab.resize(375, 700)
+  tab.click("Two points")
+  expect not tab.overflows_horizontally(css("html"))
+    and not tab.overflows_horizontally(css(".sheet"))
+  tab.click(css("[role=tab]:last-child"))
+  expect not tab.overflows_horizontally(css("html"))
 }

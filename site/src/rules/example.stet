@@ -68,13 +68,19 @@ fn visits() -> List<Visit> {
       (15.8, 0.00, 0), (16.3, 0.16, 11), (16.8, 0.26, 16), (17.2, 0.30, 17), (17.7, 0.31, 17),
       (18.2, 0.25, 15), (18.7, 0.19, 5), (19.1, 0.08, -6), (19.6, 0.00, 0),
     ]),
-    visit("2026-10-14", 1.240, :left, "First visit since the September flood.", [
-      (1.6, 0.00, 0), (2.2, 0.34, 27), (2.8, 0.63, 41), (3.4, 0.84, 49), (3.9, 0.97, 52),
-      (4.4, 1.05, 56), (5.0, 1.10, 55), (5.8, 1.05, 54), (6.6, 0.96, 52), (7.2, 0.87, 48),
-      (7.8, 0.80, 48), (8.5, 0.73, 42), (9.2, 0.65, 39), (10.0, 0.56, 35), (10.8, 0.42, 31),
-      (11.6, 0.26, 21), (12.6, 0.00, 0), (15.1, 0.00, 0), (15.8, 0.32, 19), (16.5, 0.53, 26),
-      (17.2, 0.60, 28), (17.9, 0.59, 28), (18.6, 0.53, 12), (19.2, 0.41, -18), (19.8, 0.22, -12),
-      (20.4, 0.00, 0),
-    ]),
+    visit(
+      "2026-10-14",
+      1.240,
+      :left,
+      "A made-up river, after a flood. Try a reading at an orange pin, or see Compare.",
+      [
+        (1.6, 0.00, 0), (2.2, 0.34, 27), (2.8, 0.63, 41), (3.4, 0.84, 49), (3.9, 0.97, 52),
+        (4.4, 1.05, 56), (5.0, 1.10, 55), (5.8, 1.05, 54), (6.6, 0.96, 52), (7.2, 0.87, 48),
+        (7.8, 0.80, 48), (8.5, 0.73, 42), (9.2, 0.65, 39), (10.0, 0.56, 35), (10.8, 0.42, 31),
+        (11.6, 0.26, 21), (12.6, 0.00, 0), (15.1, 0.00, 0), (15.8, 0.32, 19), (16.5, 0.53, 26),
+        (17.2, 0.60, 28), (17.9, 0.59, 28), (18.6, 0.53, 12), (19.2, 0.41, -18), (19.8, 0.22, -12),
+        (20.4, 0.00, 0),
+      ],
+    ),
   ]
 }

@@ -10,7 +10,7 @@ figure { margin: 0; print-color-adjust: exact; }
 svg { display: block; width: 100%; height: 100%; }
 polyline { fill: none; stroke-linejoin: round; vector-effect: non-scaling-stroke; }
 
-.water { fill: color-mix(in oklab, var(--water) 22%, var(--card)); }
+.water { fill: color-mix(in oklab, var(--water) 30%, var(--card)); }
 .ground { fill: var(--ground); }
 .fill { fill: var(--fill); background: var(--fill); }
 .scour { fill: var(--scour); background: var(--scour); }
@@ -22,7 +22,7 @@ polyline.before { stroke: var(--foreground); stroke-dasharray: 5 4; stroke-width
 .swatch.before { border-top: 2px dashed var(--foreground); }
 
 .height, .bank { position: absolute; left: 0.5rem; color: var(--ground-text); font-size: 0.75rem; }
-.height { translate: 0 -50%; }
+.height { left: 0.25rem; padding: 0 0.25rem; border-radius: 3px; background: var(--ground); translate: 0 -50%; }
 .bank { bottom: 0.25rem; font-weight: 600; }
 .bank.right { right: 0.5rem; left: auto; }
 .alert { margin: 0.75rem 0 0; }

@@ -31,6 +31,7 @@
   position: absolute;
   top: 0;
   bottom: 0;
+  container-type: inline-size;
   cursor: pointer;
 }
 
@@ -66,13 +67,23 @@
   translate: -50%;
 }
 
-.bar span { bottom: 100%; color: var(--heavy-text); font-weight: 600; }
+.bar span { bottom: 100%; color: var(--heavy-text); font-size: clamp(0.5625rem, 34cqw, 0.75rem); font-weight: 600; }
 .missing .shares :global(svg) { bottom: 0.75rem; color: var(--muted-foreground); font-size: 1rem; }
 
 .zero, .limit { left: 0; right: 0; }
 .zero { border-top: 1px solid var(--border); }
 .limit { border-top: 1px dashed var(--heavy-text); }
 .limit span { position: absolute; right: 0; bottom: 0; color: var(--heavy-text); }
+
+.invitation {
+  inset: var(--surface) 0 0;
+  display: grid;
+  place-content: center;
+  margin: 0;
+  background: color-mix(in oklab, var(--water) 10%, var(--card));
+  color: var(--muted-foreground);
+  font-size: 0.875rem;
+}
 
 .river > svg { width: 100%; height: 100%; }
 .ground { fill: var(--ground); }
@@ -88,7 +99,7 @@
 }
 
 .depth, .dry, .bank { color: var(--ground-text); }
-.depth { left: 0.5rem; translate: 0 -50%; }
+.depth { left: 0.25rem; padding: 0 0.25rem; border-radius: 3px; background: var(--ground); translate: 0 -50%; }
 .dry { top: var(--surface); translate: -50% -30%; font-style: italic; }
 .bank { bottom: 0.25rem; font-weight: 600; }
 .bank.left { left: 0.5rem; }
@@ -119,7 +130,15 @@
 .swatch.missing { background: var(--hatching); }
 .swatch.heavy { background: var(--heavy); }
 
+/* A label that's wider than its strip would run into the next one. */
+@container (max-width: 1.6rem) {
+  .bar span { display: none; }
+}
+
 @media screen and (max-width: 40rem) {
   .cross-section { --shares-height: 4rem; --river-height: 9rem; }
-  .bar span { display: none; }
+  .meter { width: 3px; height: 3px; }
+  .pin { top: 0.625rem; }
+  .pin button { width: 0.625rem; height: 0.625rem; }
+  .pin :global(svg) { display: none; }
 }

@@ -54,8 +54,19 @@ pub view CrossSection(visit: Visit, gauging: Gauging) {
 }
 
 fn tape_axis(visit: Visit) -> Axis {
-  axis = Axis.around(visit.section.readings.map(reading => F64(reading.tape)), 0.06, 1.0)
+  axis = Axis.around(tapes_to_show(visit.section), 0.06, 1.0)
   if visit.tape_from == :left { axis } else { axis.reversed() }
+}
+
+// Room is left beyond a bank that hasn't been reached, so that the river looks unfinished.
+fn tapes_to_show(section: Section) -> List<F64> {
+  first = section.readings.first() else return [0.0, 10.0]
+  last = section.readings[section.readings.size - 1]
+  room = F64(section.span()) / 2.0
+  [
+    if first.is_edge() { F64(first.tape) } else { max(F64(first.tape) - room, 0.0) },
+    if last.is_edge() { F64(last.tape) } else { F64(last.tape) + room },
+  ]
 }
 
 fn depth_axis(section: Section) -> Axis {
@@ -133,6 +144,9 @@ view Bed(section: Section, across: Axis, down: Axis) {
     if section.readings.get(index + 1) is some(next) and not section.is_wet(index) {
       <span class="dry" style.left="{across.at(F64(reading.tape + next.tape) / 2.0)}%">"dry"</span>
     }
+  }
+  if section.readings.is_empty() {
+    <p class="invitation">"The river takes shape here as you add readings."</p>
   }
   <span class="bank left">"Left bank"</span>
   <span class="bank right">"Right bank"</span>

@@ -8,8 +8,8 @@ pub view DetailsDialog(initial: Details, on.close, on.save) {
   var mistake: Text? = none
 
   live title = match initial.purpose {
-    :new_site => "New site"
-    :new_visit(_) => "New visit"
+    :new_site => Text("New site")
+    :new_visit(_) => "New visit to {initial.site_name}"
     :change(_, _) => "Site and visit"
   }
 
@@ -26,16 +26,7 @@ pub view DetailsDialog(initial: Details, on.close, on.save) {
   <dialog.AlertDialog aria-label={@title} on.close={on.close()}>
     <form on.submit={save()} on.input={@mistake = none}>
       <h2>{@title}</h2>
-      <div class="pair">
-        <label>"Site name" <input maxlength="80" value={edit @details.site_name}/></label>
-        <label>
-          "Marker to marker, m"
-          <input inputmode="decimal" placeholder="Optional" value={edit @details.span}/>
-        </label>
-        <small>
-          "The distance between the banks' markers lines up tapes that start on opposite banks."
-        </small>
-      </div>
+      if initial.purpose is not :new_visit(_) { <SiteFields details={edit @details}/> }
       <div class="pair">
         <label>"Date" <input type="date" value={edit @details.date}/></label>
         <label>
@@ -59,6 +50,19 @@ pub view DetailsDialog(initial: Details, on.close, on.save) {
       </footer>
     </form>
   </dialog.AlertDialog>
+}
+
+view SiteFields(edit details: Details) {
+  <div class="pair">
+    <label>"Site name" <input maxlength="80" value={edit @details.site_name}/></label>
+    <label>
+      "Marker to marker, m"
+      <input inputmode="decimal" placeholder="Optional" value={edit @details.span}/>
+    </label>
+    <small>
+      "The distance between the banks' markers lines up tapes that start on opposite banks."
+    </small>
+  </div>
 }
 
 view Equipment(edit details: Details) {

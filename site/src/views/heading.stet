@@ -32,7 +32,7 @@ view SiteMenu(site: Site, on.new_site) {
       </menus.RadioItem>
     }
     <hr/>
-    <menus.MenuItem on.click={on.new_site()}><Icon name={icons.plus}/>"New site"</menus.MenuItem>
+    <menus.MenuItem on.click={on.new_site()}><Icon name={icons.plus}/>"Add a site"</menus.MenuItem>
   </menus.Menu>
 }
 

@@ -12,7 +12,7 @@ legend { margin-bottom: 0.25rem; padding: 0; color: var(--muted-foreground); fon
 
 /* The fields are large, for cold fingers. */
 input[inputmode] { width: 100%; min-width: 0; height: 2.75rem; font-size: 1.125rem; font-variant-numeric: tabular-nums; }
-.backward { grid-column: 3; align-items: center; height: 2.75rem; }
+.backward { grid-column: 3; align-content: center; align-items: center; height: 2.75rem; }
 
 .speed {
   padding: 0.375rem 0.75rem;

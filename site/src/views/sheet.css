@@ -7,3 +7,9 @@
 [data-field="tape"] { font-weight: 600; }
 
 .totals td { border-top: 2px solid var(--border); font-weight: 600; text-align: end; font-variant-numeric: tabular-nums; }
+
+/* A phone has no room for the turns, the width and the area. */
+@media screen and (max-width: 40rem) {
+  .sheet :global(:is(th, td):is(:nth-child(3), :nth-child(5), :nth-child(6))) { display: none; }
+  .sheet :global(:is(th, td)) { padding-inline: 0.25rem; }
+}

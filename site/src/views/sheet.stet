@@ -8,7 +8,7 @@ import ../rules/lines { line_for, total_line }
 const columns = [
   number_column("tape", "Tape, m"),
   number_column("depth", "Depth, m"),
-  column("counts", "Turns", sortable: false, cell_class: "counts"),
+  column("counts", "Turns", sortable: false),
   number_column("speed", "Speed, m/s"),
   number_column("width", "Width, m"),
   number_column("area", "Area, m²"),

@@ -5,7 +5,7 @@ import ../commands
 import ../notebook
 import ./backup_dialog { BackupDialog }
 
-pub view TopBar(on.new_visit) {
+pub view TopBar(on.new_site, on.new_visit) {
   <header class="top-bar">
     <span class="name">
       <Icon name={icons.waves}/>"River Flow" <span class="wide-only">"Measurement Sheet"</span>
@@ -29,6 +29,9 @@ pub view TopBar(on.new_visit) {
       <Icon name={icons.redo_2}/>
     </button>
     if notebook.open is not none {
+      <button class="ghost wide-only" on.click={on.new_site()}>
+        <Icon name={icons.map_pin}/>"New site"
+      </button>
       <button on.click={on.new_visit()}><Icon name={icons.plus}/>"New visit"</button>
     }
     <MoreMenu/>
