@@ -1,4 +1,5 @@
 import locale
+import site { Config, Offline }
 import widgets/dialog
 import widgets/shortcuts { Command }
 import widgets/toasts
@@ -12,6 +13,9 @@ import ./views/heading { Heading }
 import ./views/screens { Screen, Screens }
 import ./views/storage_notice { StorageNotice }
 import ./views/top_bar { TopBar }
+
+// A riverbank often has no signal, so the page opens without one once it has been visited.
+const config = Config { offline: Offline { files: ["icon.svg"] } }
 
 type Shortcut = undo | redo
 

@@ -1,6 +1,10 @@
+import random
 import test_tabs { css, open_tab, role }
-import ./pages { add_edge, add_vertical, flow_shown, open_section }
-import ./rules/helpers { braided }
+import ./pages { add_edge, add_vertical, flow_shown, open_section, open_site }
+import ./rules/helpers { Point, Small, braided, edge, river_of, section_of, visit_on }
+import ./rules/logbook { Visit }
+import ./rules/meter { Count, Meter }
+import ./rules/section { Reading, Section }
 
 with test_tabs
 
@@ -89,4 +93,48 @@ test "both screens fit a phone" {
     and not tab.overflows_horizontally(css(".sheet"))
   tab.click(css("[role=tab]:last-child"))
   expect not tab.overflows_horizontally(css("html"))
+}
+
+test "the widest, deepest and fastest river that can be entered is added up exactly" {
+  torrent = Reading {
+    tape: 2500,
+    depth: 100,
+    current: :one_point(Count { turns: 9999, seconds: 200 }),
+  }
+
+  visit = visit_on("2026-06-01", section_of([edge(0), torrent, edge(5000)]))
+  tab = open_site([Visit { ..visit, meter: Meter { pitch: 2, offset: 0.5 } }])
+  expect flow_shown(tab) == "25122500.0 m³/s"  // 2500 × 100 × 100.49
+  expect tab.texts(css(".suggestions button")) == ["1250.00 m", "3750.00 m"]
+}
+
+test "any river can be drawn and compared with any other" {
+  set_time_limit(2m)
+  seed = each(0..8)
+  var generator = random.new(seed)
+  visits = ["2026-01-01", "2026-02-01"].map(date => visit_on(date, random_river(edit generator)))
+  tab = open_site(visits)
+  expect tab.count(css("[data-field=tape]")) == visits[1].section.readings.size
+  tab.click(css("[role=tab]:last-child"))
+  expect tab.count(css(".finding")) == 1 and not tab.screen().contains("NaN")
+}
+
+// A finished section with eddies, still water, islands and walls.
+fn random_river(edit generator: random.Rng) -> Section {
+  var points = List<(Small, Point)>()
+  for _ in 0..=generator.below(3) {
+    (depth, speed) = (generator.below(40) + 1, i8(generator.below(5) - 2))
+    points.push(
+      (generator.below(40), if generator.below(2) == 0 { :dry } else { :wall(depth, speed) })
+    )
+    points.push((generator.below(40), :open(depth, speed)))
+    points.push((generator.below(40), :dry))
+  }
+
+  river_of(points)
+}
+
+test "clicking and typing at random breaks nothing" {
+  set_time_limit(2m)
+  open_tab("/").run_random_steps(150)
 }

@@ -5,7 +5,6 @@ import ../preferences
 import ../rules/advice { Doubt, Omission, ShareLimit, fastest_likely, min_seconds }
 import ../rules/gauging { Gauging }
 import ../rules/section { Section }
-import ../rules/units { Tape }
 
 pub view NextSteps(section: Section, gauging: Gauging) {
   <section class="card next-steps" aria-label="What next">
