@@ -67,6 +67,23 @@ pub fn suggestions(
   found
 }
 
+// This says the same from the technician's side, without the helpers that the code uses. A strip
+// that's over the limit is never passed over while there are 10 cm of water beside it.
+pub proof fn no_heavy_strip_is_passed_over(
+  section: Section,
+  meter: Meter,
+  total: Flow,
+  limit: ShareLimit,
+  index: Int,
+  gap: Int,
+) {
+  require 0 <= index < section.readings.size, gap == index - 1 or gap == index
+  require section.water_in(gap) >= 0.1
+  require strip_at(section, index, meter).flow() is some(flow)
+    and flow.units.abs() * 100 > total.units.abs() * limit
+  claim any found in suggestions(section, meter, total, limit) { found.gap == gap }
+}
+
 // Something that keeps the total from being worked out.
 pub type Omission = open_bank(Tape) | stranded_edge(Tape) | missing_speed(Tape)
 

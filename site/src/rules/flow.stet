@@ -40,9 +40,19 @@ pub fn flow_so_far(strips: [Strip]) -> Flow {
   Flow.units(strips.sum(known_units))
 }
 
-fn known_units(strip: Strip) -> Int { strip.flow()?.units else 0 }
+fn known_units(strip: Strip) -> Int {
+  claim if strip.speed is some(speed) {
+    result == (strip.to - strip.from).units * strip.reading.depth.units * speed.units
+  } else {
+    result == 0
+  }
+
+  strip.flow()?.units else 0
+}
 
 pub fn downstream_flow(strips: [Strip]) -> Flow {
+  claim result >= 0
+
   Flow.units(strips.sum(strip => max(known_units(strip), 0)))
 }
 

@@ -1,7 +1,7 @@
 // Everything that's saved: the sites, and the visits to each.
 import json { Json }
 import time
-import ./flow { total_flow }
+import ./flow { either_bank_gives_the_same_flow, total_flow }
 import ./meter { Meter }
 import ./section { Section }
 import ./units { Flow, Level, Tape }
@@ -35,10 +35,13 @@ pub data PastMarker { tape: Tape }
 
 // Renumbers the readings from the other bank's marker.
 pub fn Visit.turn_tape_around(edit self, span: Tape) {
+  claim @flow() == old @flow()
+
   if @section.readings.last() is some(last) and last.tape > span {
     fail PastMarker { tape: last.tape }
   }
 
+  proof either_bank_gives_the_same_flow(@section, @meter, span)
   @section = @section.from_opposite_bank(span)
   @tape_from = @tape_from.opposite()
 }

@@ -57,6 +57,11 @@ pub fn Meter.speed_of(self, count: Count) -> WaterSpeed {
 // The mean speed in a vertical, or none if any count that it needs is missing.
 pub fn Meter.mean_speed(self, current: Current) -> WaterSpeed? {
   claim (result is none) == (current is :unmeasured | :two_point(none, _) | :two_point(_, none))
+  claim if current is :one_point(count) { result == @speed_of(count) }
+  claim if current is :estimated(speed) { result == speed }
+  claim if current is :two_point(some(upper), some(lower)) and result is some(mean) {
+    (2 * mean.units - @speed_of(upper).units - @speed_of(lower).units).abs() <= 1
+  }
 
   match current {
     :unmeasured => none

@@ -18,6 +18,8 @@ pub fn Strip.flow(self) -> Flow? {
     result is some(flow) and flow.units == (@to - @from).units * @reading.depth.units * speed.units
   }
 
+  claim if @speed is none { result is none or result == 0 }
+
   if @area() == 0 { return 0 }
   Flow.units(@area().units * (try @speed).units)
 }
@@ -27,6 +29,8 @@ fn half(length: Meters) -> FineMeters { FineMeters.units(length.units * 5) }
 
 pub fn strip_at(section: Section, index: Int, meter: Meter) -> Strip {
   require 0 <= index < section.readings.size
+  claim result.reading == section.readings[index]
+  claim result.speed == meter.mean_speed(section.readings[index].current)
 
   reading = section.readings[index]
   Strip {
