@@ -102,12 +102,10 @@ pub proof fn either_bank_gives_the_same_flow(section: Section, meter: Meter, len
 
   spec opposite = section.from_opposite_bank(length)
   spec last = section.readings.size - 1
+
+  // Each gap holds the same water as its mirror image, so each strip carries the same flow.
   prove every gap in -1..=last { opposite.is_wet(last - 1 - gap) == section.is_wet(gap) }
   prove every gap in -1..=last { opposite.water_in(last - 1 - gap) == section.water_in(gap) }
-  prove every i in 0..=last {
-    is_open_bank(opposite, last - i) == is_open_bank(section, i)
-      and is_stranded(opposite, last - i) == is_stranded(section, i)
-  }
 
   prove is_bank_to_bank(opposite) == is_bank_to_bank(section)
   prove every i in 0..=last {

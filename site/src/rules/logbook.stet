@@ -36,6 +36,9 @@ pub data PastMarker { tape: Tape }
 // Renumbers the readings from the other bank's marker.
 pub fn Visit.turn_tape_around(edit self, span: Tape) {
   claim @flow() == old @flow()
+  claim if succeeds {
+    @tape_from != old @tape_from and @section == (old @section).from_opposite_bank(span)
+  }
 
   if @section.readings.last() is some(last) and last.tape > span {
     fail PastMarker { tape: last.tape }

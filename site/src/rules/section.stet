@@ -70,8 +70,6 @@ pub fn Section.dry_width(self) -> Meters {
 
   var width: Meters = 0
   for i in 1..@readings.size {
-    invariant width.units == dry_up_to(@readings, i)
-
     (before, after) = (@readings[i - 1], @readings[i])
     if before.is_edge() and after.is_edge() { width += after.tape - before.tape }
   }

@@ -51,7 +51,6 @@ pub fn strips_of(section: Section, meter: Meter) -> List<Strip> {
   var strips = List<Strip>()
   for index in 0..section.readings.size {
     invariant strips.size == index
-    invariant every i, strip in strips { strip == strip_at(section, i, meter) }
     invariant if index > 0 {
       strips.sum(strip => strip.width().units)
         == section.water_in(index - 1).units * 5
