@@ -1,6 +1,7 @@
 import test_tabs { BrowserTab, css }
 import ../pages { open_section, open_site }
 import ../rules/helpers { edge, section_of, vertical, visit_on }
+import ../rules/meter { Count }
 
 with test_tabs
 
@@ -59,4 +60,33 @@ test "a strip with no speed is hatched, and has no bar" {
   tab = open_section(section)
   expect tab.attribute(css(".strip.missing"), "data-tip") == "At 3.00 m: 1.00 m deep, no speed"
   expect tab.count(css(".bar")) == 3 and tab.count(css(".limit")) == 0
+}
+
+test "the pins and the tape's numbers are at their distances" {
+  tab = open_section(river())
+  expect ends(tab, ".pin") == ["1.0-1.0", "3.0-3.0", "5.0-5.0", "8.5-8.5", "9.5-9.5"]
+  starts = ends(tab, ".tape span").map(both => Text(both.cut('-').0))
+  expect starts == tab.texts(css(".tape span")).map(label => "{label}.0") and starts.size == 11
+}
+
+test "the meter is drawn at the depths where it was held" {
+  count = Count { turns: 40, seconds: 40 }
+  tab = open_section(section_of([
+    edge(0),
+    Reading { tape: 2, depth: 0.5, current: :one_point(count) },
+    Reading { tape: 4, depth: 1, current: :two_point(count, count) },
+    edge(10),
+  ]))
+  water = tab.bounding_boxes(css(".water"))[0]
+  depths = tab.bounding_boxes(css(".meter"))
+    .map(dot => (dot.y + dot.height / 2.0 - water.y) / water.height * 1.15)
+  expect depths.map(depth => depth.to_fixed(2)) == ["0.30", "0.20", "0.80"]
+}
+
+test "the fastest water has the strongest color" {
+  tab = open_section(river())
+  expect (tab.attribute(css(".strip:nth-of-type(2) .water"), "style") else "").contains(
+    "--pace: 1;"
+  )
+  expect (tab.attribute(css(".backward .water"), "style") else "").contains("--pace: 0.67;")
 }

@@ -99,3 +99,14 @@ test "each visit is plotted at its flow and level, and the curve goes through th
   expect tab.attribute(css(".dot.now"), "aria-label") == "Mar 1, 2026: 8.000 m³/s at 1.000 m"
   expect (tab.attribute(css(".chart polyline"), "points") else "").contains(" 77.778,63.889 ")
 }
+
+test "the left bank stays on the left when the tape's zero is on the right" {
+  tab = open_comparison(three_visits())
+  tab.click("Edit details")
+  tab.type("Tape's zero is on the", "Right bank")
+  tab.click("Save details")
+  expect tab.is_visible("Tape from the right bank")
+  expect (tab.attribute(css("polyline.after"), "points") else "").contains(
+    "94.643,46.449 50,67.756 5.357,89.063"
+  )
+}

@@ -63,6 +63,8 @@ test "a depth can be sounded first, and its two counts added later" {
   tab.click("Edit the reading at 3.00 m")
   tab.click("Two points")
   type_vertical(tab, "3", "0.8", "60")
+  expect tab.texts(css("legend"))
+    == ["Meter at 0.2 of the depth, 0.16 m down", "Meter at 0.8 of the depth, 0.64 m down"]
   tab.type("Turns at the lower point", "20")
   tab.type("Seconds at the lower point", "50")
   tab.click("Backward at the lower point")
