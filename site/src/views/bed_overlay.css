@@ -22,7 +22,15 @@ polyline.before { stroke: var(--foreground); stroke-dasharray: 5 4; stroke-width
 .swatch.before { border-top: 2px dashed var(--foreground); }
 
 .height, .bank { position: absolute; left: 0.5rem; color: var(--ground-text); font-size: 0.75rem; }
-.height { left: 0.25rem; padding: 0 0.25rem; border-radius: 3px; background: var(--ground); translate: 0 -50%; }
+
+.height {
+  left: 0.25rem;
+  padding: 0 0.25rem;
+  border-radius: 3px;
+  background: var(--ground);
+  translate: 0 -50%;
+}
+
 .bank { bottom: 0.25rem; font-weight: 600; }
 .bank.right { right: 0.5rem; left: auto; }
 .alert { margin: 0.75rem 0 0; }

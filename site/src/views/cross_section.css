@@ -46,7 +46,10 @@
   background: color-mix(in oklab, var(--tint) calc(22% + var(--pace) * 78%), var(--card));
 }
 
-.backward .water { background: color-mix(in oklab, var(--tint) calc(45% + var(--pace) * 55%), var(--card)); }
+.backward .water {
+  background: color-mix(in oklab, var(--tint) calc(45% + var(--pace) * 55%), var(--card));
+}
+
 .missing .water { background: var(--hatching); }
 
 .bar {
@@ -67,7 +70,13 @@
   translate: -50%;
 }
 
-.bar span { bottom: 100%; color: var(--heavy-text); font-size: clamp(0.5625rem, 34cqw, 0.75rem); font-weight: 600; }
+.bar span {
+  bottom: 100%;
+  color: var(--heavy-text);
+  font-size: clamp(0.5625rem, 34cqw, 0.75rem);
+  font-weight: 600;
+}
+
 .missing .shares :global(svg) { bottom: 0.75rem; color: var(--muted-foreground); font-size: 1rem; }
 
 .zero, .limit { left: 0; right: 0; }
@@ -87,7 +96,14 @@
 
 .river > svg { width: 100%; height: 100%; }
 .ground { fill: var(--ground); }
-.bed { fill: none; stroke: var(--bed); stroke-width: 2; stroke-linejoin: round; vector-effect: non-scaling-stroke; }
+
+.bed {
+  fill: none;
+  stroke: var(--bed);
+  stroke-width: 2;
+  stroke-linejoin: round;
+  vector-effect: non-scaling-stroke;
+}
 
 .meter {
   width: 5px;
@@ -99,13 +115,26 @@
 }
 
 .depth, .dry, .bank { color: var(--ground-text); }
-.depth { left: 0.25rem; padding: 0 0.25rem; border-radius: 3px; background: var(--ground); translate: 0 -50%; }
+
+.depth {
+  left: 0.25rem;
+  padding: 0 0.25rem;
+  border-radius: 3px;
+  background: var(--ground);
+  translate: 0 -50%;
+}
+
 .dry { top: var(--surface); translate: -50% -30%; font-style: italic; }
 .bank { bottom: 0.25rem; font-weight: 600; }
 .bank.left { left: 0.5rem; }
 .bank.right { right: 0.5rem; }
 
-.pin { top: 1rem; height: calc(var(--surface) + 1rem); border-left: 2px solid var(--heavy); translate: -1px; }
+.pin {
+  top: 1rem;
+  height: calc(var(--surface) + 1rem);
+  border-left: 2px solid var(--heavy);
+  translate: -1px;
+}
 
 .pin button {
   position: absolute;
@@ -125,7 +154,11 @@
 
 .pin button:hover { scale: 1.15; }
 
-.swatch.speeds { width: 2rem; background: linear-gradient(90deg, color-mix(in oklab, var(--water) 22%, var(--card)), var(--water)); }
+.swatch.speeds {
+  width: 2rem;
+  background: linear-gradient(90deg, color-mix(in oklab, var(--water) 22%, var(--card)), var(--water));
+}
+
 .swatch.backward { background: var(--eddy); }
 .swatch.missing { background: var(--hatching); }
 .swatch.heavy { background: var(--heavy); }

@@ -1,3 +1,11 @@
 .finding { display: grid; gap: 0.375rem; }
-h2 { margin: 0; color: var(--primary-text); font-size: 1.625rem; letter-spacing: -0.01em; line-height: 1.2; }
+
+h2 {
+  margin: 0;
+  color: var(--primary-text);
+  font-size: 1.625rem;
+  letter-spacing: -0.01em;
+  line-height: 1.2;
+}
+
 p { max-width: 46rem; margin: 0; }

@@ -25,7 +25,14 @@ figure {
 .flow-tick { top: calc(100% + 0.25rem); translate: -50%; }
 
 svg { width: 100%; height: 100%; }
-polyline { fill: none; stroke: var(--foreground); stroke-dasharray: 5 4; stroke-width: 1.5; vector-effect: non-scaling-stroke; }
+
+polyline {
+  fill: none;
+  stroke: var(--foreground);
+  stroke-dasharray: 5 4;
+  stroke-width: 1.5;
+  vector-effect: non-scaling-stroke;
+}
 
 .dot { width: 0.75rem; height: 0.75rem; box-shadow: 0 0 0 1.5px var(--card); translate: -50% -50%; }
 .dot, .swatch:not(.similar) { border-radius: 50%; }

@@ -8,10 +8,24 @@ p { margin: 0; font-size: 0.875rem; }
 
 .fields { display: grid; grid-template-columns: 1fr 1fr; gap: 0 0.625rem; align-items: end; }
 .count { grid-template-columns: 1fr 1fr auto; min-width: 0; margin: 0; padding: 0; border: 0; }
-legend { margin-bottom: 0.25rem; padding: 0; color: var(--muted-foreground); font-size: 0.8125rem; font-weight: 400; }
+
+legend {
+  margin-bottom: 0.25rem;
+  padding: 0;
+  color: var(--muted-foreground);
+  font-size: 0.8125rem;
+  font-weight: 400;
+}
 
 /* The fields are large, for cold fingers. */
-input[inputmode] { width: 100%; min-width: 0; height: 2.75rem; font-size: 1.125rem; font-variant-numeric: tabular-nums; }
+input[inputmode] {
+  width: 100%;
+  min-width: 0;
+  height: 2.75rem;
+  font-size: 1.125rem;
+  font-variant-numeric: tabular-nums;
+}
+
 .backward { grid-column: 3; align-content: center; align-items: center; height: 2.75rem; }
 
 .speed {

@@ -7,7 +7,17 @@
   background: var(--card);
 }
 
-.name { display: flex; flex: 1; gap: 0.3em; align-items: center; min-width: 0; overflow: hidden; font-weight: 600; white-space: nowrap; }
+.name {
+  display: flex;
+  flex: 1;
+  gap: 0.3em;
+  align-items: center;
+  min-width: 0;
+  overflow: hidden;
+  font-weight: 600;
+  white-space: nowrap;
+}
+
 .name :global(svg) { flex: none; margin-right: 0.25rem; color: var(--water); font-size: 1.25rem; }
 
 @media print {
