@@ -28,8 +28,25 @@ pub fn has_unsaved_work(draft: Draft) -> Bool {
   )
 }
 
+// It corrects no reading, and has no depth, turns, estimate or Backward tick.
+pub spec fn holds_no_measurement(draft: Draft) -> Bool {
+  draft.original is none
+    and draft.kind == :vertical
+    and not draft.is_backward
+    and not draft.is_lower_backward
+    and every field: Field {
+      field is :tape | :seconds | :lower_seconds or draft.text(field) == ""
+    }
+}
+
 // A fresh draft that keeps the method and the seconds, but nothing that was measured.
 pub fn fresh_after(draft: Draft, tape: Tape?) -> Draft {
+  claim holds_no_measurement(result)
+  claim result.text(:tape) == if tape is some(known) { "{known}" } else { "" }
+  claim result.text(:seconds) == draft.text(:seconds)
+  claim result.text(:lower_seconds) == draft.text(:lower_seconds)
+  claim result.method == if draft.method == :two_point { :two_point } else { :one_point }
+
   var fresh = Draft { method: if draft.method == :estimate { :one_point } else { draft.method } }
   for field in [Field.seconds, :lower_seconds] { fresh.texts[field] = draft.text(field) }
   if tape is some(known) { fresh.texts[:tape] = "{known}" }
@@ -38,6 +55,11 @@ pub fn fresh_after(draft: Draft, tape: Tape?) -> Draft {
 
 // The draft to go on with, once this one has been saved in the section.
 pub fn draft_after(saved: Draft, section: Section) -> Draft {
+  claim holds_no_measurement(result)
+
+  // Saving it as it stands can't give the next vertical a speed.
+  claim result.current() == :unmeasured
+
   added = saved.to_reading() catch _ { panic("a draft that was saved is valid") }
   fresh_after(saved, if saved.original is none { likely_next_tape(section, added) } else { none })
 }

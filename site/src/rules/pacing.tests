@@ -1,4 +1,5 @@
 import ./helpers { edge, section_of, vertical }
+import ./meter { Count }
 
 fn guess(tapes: [Tape], added: Tape) -> Tape? {
   likely_next_tape(section_of(tapes.map(tape => vertical(tape, 1, 1))), vertical(added, 1, 1))
@@ -14,4 +15,12 @@ test "there's no guess after uneven steps, in mid-river, past zero or at the far
   expect guess([1, 1.5, 2], 1.5) is none
   expect guess([0.2, 1.2, 2.2], 0.2) is none
   expect likely_next_tape(section_of([edge(0), vertical(1, 1, 1), edge(2)]), edge(2)) is none
+}
+
+test "only the method and the seconds pass to the next vertical" {
+  eddy = Count { turns: 20, seconds: 50, is_backward: true }
+  saved = Reading { tape: 2, depth: 1, is_wall: true, current: :two_point(eddy, eddy) }
+  next = draft_after(Draft.of(saved), section_of([saved]))
+  expect Field.all.map(field => next.text(field)) == ["", "", "", "50", "", "50", ""]
+  expect Draft { ..next, texts: Map() } == Draft { method: :two_point }
 }
