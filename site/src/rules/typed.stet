@@ -1,20 +1,32 @@
 // Reads numbers as they're typed on a riverbank, with either a point or a comma.
+import decimal
 
 pub type Misread = blank | not_a_number | too_precise(places: Int)
 
 pub fn read_number<D: Decimal>(typed: Str) -> D fails Misread {
+  // A number that the page wrote in a field reads back as it was.
+  claim every units: Int {
+    if typed == fixed_point_text(units, D.places) { succeeds and result.units == units }
+  }
+
+  proof written_number_is_plain(typed, D.places)
   text = typed.trim().replace(",", ".")
   if text.is_empty() { fail Misread.blank }
-  (whole, decimals) = text.cut('.')
-  fraction = decimals else ""
-  digits = whole.strip_prefix("-") else whole
-  if "{digits}{fraction}".parse_digits(10) is none { fail Misread.not_a_number }
+  if not is_plain(text) { fail Misread.not_a_number }
+  if decimal.read_entered(text, D.places) is some(units) { return D.units(units) }
 
   // This also keeps "1,200" from being taken for 1.2 where it can only mean 1200.
-  if fraction.size > D.places { fail Misread.too_precise(D.places) }
+  fraction = decimal.split(text)?.fraction else ""
+  fail if fraction.size > D.places { Misread.too_precise(D.places) } else { Misread.not_a_number }
+}
 
-  units = "{whole}{fraction}{"0".repeat(D.places - fraction.size)}".to_int()
-  D.units(units else fail Misread.not_a_number)
+// It has no plus sign or exponent, which could only be a slip of the finger.
+fn is_plain(text: [u8]) -> Bool { text.all(c => c is '0'..='9' | '.' | '-') }
+
+pub proof fn written_number_is_plain(text: Str, places: Int) {
+  claim every units: Int {
+    if text == fixed_point_text(units, places) { is_plain(text) and not text.is_blank() }
+  }
 }
 
 pub fn Misread.explain(self, name: Str) -> Text {
