@@ -1,8 +1,8 @@
 // A reading as it's being typed, and how that text becomes a Reading.
 import json { Json }
-import ./meter { Count, Current, Estimate, Seconds, Tenths, Turns, max_turns_a_second }
+import ./meter { Count, Current, Estimate, Meter, Seconds, Tenths, Turns, max_turns_a_second }
 import ./section { Reading, Section }
-import ./typed { read_number }
+import ./typed { read_number, written_number_is_plain }
 import ./units { Depth, Meters, Speed, Tape }
 
 pub table Kind | label: Str {
@@ -45,7 +45,29 @@ pub data Problem { field: Field, message: Text }
 
 pub fn Draft.text(self, field: Field) -> Text { @texts.get(field) else "" }
 
+// What a field says, if it's a number.
+spec fn Draft.says<D: Decimal>(self, field: Field) -> D? {
+  if read_number<D>(@text(field)) returns number { number } else { none }
+}
+
+// There's a count just when turns were typed, and it has those turns, its seconds and its tick.
+spec fn Draft.describes(self, count: Count?, turns: Field, seconds: Field, tick: Bool) -> Bool {
+  known = count else return @text(turns).is_blank()
+  not @text(turns).is_blank()
+    and @says<Whole>(turns)?.units == known.turns
+    and @says<Tenths>(seconds) == known.seconds
+    and known.is_backward == tick
+}
+
 pub fn Draft.to_reading(self) -> Reading fails Problem {
+  claim if succeeds { @says<Meters>(:tape) == result.tape and is_enterable(result) }
+  claim if succeeds and @kind == :edge { result.depth == 0 }
+  claim if succeeds and @kind != :edge {
+    @says<Meters>(:depth) == result.depth
+      and result.current == @current()
+      and result.is_edge() == (@kind == :wall or result.depth == 0)
+  }
+
   tape = Tape.of(@number<Meters>(:tape)) else fail out_of_range(:tape, "0 to 5000 m")
   if @kind == :edge { return Reading { tape, depth: 0 } }
 
@@ -58,7 +80,32 @@ pub fn Draft.to_reading(self) -> Reading fails Problem {
   Reading { tape, depth, is_wall: @kind == :wall and depth > 0, current }
 }
 
+// Only a file that was written by hand can hold any other reading.
+pub spec fn is_enterable(reading: Reading) -> Bool {
+  reading.current != :two_point(none, none)
+    and (reading.depth > 0 or (reading.current == :unmeasured and not reading.is_wall))
+}
+
 pub fn Draft.current(self) -> Current fails Problem {
+  claim if succeeds {
+    match result {
+      :unmeasured => match @method {
+        :one_point => @text(:turns).is_blank()
+        :two_point => @text(:turns).is_blank() and @text(:lower_turns).is_blank()
+        :estimate => @text(:estimate).is_blank()
+      }
+      :one_point(count) =>
+        @method == :one_point and @describes(count, :turns, :seconds, @is_backward)
+      :two_point(upper, lower) => @method == :two_point
+        and @describes(upper, :turns, :seconds, @is_backward)
+        and @describes(lower, :lower_turns, :lower_seconds, @is_lower_backward)
+      :estimated(speed) => @method == :estimate
+        and @says<Speed>(:estimate) is some(typed)
+        and speed.abs() == typed.abs()
+        and (speed < 0) == (typed < 0 or (@is_backward and typed != 0))
+    }
+  }
+
   match @method {
     :one_point =>
       @count(:turns, :seconds, @is_backward).map(it => Current.one_point(it)) else :unmeasured
@@ -74,6 +121,11 @@ pub fn Draft.current(self) -> Current fails Problem {
 // The seconds stay from one vertical to the next, so it's blank turns that mean there's no count.
 fn Draft.count(self, turns_field: Field, seconds_field: Field, is_backward: Bool) -> Count?
     fails Problem {
+  claim if succeeds { @describes(result, turns_field, seconds_field, is_backward) }
+  claim every count: Count? {
+    if @describes(count, turns_field, seconds_field, is_backward) { succeeds and result == count }
+  }
+
   if @text(turns_field).is_blank() { return none }
   turns =
     Turns.of(@number<Whole>(turns_field).units) else fail out_of_range(turns_field, "0 to 9999")
@@ -107,6 +159,9 @@ fn out_of_range(field: Field, range: Str) -> Problem {
 
 // A draft for correcting a reading.
 pub fn Draft.of(reading: Reading) -> Draft {
+  claim result.original == reading
+  claim if is_enterable(reading) { result.to_reading() == reading }
+
   kind: Kind = if reading.depth == 0 { :edge } else if reading.is_wall { :wall } else { :vertical }
   var draft = Draft { original: reading, kind }
   draft.texts[:tape] = "{reading.tape}"
@@ -123,14 +178,30 @@ pub fn Draft.of(reading: Reading) -> Draft {
     :estimated(speed) => {
       (draft.method, draft.is_backward) = (:estimate, speed < 0)
       draft.texts[:estimate] = "{speed.abs()}"
+      proof written_number_is_plain(draft.text(:estimate), 3)
     }
   }
 
+  prove draft.says<Meters>(:tape) == reading.tape
+  prove kind == :edge or draft.says<Meters>(:depth) == reading.depth
+  prove match reading.current {
+    :unmeasured => draft.describes(none, :turns, :seconds, draft.is_backward)
+    :one_point(count) => draft.describes(count, :turns, :seconds, draft.is_backward)
+    :two_point(upper, lower) => draft.describes(upper, :turns, :seconds, draft.is_backward)
+      and draft.describes(lower, :lower_turns, :lower_seconds, draft.is_lower_backward)
+    :estimated(speed) =>
+      draft.says<Speed>(:estimate) == speed.abs() and not draft.text(:estimate).is_blank()
+  }
+
+  prove if is_enterable(reading) { draft.current() == reading.current }
   draft
 }
 
 // Writes a count in two fields, and returns whether it's backward.
 fn Draft.fill(edit self, turns_field: Field, seconds_field: Field, count: Count?) -> Bool {
+  require turns_field != seconds_field
+  claim if count is not none { @describes(count, turns_field, seconds_field, result) }
+
   known = count else return false
   @texts[turns_field] = "{known.turns}"
   @texts[seconds_field] = known.seconds_text()
@@ -143,6 +214,28 @@ pub fn Draft.save_in(self, edit section: Section) -> Reading fails Problem {
 
   // No reading is lost, apart from the one that's being corrected.
   claim every kept in old section.readings { kept == @original or section.readings.has(kept) }
+
+  // What's saved is what was typed, and it leaves no copy of the old one behind.
+  claim if succeeds { result == @to_reading() }
+  claim if succeeds {
+    every now in section.readings {
+      now == result or (now != @original and (old section.readings).has(now))
+    }
+  }
+
+  // A valid reading is only refused if its place is taken, or what it corrects has gone.
+  claim if @to_reading() returns typed {
+    succeeds
+      == ((@original is none or any kept in old section.readings { kept == @original })
+        and every other in old section.readings { other.tape != typed.tape or other == @original })
+  }
+
+  // Opening a reading and saving it untouched is accepted, and leaves the whole sheet as it was.
+  claim every opened in old section.readings {
+    if is_enterable(opened) and identical(self, Draft.of(opened)) {
+      succeeds and section == old section
+    }
+  }
 
   reading = @to_reading()
   if @original is some(corrected) and not section.readings.has(corrected) {
@@ -159,4 +252,23 @@ pub fn Draft.save_in(self, edit section: Section) -> Reading fails Problem {
   if @original is some(corrected) { section.remove(corrected.tape) }
   section.add(reading)
   reading
+}
+
+// A speed that nobody typed never counts as zero, or as any other.
+pub proof fn blanks_give_no_speed(draft: Draft, meter: Meter) {
+  require match draft.method {
+    :one_point => draft.text(:turns).is_blank()
+    :two_point => draft.text(:turns).is_blank() or draft.text(:lower_turns).is_blank()
+    :estimate => draft.text(:estimate).is_blank()
+  }
+
+  claim if draft.to_reading() returns reading { meter.mean_speed(reading.current) is none }
+}
+
+// Water that's ticked as backward at every point never adds to the flow.
+pub proof fn ticks_give_no_forward_speed(draft: Draft, meter: Meter) {
+  require draft.is_backward, draft.method != :two_point or draft.is_lower_backward
+  claim if draft.to_reading() returns reading and meter.mean_speed(reading.current) is some(speed) {
+    speed <= 0
+  }
 }

@@ -1,4 +1,4 @@
-import ./helpers { braided, vertical }
+import ./helpers { braided, edge, vertical }
 
 fn typed(texts: [(Field, Text)], method: Method = :one_point) -> Draft {
   Draft {
@@ -35,6 +35,25 @@ test "a mistake is explained, and names its field" {
     == "depth: There's no speed where the depth is 0."
 }
 
+test "a number is accepted up to its limit, and refused just past it" {
+  (field, last, past): (Field, Text, Text) = each(
+    (:tape, "5000", "5000.01"),
+    (:tape, "0", "-0.01"),
+    (:depth, "100", "100.01"),
+    (:turns, "9999", "10000"),
+    (:turns, "0", "-1"),
+    (:seconds, "999", "999.1"),
+    (:seconds, "1", "0.9"),
+    (:estimate, "10", "10.001"),
+    (:estimate, "-10", "-10.001"),
+  )
+  method: Method = if field == :estimate { :estimate } else { :one_point }
+  var draft = typed([(:turns, "50"), (:seconds, "200"), (field, last)], method: method)
+  expect problem_in(draft) == "none"
+  draft.texts[field] = past
+  expect problem_in(draft).starts_with("{field.name}: The {field.noun} must be from")
+}
+
 test "a minus sign and a tick don't make an estimate forward" {
   draft = typed([(:estimate, "-0.2")], method: :estimate)
   expect draft.current() == :estimated(-0.2)
@@ -44,6 +63,12 @@ test "a minus sign and a tick don't make an estimate forward" {
 test "opening a reading and saving it changes nothing" (reading: Reading) {
   if reading.depth == 0 or reading.current == :two_point(none, none) { return }
   expect Draft.of(reading).to_reading() == reading
+}
+
+test "an edge opens as an edge, and ignores what was typed in the fields that it hides" {
+  expect Draft.of(edge(3)).kind == :edge
+  hidden = typed([(:turns, "20"), (:seconds, "oops")])
+  expect Draft { ..hidden, kind: :edge }.to_reading() == edge(3)
 }
 
 test "a correction can move a reading, but not onto another" {

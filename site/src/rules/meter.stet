@@ -1,5 +1,6 @@
 // Turns what a current meter counted into the speed of the water.
 import json { Json }
+import ./typed { read_number, written_number_is_plain }
 import ./units { Speed, WaterSpeed }
 
 pub type Coefficient = Decimal(4)
@@ -24,7 +25,15 @@ pub const max_turns_a_second = 50
 pub data Count is Json { turns: Turns, seconds: Seconds, is_backward: Bool = false }
   where turns * 10 <= max_turns_a_second * seconds.units, "is faster than a meter can turn"
 
-pub fn Count.seconds_text(self) -> Text { "{@seconds}".replace(".0", "") }
+pub fn Count.seconds_text(self) -> Text {
+  claim read_number<Tenths>(result) == @seconds
+  claim not result.is_blank()
+
+  text = if @seconds.units % 10 == 0 { "{@seconds.units / 10}" } else { "{@seconds}" }
+  proof written_number_is_plain(text, 0)
+  proof written_number_is_plain(text, 1)
+  text
+}
 
 // What's known of the current in one vertical.
 pub type Current =

@@ -9,10 +9,22 @@ pub fn read_number<D: Decimal>(typed: Str) -> D fails Misread {
     if typed == fixed_point_text(units, D.places) { succeeds and result.units == units }
   }
 
+  claim every whole: i32 {
+    if typed == signed_decimal(whole) { succeeds and result.units == whole * pow10(D.places) }
+  }
+
   proof written_number_is_plain(typed, D.places)
+  proof written_number_is_plain(typed, 0)
   text = typed.trim().replace(",", ".")
+  prove if is_plain(typed) { text == typed }
   if text.is_empty() { fail Misread.blank }
   if not is_plain(text) { fail Misread.not_a_number }
+  if text.to_int() is some(whole) {
+    scale = 10.pow(D.places)
+    prove not text.has('.') and scale == pow10(D.places) and scale <= 10_000
+    return D.units(whole.checked_mul(scale) else fail Misread.not_a_number)
+  }
+
   if decimal.read_entered(text, D.places) is some(units) { return D.units(units) }
 
   // This also keeps "1,200" from being taken for 1.2 where it can only mean 1200.
@@ -25,7 +37,9 @@ fn is_plain(text: [u8]) -> Bool { text.all(c => c is '0'..='9' | '.' | '-') }
 
 pub proof fn written_number_is_plain(text: Str, places: Int) {
   claim every units: Int {
-    if text == fixed_point_text(units, places) { is_plain(text) and not text.is_blank() }
+    if text == fixed_point_text(units, places) {
+      is_plain(text) and not text.is_blank() and text.has('.') == (places > 0)
+    }
   }
 }
 
