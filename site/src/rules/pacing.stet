@@ -1,5 +1,5 @@
 // Saves keystrokes for someone with one free hand, by guessing what they'll type next.
-import ./draft { Draft, Field }
+import ./draft { Draft, Field, is_enterable }
 import ./section { Reading, Section }
 import ./units { Tape }
 
@@ -22,10 +22,19 @@ pub fn next_blank(draft: Draft, after: Field?) -> Field? {
 
 // Whether it holds something that was measured, and that would be lost with it.
 pub fn has_unsaved_work(draft: Draft) -> Bool {
-  untouched = draft.original.map(reading => Draft.of(reading)) else Draft {}
-  [Field.depth, :turns, :lower_turns, :estimate].any(
-    field => draft.text(field) != untouched.text(field)
-  )
+  // Any correction that would change the sheet counts, even if it's only a tick or the seconds.
+  claim if draft.original is some(opened) and is_enterable(opened) and not result {
+    draft.to_reading() == opened
+  }
+
+  if draft.original is some(opened) { return not looks_same(draft, Draft.of(opened)) }
+  [Field.depth, :turns, :lower_turns, :estimate].any(field => draft.text(field) != "")
+}
+
+fn looks_same(one: Draft, other: Draft) -> Bool {
+  (one.kind, one.method) == (other.kind, other.method)
+    and (one.is_backward, one.is_lower_backward) == (other.is_backward, other.is_lower_backward)
+    and Field.all.all(field => one.text(field) == other.text(field))
 }
 
 // It corrects no reading, and has no depth, turns, estimate or Backward tick.

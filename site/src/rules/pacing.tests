@@ -24,3 +24,10 @@ test "only the method and the seconds pass to the next vertical" {
   expect Field.all.map(field => next.text(field)) == ["", "", "", "50", "", "50", ""]
   expect Draft { ..next, texts: Map() } == Draft { method: :two_point }
 }
+
+test "a new reading is worth keeping once it has a depth, turns or an estimate" {
+  worth =
+    Field.all.filter(field => has_unsaved_work(Draft { texts: Map.of([field], it => (it, "1")) }))
+  expect worth == [:depth, :turns, :lower_turns, :estimate]
+  expect not has_unsaved_work(Draft.of(vertical(2, 1, -0.5)))
+}

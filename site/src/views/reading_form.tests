@@ -94,3 +94,33 @@ test "a half-typed reading outlasts a reload, and isn't dropped without asking" 
   tab.click("Discard")
   expect tab.value("Tape, m") == "4.00"
 }
+
+test "nor is a correction that only changes the direction" {
+  tab = open_section(braided())
+  tab.click("Edit the reading at 4.00 m")
+  tab.click(role(:checkbox, "Backward"))
+  tab.click("Edit the reading at 5.00 m")
+  tab.click("Keep it")
+  tab.click("Save")
+  expect flow_shown(tab) == "-0.288 m³/s"  // 2.1125 - 2 × 1.2
+}
+
+test "neither point's tick or turns pass to the next vertical" {
+  tab = open_section(braided())
+  tab.click("Two points")
+  for tape in ["3", "6"] {
+    type_vertical(tab, tape, "1", "60")
+    tab.type("Turns at the lower point", "20")
+    tab.type("Seconds at the lower point", "50")
+    if tape == "3" {
+      tab.click(css("fieldset:first-of-type [type=checkbox]"))
+      tab.click("Backward at the lower point")
+    }
+
+    tab.click("Add reading")
+    expect tab.value("Turns") == "" and tab.value("Turns at the lower point") == ""
+  }
+
+  expect column_shown(tab, "counts").filter(text => text.contains(";"))
+    == ["60 in 40 s back; 20 in 50 s back", "60 in 40 s; 20 in 50 s"]
+}
