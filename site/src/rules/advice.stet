@@ -10,6 +10,13 @@ pub type ShareLimit = Int where 1 <= it <= 100
 
 // An eddy is judged by its size, since an error in it changes the total just as much.
 pub fn is_heavy(strip: Strip, total: Flow, limit: ShareLimit) -> Bool {
+  claim result
+    == if strip.speed is some(speed) {
+      strip.area().units * speed.units.abs() * 100 > total.units.abs() * limit
+    } else {
+      false
+    }
+
   strip.flow() is some(flow) and flow.units.abs() * 100 > total.units.abs() * limit
 }
 
@@ -49,6 +56,13 @@ pub fn suggestions(
 
   claim every found in result { needs_splitting(section, found.gap, meter, total, limit) }
 
+  // They're in order along the tape, and each is in the middle of its gap.
+  claim every i in 1..result.size { result[i - 1].gap < result[i].gap }
+  claim every found in result {
+    ends = section.readings[found.gap].tape.units + section.readings[found.gap + 1].tape.units
+    (2 * found.tape.units - ends).abs() <= 1
+  }
+
   // Nobody is sent onto dry ground, or back to a place that they've measured.
   claim every found in result {
     section.is_wet(found.gap)
@@ -87,7 +101,31 @@ pub proof fn no_heavy_strip_is_passed_over(
 // Something that keeps the total from being worked out.
 pub type Omission = open_bank(Tape) | stranded_edge(Tape) | missing_speed(Tape)
 
+// What's missing at one reading. This shares no helper with the code, so that a slip shows.
+spec fn missing_at(readings: [Reading], index: Int) -> List<Omission> {
+  if not 0 <= index < readings.size { return [] }
+  reading = readings[index]
+  (is_first, is_last) = (index == 0, index == readings.size - 1)
+  var missing = List<Omission>()
+  if in_open_water(reading) {
+    if is_first or is_last { missing.push(:open_bank(reading.tape)) }
+  } else if (is_first or not in_open_water(readings[index - 1]))
+      and (is_last or not in_open_water(readings[index + 1])) {
+    missing.push(:stranded_edge(reading.tape))
+  }
+
+  is_uncounted = reading.current is :unmeasured | :two_point(none, _) | :two_point(_, none)
+  if reading.depth > 0 and is_uncounted { missing.push(:missing_speed(reading.tape)) }
+  missing
+}
+
+spec fn in_open_water(reading: Reading) -> Bool { reading.depth > 0 and not reading.is_wall }
+
 pub fn omissions(section: Section, meter: Meter) -> List<Omission> {
+  // Each is named once, at its own place and in order along the tape, and nothing else is.
+  claim result
+    == range_list(0, section.readings.size).flat_map(i => missing_at(section.readings, i))
+
   // Whenever the total is held back, the technician is told why.
   claim if not section.readings.is_empty() {
     result.is_empty() == (total_flow(section, meter) is not none)

@@ -38,6 +38,24 @@ test "each thing that's missing is named" {
   expect omissions(section, price_aa) == [:open_bank(1), :missing_speed(1), :stranded_edge(3)]
 }
 
+test "every missing speed is named, and not only the first" {
+  half_counted = Reading {
+    tape: 3,
+    depth: 1,
+    current: :two_point(Count { turns: 9, seconds: 40 }, none),
+  }
+
+  wall = Reading { tape: 4, depth: 1, is_wall: true }
+  section =
+    section_of([edge(0), Reading { tape: 1, depth: 1 }, vertical(2, 1, 0), half_counted, wall])
+  expect omissions(section, price_aa) == [:missing_speed(1), :missing_speed(3), :missing_speed(4)]
+}
+
+test "5 m/s isn't yet very fast" {
+  section = section_of([edge(0), vertical(1, 1, 5), vertical(2, 1, 5.001), edge(3)])
+  expect doubts(section, price_aa) == [:estimated(1), :very_fast(2), :estimated(2)]
+}
+
 test "doubtful readings are pointed out" {
   hasty = Reading { tape: 1, depth: 1, current: :one_point(Count { turns: 20, seconds: 29.9 }) }
   sound = Reading { tape: 3, depth: 1, current: :one_point(Count { turns: 20, seconds: 30 }) }

@@ -59,6 +59,11 @@ pub fn downstream_flow(strips: [Strip]) -> Flow {
 pub fn upstream_flow(strips: [Strip]) -> Flow {
   claim result >= 0
 
+  // It's just the strips whose current is backward.
+  claim -result.units == strips.sum(strip => {
+    if strip.speed is some(speed) and speed < 0 { known_units(strip) } else { 0 }
+  })
+
   Flow.units(strips.sum(strip => max(-known_units(strip), 0)))
 }
 

@@ -23,6 +23,26 @@ pub data Gauging {
 }
 
 pub fn Gauging.new(visit: Visit, limit: ShareLimit) -> Gauging {
+  // These are the proved ones, for this visit's readings and its own meter.
+  claim result.strips == strips_of(visit.section, visit.meter)
+  claim result.total == total_flow(visit.section, visit.meter)
+  claim result.omissions == omissions(visit.section, visit.meter)
+  claim result.doubts == doubts(visit.section, visit.meter)
+  claim result.limit == limit
+  claim if result.total is some(total) {
+    result.suggestions == suggestions(visit.section, visit.meter, total, limit)
+  } else {
+    result.suggestions.is_empty()
+  }
+
+  // The figures that are shown together agree with each other.
+  claim result.so_far == flow_so_far(result.strips)
+  claim result.total is none or result.total == result.so_far
+  claim result.upstream == upstream_flow(result.strips)
+  claim result.area == result.strips.sum(strip => strip.area())
+  claim result.wetted_width.units * 10 == result.strips.sum(strip => strip.width().units)
+  claim result.wetted_width + result.dry_width == visit.section.span()
+
   (section, meter) = (visit.section, visit.meter)
   strips = strips_of(section, meter)
   total = total_flow(section, meter)
@@ -48,6 +68,9 @@ pub fn Gauging.share_of(self, strip: Strip) -> F64? {
 }
 
 pub fn Gauging.is_heavy(self, strip: Strip) -> Bool {
+  claim result == (@total is some(total) and strip.flow() is some(flow)
+    and flow.units.abs() * 100 > total.units.abs() * @limit)
+
   @total is some(total) and is_heavy(strip, total, @limit)
 }
 
@@ -60,3 +83,14 @@ pub fn Gauging.mean_speed(self) -> F64? {
 }
 
 pub fn Gauging.vertical_count(self) -> Int { @strips.count(strip => strip.reading.depth > 0) }
+
+// A strip that the page marks as heavy has a suggestion on each side that has 10 cm of water.
+pub proof fn heavy_strips_get_suggestions(visit: Visit, limit: ShareLimit, index: Int, gap: Int) {
+  require 0 <= index < visit.section.readings.size, gap == index - 1 or gap == index
+  require visit.section.water_in(gap) >= 0.1
+
+  spec gauging = Gauging(visit, limit)
+  claim if gauging.is_heavy(gauging.strips[index]) {
+    any found in gauging.suggestions { found.gap == gap }
+  }
+}

@@ -21,6 +21,10 @@ pub data Line {
 pub Line is fields.Fields
 
 pub fn line_for(strip: Strip, gauging: Gauging) -> Line {
+  // A missing speed is written as that, and never as a number.
+  claim if strip.reading.depth > 0 and strip.speed is none { result.speed == "missing" }
+  claim if strip.flow() is none { result.flow == "unknown" and result.share == "" }
+
   reading = strip.reading
   Line {
     tape: "{reading.tape}",
@@ -36,6 +40,8 @@ pub fn line_for(strip: Strip, gauging: Gauging) -> Line {
 
 // The width here is the sum of the column above it, and isn't taken from the wetted width.
 pub fn total_line(gauging: Gauging) -> Line {
+  claim if gauging.total is none { result.flow == "unknown" }
+
   Line {
     tape: "Total",
     width: "{gauging.strips.sum(strip => strip.width())}",

@@ -26,6 +26,8 @@ pub Section is Json
 pub fn Section.new() -> Section { Section { readings: [] } }
 
 pub fn Section.at(self, tape: Meters) -> Reading? {
+  claim every reading in @readings { (result == reading) == (reading.tape == tape) }
+
   @readings.first_where(reading => reading.tape == tape)
 }
 
@@ -85,7 +87,11 @@ pub spec fn dry_up_to(readings: [Reading], count: Int) -> Int {
   dry_up_to(readings, count - 1) + dry
 }
 
-pub fn Section.wetted_width(self) -> Meters { @span() - @dry_width() }
+pub fn Section.wetted_width(self) -> Meters {
+  claim result.units == range_list(0, @readings.size - 1).sum(gap => @water_in(gap).units)
+
+  @span() - @dry_width()
+}
 
 // The same river, as it's read from a tape whose zero is where this one says `length`.
 pub fn Section.from_opposite_bank(self, length: Tape) -> Section {
