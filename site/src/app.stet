@@ -8,11 +8,15 @@ import ./commands
 import ./entry
 import ./notebook
 import ./rules/details { Details }
+import ./rules/logbook { Logbook }
 import ./views/details_dialog { DetailsDialog }
 import ./views/heading { Heading }
 import ./views/screens { Screen, Screens }
 import ./views/storage_notice { StorageNotice }
 import ./views/top_bar { TopBar }
+
+// A visit is only deleted once someone has said yes.
+claim before Logbook.remove_visit(_, _) { dialog.confirm returned true }
 
 // A riverbank often has no signal, so the page opens without one once it has been visited.
 const config = Config { offline: Offline { files: ["icon.svg"] } }

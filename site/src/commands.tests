@@ -95,3 +95,23 @@ test "the CSV has the sheet, and says where a speed is missing" {
     "Total,,,,3.000,2.000,unknown,",
   ]
 }
+
+test "a visit that's started after an Undo doesn't get the undone one's half-typed reading" {
+  tab = open_section(braided())
+  tab.click("New visit")
+  tab.click("Start measuring")
+  tab.type("Tape, m", "7.7")
+  tab.click("Undo")
+  tab.click("New visit")
+  tab.click("Start measuring")
+  expect tab.is_visible("No readings yet.") and tab.value("Tape, m") == ""
+}
+
+test "a reading goes into the open visit, and leaves the site's other ones alone" {
+  tab = open_site([visit_on("2026-05-01", braided()), visit_on("2026-06-01", braided())])
+  add_vertical(tab, "3", "1", "60")
+  tab.reload()
+  tab.click(css("#visits"))
+  expect tab.texts(css("[role=menuitemradio] span"))
+    == ["Jun 1, 2026", "2.626 m³/s", "May 1, 2026", "2.113 m³/s"]
+}

@@ -2,7 +2,7 @@
 import storage
 import extra/undo { History }
 import ./rules/example { example_logbook }
-import ./rules/logbook { Logbook, Site, Visit }
+import ./rules/logbook { Logbook, Site, Visit, read_logbook }
 
 // This is cleared when another tab saves, since undoing would then erase that tab's work.
 var history = History<Logbook>.new(max_steps: 100)
@@ -14,6 +14,7 @@ pub live can_redo = @history.can_redo()
 live saved = storage.slot(
   "logbook",
   example_logbook(),
+  from_text: read_logbook,
   area: :unsent,
   shows_notice: false,
   on.outside_change: @history.clear(),
@@ -75,13 +76,14 @@ pub fn redo() {
   restore(later)
 }
 
-// An id is never given out twice, or a new visit could get an undone one's half-typed reading.
-fn restore(version: Logbook) { @saved.set(Logbook { ..version, next_id: @book.next_id }) }
+fn restore(version: Logbook) { @saved.set(@book.going_back_to(version)) }
 
 pub fn change_open_visit<E>(make_change: pure fn(edit Visit) fails E) fails E {
   id = @open?.1.id else return
   change(it => {
-    make_change(edit try it.visit(id))
+    var visit = copy try it.visit(id)
+    make_change(edit visit)
+    it.replace_visit(visit)
     id
   })
 }

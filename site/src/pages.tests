@@ -8,7 +8,7 @@ import ./rules/units { Tape }
 
 // Opens the page on a site that has just these visits.
 pub fn open_site(visits: List<Visit>, span: Tape? = none) -> BrowserTab {
-  var book = Logbook {}
+  var book = Logbook()
   _ = book.add_site(Site { id: 0, name: "Mill Brook", span, visits })
   tab = open_tab("/")
   tab.store(:unsent, "logbook", json.encode(book))

@@ -66,17 +66,14 @@ pub fn Details.save_in(self, edit book: Logbook) -> Int fails Mistake {
     @site_id() else return book.add_site(Site { id: 0, name, span, visits: [visit] }) else gone()
 
   id = if @purpose is :change(_, visit_id) {
-    edit kept = book.visit(visit_id) else gone()
-    kept = Visit { ..visit, id: visit_id, section: kept.section }
+    kept = book.visit(visit_id) else gone()
+    book.replace_visit(Visit { ..visit, id: visit_id, section: kept.section })
     visit_id
   } else {
     book.add_visit(site_id, visit) else gone()
   }
 
-  for edit site in book.sites {
-    if site.id == site_id { (site.name, site.span) = (copy name, span) }
-  }
-
+  book.describe_site(site_id, name, span)
   id
 }
 

@@ -7,9 +7,10 @@ import ./section { Reading, Section }
 import ./units { Depth, Level, Tape }
 
 pub fn example_logbook() -> Logbook {
-  var book = Logbook {}
-  newest = book.add_site(Site { id: 0, name: "Alder Creek (example)", span: 22, visits: visits() })
-  Logbook { ..book, last_changed: newest }
+  var book = Logbook()
+  book.last_changed =
+    book.add_site(Site { id: 0, name: "Alder Creek (example)", span: 22, visits: visits() })
+  book
 }
 
 // Each row has a tape, a depth and the turns in 40 seconds, which are negative in an eddy.

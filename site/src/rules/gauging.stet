@@ -68,8 +68,10 @@ pub fn Gauging.share_of(self, strip: Strip) -> F64? {
 }
 
 pub fn Gauging.is_heavy(self, strip: Strip) -> Bool {
-  claim result == (@total is some(total) and strip.flow() is some(flow)
-    and flow.units.abs() * 100 > total.units.abs() * @limit)
+  claim result
+    == (@total is some(total)
+      and strip.flow() is some(flow)
+      and flow.units.abs() * 100 > total.units.abs() * @limit)
 
   @total is some(total) and is_heavy(strip, total, @limit)
 }

@@ -13,7 +13,7 @@ fn contents(book: Logbook) -> List<Text> {
 }
 
 test "visits are listed by date, and those on one day by when they were started" {
-  var book = Logbook {}
+  var book = Logbook()
   expect book.add_site(site_with("Mill", ["2026-05-01", "2026-03-01"])) == 3
   expect book.add_visit(1, visit_on("2026-03-01", braided())) == 4
   expect book.add_visit(99, visit_on("2026-03-01", braided())) is none
@@ -21,7 +21,7 @@ test "visits are listed by date, and those on one day by when they were started"
 }
 
 test "a site goes with its last visit" {
-  var book = Logbook {}
+  var book = Logbook()
   _ = book.add_site(site_with("Mill", ["2026-03-01", "2026-05-01"]))
   book.remove_visit(2)
   expect contents(book) == ["Mill: 2026-05-01 #3"]
@@ -30,7 +30,7 @@ test "a site goes with its last visit" {
 }
 
 test "a backup adds only what's new, and replaces nothing" {
-  var book = Logbook {}, backup = Logbook {}
+  var book = Logbook(), backup = Logbook()
   _ = book.add_site(site_with("Mill", ["2026-03-01"]))
   _ = backup.add_site(site_with("Ford", ["2026-01-01"]))
   _ = backup.add_site(site_with("Mill", ["2026-03-01", "2026-05-01"]))
@@ -47,4 +47,14 @@ test "turning the tape around renumbers the readings and keeps the flow" {
   expect visit.tape_from == :right
   expect visit.section.readings[..2].map(reading => "{reading.tape}") == ["0.50", "1.00"]
   expect visit.flow() == 2.1125
+}
+
+test "a logbook that uses an id twice is renumbered, so deleting one visit spares the other" {
+  var book = Logbook()
+  _ = book.add_site(site_with("Mill", ["2026-03-01", "2026-05-01"]))
+  saved = json.encode(book)
+  expect read_logbook(saved) == book
+  damaged = each(saved.replace(`"id":3`, `"id":2`), saved.replace(`"next_id":4`, `"next_id":3`))
+  expect json.try_decode<Logbook>(damaged) is none
+  expect read_logbook(damaged) == book
 }

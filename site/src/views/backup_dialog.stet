@@ -6,7 +6,7 @@ import uploads
 import widgets/dialog
 import widgets/toasts
 import ../notebook
-import ../rules/logbook { Logbook }
+import ../rules/logbook { Logbook, read_logbook }
 
 pub view BackupDialog(on.close) {
   var problem: Text? = none
@@ -14,7 +14,7 @@ pub view BackupDialog(on.close) {
   action restore(file: File) {
     queue if running
 
-    backup = json.try_decode<Logbook>(await Files.read_text(file) else "") else Logbook {}
+    backup = read_logbook(await Files.read_text(file) else "") else Logbook()
     if backup.sites.is_empty() {
       @problem = "{Files.name(file)} isn't a backup with any visits in it."
       return
