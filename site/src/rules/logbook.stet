@@ -56,6 +56,9 @@ pub fn Visit.turn_tape_around(edit self, span: Tape) {
 pub data Site is Json { id: Int, name: Text, span: Tape? = none, visits: List<Visit> = [] }
 
 pub fn Site.newest_first(self) -> List<Visit> {
+  claim is_permutation(result, @visits)
+  claim every i in 1..result.size { not result[i - 1].is_before(result[i]) }
+
   @visits.sorted_by(visit => (visit.date, visit.id)).reversed()
 }
 
@@ -229,27 +232,100 @@ pub fn Logbook.remove_visit(edit self, id: Int) {
   @sites.retain(site => not site.visits.is_empty())
 }
 
+// Every site and visit is still in its place, unchanged. Any new ones come after them.
+pub spec fn only_adds(before: [Site], after: [Site]) -> Bool {
+  before.size <= after.size and every i, site in before {
+    (after[i].id, after[i].name, after[i].span) == (site.id, site.name, site.span)
+      and site.visits.is_prefix_of(after[i].visits)
+  }
+}
+
+// How many visits at sites of this name are the same as this one, in everything but their ids.
+pub spec fn copies(sites: [Site], name: Text, visit: Visit) -> Int {
+  sites.sum(site => if site.name == name { site.visits.count(it => is_copy(it, visit)) } else { 0 })
+}
+
 // Adds the visits in a backup that aren't here yet, and returns their ids. Sites are matched by
 // name. Nothing is replaced, so a visit that has changed since the backup is then here twice.
 pub fn Logbook.merge(edit self, backup: Logbook) -> List<Int> {
+  claim only_adds(old @sites, @sites)
+
+  // No visit in the backup is left out, none is added twice, and none is made up.
+  claim every name: Text {
+    every visit: Visit {
+      copies(@sites, name, visit)
+        == max(copies(old @sites, name, visit), copies(backup.sites, name, visit))
+    }
+  }
+
   var added = List<Int>()
-  for incoming in backup.sites {
-    for visit in reverse incoming.newest_first() {
-      if @merge_visit(incoming, visit) is some(id) { added.push(id) }
+  for site_index, incoming in backup.sites {
+    invariant every name: Text {
+      every visit: Visit {
+        copies(@sites, name, visit) == restored(
+          copies(old @sites, name, visit),
+          copies(backup.sites, name, visit),
+          copies(backup.sites[..site_index], name, visit),
+        )
+      }
+    }
+
+    oldest_first = incoming.newest_first().reversed()
+    for visit_index, visit in oldest_first {
+      invariant every name: Text {
+        every other: Visit {
+          copies(@sites, name, other) == restored(
+            copies(old @sites, name, other),
+            copies(backup.sites, name, other),
+            copies(backup.sites[..site_index], name, other)
+              + if name == incoming.name {
+                oldest_first[..visit_index].count(it => is_copy(it, other))
+              } else {
+                0
+              },
+          )
+        }
+      }
+
+      if @count_copies(incoming.name, visit) >= backup.count_copies(incoming.name, visit) {
+        continue
+      }
+
+      if @add_copy(incoming, visit) is some(id) { added.push(id) }
     }
   }
 
   added
 }
 
-fn Logbook.merge_visit(edit self, incoming: Site, visit: Visit) -> Int? {
-  namesakes = @sites.filter(site => site.name == incoming.name)
-  if namesakes.any(site => site.visits.any(kept => kept == Visit { ..visit, id: kept.id })) {
-    return none
+// How many copies of a visit there are, once `seen` of those in the backup have been looked at.
+spec fn restored(here: Int, in_backup: Int, seen: Int) -> Int {
+  max(here, min(in_backup, here + seen))
+}
+
+fn Logbook.count_copies(self, name: Text, visit: Visit) -> Int {
+  claim result == copies(@sites, name, visit)
+
+  @sites.sum(site => {
+    if site.name == name {
+      site.visits.count(kept => kept == Visit { ..visit, id: kept.id })
+    } else {
+      0
+    }
+  })
+}
+
+fn Logbook.add_copy(edit self, incoming: Site, visit: Visit) -> Int? {
+  claim only_adds(old @sites, @sites)
+  claim every name: Text {
+    every other: Visit {
+      copies(@sites, name, other)
+        == copies(old @sites, name, other) + Int(name == incoming.name and is_copy(visit, other))
+    }
   }
 
-  match namesakes.first() {
-    some(site) => @add_visit(site.id, visit)
+  match @sites.first_where(site => site.name == incoming.name)?.id {
+    some(id) => @add_visit(id, visit)
     none => @add_site(Site { ..incoming, visits: [visit] })
   }
 }

@@ -1,5 +1,6 @@
 import json
-import ./helpers { braided, visit_on }
+import ./helpers { braided, flume, visit_on }
+import ./meter { pygmy }
 
 fn site_with(name: Str, dates: [Str]) -> Site {
   Site { id: 0, name, visits: dates.map(date => visit_on(date, braided())) }
@@ -57,4 +58,29 @@ test "a logbook that uses an id twice is renumbered, so deleting one visit spare
   damaged = each(saved.replace(`"id":3`, `"id":2`), saved.replace(`"next_id":4`, `"next_id":3`))
   expect json.try_decode<Logbook>(damaged) is none
   expect read_logbook(damaged) == book
+}
+
+test "a visit that differs in any one thing is another visit" {
+  kept = visit_on("2026-03-01", braided())
+  changed = each(
+    visit_on("2026-03-02", braided()),
+    visit_on("2026-03-01", flume(1, 1, 1)),
+    Visit { ..kept, level: none },
+    Visit { ..kept, meter: pygmy },
+    Visit { ..kept, tape_from: :right },
+    Visit { ..kept, note: "Weed on the gauge." },
+  )
+  var book = Logbook(), backup = Logbook()
+  _ = book.add_site(Site { id: 0, name: "Mill", visits: [kept] })
+  _ = backup.add_site(Site { id: 0, name: "Mill", visits: [changed] })
+  expect book.merge(backup) == [3]
+  expect book.sites[0].visits == [Visit { ..kept, id: 2 }, Visit { ..changed, id: 3 }]
+}
+
+test "two visits that gave the same numbers are both restored, with their site's markers" {
+  var book = Logbook(), backup = Logbook()
+  _ = backup.add_site(Site { ..site_with("Mill", ["2026-03-01", "2026-03-01"]), span: 12 })
+  expect book.merge(backup) == [2, 3]
+  expect book.merge(backup) == []
+  expect book == backup
 }
