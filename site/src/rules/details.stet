@@ -1,7 +1,7 @@
 // A site's and a visit's details as they're being typed, and how they go into the logbook.
 import time
 import unicode
-import ./logbook { Bank, Logbook, Site, Visit }
+import ./logbook { Bank, Logbook, Site, Visit, only_adds }
 import ./meter { Coefficient, Meter, Offset, Pitch, price_aa, pygmy }
 import ./typed { read_number }
 import ./units { FineMeters, Level, Meters, Tape }
@@ -50,6 +50,8 @@ pub fn Details.of(site: Site, visit: Visit) -> Details {
 
 // A new visit has the same equipment as the one that's open, but nothing that was observed then.
 pub fn Details.after(site: Site, visit: Visit, today: time.Date?) -> Details {
+  claim result.date == today and result.level == "" and result.note == ""
+
   Details {
     ..Details.of(site, visit),
     purpose: :new_visit(site.id),
@@ -61,20 +63,47 @@ pub fn Details.after(site: Site, visit: Visit, today: time.Date?) -> Details {
 
 // Returns the id of the visit that was added or changed.
 pub fn Details.save_in(self, edit book: Logbook) -> Int fails Mistake {
-  (name, span, visit) = (@unused_name(book), @read_span(), @read_visit())
-  site_id =
-    @site_id() else return book.add_site(Site { id: 0, name, span, visits: [visit] }) else gone()
+  claim if fails { identical(book, old book) }
 
-  id = if @purpose is :change(_, visit_id) {
-    kept = book.visit(visit_id) else gone()
-    book.replace_visit(Visit { ..visit, id: visit_id, section: kept.section })
-    visit_id
-  } else {
-    book.add_visit(site_id, visit) else gone()
+  // A new site or visit changes nothing that was there.
+  claim if @purpose is not :change(_, _) { only_adds(old book.sites, book.sites) }
+
+  // A change is to one site's name and markers, and to one visit, which keeps its readings.
+  claim if @purpose is :change(site_id, visit_id) {
+    book.sites.size == (old book.sites).size and every i, site in old book.sites {
+      now = book.sites[i]
+      now.id == site.id
+        and (site.id == site_id or (now.name, now.span) == (site.name, site.span))
+        and now.visits.size == site.visits.size
+        and every j, visit in site.visits {
+          (now.visits[j].id, now.visits[j].section) == (visit.id, visit.section)
+            and (visit.id == visit_id or now.visits[j] == visit)
+        }
+    }
   }
 
-  book.describe_site(site_id, name, span)
-  id
+  // The visit is there afterward, with the details that were read from the dialog.
+  claim if succeeds {
+    book.visit(result) is some(saved)
+      and saved == Visit { ..@read_visit(), id: result, section: saved.section }
+      and (@purpose is :change(_, _) or saved.section.readings.is_empty())
+  }
+
+  match @purpose {
+    :new_site => {
+      (name, span, visit) = (@unused_name(book), @read_span(), @read_visit())
+      book.add_site(Site { id: 0, name, span, visits: [visit] }) else gone()
+    }
+    // The dialog doesn't show the site's details here, and another tab may have changed them.
+    :new_visit(site_id) => book.add_visit(site_id, @read_visit()) else gone()
+    :change(site_id, id) => {
+      (name, span, visit) = (@unused_name(book), @read_span(), @read_visit())
+      kept = book.visit(id) else gone()
+      book.replace_visit(Visit { ..visit, id, section: kept.section })
+      book.describe_site(site_id, name, span)
+      id
+    }
+  }
 }
 
 fn gone() -> never fails Mistake {
@@ -105,6 +134,9 @@ fn Details.read_span(self) -> Tape? fails Mistake {
 }
 
 fn Details.read_level(self) -> Level? fails Mistake {
+  // A blank level is a missing one, and never zero.
+  claim if succeeds { (result is none) == @level.is_blank() }
+
   if @level.is_blank() { return none }
   Level.of(number<FineMeters>(@level, "water level"))
     else fail Mistake { message: "The water level must be from -500 to 9000 m." }
