@@ -1,71 +1,168 @@
 // Lays one visit's bed over another's, to find where it has filled and where it has been scoured.
+// A bed is straight between its readings, so the areas are worked out and not sampled.
 import ./logbook { Visit }
 import ./units { Level, Tape }
 
-// Pairs of a place on a tape and a height on the staff gauge, in order along that tape. Dry ground
-// wasn't surveyed, so it's given the height of the water, which is the least that it can have.
-pub data Bed { level: F64, points: List<(F64, F64)> }
+// A length in meters. It's fine enough that rounding where two lines cross doesn't show.
+pub type Length = Decimal(5)
+
+// A change of height that's spread over the whole width, to a tenth of a millimeter.
+pub type MeanHeight = Decimal(4)
+
+// A place on a tape, and the bed's height there on the staff gauge.
+pub data Sounding { tape: Length, height: Length, is_edge: Bool }
+
+// The soundings are in order along the tape. Dry ground wasn't surveyed, so it's given the height
+// of the water, which is the least that it can have.
+pub data Bed { level: Length, soundings: List<Sounding> }
 
 pub fn Bed.of(visit: Visit, level: Level) -> Bed {
+  surface = Length.units(level.units * 100)
+  Bed {
+    level: surface,
+    soundings: visit.section.readings.map(reading => Sounding {
+      tape: Length.units(reading.tape.units * 1000),
+      height: surface - Length.units(reading.depth.units * 1000),
+      is_edge: reading.is_edge(),
+    }),
+  }
+}
+
+fn Bed.start(self) -> Length { @soundings.first()?.tape else 0 }
+fn Bed.end(self) -> Length { @soundings.last()?.tape else 0 }
+
+// Where one bank's tape has its zero, on the other bank's. If the distance between the markers
+// isn't known, the best guess is that the water's middle hasn't moved.
+pub fn far_marker(one: Bed, other: Bed, span: Tape?) -> Length {
+  if span is some(known) { return Length.units(known.units * 1000) }
+  Length.units((one.start() + one.end() + other.start() + other.end()).units / 2)
+}
+
+// The same bed, on a tape from the other bank.
+pub fn Bed.turned(self, marker: Length) -> Bed {
+  Bed {
+    level: @level,
+    soundings: @soundings.reversed().map(it => Sounding { ..it, tape: marker - it.tape }),
+  }
+}
+
+// Whether there's water between this sounding and the next.
+fn Bed.is_wet(self, gap: Int) -> Bool {
+  0 <= gap < @soundings.size - 1 and not (@soundings[gap].is_edge and @soundings[gap + 1].is_edge)
+}
+
+// Pairs of a tape and a height to draw, with each wall going up to the water's surface.
+pub fn Bed.outline(self) -> List<(F64, F64)> {
   var points = List<(F64, F64)>()
-  for index, reading in visit.section.readings {
-    tape = F64(reading.tape)
-    if reading.is_wall and not visit.section.is_wet(index - 1) { points.push((tape, F64(level))) }
-    points.push((tape, F64(level) - F64(reading.depth)))
-    if reading.is_wall and not visit.section.is_wet(index) { points.push((tape, F64(level))) }
+  for index, sounding in @soundings {
+    (tape, is_under_water) = (F64(sounding.tape), sounding.height < @level)
+    if is_under_water and not @is_wet(index - 1) { points.push((tape, F64(@level))) }
+    points.push((tape, F64(sounding.height)))
+    if is_under_water and not @is_wet(index) { points.push((tape, F64(@level))) }
   }
 
-  Bed { level: F64(level), points }
+  points
 }
 
-pub fn Bed.start(self) -> F64 { @points.first()?.0 else 0.0 }
-pub fn Bed.end(self) -> F64 { @points.last()?.0 else 0.0 }
-
-// The same bed, on the tape of a visit that started from the other bank. If the distance between
-// the markers isn't known, the best guess is that the water's middle hasn't moved.
-pub fn Bed.turned_to_match(self, other: Bed, span: Tape?) -> Bed {
-  length =
-    span.map(known => F64(known)) else ((@start() + @end() + other.start() + other.end()) / 2.0)
-  Bed { level: @level, points: @points.reversed().map(((tape, height)) => (length - tape, height)) }
+// The heights at the two ends of a stretch that has no sounding inside it. A wall has two heights,
+// and this gives the one that's on the stretch's side.
+fn Bed.heights(self, from: Length, to: Length) -> (Length, Length) {
+  gap = @soundings.partition_point(sounding => sounding.tape <= from) - 1
+  if not @is_wet(gap) { return (@level, @level) }
+  (near, far) = (@soundings[gap], @soundings[gap + 1])
+  (
+    part_way(near.height, far.height, from - near.tape, far.tape - near.tape),
+    part_way(near.height, far.height, to - near.tape, far.tape - near.tape),
+  )
 }
 
-fn Bed.height_at(self, tape: F64) -> F64 {
-  next = @points.partition_point(point => point.0 <= tape)
-  if next == 0 or next == @points.size { return @level }
-  (before, after) = (@points[next - 1], @points[next])
-  before.1 + (after.1 - before.1) * (tape - before.0) / (after.0 - before.0)
+fn part_way(from: Length, to: Length, part: Length, whole: Length) -> Length {
+  from + Length.units((to - from).units * part.units / whole.units)
 }
 
 // The bed's height at one place, at the earlier visit and at the later one.
-pub data Sample { tape: F64, before: F64, after: F64 }
+pub data Sample { tape: Length, before: Length, after: Length }
 
-pub fn Sample.rise(self) -> F64 { @after - @before }
+pub fn Sample.rise(self) -> Length { @after - @before }
 
-// `fill` and `scour` are in meters, as if each were spread over the whole width.
-pub data BedChange { samples: List<Sample>, fill: F64, scour: F64 }
+fn Sample.under(self, surface: Length) -> Sample {
+  Sample { tape: @tape, before: min(@before, surface), after: min(@after, surface) }
+}
 
-const sample_count = 600
+// A stretch over which both beds are straight.
+data Slice { from: Sample, to: Sample }
+
+fn Slice.of(before: Bed, after: Bed, from: Length, to: Length) -> Slice {
+  (earlier, later) = (before.heights(from, to), after.heights(from, to))
+  Slice {
+    from: Sample { tape: from, before: earlier.0, after: later.0 },
+    to: Sample { tape: to, before: earlier.1, after: later.1 },
+  }
+}
+
+fn Slice.width(self) -> Length { @to.tape - @from.tape }
+
+fn Slice.at(self, tape: Length) -> Sample {
+  Sample {
+    tape,
+    before: part_way(@from.before, @to.before, tape - @from.tape, @width()),
+    after: part_way(@from.after, @to.after, tape - @from.tape, @width()),
+  }
+}
+
+// Cuts it wherever a bed crosses the surface, or the other bed.
+fn Slice.parts(self, surface: Length) -> List<Slice> {
+  var cuts: List<Length> = [@from.tape, @to.tape]
+  for (near, far) in [
+    (@from.before - surface, @to.before - surface),
+    (@from.after - surface, @to.after - surface),
+    (@from.rise(), @to.rise()),
+  ] {
+    if min(near, far) < 0 < max(near, far) {
+      cuts.push(part_way(@from.tape, @to.tape, near, near - far))
+    }
+  }
+
+  stretches(cuts).map(((from, to)) => Slice { from: @at(from), to: @at(to) })
+}
+
+// The stretches from each of these places to the next along the tape.
+fn stretches(places: [Length]) -> List<(Length, Length)> {
+  sorted = places.sorted()
+  var found = List<(Length, Length)>()
+  for i in 1..sorted.size {
+    if sorted[i - 1] < sorted[i] { found.push((sorted[i - 1], sorted[i])) }
+  }
+
+  found
+}
+
+// `fill` and `scour` are as if each were spread over the width that was wet at either visit.
+pub data BedChange { samples: List<Sample>, fill: MeanHeight, scour: MeanHeight }
 
 // Only what was under water at both levels is compared, so a higher river isn't taken for scour.
 pub fn BedChange.between(before: Bed, after: Bed) -> BedChange {
   surface = min(before.level, after.level)
-  start = min(before.start(), after.start())
-  step = (max(before.end(), after.end()) - start) / F64(sample_count)
-  samples = List.filled_by(sample_count, i => {
-    tape = start + (F64(i) + 0.5) * step
-    Sample {
-      tape,
-      before: min(before.height_at(tape), surface),
-      after: min(after.height_at(tape), surface),
+  var samples = List<Sample>(), wet_width = 0, twice_fill = 0, twice_scour = 0
+  for (from, to) in stretches((before.soundings + after.soundings).map(sounding => sounding.tape)) {
+    for part in Slice.of(before, after, from, to).parts(surface) {
+      (near, far, width) = (part.from.under(surface), part.to.under(surface), part.width().units)
+      samples.extend([near, far])
+      twice_area = (near.rise() + far.rise()).units * width
+      twice_fill += max(twice_area, 0)
+      twice_scour += max(-twice_area, 0)
+      if min(part.from.before + part.to.before, part.from.after + part.to.after) < surface * 2 {
+        wet_width += width
+      }
     }
-  })
-
-  wet_count = F64(max(samples.count(sample => min(sample.before, sample.after) < surface), 1))
-  BedChange {
-    fill: samples.sum(sample => max(sample.rise(), 0.0)) / wet_count,
-    scour: samples.sum(sample => max(-sample.rise(), 0.0)) / wet_count,
-    samples,
   }
+
+  BedChange { samples, fill: spread(twice_fill, wet_width), scour: spread(twice_scour, wet_width) }
 }
 
-pub fn BedChange.mean_rise(self) -> F64 { @fill - @scour }
+// Both are in a Length's units, of which ten make one of a MeanHeight's.
+fn spread(twice_area: Int, width: Int) -> MeanHeight {
+  if width == 0 { 0 } else { MeanHeight.units((twice_area + 10 * width) / (20 * width)) }
+}
+
+pub fn BedChange.mean_rise(self) -> MeanHeight { @fill - @scour }

@@ -1,9 +1,9 @@
 // Compares a visit with the earlier ones at similar water levels. A river that's unchanged carries
 // the same flow at the same level, so a difference means that something has moved.
-import ./bed { Bed, BedChange }
+import ./bed { Bed, BedChange, MeanHeight, far_marker }
 import ./logbook { Site, Visit }
 import ./strips { strips_of }
-import ./units { FineMeters, Flow, Level, Tape }
+import ./units { Area, FineMeters, Flow, Level, Tape }
 
 // A visit that has both a water level and a total, which is all that can be compared.
 pub data Gauged { visit: Visit, level: Level, flow: Flow }
@@ -41,9 +41,8 @@ pub fn similar_and_earlier(all: [Gauged], now: Gauged, tolerance: FineMeters) ->
   )
 }
 
-fn Gauged.mean_depth(self) -> F64 {
-  area = strips_of(@visit.section, @visit.meter).sum(strip => strip.area())
-  F64(area) / F64(@visit.section.wetted_width())
+fn Gauged.area(self) -> Area {
+  strips_of(@visit.section, @visit.meter).sum(strip => strip.area())
 }
 
 // What this channel would carry at a nearby level. By Manning's formula, the flow in a wide channel
@@ -94,22 +93,29 @@ fn flow_noise(measured: F64, scaled: F64) -> F64 {
   0.08 * scaled.abs() + (scaled - measured).abs() / 4.0
 }
 
-// A rod stands on stones, so a mean change of under 3 cm, or a twentieth of the depth, means
+// A rod stands on stones, so a mean change of up to 3 cm, or a twentieth of the depth, means
 // little.
-fn bed_noise(mean_depth: F64) -> F64 { max(0.03, mean_depth / 20.0) }
+fn Gauged.is_beyond_noise(self, change: MeanHeight) -> Bool {
+  change > 0.03 and change.units * @visit.section.wetted_width().units * 2 > @area().units
+}
 
 pub fn compare(earlier: Gauged, now: Gauged, span: Tape?) -> Comparison {
   after = Bed.of(now.visit, now.level)
   is_turned = earlier.visit.tape_from != now.visit.tape_from
   as_measured = Bed.of(earlier.visit, earlier.level)
-  before = if is_turned { as_measured.turned_to_match(after, span) } else { as_measured }
+  before = if is_turned {
+    as_measured.turned(far_marker(as_measured, after, span))
+  } else {
+    as_measured
+  }
+
   bed = BedChange.between(before, after)
 
   expected_flow = earlier.flow_at(F64(now.level))
   excess = F64(now.flow) - expected_flow
   has_flow_changed = excess.abs() > flow_noise(F64(earlier.flow), expected_flow)
   Comparison {
-    verdict: judge(bed, bed_noise(now.mean_depth()), has_flow_changed),
+    verdict: judge(bed, now, has_flow_changed),
     is_roughly_aligned: is_turned and span is none,
     flow_change: if expected_flow == 0.0 { none } else { excess / expected_flow },
     expected_flow,
@@ -126,9 +132,9 @@ pub fn compare_with_earlier(site: Site, now: Gauged, tolerance: FineMeters) -> L
     .map(earlier => compare(earlier, now, site.span))
 }
 
-fn judge(bed: BedChange, noise: F64, has_flow_changed: Bool) -> Verdict {
-  if bed.mean_rise() > noise { return :filled }
-  if bed.mean_rise() < -noise { return :scoured }
-  if min(bed.fill, bed.scour) > noise { return :reshaped }
+fn judge(bed: BedChange, now: Gauged, has_flow_changed: Bool) -> Verdict {
+  if now.is_beyond_noise(bed.mean_rise()) { return :filled }
+  if now.is_beyond_noise(-bed.mean_rise()) { return :scoured }
+  if now.is_beyond_noise(min(bed.fill, bed.scour)) { return :reshaped }
   if has_flow_changed { :flow_changed } else { :steady }
 }

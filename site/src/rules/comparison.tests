@@ -1,6 +1,7 @@
 import ./example { example_logbook }
 import ./helpers { braided, edge, flume, section_of, vertical, visit_on }
 import ./section { Reading, Section }
+import ./units { Depth, Meters }
 
 fn gauged(section: Section, level: Level = 1, date: Str = "2026-06-01", id: Int = 0) -> Gauged {
   Gauged.of(visit_on(date, section, level: level, id: id)) else panic("the section is finished")
@@ -33,28 +34,28 @@ test "a visit with a missing speed or no level is never compared" {
 test "higher water over the same bed isn't a shift" {
   found = against_flat_bed(flume(1.2, 1.2, 1.129), level: 1.2)
   expect found.expected_flow.is_near(13.551, 0.001)  // 10 × 1.2 to the power of 5/3
-  expect found.bed.mean_rise().is_near(0.0, 0.0001) and found.verdict == :steady
+  expect found.bed.mean_rise() == 0 and found.verdict == :steady
 }
 
 test "nor is water that has spread up sloping banks" {
   low = section_of([edge(1), vertical(3, 1, 1), edge(5)])
   high = section_of([edge(0), vertical(3, 1.5, 1), edge(6)])
   change = compare(gauged(low), gauged(high, level: 1.5), none).bed
-  expect change.fill < 0.0001 and change.scour < 0.0001
+  expect change.fill == 0 and change.scour == 0
 }
 
 test "a bed that has risen or fallen is told apart from a change of level" {
   filled = against_flat_bed(flume(1, 1, 1), level: 1.1)
-  expect filled.bed.mean_rise().is_near(0.1, 0.0001) and filled.verdict == :filled
+  expect filled.bed.mean_rise() == 0.1 and filled.verdict == :filled
   scoured = against_flat_bed(flume(1.2, 1.2, 1))
-  expect scoured.bed.mean_rise().is_near(-0.2, 0.0001) and scoured.verdict == :scoured
+  expect scoured.bed.mean_rise() == -0.2 and scoured.verdict == :scoured
   expect (scoured.flow_change else 0.0).is_near(0.2, 0.0001)
   expect against_flat_bed(flume(0.96, 0.96, 1)).verdict == :steady
 }
 
 test "a bed that has tilted is reshaped, though its mean is the same" {
   found = against_flat_bed(flume(0.6, 1.4, 1))
-  expect found.bed.fill.is_near(0.1, 0.001) and found.bed.scour.is_near(0.1, 0.001)
+  expect found.bed.fill == 0.1 and found.bed.scour == 0.1
   expect found.verdict == :reshaped
 }
 
@@ -68,7 +69,7 @@ test "a visit from the opposite bank lines up, with or without the markers' dist
   var turned = gauged(braided())
   turned.visit.turn_tape_around(15)
   found = compare(turned, gauged(braided()), span)
-  expect found.bed.fill < 0.0001 and found.bed.scour < 0.0001
+  expect found.bed.fill == 0 and found.bed.scour == 0
   expect found.is_roughly_aligned == (span is none)
 }
 
@@ -87,4 +88,52 @@ test "the example's flood is found, and nothing before it, even at the widest to
   verdicts =
     gauged_visits(site).map(now => compare_with_earlier(site, now, 0.3).map(it => it.verdict))
   expect verdicts == [[:filled, :filled, :filled], [:steady], [:steady], [:steady], []]
+}
+
+// The finding for still water of this depth, whose flat bed has risen by `rise`.
+fn after_rising(depth: Depth, rise: FineMeters, level: Level) -> Verdict {
+  section = flume(depth, depth, 0)
+  compare(gauged(section, level: level - rise), gauged(section, level: level), none).verdict
+}
+
+test "a shallow bed has shifted once it has moved by over 3 cm" {
+  level: Level = each(0.1, 1, 1.24, 312.457)
+  expect after_rising(0.4, 0.03, level) == :steady and after_rising(0.4, 0.031, level) == :filled
+  expect after_rising(0.4, -0.03, level) == :steady and after_rising(0.4, -0.031, level) == :scoured
+}
+
+test "a deep one has to move by over a twentieth of its mean depth" {
+  level: Level = each(0.1, 1, 1.24, 312.457)
+  expect after_rising(2, 0.1, level) == :steady and after_rising(2, 0.101, level) == :filled
+  expect after_rising(2, -0.1, level) == :steady and after_rising(2, -0.101, level) == :scoured
+}
+
+test "a bed has moved sideways once its fill and its scour are both over the limit" {
+  // Each is a triangle over half of the width, so it comes to a quarter of the tilt.
+  expect against_flat_bed(flume(0.8, 1.2, 1)).verdict == :steady
+  expect against_flat_bed(flume(0.79, 1.21, 1)).verdict == :reshaped
+}
+
+test "narrow channels are compared, however much dry ground lies between them" {
+  section = section_of([
+    edge(0), vertical(0.4, 1, 0), edge(0.8), edge(999.2), vertical(999.6, 1, 0), edge(1000),
+  ])
+  expect compare(gauged(section), gauged(section, level: 1.1), none).verdict == :filled
+}
+
+test "a pier isn't taken for a change when the tape comes from the other bank" {
+  for centimeters in 1..200 {
+    face = Meters.units(centimeters)
+    now = gauged(section_of([
+      edge(0),
+      vertical(0.01, 0.5, 1),
+      Reading { ..vertical(0.01 + face, 0.5, 1), is_wall: true },
+      Reading { ..vertical(119.9, 0.5, 1), is_wall: true },
+      vertical(119.95, 0.5, 1),
+      edge(120),
+    ]))
+    var turned = copy now
+    turned.visit.turn_tape_around(123.45)
+    expect (face, compare(turned, now, 123.45).verdict) == (face, :steady)
+  }
 }

@@ -7,7 +7,7 @@ import ./ground { filled_below }
 import ./tape_measure { TapeMeasure }
 
 pub view BedOverlay(comparison: Comparison, now: Gauged) {
-  live both = comparison.before.points + comparison.after.points
+  live both = comparison.before.outline() + comparison.after.outline()
   live tapes = Axis.around(@both.map(point => point.0), 0.06, 1.0)
   live across = if now.visit.tape_from == :left { @tapes } else { @tapes.reversed() }
   live up = Axis.around(@both.map(point => point.1), 0.14, 0.1).reversed()
@@ -17,12 +17,12 @@ pub view BedOverlay(comparison: Comparison, now: Gauged) {
     <TapeMeasure across={@across}/>
     <div class="drawing">
       <svg viewBox="0 0 100 100" preserveAspectRatio="none" aria-hidden="true">
-        <rect class="water" x="0" y={@up.at(comparison.after.level)} width="100" height="100"/>
+        <rect class="water" x="0" y={@up.at(F64(comparison.after.level))} width="100" height="100"/>
         <polygon class="ground" points={plot(filled_below(@bed, @up.low()), @across, @up)}/>
         <polygon class="fill" points={plot(band(comparison.bed.samples, true), @across, @up)}/>
         <polygon class="scour" points={plot(band(comparison.bed.samples, false), @across, @up)}/>
         <polyline class="after" points={plot(@bed, @across, @up)}/>
-        <polyline class="before" points={plot(comparison.before.points, @across, @up)}/>
+        <polyline class="before" points={plot(comparison.before.outline(), @across, @up)}/>
       </svg>
       for tick in @up.ticks(6) if 5.0 < tick.percent < 88.0 {
         <span class="height" style.top="{tick.percent}%">"{tick.label} m"</span>
@@ -46,7 +46,8 @@ pub view BedOverlay(comparison: Comparison, now: Gauged) {
 }
 
 fn to_both_sides(bed: Bed, across: Axis) -> List<(F64, F64)> {
-  [(across.low(), bed.level)].list() + bed.points + [(across.high(), bed.level)]
+  level = F64(bed.level)
+  [(across.low(), level)].list() + bed.outline() + [(across.high(), level)]
 }
 
 // The outline of the fill or of the scour. It has no thickness wherever there's none.
@@ -54,5 +55,6 @@ fn band(samples: [Sample], is_fill: Bool) -> List<(F64, F64)> {
   moved = samples.map(
     it => (it.tape, if is_fill { max(it.before, it.after) } else { min(it.before, it.after) })
   )
-  moved + samples.reversed().map(it => (it.tape, it.before))
+  (moved + samples.reversed().map(it => (it.tape, it.before)))
+    .map(((tape, height)) => (F64(tape), F64(height)))
 }

@@ -16,7 +16,7 @@ pub view Finding(comparison: Comparison, now: Gauged) {
 }
 
 fn bed_sentence(comparison: Comparison) -> Text {
-  (bed, rise) = (comparison.bed, comparison.bed.mean_rise())
+  (bed, rise) = (comparison.bed, F64(comparison.bed.mean_rise()))
   mean = if rise.abs() < 0.005 {
     Text("the bed's mean height hasn't changed.")
   } else {
@@ -31,10 +31,10 @@ fn bed_sentence(comparison: Comparison) -> Text {
 const least_worth_naming = 0.05
 
 fn extreme(bed: BedChange, direction: F64, verb: Str) -> Text? {
-  sample = try bed.samples.max_by(it => it.rise() * direction)
-  amount = sample.rise() * direction
+  sample = try bed.samples.max_by(it => F64(it.rise()) * direction)
+  amount = F64(sample.rise()) * direction
   if amount < least_worth_naming { return none }
-  "{verb} by up to {centimeters(amount)} near {fixed(sample.tape, 1)} m"
+  "{verb} by up to {centimeters(amount)} near {fixed(F64(sample.tape), 1)} m"
 }
 
 fn flow_sentence(comparison: Comparison, now: Gauged) -> Text {

@@ -59,7 +59,7 @@ fn line_for(comparison: Comparison) -> Line {
     flow: flow_text(earlier.flow),
     expected: rough_flow_text(comparison.expected_flow),
     flow_change: comparison.flow_change.map(change => "{signed(change * 100.0, 1)}%") else "–",
-    bed_change: "{signed(comparison.bed.mean_rise() * 100.0, 0)} cm",
+    bed_change: "{signed(F64(comparison.bed.mean_rise()) * 100.0, 0)} cm",
     verdict: comparison.verdict.label,
   }
 }
