@@ -18,6 +18,14 @@ pub fn Gauged.of(visit: Visit) -> Gauged? {
 }
 
 pub fn gauged_visits(site: Site) -> List<Gauged> {
+  claim every found in result {
+    site.visits.has(found.visit) and Gauged.of(found.visit) == found
+  }
+
+  claim every visit in site.visits {
+    if Gauged.of(visit) is some(gauged) { result.has(gauged) }
+  }
+
   site.newest_first().filter_map(visit => Gauged.of(visit))
 }
 
@@ -52,6 +60,12 @@ pub fn Gauged.flow_at(self, level: F64) -> F64 {
   F64(@flow) * (max(depth + level - F64(@level), 0.0) / depth).pow(5.0 / 3.0)
 }
 
+// At its own level nothing is rounded, so a flow that's off by exactly 8% is judged as that.
+fn Gauged.scaled_to(self, level: Level) -> Flow {
+  if level == @level { return @flow }
+  Flow.from_float(@flow_at(F64(level)), :half_even) else panic("the levels are similar")
+}
+
 // The mean depth, weighted by flow so that slack shallows don't count. It's a harmonic mean, since
 // a small rise changes each strip's flow in proportion to one over its depth.
 fn Gauged.flowing_depth(self) -> F64? {
@@ -81,7 +95,7 @@ pub data Comparison {
   bed: BedChange,
   // The beds were lined up by their water, for want of the distance between the markers.
   is_roughly_aligned: Bool,
-  expected_flow: F64,
+  expected_flow: Flow,
   // As a fraction of the expected flow, unless that's zero.
   flow_change: F64?,
   verdict: Verdict,
@@ -89,8 +103,8 @@ pub data Comparison {
 
 // Two fair measurements of one flow can differ by 8%. Scaling a flow to another level is a guess,
 // so a quarter of what that changed is allowed as well.
-fn flow_noise(measured: F64, scaled: F64) -> F64 {
-  0.08 * scaled.abs() + (scaled - measured).abs() / 4.0
+fn has_flow_changed(earlier: Flow, scaled: Flow, now: Flow) -> Bool {
+  (now - scaled).abs() * 100 > scaled.abs() * 8 + (scaled - earlier).abs() * 25
 }
 
 // A rod stands on stones, so a mean change of up to 3 cm, or a twentieth of the depth, means
@@ -99,7 +113,33 @@ fn Gauged.is_beyond_noise(self, change: MeanHeight) -> Bool {
   change > 0.03 and change.units * @visit.section.wetted_width().units * 2 > @area().units
 }
 
+// Whether a change of this many tenths of a millimeter is over 3 cm, and over a twentieth of the
+// mean depth.
+spec fn is_shift(change: Int, now: Gauged) -> Bool {
+  area = strips_of(now.visit.section, now.visit.meter).sum(strip => strip.area()).units
+  change > 300 and change * 20 * now.visit.section.wetted_width().units > area * 10
+}
+
 pub fn compare(earlier: Gauged, now: Gauged, span: Tape?) -> Comparison {
+  claim result.earlier == earlier
+  claim if earlier.level == now.level { result.expected_flow == earlier.flow }
+
+  // These are README.md's thresholds.
+  spec fill = result.bed.fill.units
+  spec scour = result.bed.scour.units
+  spec expected = result.expected_flow.units
+  spec is_flow_off = (now.flow.units - expected).abs() * 100
+    > 8 * expected.abs() + 25 * (expected - earlier.flow.units).abs()
+  claim match result.verdict {
+    :filled => is_shift(fill - scour, now)
+    :scoured => is_shift(scour - fill, now)
+    :reshaped =>
+      not is_shift((fill - scour).abs(), now) and is_shift(fill, now) and is_shift(scour, now)
+    :flow_changed | :steady => not is_shift((fill - scour).abs(), now)
+      and not is_shift(min(fill, scour), now)
+      and (result.verdict == :flow_changed) == is_flow_off
+  }
+
   after = Bed.of(now.visit, now.level)
   is_turned = earlier.visit.tape_from != now.visit.tape_from
   as_measured = Bed.of(earlier.visit, earlier.level)
@@ -111,13 +151,15 @@ pub fn compare(earlier: Gauged, now: Gauged, span: Tape?) -> Comparison {
 
   bed = BedChange.between(before, after)
 
-  expected_flow = earlier.flow_at(F64(now.level))
-  excess = F64(now.flow) - expected_flow
-  has_flow_changed = excess.abs() > flow_noise(F64(earlier.flow), expected_flow)
+  expected_flow = earlier.scaled_to(now.level)
   Comparison {
-    verdict: judge(bed, now, has_flow_changed),
+    verdict: judge(bed, now, has_flow_changed(earlier.flow, expected_flow, now.flow)),
     is_roughly_aligned: is_turned and span is none,
-    flow_change: if expected_flow == 0.0 { none } else { excess / expected_flow },
+    flow_change: if expected_flow == 0 {
+      none
+    } else {
+      F64(now.flow - expected_flow) / F64(expected_flow)
+    },
     expected_flow,
     earlier,
     before,
@@ -128,13 +170,19 @@ pub fn compare(earlier: Gauged, now: Gauged, span: Tape?) -> Comparison {
 
 // Compares a visit with each similar one before it, newest first.
 pub fn compare_with_earlier(site: Site, now: Gauged, tolerance: FineMeters) -> List<Comparison> {
+  spec similar = similar_and_earlier(gauged_visits(site), now, tolerance)
+  claim result.size == similar.size
+  claim every i, earlier in similar {
+    result[i].verdict == compare(earlier, now, site.span).verdict and result[i].earlier == earlier
+  }
+
   similar_and_earlier(gauged_visits(site), now, tolerance)
     .map(earlier => compare(earlier, now, site.span))
 }
 
-fn judge(bed: BedChange, now: Gauged, has_flow_changed: Bool) -> Verdict {
+fn judge(bed: BedChange, now: Gauged, is_flow_off: Bool) -> Verdict {
   if now.is_beyond_noise(bed.mean_rise()) { return :filled }
   if now.is_beyond_noise(-bed.mean_rise()) { return :scoured }
   if now.is_beyond_noise(min(bed.fill, bed.scour)) { return :reshaped }
-  if has_flow_changed { :flow_changed } else { :steady }
+  if is_flow_off { :flow_changed } else { :steady }
 }

@@ -1,7 +1,7 @@
 import ./example { example_logbook }
 import ./helpers { braided, edge, flume, section_of, vertical, visit_on }
 import ./section { Reading, Section }
-import ./units { Depth, Meters }
+import ./units { Depth, Meters, Speed }
 
 fn gauged(section: Section, level: Level = 1, date: Str = "2026-06-01", id: Int = 0) -> Gauged {
   Gauged.of(visit_on(date, section, level: level, id: id)) else panic("the section is finished")
@@ -33,7 +33,7 @@ test "a visit with a missing speed or no level is never compared" {
 
 test "higher water over the same bed isn't a shift" {
   found = against_flat_bed(flume(1.2, 1.2, 1.129), level: 1.2)
-  expect found.expected_flow.is_near(13.551, 0.001)  // 10 × 1.2 to the power of 5/3
+  expect F64(found.expected_flow).is_near(13.551, 0.001)  // 10 × 1.2 to the power of 5/3
   expect found.bed.mean_rise() == 0 and found.verdict == :steady
 }
 
@@ -112,6 +112,20 @@ test "a bed has moved sideways once its fill and its scour are both over the lim
   // Each is a triangle over half of the width, so it comes to a quarter of the tilt.
   expect against_flat_bed(flume(0.8, 1.2, 1)).verdict == :steady
   expect against_flat_bed(flume(0.79, 1.21, 1)).verdict == :reshaped
+}
+
+test "a flow has changed once it's off by over 8%, in either direction" {
+  speeds: List<Speed> = [0.919, 0.92, 1.08, 1.081]
+  verdicts = speeds.map(speed => against_flat_bed(flume(1, 1, speed)).verdict)
+  expect verdicts == [:flow_changed, :steady, :steady, :flow_changed]
+}
+
+test "a quarter of what the scaling changed is allowed as well" {
+  // 10 m³/s is scaled to 13.5509, so the flow can be off by 1.0841 + 0.8877. That's from 11.579 to
+  // 15.523 m³/s, in 12 m² of water.
+  speeds: List<Speed> = [0.964, 0.965, 1.293, 1.294]
+  verdicts = speeds.map(speed => against_flat_bed(flume(1.2, 1.2, speed), level: 1.2).verdict)
+  expect verdicts == [:flow_changed, :steady, :steady, :flow_changed]
 }
 
 test "narrow channels are compared, however much dry ground lies between them" {

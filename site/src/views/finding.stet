@@ -38,7 +38,7 @@ fn extreme(bed: BedChange, direction: F64, verb: Str) -> Text? {
 }
 
 fn flow_sentence(comparison: Comparison, now: Gauged) -> Text {
-  expected = "At this water level, the river as it was then would carry about {rough_flow_text(comparison.expected_flow)} m³/s."
+  expected = "At this water level, the river as it was then would carry about {rough_flow_text(F64(comparison.expected_flow))} m³/s."
   measured = "This visit measured {flow_text(now.flow)} m³/s"
   change = comparison.flow_change else return "{expected} {measured}."
   "{expected} {measured}, which is {percent(change.abs())} {if change < 0.0 { "less" } else { "more" }}."

@@ -57,7 +57,7 @@ fn line_for(comparison: Comparison) -> Line {
     date: locale.date(earlier.visit.date),
     level: "{earlier.level}",
     flow: flow_text(earlier.flow),
-    expected: rough_flow_text(comparison.expected_flow),
+    expected: rough_flow_text(F64(comparison.expected_flow)),
     flow_change: comparison.flow_change.map(change => "{signed(change * 100.0, 1)}%") else "–",
     bed_change: "{signed(F64(comparison.bed.mean_rise()) * 100.0, 0)} cm",
     verdict: comparison.verdict.label,
