@@ -166,3 +166,11 @@ fn spread(twice_area: Int, width: Int) -> MeanHeight {
 }
 
 pub fn BedChange.mean_rise(self) -> MeanHeight { @fill - @scour }
+
+// The same change, on a tape from the other bank.
+pub fn BedChange.turned(self, marker: Length) -> BedChange {
+  BedChange {
+    ..self,
+    samples: @samples.reversed().map(it => Sample { ..it, tape: marker - it.tape }),
+  }
+}

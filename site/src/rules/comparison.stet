@@ -1,8 +1,10 @@
 // Compares a visit with the earlier ones at similar water levels. A river that's unchanged carries
 // the same flow at the same level, so a difference means that something has moved.
-import ./bed { Bed, BedChange, MeanHeight, far_marker }
-import ./logbook { Site, Visit }
-import ./strips { strips_of }
+import ./bed { Bed, BedChange, Length, MeanHeight, far_marker }
+import ./flow { either_bank_gives_the_same_flow, same_sum_backward, strips_are_mirrored }
+import ./logbook { Bank, Site, Visit }
+import ./rating { Rating, flow_either_way, flow_per_depth }
+import ./strips { Strip, strips_of }
 import ./units { Area, FineMeters, Flow, Level, Tape }
 
 // A visit that has both a water level and a total, which is all that can be compared.
@@ -49,36 +51,17 @@ pub fn similar_and_earlier(all: [Gauged], now: Gauged, tolerance: FineMeters) ->
   )
 }
 
-fn Gauged.area(self) -> Area {
-  strips_of(@visit.section, @visit.meter).sum(strip => strip.area())
+fn Gauged.strips(self) -> List<Strip> { strips_of(@visit.section, @visit.meter) }
+
+fn Gauged.area(self) -> Area { @strips().sum(strip => strip.area()) }
+
+fn Gauged.bed(self) -> Bed { Bed.of(@visit, @level) }
+
+fn Gauged.bed_from(self, bank: Bank, marker: Length) -> Bed {
+  if @visit.tape_from == bank { @bed() } else { @bed().turned(marker) }
 }
 
-// What this channel would carry at a nearby level. By Manning's formula, the flow in a wide channel
-// goes with its depth to the power of 5/3.
-pub fn Gauged.flow_at(self, level: F64) -> F64 {
-  depth = @flowing_depth() else return 0.0
-  F64(@flow) * (max(depth + level - F64(@level), 0.0) / depth).pow(5.0 / 3.0)
-}
-
-// At its own level nothing is rounded, so a flow that's off by exactly 8% is judged as that.
-fn Gauged.scaled_to(self, level: Level) -> Flow {
-  if level == @level { return @flow }
-  Flow.from_float(@flow_at(F64(level)), :half_even) else panic("the levels are similar")
-}
-
-// The mean depth, weighted by flow so that slack shallows don't count. It's a harmonic mean, since
-// a small rise changes each strip's flow in proportion to one over its depth.
-fn Gauged.flowing_depth(self) -> F64? {
-  var flow = 0.0, flow_per_depth = 0.0
-  for strip in strips_of(@visit.section, @visit.meter) {
-    if strip.reading.depth == 0 { continue }
-    size = F64(try strip.flow()).abs()
-    flow += size
-    flow_per_depth += size / F64(strip.reading.depth)
-  }
-
-  if flow == 0.0 { none } else { flow / flow_per_depth }
-}
+pub fn Gauged.rating(self) -> Rating { Rating.of(@strips(), @level, @flow) }
 
 pub table Verdict | label: Str         | headline: Str {
   steady          | "Steady"           | "No sign of a shifting bed"
@@ -90,6 +73,7 @@ pub table Verdict | label: Str         | headline: Str {
 
 pub data Comparison {
   earlier: Gauged,
+  // These three are on the later visit's tape.
   before: Bed,
   after: Bed,
   bed: BedChange,
@@ -120,6 +104,12 @@ spec fn is_shift(change: Int, now: Gauged) -> Bool {
   change > 300 and change * 20 * now.visit.section.wetted_width().units > area * 10
 }
 
+// The beds are always compared from the left bank, so no rounding depends on either tape.
+fn bed_change(earlier: Gauged, now: Gauged, span: Tape?) -> BedChange {
+  marker = far_marker(earlier.bed(), now.bed(), span)
+  BedChange.between(earlier.bed_from(:left, marker), now.bed_from(:left, marker))
+}
+
 pub fn compare(earlier: Gauged, now: Gauged, span: Tape?) -> Comparison {
   claim result.earlier == earlier
   claim if earlier.level == now.level { result.expected_flow == earlier.flow }
@@ -140,21 +130,12 @@ pub fn compare(earlier: Gauged, now: Gauged, span: Tape?) -> Comparison {
       and (result.verdict == :flow_changed) == is_flow_off
   }
 
-  after = Bed.of(now.visit, now.level)
-  is_turned = earlier.visit.tape_from != now.visit.tape_from
-  as_measured = Bed.of(earlier.visit, earlier.level)
-  before = if is_turned {
-    as_measured.turned(far_marker(as_measured, after, span))
-  } else {
-    as_measured
-  }
-
-  bed = BedChange.between(before, after)
-
-  expected_flow = earlier.scaled_to(now.level)
+  marker = far_marker(earlier.bed(), now.bed(), span)
+  change = bed_change(earlier, now, span)
+  expected_flow = earlier.rating().scaled_to(now.level)
   Comparison {
-    verdict: judge(bed, now, has_flow_changed(earlier.flow, expected_flow, now.flow)),
-    is_roughly_aligned: is_turned and span is none,
+    verdict: judge(change, now, has_flow_changed(earlier.flow, expected_flow, now.flow)),
+    is_roughly_aligned: earlier.visit.tape_from != now.visit.tape_from and span is none,
     flow_change: if expected_flow == 0 {
       none
     } else {
@@ -162,9 +143,9 @@ pub fn compare(earlier: Gauged, now: Gauged, span: Tape?) -> Comparison {
     },
     expected_flow,
     earlier,
-    before,
-    after,
-    bed,
+    before: earlier.bed_from(now.visit.tape_from, marker),
+    after: now.bed(),
+    bed: if now.visit.tape_from == :left { change } else { change.turned(marker) },
   }
 }
 
@@ -185,4 +166,78 @@ fn judge(bed: BedChange, now: Gauged, is_flow_off: Bool) -> Verdict {
   if now.is_beyond_noise(-bed.mean_rise()) { return :scoured }
   if now.is_beyond_noise(min(bed.fill, bed.scour)) { return :reshaped }
   if is_flow_off { :flow_changed } else { :steady }
+}
+
+// Both have the same level and the same readings, though their tapes may start on opposite banks.
+pub spec fn is_same_river(one: Gauged, other: Gauged, span: Tape) -> Bool {
+  (this, that) = (one.visit, other.visit)
+  one.flow == this.flow()
+    and other.flow == that.flow()
+    and one.level == other.level
+    and this.meter == that.meter
+    and if this.tape_from == that.tape_from {
+      that.section == this.section
+    } else {
+      (every reading in this.section.readings { reading.tape <= span })
+        and that.section == this.section.from_opposite_bank(span)
+    }
+}
+
+// With the distance between the markers, it doesn't matter which bank either tape started from.
+pub proof fn either_bank_gives_the_same_finding(
+  earlier: Gauged,
+  now: Gauged,
+  other_earlier: Gauged,
+  other_now: Gauged,
+  span: Tape,
+) {
+  require is_same_river(earlier, other_earlier, span), is_same_river(now, other_now, span)
+
+  claim if compare(earlier, now, span) returns one
+      and compare(other_earlier, other_now, span) returns other {
+    one.verdict == other.verdict
+      and one.expected_flow == other.expected_flow
+      and one.bed.fill == other.bed.fill
+      and one.bed.scour == other.bed.scour
+  }
+
+  same_river_has_same_sums(earlier, other_earlier, span)
+  same_river_has_same_sums(now, other_now, span)
+  same_river_has_same_bed(earlier, other_earlier, span)
+  same_river_has_same_bed(now, other_now, span)
+  prove if bed_change(earlier, now, span) returns one
+      and bed_change(other_earlier, other_now, span) returns other {
+    one == other
+  }
+
+  prove if earlier.rating().scaled_to(now.level) returns one
+      and other_earlier.rating().scaled_to(other_now.level) returns other {
+    one == other
+  }
+}
+
+proof fn same_river_has_same_sums(one: Gauged, other: Gauged, span: Tape) {
+  require is_same_river(one, other, span)
+
+  spec strips = strips_of(one.visit.section, one.visit.meter)
+  spec other_strips = strips_of(other.visit.section, other.visit.meter)
+  claim one.flow == other.flow and one.area() == other.area()
+  claim one.visit.section.wetted_width() == other.visit.section.wetted_width()
+  claim one.rating() == other.rating()
+
+  if one.visit.tape_from != other.visit.tape_from {
+    either_bank_gives_the_same_flow(one.visit.section, one.visit.meter, span)
+    strips_are_mirrored(one.visit.section, one.visit.meter, span)
+    same_sum_backward(strips, other_strips, strip => strip.width().units)
+    same_sum_backward(strips, other_strips, strip => strip.area().units)
+    same_sum_backward(strips, other_strips, flow_either_way)
+    same_sum_backward(strips, other_strips, flow_per_depth)
+  }
+}
+
+proof fn same_river_has_same_bed(one: Gauged, other: Gauged, span: Tape) {
+  require is_same_river(one, other, span)
+
+  spec marker = Length.units(span.units * 1000)
+  claim one.bed_from(:left, marker) == other.bed_from(:left, marker)
 }

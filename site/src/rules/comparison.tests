@@ -1,5 +1,5 @@
 import ./example { example_logbook }
-import ./helpers { braided, edge, flume, section_of, vertical, visit_on }
+import ./helpers { Point, Small, braided, edge, flume, river_of, section_of, vertical, visit_on }
 import ./section { Reading, Section }
 import ./units { Depth, Meters, Speed }
 
@@ -80,7 +80,7 @@ test "a channel that stood still has no percentage, but its change is noticed" {
 
 test "slack shallows don't change how a flow is scaled" {
   marshy = section_of([edge(0), vertical(9, 0.1, 0), vertical(10, 1, 1), edge(11)])
-  expect gauged(marshy).flow_at(1.2).is_near(1.355, 0.001)
+  expect gauged(marshy).rating().flow_at(1.2).is_near(1.355, 0.001)
 }
 
 test "the example's flood is found, and nothing before it, even at the widest tolerance" {
@@ -149,5 +149,37 @@ test "a pier isn't taken for a change when the tape comes from the other bank" {
     var turned = copy now
     turned.visit.turn_tape_around(123.45)
     expect (face, compare(turned, now, 123.45).verdict) == (face, :steady)
+  }
+}
+
+type Points = List<(Small, Point)> where it.size <= 8
+
+// A finished river, with as many of these points in the middle as keep it so.
+fn gauged_river(points: [(Small, Point)], level: Level) -> Gauged {
+  section = river_of([(2, :wall(20, 5)), (9, :open(9, 9))] + points + [(9, :open(9, 9)), (9, :dry)])
+  Gauged.of(visit_on("2026-06-01", section, level: level)) else gauged_river(points[1..], level)
+}
+
+fn from_right_bank(gauged: Gauged, span: Tape) -> Gauged {
+  var visit = copy gauged.visit
+  visit.turn_tape_around(span) catch _ { panic("the span is wider than the river") }
+  Gauged.of(visit) else panic("it's still finished")
+}
+
+test "any two rivers give the same finding from either bank, and it's drawn on the later tape" (
+  earlier_points: Points,
+  later_points: Points,
+  rise: i8,
+) {
+  earlier = gauged_river(earlier_points, 1)
+  now = gauged_river(later_points, FineMeters.units(1000 + Int(rise)))
+  from_left = compare(earlier, now, 23.45)
+  for other_earlier in [earlier, from_right_bank(earlier, 23.45)] {
+    expect compare(other_earlier, now, 23.45).bed == from_left.bed
+    from_right = compare(other_earlier, from_right_bank(now, 23.45), 23.45)
+    expect from_right.verdict == from_left.verdict
+    expect from_right.before == from_left.before.turned(23.45)
+    expect from_right.bed.samples.reversed().map(it => (23.45 - it.tape, it.before, it.after))
+      == from_left.bed.samples.map(it => (it.tape, it.before, it.after))
   }
 }

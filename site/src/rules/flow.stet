@@ -107,23 +107,33 @@ pub proof fn either_bank_gives_the_same_flow(section: Section, meter: Meter, len
 
   spec opposite = section.from_opposite_bank(length)
   spec last = section.readings.size - 1
-
-  // Each gap holds the same water as its mirror image, so each strip carries the same flow.
+  strips_are_mirrored(section, meter, length)
   prove every gap in -1..=last { opposite.is_wet(last - 1 - gap) == section.is_wet(gap) }
-  prove every gap in -1..=last { opposite.water_in(last - 1 - gap) == section.water_in(gap) }
-
   prove is_bank_to_bank(opposite) == is_bank_to_bank(section)
-  prove every i in 0..=last {
-    strip_at(opposite, last - i, meter).flow() == strip_at(section, i, meter).flow()
-  }
-
-  same_sum_backward(strips_of(section, meter), strips_of(opposite, meter))
+  same_sum_backward(strips_of(section, meter), strips_of(opposite, meter), known_units)
 }
 
-proof fn same_sum_backward(one: [Strip], other: [Strip]) {
-  require one.size == other.size
-  require every i, strip in one { known_units(strip) == known_units(other[other.size - 1 - i]) }
-  claim one.sum(known_units) == other.sum(known_units)
+// Each gap holds the same water as its mirror image, so each strip has the same size and speed.
+pub proof fn strips_are_mirrored(section: Section, meter: Meter, length: Tape) {
+  require every reading in section.readings { reading.tape <= length }
 
-  if one.size > 0 { same_sum_backward(one[1..], other[..other.size - 1]) }
+  spec opposite = section.from_opposite_bank(length)
+  spec last = section.readings.size - 1
+  claim every i, strip in strips_of(section, meter) {
+    mirrored = strips_of(opposite, meter)[last - i]
+    mirrored.width() == strip.width()
+      and mirrored.reading.depth == strip.reading.depth
+      and mirrored.speed == strip.speed
+  }
+
+  prove every gap in -1..=last { opposite.is_wet(last - 1 - gap) == section.is_wet(gap) }
+  prove every gap in -1..=last { opposite.water_in(last - 1 - gap) == section.water_in(gap) }
+}
+
+pub proof fn same_sum_backward(one: [Strip], other: [Strip], amount: fn(Strip) -> Int) {
+  require one.size == other.size
+  require every i, strip in one { amount(strip) == amount(other[other.size - 1 - i]) }
+  claim one.sum(amount) == other.sum(amount)
+
+  if one.size > 0 { same_sum_backward(one[1..], other[..other.size - 1], amount) }
 }

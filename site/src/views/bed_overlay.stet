@@ -55,6 +55,7 @@ fn band(samples: [Sample], is_fill: Bool) -> List<(F64, F64)> {
   moved = samples.map(
     it => (it.tape, if is_fill { max(it.before, it.after) } else { min(it.before, it.after) })
   )
-  (moved + samples.reversed().map(it => (it.tape, it.before)))
-    .map(((tape, height)) => (F64(tape), F64(height)))
+  (moved + samples.reversed().map(it => (it.tape, it.before))).map(
+    ((tape, height)) => (F64(tape), F64(height))
+  )
 }

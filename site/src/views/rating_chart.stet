@@ -57,9 +57,10 @@ view Grid(across: Axis, up: Axis) {
 }
 
 fn curve(gauged: Gauged, low: F64, high: F64) -> List<(F64, F64)> {
+  rating = gauged.rating()
   List.filled_by(11, step => {
     level = low + (high - low) * F64(step) / 10.0
-    (gauged.flow_at(level), level)
+    (rating.flow_at(level), level)
   })
 }
 
