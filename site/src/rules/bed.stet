@@ -102,6 +102,8 @@ fn Slice.of(before: Bed, after: Bed, from: Length, to: Length) -> Slice {
 
 fn Slice.width(self) -> Length { @to.tape - @from.tape }
 
+spec fn Slice.is_unmoved(self) -> Bool { @from.before == @from.after and @to.before == @to.after }
+
 fn Slice.at(self, tape: Length) -> Sample {
   Sample {
     tape,
@@ -112,6 +114,8 @@ fn Slice.at(self, tape: Length) -> Sample {
 
 // Cuts it wherever a bed crosses the surface, or the other bed.
 fn Slice.parts(self, surface: Length) -> List<Slice> {
+  claim if @is_unmoved() { every part in result { part.is_unmoved() } }
+
   var cuts: List<Length> = [@from.tape, @to.tape]
   for (near, far) in [
     (@from.before - surface, @to.before - surface),
@@ -142,10 +146,16 @@ pub data BedChange { samples: List<Sample>, fill: MeanHeight, scour: MeanHeight 
 
 // Only what was under water at both levels is compared, so a higher river isn't taken for scour.
 pub fn BedChange.between(before: Bed, after: Bed) -> BedChange {
+  claim if before == after { result.fill == 0 and result.scour == 0 }
+
   surface = min(before.level, after.level)
   var samples = List<Sample>(), wet_width = 0, twice_fill = 0, twice_scour = 0
   for (from, to) in stretches((before.soundings + after.soundings).map(sounding => sounding.tape)) {
+    invariant if before == after { twice_fill == 0 and twice_scour == 0 }
+
     for part in Slice.of(before, after, from, to).parts(surface) {
+      invariant if before == after { twice_fill == 0 and twice_scour == 0 }
+
       (near, far, width) = (part.from.under(surface), part.to.under(surface), part.width().units)
       samples.extend([near, far])
       twice_area = (near.rise() + far.rise()).units * width

@@ -216,6 +216,30 @@ pub proof fn either_bank_gives_the_same_finding(
   }
 }
 
+// A river that's measured again and hasn't changed is steady. That holds from either bank, even if
+// nobody has entered the distance between the markers.
+pub proof fn an_unchanged_river_is_steady(
+  earlier: Gauged,
+  now: Gauged,
+  span: Tape,
+  entered: Tape?,
+) {
+  require is_same_river(earlier, now, span), entered is none or entered == span
+  claim if compare(earlier, now, entered) returns found {
+    found.verdict == :steady and found.bed.fill == 0 and found.bed.scour == 0
+  }
+
+  same_river_has_same_sums(earlier, now, span)
+  same_river_has_same_bed(earlier, now, span)
+  prove if earlier.visit.tape_from != now.visit.tape_from {
+    far_marker(earlier.bed(), now.bed(), entered).units == span.units * 1000
+  }
+
+  prove if far_marker(earlier.bed(), now.bed(), entered) returns marker {
+    earlier.bed_from(:left, marker) == now.bed_from(:left, marker)
+  }
+}
+
 proof fn same_river_has_same_sums(one: Gauged, other: Gauged, span: Tape) {
   require is_same_river(one, other, span)
 

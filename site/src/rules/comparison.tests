@@ -183,3 +183,11 @@ test "any two rivers give the same finding from either bank, and it's drawn on t
       == from_left.bed.samples.map(it => (it.tape, it.before, it.after))
   }
 }
+
+test "any river that's measured again unchanged is steady" (points: Points, level: Level) {
+  earlier = gauged_river(points, level)
+  for now in [earlier, from_right_bank(earlier, 23.45)] {
+    expect compare(earlier, now, 23.45).verdict == :steady
+    expect compare(earlier, now, none).verdict == :steady
+  }
+}

@@ -9,7 +9,11 @@ pub data Strip { reading: Reading, from: FineMeters, to: FineMeters, speed: Wate
 
 pub fn Strip.width(self) -> FineMeters { @to - @from }
 
-pub fn Strip.area(self) -> Area { Area.units(@width().units * @reading.depth.units) }
+pub fn Strip.area(self) -> Area {
+  claim result.units == (@to - @from).units * @reading.depth.units
+
+  Area.units(@width().units * @reading.depth.units)
+}
 
 // This is none if the strip holds water whose speed nobody has measured.
 pub fn Strip.flow(self) -> Flow? {
