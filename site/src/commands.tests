@@ -1,7 +1,9 @@
 import csv
+import json
 import test_tabs { BrowserTab, css, open_tab }
 import ./pages { add_vertical, choose_command, column_shown, flow_shown, open_section, open_site }
 import ./rules/helpers { braided, edge, flume, section_of, vertical, visit_on }
+import ./rules/logbook { read_logbook }
 import ./rules/section { Reading }
 import ./rules/units { Tape }
 
@@ -25,6 +27,27 @@ test "Undo can't erase another tab's reading" {
   expect first.is_enabled("Undo")
   add_vertical(open_tab("/"), "6", "0.3", "0")
   expect first.is_disabled("Undo")
+}
+
+// This tab is frozen, as a phone's often is, so it doesn't hear of what the other one saves.
+fn add_reading_unheard(tab: BrowserTab) {
+  var book = read_logbook(tab.stored(:unsent, "logbook") else "") else panic("it was saved")
+  var visit = copy book.sites[0].visits[0]
+  visit.section.add(vertical(6, 0.3, 0))
+  book.replace_visit(visit)
+  tab.store(:unsent, "logbook", json.encode(book), is_heard: false)
+}
+
+test "nor can it erase one that this tab hasn't heard of" {
+  is_saved_first = each(true, false)
+  tab = open_section(braided())
+  if is_saved_first { add_reading_unheard(tab) }
+  add_vertical(tab, "3", "1", "60")
+  if not is_saved_first { add_reading_unheard(tab) }
+  tab.click("Undo")
+  tab.reload()
+  expect column_shown(tab, "tape").has("6.00")
+  expect column_shown(tab, "tape").has("3.00") == not is_saved_first
 }
 
 test "renumbering from the other bank changes the tapes and not the flow" {

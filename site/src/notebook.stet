@@ -49,8 +49,12 @@ pub fn open_visit(id: Int) { @chosen_id = id }
 
 pub fn open_site(site: Site) { @chosen_id = site.newest_first().first()?.id }
 
+// A tab that was frozen may not have heard what another one saved, which Undo would then erase.
+fn catch_up() { @saved.read_again() }
+
 // The closure returns the id of the visit that it added or changed, and that one is opened.
 pub fn change<E>(make_change: pure fn(edit Logbook) -> Int? fails E) fails E {
+  catch_up()
   before = copy @book
   changed_id = @saved.change(it => {
     id = make_change(edit it)
@@ -63,6 +67,7 @@ pub fn change<E>(make_change: pure fn(edit Logbook) -> Int? fails E) fails E {
 }
 
 pub fn undo() {
+  catch_up()
   var earlier = copy @book
   if not @history.undo(edit earlier) { return }
   @chosen_id = @book.last_changed
@@ -70,6 +75,7 @@ pub fn undo() {
 }
 
 pub fn redo() {
+  catch_up()
   var later = copy @book
   if not @history.redo(edit later) { return }
   @chosen_id = later.last_changed
