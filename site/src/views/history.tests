@@ -1,6 +1,7 @@
 import test_tabs { BrowserTab, css }
 import ../pages { open_site }
 import ../rules/helpers { edge, flume, section_of, vertical, visit_on }
+import ../rules/units { FineMeters }
 
 with test_tabs
 
@@ -108,5 +109,29 @@ test "the left bank stays on the left when the tape's zero is on the right" {
   expect tab.is_visible("Tape from the right bank")
   expect (tab.attribute(css("polyline.after"), "points") else "").contains(
     "94.643,46.449 50,67.756 5.357,89.063"
+  )
+}
+
+test "levels are similar within 10 cm at first, and then within just what's chosen" {
+  gaps = [-301, -300, 201, 200, -101, -100, 51, 50, -21, -20]
+  earlier =
+    gaps.map(gap => visit_on("2026-01-01", flume(1, 1, 1), level: FineMeters.units(1000 + gap)))
+  tab = open_comparison(earlier + [visit_on("2026-03-01", flume(1, 1, 1))])
+  expect tab.count(css("tbody tr")) == 5
+  choices = tab.texts(css(".visits option"))
+  expect choices == ["2 cm", "5 cm", "10 cm", "20 cm", "30 cm"]
+  for i, choice in choices {
+    tab.type("Within", choice)
+    expect tab.count(css("tbody tr")) == 2 * i + 1
+  }
+}
+
+test "a change is placed on this visit's own tape, when that starts on the right" {
+  now = Visit { ..visit_on("2026-03-01", flume(0.5, 1.1, 1)), tape_from: :right }
+  tab = open_site([visit_on("2026-02-01", flume(1, 1, 1)), now], span: 12)
+  tab.click(css("[role=tab]:last-child"))
+  expect tab.has_text(
+    css(".finding"),
+    "filled by up to 50 cm near 1.0 m, and been scoured by up to 10 cm near 11.0 m",
   )
 }

@@ -1,6 +1,7 @@
 import test_tabs { css }
 import ../pages { add_vertical, flow_shown, open_section }
 import ../rules/helpers { braided, edge, section_of, vertical }
+import ../rules/meter { Estimate }
 import ../rules/section { Reading }
 import ../rules/units { Meters }
 
@@ -49,4 +50,23 @@ test "a strip that can't be split isn't passed as fine" {
     css(".next-steps"),
     "1 strip carries more than 10% of the flow, but there's no room",
   )
+}
+
+test "each limit lets a strip carry exactly that share, and no more" {
+  (limit, count) = each(("5%", 20), ("10%", 10), ("20%", 5))
+  speed: Estimate = each(1, 1.001)
+  even = List.filled_by(count, i => vertical(Meters(i + 1), 1, if i == 0 { speed } else { 1 }))
+  tab = open_section(section_of([edge(0), edge(Meters(count + 1))].list() + even))
+  expect tab.texts(css(".next-steps option")) == ["5%", "10%", "15%", "20%"]
+  if limit != "10%" { tab.type("Strip limit", limit) }
+  expect tab.texts(css(".suggestions button")) == if speed == 1 { [] } else { ["0.50 m", "1.50 m"] }
+}
+
+test "every missing speed is listed, and its button opens that reading" {
+  unmeasured = [Meters(1), Meters(3)].map(tape => Reading { tape, depth: 1 })
+  tab = open_section(section_of([edge(0), vertical(2, 1, 1), edge(4)].list() + unmeasured))
+  expect tab.texts(css(".next-steps li span"))
+    == ["The speed at 1.00 m is missing.", "The speed at 3.00 m is missing."]
+  tab.click("Add the speed at 3.00 m")
+  expect tab.value("Tape, m") == "3.00"
 }
