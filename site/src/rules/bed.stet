@@ -114,7 +114,9 @@ fn Slice.at(self, tape: Length) -> Sample {
 
 // Cuts it wherever a bed crosses the surface, or the other bed.
 fn Slice.parts(self, surface: Length) -> List<Slice> {
-  claim if @is_unmoved() { every part in result { part.is_unmoved() } }
+  claim if @is_unmoved() {
+    every part in result { part.is_unmoved() }
+  }
 
   var cuts: List<Length> = [@from.tape, @to.tape]
   for (near, far) in [
@@ -154,8 +156,6 @@ pub fn BedChange.between(before: Bed, after: Bed) -> BedChange {
     invariant if before == after { twice_fill == 0 and twice_scour == 0 }
 
     for part in Slice.of(before, after, from, to).parts(surface) {
-      invariant if before == after { twice_fill == 0 and twice_scour == 0 }
-
       (near, far, width) = (part.from.under(surface), part.to.under(surface), part.width().units)
       samples.extend([near, far])
       twice_area = (near.rise() + far.rise()).units * width

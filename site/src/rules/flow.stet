@@ -106,9 +106,7 @@ pub proof fn either_bank_gives_the_same_flow(section: Section, meter: Meter, len
   claim total_flow(section.from_opposite_bank(length), meter) == total_flow(section, meter)
 
   spec opposite = section.from_opposite_bank(length)
-  spec last = section.readings.size - 1
   strips_are_mirrored(section, meter, length)
-  prove every gap in -1..=last { opposite.is_wet(last - 1 - gap) == section.is_wet(gap) }
   prove is_bank_to_bank(opposite) == is_bank_to_bank(section)
   same_sum_backward(strips_of(section, meter), strips_of(opposite, meter), known_units)
 }
@@ -126,7 +124,7 @@ pub proof fn strips_are_mirrored(section: Section, meter: Meter, length: Tape) {
       and mirrored.speed == strip.speed
   }
 
-  prove every gap in -1..=last { opposite.is_wet(last - 1 - gap) == section.is_wet(gap) }
+  // Gap number `gap` from one bank is this one from the other.
   prove every gap in -1..=last { opposite.water_in(last - 1 - gap) == section.water_in(gap) }
 }
 

@@ -179,7 +179,14 @@ pub fn Logbook.add_site(edit self, site: Site) -> Int? {
 
   if site.visits.is_empty() { return none }
   var added = Site { ..site, id: @take_id(), visits: [] }
-  for visit in reverse site.newest_first() { added.visits.push(Visit { ..visit, id: @take_id() }) }
+  for visit in reverse site.newest_first() {
+    // The new ids run on from the site's, so they can't clash.
+    invariant @next_id == added.id + 1 + added.visits.size
+    invariant every i, copied in added.visits { copied.id == added.id + 1 + i }
+
+    added.visits.push(Visit { ..visit, id: @take_id() })
+  }
+
   @sites.push(added)
   @next_id - 1
 }

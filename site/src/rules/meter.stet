@@ -1,6 +1,6 @@
 // Turns what a current meter counted into the speed of the water.
 import json { Json }
-import ./typed { read_number, written_number_is_plain }
+import ./typed { read_number }
 import ./units { Speed, WaterSpeed }
 
 pub type Coefficient = Decimal(4)
@@ -29,10 +29,7 @@ pub fn Count.seconds_text(self) -> Text {
   claim read_number<Tenths>(result) == @seconds
   claim not result.is_blank()
 
-  text = if @seconds.units % 10 == 0 { "{@seconds.units / 10}" } else { "{@seconds}" }
-  proof written_number_is_plain(text, 0)
-  proof written_number_is_plain(text, 1)
-  text
+  if @seconds.units % 10 == 0 { "{@seconds.units / 10}" } else { "{@seconds}" }
 }
 
 // What's known of the current in one vertical.

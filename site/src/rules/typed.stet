@@ -13,8 +13,6 @@ pub fn read_number<D: Decimal>(typed: Str) -> D fails Misread {
     if typed == signed_decimal(whole) { succeeds and result.units == whole * pow10(D.places) }
   }
 
-  proof written_number_is_plain(typed, D.places)
-  proof written_number_is_plain(typed, 0)
   text = typed.trim().replace(",", ".")
   prove if is_plain(typed) { text == typed }
   if text.is_empty() { fail Misread.blank }
