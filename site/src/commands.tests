@@ -50,6 +50,16 @@ test "nor can it erase one that this tab hasn't heard of" {
   expect column_shown(tab, "tape").has("3.00") == not is_saved_first
 }
 
+test "nor can Redo" {
+  tab = open_section(braided())
+  add_vertical(tab, "3", "1", "60")
+  tab.click("Undo")
+  add_reading_unheard(tab)
+  tab.click("Redo")
+  tab.reload()
+  expect column_shown(tab, "tape").has("6.00")
+}
+
 test "renumbering from the other bank changes the tapes and not the flow" {
   tab = open_site([visit_on("2026-06-01", flume(1, 2, 1))], span: 15)
   choose_command(tab, "Renumber from the other bank")
@@ -66,6 +76,27 @@ test "an edit that was opened before an Undo can't land in the wrong place" {
   tab.click("Save")
   expect tab.has_text(css("#reading-problem"), "This reading has changed")
   expect column_shown(tab, "tape") == ["1.00", "6.00", "11.00"]
+}
+
+test "nor can it delete the reading that's in that place now" {
+  tab = open_site([visit_on("2026-06-01", flume(1, 2, 1))], span: 12)
+  choose_command(tab, "Renumber from the other bank")
+  tab.click("Edit the reading at 1.00 m")
+  tab.click("Undo")
+  tab.click("Delete")
+  expect column_shown(tab, "tape") == ["1.00", "6.00", "11.00"]
+}
+
+test "renumbering waits for a half-typed reading, and then leaves no place from the old tape" {
+  tab = open_site([visit_on("2026-06-01", flume(1, 2, 1))], span: 15)
+  tab.type("Tape, m", "3")
+  tab.type("Depth, m", "1.2")
+  choose_command(tab, "Renumber from the other bank")
+  expect tab.is_visible("Finish the reading that you're typing first.")
+  expect tab.is_visible("Tape from the left bank") and tab.value("Depth, m") == "1.2"
+  tab.type("Depth, m", "")
+  choose_command(tab, "Renumber from the other bank")
+  expect tab.is_visible("Tape from the right bank") and tab.value("Tape, m") == ""
 }
 
 test "renumbering needs a far marker that's beyond every reading" {
@@ -109,7 +140,10 @@ test "the CSV has the sheet, and says where a speed is missing" {
   choose_command(tab, "Download this sheet as CSV")
   file = tab.downloads()[0]
   expect file.name == "Mill Brook 2026-06-01.csv"
-  expect file.text().lines()[2] == "Water level (m),1.000"
+  expect file.text().lines()[..7] == [
+    "Site,Mill Brook", "Date,2026-06-01", "Water level (m),1.000", "Tape from,left bank",
+    "Meter pitch (m),0.6720", "Meter offset (m/s),0.0054", "Note,",
+  ]
   expect csv.rows(file.text(), ',')[8..].map(cells => cells.join(",")) == [
     "0.00,0.00,Water's edge,,0.500,0.000,0.000,",
     "1.00,1.00,Estimate,-0.500,1.000,1.000,-0.500,",

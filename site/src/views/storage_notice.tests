@@ -23,3 +23,12 @@ test "a logbook that can't be read is offered as a file" {
   tab.click("Download what was saved")
   expect tab.downloads()[0].text() == `{"sites": [broken`
 }
+
+test "a logbook whose ids clash still opens, with its readings" {
+  tab = open_section(braided())
+  saved = tab.stored(:unsent, "logbook") else ""
+  expect saved.contains(`"next_id":3`)
+  tab.store(:unsent, "logbook", saved.replace(`"next_id":3`, `"next_id":1`))
+  tab.reload()
+  expect flow_shown(tab) == "2.113 m³/s" and tab.count(css(".alert")) == 0
+}
