@@ -11,7 +11,7 @@ fn depth_at(readings: [Reading], tape: F64) -> F64 {
     if not F64(near.tape) < tape < F64(far.tape) { continue }
     if (near.depth == 0 or near.is_wall) and (far.depth == 0 or far.is_wall) { return 0.0 }
     share = (tape - F64(near.tape)) / F64(far.tape - near.tape)
-    return F64(near.depth) * (1.0 - share) + F64(far.depth) * share
+    return F64(near.depth) + F64(far.depth - near.depth) * share
   }
 
   0.0
@@ -42,6 +42,15 @@ test "the fill and the scour match a walk across the river" (
   change = BedChange.between(bed_of(before, 1), bed_of(after, FineMeters.units(1000 + rise)))
   expect F64(change.fill).is_near(fill / wet_steps, 0.0002)
   expect F64(change.scour).is_near(scour / wet_steps, 0.0002)
+}
+
+test "a shelf that's just level with the lower water isn't part of the width" {
+  pool = [Reading { ..vertical(0, 1, 1), is_wall: true }, vertical(1, 1, 1)]
+  before = section_of(pool.list() + [edge(2)])
+  after = section_of(pool.list() + [vertical(2, 0.1, 1), vertical(4, 0.1, 1), edge(5)])
+
+  // 0.1 m² has filled under the first meter and 0.05 m² under the second, over 2 m and not 4.
+  expect BedChange.between(bed_of(before, 1), bed_of(after, 1.1)).fill == 0.075
 }
 
 test "the widest and deepest beds don't overflow, however far apart their levels are" {
