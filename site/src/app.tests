@@ -85,6 +85,20 @@ test "two tabs add readings to one sheet, and neither loses the other's" {
   expect flow_shown(second) == "2.476 m³/s"
 }
 
+test "details that were open meanwhile don't erase a level that another tab saved" {
+  first = open_section(braided())
+  second = open_tab("/")
+  first.click("Edit details")
+  second.click("Edit details")
+  second.type("Water level, m", "1.5")
+  second.click("Save details")
+  first.type("Note", "Weed on the gauge.")
+  first.click("Save details")
+  expect second.texts(css(".fact"))[0] == "Water level 1.500 m"
+  expect first.has_text(css("dialog .danger"), "changed in another tab")
+  expect first.value("Note") == "Weed on the gauge."
+}
+
 test "both screens fit a phone" {
   tab = open_tab("/")
   tab.resize(375, 700)
