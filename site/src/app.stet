@@ -94,7 +94,7 @@ fn ask_for_visit() {
 }
 
 fn finish_asking() {
-  if @asking?.purpose is not some(:change(_, _)) {
+  if @asking?.purpose is not some(:change(_, _, _)) {
     @screen = :measure
     entry.focus(:tape)
   }

@@ -3,6 +3,7 @@ import time
 import unicode
 import ./logbook { Bank, Logbook, Site, Visit, only_adds }
 import ./meter { Coefficient, Meter, Offset, Pitch, price_aa, pygmy }
+import ./section { Section }
 import ./typed { read_number }
 import ./units { FineMeters, Level, Meters, Tape }
 
@@ -16,7 +17,17 @@ pub fn model_of(meter: Meter) -> Model {
   if meter == price_aa { :price_aa } else if meter == pygmy { :pygmy } else { :other }
 }
 
-pub type Purpose = new_site | new_visit(site_id: Int) | change(site_id: Int, visit_id: Int)
+// All that the dialog can change about a site and a visit, which is everything but the readings.
+pub data Facts { name: Text, span: Tape?, visit: Visit }
+
+fn Facts.of(site: Site, visit: Visit) -> Facts {
+  Facts { name: site.name, span: site.span, visit: Visit { ..visit, section: Section() } }
+}
+
+pub type Purpose =
+  | new_site
+  | new_visit(site_id: Int)
+  | change(site_id: Int, visit_id: Int, shown: Facts)
 
 pub data Details {
   purpose: Purpose,
@@ -35,7 +46,7 @@ pub data Mistake { message: Text }
 
 pub fn Details.of(site: Site, visit: Visit) -> Details {
   Details {
-    purpose: :change(site.id, visit.id),
+    purpose: :change(site.id, visit.id, Facts.of(site, visit)),
     site_name: site.name,
     span: site.span.map(span => "{span}") else "",
     date: visit.date,
@@ -66,10 +77,10 @@ pub fn Details.save_in(self, edit book: Logbook) -> Int fails Mistake {
   claim if fails { identical(book, old book) }
 
   // A new site or visit changes nothing that was there.
-  claim if @purpose is not :change(_, _) { only_adds(old book.sites, book.sites) }
+  claim if @purpose is not :change(_, _, _) { only_adds(old book.sites, book.sites) }
 
   // A change is to one site's name and markers, and to one visit, which keeps its readings.
-  claim if @purpose is :change(site_id, visit_id) {
+  claim if @purpose is :change(site_id, visit_id, _) {
     book.sites.size == (old book.sites).size and every i, site in old book.sites {
       now = book.sites[i]
       now.id == site.id
@@ -82,11 +93,23 @@ pub fn Details.save_in(self, edit book: Logbook) -> Int fails Mistake {
     }
   }
 
+  // Nothing is replaced that the technician hasn't seen, whatever another tab has done meanwhile.
+  claim if succeeds and @purpose is :change(_, _, shown) {
+    every i, site in old book.sites {
+      now = book.sites[i]
+      ((now.name, now.span) == (site.name, site.span)
+          or (site.name, site.span) == (shown.name, shown.span))
+        and every j, visit in site.visits {
+          now.visits[j] == visit or visit == Visit { ..shown.visit, section: visit.section }
+        }
+    }
+  }
+
   // The visit is there afterward, with the details that were read from the dialog.
   claim if succeeds {
     book.visit(result) is some(saved)
       and saved == Visit { ..@read_visit(), id: result, section: saved.section }
-      and (@purpose is :change(_, _) or saved.section.readings.is_empty())
+      and (@purpose is :change(_, _, _) or saved.section.readings.is_empty())
   }
 
   match @purpose {
@@ -96,7 +119,7 @@ pub fn Details.save_in(self, edit book: Logbook) -> Int fails Mistake {
     }
     // The dialog doesn't show the site's details here, and another tab may have changed them.
     :new_visit(site_id) => book.add_visit(site_id, @read_visit()) else gone()
-    :change(site_id, id) => {
+    :change(site_id, id, _) => {
       (name, span, visit) = (@unused_name(book), @read_span(), @read_visit())
       kept = book.visit(id) else gone()
       book.replace_visit(Visit { ..visit, id, section: kept.section })
@@ -113,7 +136,7 @@ fn gone() -> never fails Mistake {
 fn Details.site_id(self) -> Int? {
   match @purpose {
     :new_site => none
-    :new_visit(id) | :change(id, _) => id
+    :new_visit(id) | :change(id, _, _) => id
   }
 }
 

@@ -10,7 +10,7 @@ pub view DetailsDialog(initial: Details, on.close, on.save) {
   live title = match initial.purpose {
     :new_site => Text("New site")
     :new_visit(_) => "New visit to {initial.site_name}"
-    :change(_, _) => "Site and visit"
+    :change(_, _, _) => "Site and visit"
   }
 
   fn save() {
@@ -45,7 +45,7 @@ pub view DetailsDialog(initial: Details, on.close, on.save) {
       <footer>
         <button type="button" on.click={on.close()}>"Cancel"</button>
         <button class="primary">
-          if initial.purpose is :change(_, _) { "Save details" } else { "Start measuring" }
+          if initial.purpose is :change(_, _, _) { "Save details" } else { "Start measuring" }
         </button>
       </footer>
     </form>
