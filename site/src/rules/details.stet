@@ -112,6 +112,14 @@ pub fn Details.save_in(self, edit book: Logbook) -> Int fails Mistake {
       and (@purpose is :change(_, _, _) or saved.section.readings.is_empty())
   }
 
+  // So is the site, with the name and the distance that were typed.
+  claim if succeeds and @purpose is not :new_visit(_) {
+    any site in book.sites {
+      (site.name, site.span) == (@unused_name(old book), @read_span())
+        and (@purpose is :new_site or site.id == @site_id())
+    }
+  }
+
   match @purpose {
     :new_site => {
       (name, span, visit) = (@unused_name(book), @read_span(), @read_visit())
@@ -119,9 +127,16 @@ pub fn Details.save_in(self, edit book: Logbook) -> Int fails Mistake {
     }
     // The dialog doesn't show the site's details here, and another tab may have changed them.
     :new_visit(site_id) => book.add_visit(site_id, @read_visit()) else gone()
-    :change(site_id, id, _) => {
+    :change(site_id, id, shown) => {
       (name, span, visit) = (@unused_name(book), @read_span(), @read_visit())
+      site = book.sites.first_where(it => it.id == site_id) else gone()
       kept = book.visit(id) else gone()
+      if Facts.of(site, kept) != shown {
+        fail Mistake {
+          message: "These details have been changed in another tab. Press Cancel, and open them again.",
+        }
+      }
+
       book.replace_visit(Visit { ..visit, id, section: kept.section })
       book.describe_site(site_id, name, span)
       id

@@ -40,3 +40,12 @@ test "details aren't saved for a visit or a site that has been deleted meanwhile
   book.remove_visit(5)
   expect asked.save_in(edit book) fails Mistake { message: "This has been deleted in another tab." }
 }
+
+test "a reading or a visit that's added meanwhile doesn't stop details from being saved" {
+  var book = two_sites()
+  (mill, visit) = copy (book.sites[0], book.sites[0].visits[1])
+  book.replace_visit(Visit { ..visit, section: braided() })
+  _ = book.add_visit(1, visit)
+  expect Details { ..Details.of(mill, visit), note: "Weedy." }.save_in(edit book) == 3
+  expect book.visit(3) == Visit { ..visit, note: "Weedy.", section: braided() }
+}
