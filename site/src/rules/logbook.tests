@@ -84,3 +84,13 @@ test "two visits that gave the same numbers are both restored, with their site's
   expect book.merge(backup) == []
   expect book == backup
 }
+
+test "a restore brings the markers' distance to a site that has none, and replaces no other" {
+  (here, afterward): (Tape?, Tape?) = each((none, some(12)), (some(15), some(15)))
+  var book = Logbook(), backup = Logbook()
+  _ = book.add_site(Site { ..site_with("Mill", ["2026-03-01"]), span: here })
+  _ = book.add_site(site_with("Ford", ["2026-03-01"]))
+  _ = backup.add_site(Site { ..site_with("Mill", [each("2026-03-01", "2026-05-01")]), span: 12 })
+  _ = book.merge(backup)
+  expect book.sites.map(site => site.span) == [afterward, none]
+}
