@@ -257,6 +257,13 @@ pub spec fn copies(sites: [Site], name: Text, visit: Visit) -> Int {
 pub fn Logbook.merge(edit self, backup: Logbook) -> List<Int> {
   claim only_adds(old @sites, @sites)
 
+  // A site that has the distance between its markers in the backup isn't left without one.
+  claim every incoming in backup.sites {
+    every site in @sites {
+      site.name != incoming.name or incoming.span is none or site.span is not none
+    }
+  }
+
   // No visit in the backup is left out, none is added twice, and none is made up.
   claim every name: Text {
     every visit: Visit {
