@@ -255,7 +255,15 @@ pub spec fn copies(sites: [Site], name: Text, visit: Visit) -> Int {
 // Adds the visits in a backup that aren't here yet, and returns their ids. Sites are matched by
 // name. Nothing is replaced, so a visit that has changed since the backup is then here twice.
 pub fn Logbook.merge(edit self, backup: Logbook) -> List<Int> {
-  claim only_adds(old @sites, @sites)
+  // Every site and visit stays as it was, except that a site may get a distance that it lacked.
+  claim (old @sites).size <= @sites.size and every i, site in old @sites {
+    now = @sites[i]
+    (now.id, now.name) == (site.id, site.name)
+      and site.visits.is_prefix_of(now.visits)
+      and (now.span == site.span
+        or (site.span is none
+          and any it in backup.sites { (it.name, it.span) == (now.name, now.span) }))
+  }
 
   // A site that has the distance between its markers in the backup isn't left without one.
   claim every incoming in backup.sites {
@@ -265,6 +273,24 @@ pub fn Logbook.merge(edit self, backup: Logbook) -> List<Int> {
   }
 
   // No visit in the backup is left out, none is added twice, and none is made up.
+  claim every name: Text {
+    every visit: Visit {
+      copies(@sites, name, visit)
+        == max(copies(old @sites, name, visit), copies(backup.sites, name, visit))
+    }
+  }
+
+  added = @add_missing_visits(backup)
+  for edit site in @sites {
+    site.span = site.span
+      else backup.sites.first_where(it => it.name == site.name and it.span is not none)?.span
+  }
+
+  added
+}
+
+fn Logbook.add_missing_visits(edit self, backup: Logbook) -> List<Int> {
+  claim only_adds(old @sites, @sites)
   claim every name: Text {
     every visit: Visit {
       copies(@sites, name, visit)
