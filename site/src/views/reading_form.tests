@@ -46,6 +46,29 @@ test "Enter goes to the next blank field, and even steps carry on" {
   expect tab.value("Tape, m") == "2.50" and tab.value("Turns") == "" and tab.is_focused("Depth, m")
 }
 
+test "Enter after the turns doesn't add a count with the last vertical's seconds" {
+  tab = open_section(braided())
+  add_vertical(tab, "3", "1", "60")
+  tab.type("Tape, m", "6")
+  tab.type("Depth, m", "0.5")
+  tab.type("Turns", "30")
+  tab.press("enter")
+  expect not column_shown(tab, "tape").has("6.00") and tab.is_focused("Seconds")
+  tab.type("Seconds", "52")
+  tab.press("enter")
+  expect column_shown(tab, "counts").has("30 in 52 s")
+}
+
+test "an old reading's seconds don't pass to the next vertical, however it's left" {
+  tab = open_section(braided())
+  type_vertical(tab, "3.2", "1", "60", seconds: "52")
+  tab.click("Add reading")
+  add_vertical(tab, "6.5", "0.3", "10")
+  tab.click("Edit the reading at 3.20 m")
+  tab.click(each("Save", "Cancel", "Delete", "Measure at 4.50 m"))
+  expect tab.is_visible("Add a reading") and tab.value("Seconds") == ""
+}
+
 test "a mistake is pointed out, and nothing is saved or cleared" {
   tab = open_section(braided())
   add_vertical(tab, "4", "0.9", "30")
