@@ -15,6 +15,10 @@ pub fn fields_of(draft: Draft) -> List<Field> {
 
 // Where Enter goes from a field. If there's no blank field after it, Enter saves the reading.
 pub fn next_blank(draft: Draft, after: Field?) -> Field? {
+  // Enter never takes turns without showing their seconds, which may be the last vertical's.
+  claim if after == :turns and fields_of(draft).has(:turns) { result == :seconds }
+  claim if after == :lower_turns and fields_of(draft).has(:lower_turns) { result == :lower_seconds }
+
   fields = fields_of(draft)
   start = if after is some(field) and fields.find(field) is some(index) { index + 1 } else { 0 }
   fields[start..].first_where(field => draft.text(field).is_blank())
@@ -52,9 +56,12 @@ pub spec fn holds_no_measurement(draft: Draft) -> Bool {
 pub fn fresh_after(draft: Draft, tape: Tape?) -> Draft {
   claim holds_no_measurement(result)
   claim result.text(:tape) == if tape is some(known) { "{known}" } else { "" }
-  claim result.text(:seconds) == draft.text(:seconds)
-  claim result.text(:lower_seconds) == draft.text(:lower_seconds)
   claim result.method == if draft.method == :two_point { :two_point } else { :one_point }
+
+  // Only seconds that were typed for a new reading are offered again, and never an old one's.
+  claim result.text(:seconds) == if draft.original is none { draft.text(:seconds) } else { "" }
+  claim result.text(:lower_seconds)
+    == if draft.original is none { draft.text(:lower_seconds) } else { "" }
 
   var fresh = Draft { method: if draft.method == :estimate { :one_point } else { draft.method } }
   for field in [Field.seconds, :lower_seconds] { fresh.texts[field] = draft.text(field) }
