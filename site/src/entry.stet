@@ -3,7 +3,7 @@ import storage
 import widgets/dialog
 import ./notebook
 import ./rules/draft { Draft, Field, Problem }
-import ./rules/pacing { draft_after, fresh_after, has_unsaved_work, next_blank }
+import ./rules/pacing { draft_after, fresh_after, has_unsaved_work, next_stop }
 import ./rules/section { Reading }
 import ./rules/units { Tape }
 
@@ -44,7 +44,7 @@ pub fn focus(field: Field) { Window.focus("field-{field.name}") }
 
 fn begin(next: Draft) {
   set(next)
-  focus(next_blank(next, none) else :tape)
+  focus(next_stop(next, none) else :tape)
 }
 
 pub fn save() {

@@ -13,12 +13,15 @@ pub fn fields_of(draft: Draft) -> List<Field> {
   }
 }
 
-// Where Enter goes from a field. If there's no blank field after it, Enter saves the reading.
-pub fn next_blank(draft: Draft, after: Field?) -> Field? {
+// Where Enter goes from a field, which is usually the next blank one. If there's none, Enter saves
+// the reading.
+pub fn next_stop(draft: Draft, after: Field?) -> Field? {
   // Enter never takes turns without showing their seconds, which may be the last vertical's.
-  claim if after == :turns and fields_of(draft).has(:turns) { result == :seconds }
-  claim if after == :lower_turns and fields_of(draft).has(:lower_turns) { result == :lower_seconds }
+  claim if after == :turns { result == :seconds }
+  claim if after == :lower_turns { result == :lower_seconds }
 
+  if after == :turns { return :seconds }
+  if after == :lower_turns { return :lower_seconds }
   fields = fields_of(draft)
   start = if after is some(field) and fields.find(field) is some(index) { index + 1 } else { 0 }
   fields[start..].first_where(field => draft.text(field).is_blank())
@@ -64,7 +67,10 @@ pub fn fresh_after(draft: Draft, tape: Tape?) -> Draft {
     == if draft.original is none { draft.text(:lower_seconds) } else { "" }
 
   var fresh = Draft { method: if draft.method == :estimate { :one_point } else { draft.method } }
-  for field in [Field.seconds, :lower_seconds] { fresh.texts[field] = draft.text(field) }
+  if draft.original is none {
+    for field in [Field.seconds, :lower_seconds] { fresh.texts[field] = draft.text(field) }
+  }
+
   if tape is some(known) { fresh.texts[:tape] = "{known}" }
   fresh
 }

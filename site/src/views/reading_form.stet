@@ -1,8 +1,9 @@
 // The form for adding a reading, or correcting one.
+import browser
 import ../entry
 import ../rules/draft { Draft, Field, Kind, Method }
 import ../rules/meter { Meter }
-import ../rules/pacing { next_blank }
+import ../rules/pacing { next_stop }
 import ../rules/typed { read_number }
 import ../rules/units { Meters }
 
@@ -124,13 +125,21 @@ view NumberField(field: Field, label: Str, full_label: Str? = none) {
       value={entry.draft.text(field)}
       on.input={entry.type_in(field, value)}
       on.keydown.enter={
-        if next_blank(entry.draft, field) is some(next) {
+        if next_stop(entry.draft, field) is some(next) {
           event.prevent_default()
           entry.focus(next)
+          select_text(next)
         }
       }
     />
   </label>
+}
+
+// Seconds that were kept from the last vertical can then be typed over, or accepted with Enter.
+fn select_text(field: Field) {
+  if entry.draft.text(field) == "" { return }
+  input = document.get_element_by_id("field-{field.name}")?.as<HTMLInputElement>() else return
+  input.select()
 }
 
 fn meter_position(draft: Draft, fraction: F64) -> Text {

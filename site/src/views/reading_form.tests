@@ -42,6 +42,8 @@ test "Enter goes to the next blank field, and even steps carry on" {
     tab.press("enter")
   }
 
+  expect tab.is_focused("Seconds")
+  tab.press("enter")
   expect column_shown(tab, "counts") == ["Water's edge", "20 in 40 s", "30 in 40 s"]
   expect tab.value("Tape, m") == "2.50" and tab.value("Turns") == "" and tab.is_focused("Depth, m")
 }
@@ -54,8 +56,7 @@ test "Enter after the turns doesn't add a count with the last vertical's seconds
   tab.type("Turns", "30")
   tab.press("enter")
   expect not column_shown(tab, "tape").has("6.00") and tab.is_focused("Seconds")
-  tab.type("Seconds", "52")
-  tab.press("enter")
+  for key in ["5", "2", "enter"] { tab.press(key) }
   expect column_shown(tab, "counts").has("30 in 52 s")
 }
 
