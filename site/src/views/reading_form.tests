@@ -129,6 +129,16 @@ test "nor is a correction that only changes the direction" {
   expect flow_shown(tab) == "-0.288 m³/s"  // 2.1125 - 2 × 1.2
 }
 
+test "nor is a water's edge, whose tape is all that there is to it" {
+  tab = open_section(braided())
+  tab.click(css("button", text: "Water's edge"))
+  tab.type("Tape, m", "14")
+  tab.click("Edit the reading at 4.00 m")
+  expect tab.is_visible("Discard the reading that you're typing?")
+  tab.click("Keep it")
+  expect tab.value("Tape, m") == "14"
+}
+
 test "neither point's tick or turns pass to the next vertical" {
   tab = open_section(braided())
   tab.click("Two points")
