@@ -34,6 +34,9 @@ pub fn has_unsaved_work(draft: Draft) -> Bool {
     draft.to_reading() == opened
   }
 
+  // So does any new reading that's ready to add, of whatever kind.
+  claim if draft.original is none and draft.to_reading() returns _ { result }
+
   if draft.original is some(opened) { return not looks_same(draft, Draft.of(opened)) }
   [Field.depth, :turns, :lower_turns, :estimate].any(field => draft.text(field) != "")
 }
