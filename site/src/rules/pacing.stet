@@ -37,7 +37,11 @@ pub fn has_unsaved_work(draft: Draft) -> Bool {
   // So does any new reading that's ready to add, of whatever kind.
   claim if draft.original is none and draft.to_reading() returns _ { result }
 
+  // The form that's offered for the next vertical doesn't.
+  claim if holds_no_measurement(draft) { not result }
+
   if draft.original is some(opened) { return not looks_same(draft, Draft.of(opened)) }
+  if draft.kind == :edge and draft.text(:tape) != "" { return true }
   [Field.depth, :turns, :lower_turns, :estimate].any(field => draft.text(field) != "")
 }
 
