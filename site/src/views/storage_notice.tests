@@ -32,3 +32,11 @@ test "a logbook whose ids clash still opens, with its readings" {
   tab.reload()
   expect flow_shown(tab) == "2.113 m³/s" and tab.count(css(".alert")) == 0
 }
+
+test "the page isn't left without asking while its last change is unsaved" {
+  tab = open_section(braided())
+  tab.set_storage_full(true)
+  add_vertical(tab, "3", "1", "60")
+  tab.reload()
+  expect tab.browser_messages() == ["Leave site?"]
+}
