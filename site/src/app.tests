@@ -1,6 +1,8 @@
 import random
-import test_tabs { css, open_tab, role }
-import ./pages { add_edge, add_vertical, flow_shown, open_section, open_site }
+import test_tabs { BrowserTab, css, open_tab, role }
+import ./pages {
+  add_edge, add_vertical, choose_command, flow_shown, open_section, open_site, type_vertical,
+}
 import ./rules/helpers { Point, Small, braided, edge, river_of, section_of, visit_on }
 import ./rules/logbook { Visit }
 import ./rules/meter { Count, Meter }
@@ -97,6 +99,64 @@ test "details that were open meanwhile don't erase a level that another tab save
   expect second.texts(css(".fact"))[0] == "Water level 1.500 m"
   expect first.has_text(css("dialog .danger"), "changed in another tab")
   expect first.value("Note") == "Weed on the gauge."
+}
+
+type Work = reading | edge | correction | details | new_site
+
+// Types something, and returns the button that saves it.
+fn begin(tab: BrowserTab, work: Work) -> Text {
+  match work {
+    :reading => type_vertical(tab, "3", "1", "60")
+    :edge => {
+      tab.click(css("button", text: "Water's edge"))
+      tab.type("Tape, m", "14")
+    }
+    :correction => {
+      tab.click("Edit the reading at 4.00 m")
+      tab.type("Depth, m", "1.1")
+    }
+    :details => {
+      tab.click("Edit details")
+      tab.type("Note", "Weed on the gauge.")
+    }
+    :new_site => {
+      tab.click("New site")
+      tab.type("Site name", "Ford")
+    }
+  }
+
+  match work {
+    :reading | :edge => "Add reading"
+    :correction => "Save"
+    :details => "Save details"
+    :new_site => "Start measuring"
+  }
+}
+
+test "the browser asks before the page is left, just when something would be lost with it" {
+  (is_finished, is_full) = each((false, false), (true, false), (true, true))
+  tab = open_section(braided())
+  tab.set_storage_full(is_full)
+  button = begin(tab, Work.all[each(0..Work.all.size)])
+  if is_finished { tab.click(button) }
+  tab.reload()
+  expect tab.browser_messages() == if is_finished and not is_full { [] } else { ["Leave site?"] }
+}
+
+test "it asks about a half-typed reading in another visit too, unless that's been deleted" {
+  is_deleted = each(false, true)
+  tab = open_site([visit_on("2026-05-01", braided()), visit_on("2026-06-01", braided())])
+  tab.type("Depth, m", "0.77")
+  if is_deleted {
+    choose_command(tab, "Delete this visit")
+    tab.click("Delete visit")
+  } else {
+    tab.click(css("#visits"))
+    tab.click(css("[role=menuitemradio]:last-child"))
+  }
+
+  tab.reload()
+  expect tab.browser_messages().size == if is_deleted { 0 } else { 1 }
 }
 
 test "both screens fit a phone" {
