@@ -1,4 +1,5 @@
 import locale
+import router
 import site { Config, Offline }
 import widgets/dialog
 import widgets/shortcuts { Command }
@@ -32,6 +33,12 @@ var screen = Screen.measure
 
 // The details that the dialog opened with, while it's open.
 var asking: Details? = none
+
+task guard_unsaved_work {
+  run while notebook.has_save_failed or entry.is_any_unsaved
+
+  await router.ask_before_leaving("Leave without saving?")
+}
 
 view Page() {
   var listener = shortcuts.Listener()

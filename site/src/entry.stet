@@ -15,6 +15,9 @@ live visit_id = notebook.open?.1.id else 0
 
 pub live draft = @drafts.value.get(@visit_id) else first_draft()
 
+pub live is_any_unsaved =
+  @drafts.value.any((id, typed) => notebook.book.visit(id) is not none and has_unsaved_work(typed))
+
 // Why the draft was last refused. It's forgotten as soon as the draft changes.
 var refusal: (Draft, Problem)? = none
 

@@ -1,4 +1,5 @@
 // Asks for a site's and a visit's details.
+import router
 import widgets/dialog
 import ../notebook
 import ../rules/details { Details, Model }
@@ -11,6 +12,12 @@ pub view DetailsDialog(initial: Details, on.close, on.save) {
     :new_site => Text("New site")
     :new_visit(_) => "New visit to {initial.site_name}"
     :change(_, _, _) => "Site and visit"
+  }
+
+  task guard_unsaved_details {
+    run while @details != initial
+
+    await router.ask_before_leaving("Leave without saving?")
   }
 
   fn save() {
