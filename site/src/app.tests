@@ -49,6 +49,15 @@ test "a new visit starts empty, and each visit keeps its own half-typed reading"
   expect tab.value("Depth, m") == "0.77"
 }
 
+test "a reload comes back to the visit that was being typed in" {
+  tab = open_site([visit_on("2026-05-01", braided()), visit_on("2026-06-01", braided())])
+  tab.click(css("#visits"))
+  tab.click(css("[role=menuitemradio]:last-child"))
+  type_vertical(tab, "3", "1", "57")
+  tab.reload()
+  expect tab.texts(css("#visits")) == ["May 1, 2026"] and tab.value("Turns") == "57"
+}
+
 test "changing the meter works the speeds out again from the turns" {
   tab = open_section(braided())
   add_vertical(tab, "3", "1", "60")
