@@ -58,6 +58,36 @@ test "a reload comes back to the visit that was being typed in" {
   expect tab.texts(css("#visits")) == ["May 1, 2026"] and tab.value("Turns") == "57"
 }
 
+test "a tab stays on its visit, however it came to it and whatever another tab changes" {
+  tab = open_site(["2026-04-01", "2026-05-01", "2026-06-01"].map(date => visit_on(date, braided())))
+  match each("opening", "choosing", "adding", "undoing", "deleting") {
+    "opening" => {}
+    "choosing" => {
+      tab.click(css("#visits"))
+      tab.click(css("[role=menuitemradio]:nth-of-type(2)"))
+    }
+    way => {
+      tab.click(begin(tab, :new_site))
+      if way == "undoing" { tab.click("Undo") }
+      if way == "deleting" {
+        choose_command(tab, "Delete this visit")
+        tab.click("Delete visit")
+      }
+    }
+  }
+
+  shown = tab.texts(css("#sites, #visits"))
+  other = open_tab("/")
+  other.click(css("#sites"))
+  other.click(role(:menuitemradio, "Mill Brook"))
+  other.click(css("#visits"))
+  other.click(css("[role=menuitemradio]:last-child"))
+  add_vertical(other, "3", "1", "60")
+  expect tab.texts(css("#sites, #visits")) == shown
+  tab.reload()
+  expect tab.texts(css("#sites, #visits")) == shown
+}
+
 test "changing the meter works the speeds out again from the turns" {
   tab = open_section(braided())
   add_vertical(tab, "3", "1", "60")
