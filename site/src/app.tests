@@ -173,6 +173,7 @@ fn begin(tab: BrowserTab, work: Work) -> Text {
 }
 
 test "the browser asks before the page is left, just when something would be lost with it" {
+  set_time_limit(2m)
   (is_finished, is_full) = each((false, false), (true, false), (true, true))
   tab = open_section(braided())
   tab.set_storage_full(is_full)

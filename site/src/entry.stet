@@ -11,7 +11,7 @@ import ./rules/units { Tape }
 // owner is using the stopwatch.
 live drafts = storage.slot("drafts", Map<Int, Draft>(), area: :tab, shows_notice: false)
 
-live visit_id = notebook.open?.1.id else 0
+live visit_id = notebook.open_id else 0
 
 pub live draft = @drafts.value.get(@visit_id) else first_draft()
 

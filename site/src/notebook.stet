@@ -29,11 +29,24 @@ pub var unreadable_text: Text? = if @saved.is_unreadable {
   none
 }
 
-var chosen_id: Int? = @saved.value.last_changed
+// A tab comes back to its own visit after a reload, and a new tab opens the one last changed.
+live remembered_id = storage.slot<Int?>("open-visit", none, area: :tab, shows_notice: false)
+
+var chosen_id: Int? = @remembered_id.value
 
 // If the chosen visit has gone, another one is open in its place.
 pub live open: (Site, Visit)? =
   find(@book, @chosen_id) else find(@book, @book.last_changed) else newest(@book)
+
+pub live open_id: Int? = @open?.1.id
+
+// Whichever visit is open counts as chosen, so that it doesn't follow another tab's changes.
+task stay_on_open_visit {
+  restart on @open_id
+
+  @chosen_id = @open_id
+  @remembered_id.set(@open_id)
+}
 
 fn find(logbook: Logbook, visit_id: Int?) -> (Site, Visit)? {
   id = try visit_id
@@ -85,7 +98,7 @@ pub fn redo() {
 fn restore(version: Logbook) { @saved.set(@book.going_back_to(version)) }
 
 pub fn change_open_visit<E>(make_change: pure fn(edit Visit) fails E) fails E {
-  id = @open?.1.id else return
+  id = @open_id else return
   change(it => {
     var visit = copy try it.visit(id)
     make_change(edit visit)

@@ -12,8 +12,8 @@ pub fn open_site(visits: List<Visit>, span: Tape? = none) -> BrowserTab {
   _ = book.add_site(Site { id: 0, name: "Mill Brook", span, visits })
   tab = open_tab("/")
   tab.store(:unsent, "logbook", json.encode(book))
-  tab.reload()
-  tab
+  tab.close()
+  open_tab("/")
 }
 
 pub fn open_section(section: Section) -> BrowserTab { open_site([visit_on("2026-06-01", section)]) }
