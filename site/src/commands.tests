@@ -60,6 +60,16 @@ test "nor can Redo" {
   expect column_shown(tab, "tape").has("6.00")
 }
 
+test "a backup from a tab that was frozen has what another one saved meanwhile" {
+  tab = open_section(braided())
+  tab.hide()
+  add_reading_unheard(tab)
+  tab.show()
+  choose_command(tab, "Back up or restore")
+  tab.click("Download a backup")
+  expect tab.downloads()[0].text().contains(`"tape":6.00`)
+}
+
 test "renumbering from the other bank changes the tapes and not the flow" {
   tab = open_site([visit_on("2026-06-01", flume(1, 2, 1))], span: 15)
   choose_command(tab, "Renumber from the other bank")
