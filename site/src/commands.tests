@@ -3,7 +3,7 @@ import json
 import test_tabs { BrowserTab, css, open_tab }
 import ./pages { add_vertical, choose_command, column_shown, flow_shown, open_section, open_site }
 import ./rules/helpers { braided, edge, flume, section_of, vertical, visit_on }
-import ./rules/logbook { read_logbook }
+import ./rules/logbook { Logbook, Visit, read_logbook }
 import ./rules/section { Reading }
 import ./rules/units { Tape }
 
@@ -29,13 +29,21 @@ test "Undo can't erase another tab's reading" {
   expect first.is_disabled("Undo")
 }
 
+fn stored_book(tab: BrowserTab) -> Logbook {
+  read_logbook(tab.stored(:unsent, "logbook") else "") else panic("it was saved")
+}
+
 // This tab is frozen, as a phone's often is, so it doesn't hear of what the other one saves.
+fn store_unheard(tab: BrowserTab, book: Logbook) {
+  tab.store(:unsent, "logbook", json.encode(book), is_heard: false)
+}
+
 fn add_reading_unheard(tab: BrowserTab) {
-  var book = read_logbook(tab.stored(:unsent, "logbook") else "") else panic("it was saved")
+  var book = stored_book(tab)
   var visit = copy book.sites[0].visits[0]
   visit.section.add(vertical(6, 0.3, 0))
   book.replace_visit(visit)
-  tab.store(:unsent, "logbook", json.encode(book), is_heard: false)
+  store_unheard(tab, book)
 }
 
 test "nor can it erase one that this tab hasn't heard of" {
@@ -68,6 +76,23 @@ test "a backup from a tab that was frozen has what another one saved meanwhile" 
   choose_command(tab, "Back up or restore")
   tab.click("Download a backup")
   expect tab.downloads()[0].text().contains(`"tape":6.00`)
+}
+
+test "a tab that comes back into sight shows just what a new one would" {
+  tab = open_site([visit_on("2026-05-01", flume(1, 2, 1)), visit_on("2026-06-01", braided())])
+  tab.hide()
+  var book = stored_book(tab)
+  match each("reading", "site", "earlier visit", "this visit") {
+    "reading" => book.replace_visit(Visit { ..book.sites[0].visits[1], section: flume(1, 1, 1) })
+    "site" => book.describe_site(1, "Old Mill", 15)
+    "earlier visit" => book.remove_visit(2)
+    else => book.remove_visit(3)
+  }
+
+  before = tab.screen()
+  store_unheard(tab, book)
+  tab.show()
+  expect tab.screen() != before and tab.screen() == open_tab("/").screen()
 }
 
 test "renumbering from the other bank changes the tapes and not the flow" {
