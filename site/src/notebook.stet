@@ -65,6 +65,13 @@ pub fn open_site(site: Site) { @chosen_id = site.newest_first().first()?.id }
 // A tab that was frozen may not have heard what another one saved, which Undo would then erase.
 fn catch_up() { @saved.read_again() }
 
+task catch_up_on_waking {
+  loop {
+    await Window.wait_for(["visibilitychange", "pageshow", "focus"])
+    catch_up()
+  }
+}
+
 // The closure returns the id of the visit that it added or changed, and that one is opened.
 pub fn change<E>(make_change: pure fn(edit Logbook) -> Int? fails E) fails E {
   catch_up()
