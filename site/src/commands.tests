@@ -207,3 +207,12 @@ test "a reading goes into the open visit, and leaves the site's other ones alone
   expect tab.texts(css("[role=menuitemradio] span"))
     == ["Jun 1, 2026", "2.626 m³/s", "May 1, 2026", "2.113 m³/s"]
 }
+
+test "a reading for a visit that has just been deleted isn't passed off as added" {
+  tab = open_site([visit_on("2026-05-01", braided()), visit_on("2026-06-01", braided())])
+  var book = stored_book(tab)
+  book.remove_visit(3)
+  store_unheard(tab, book)
+  add_vertical(tab, "3", "1", "60")
+  expect tab.is_visible("That visit has been deleted in another tab.")
+}
