@@ -216,3 +216,31 @@ test "a reading for a visit that has just been deleted isn't passed off as added
   add_vertical(tab, "3", "1", "60")
   expect tab.is_visible("That visit has been deleted in another tab.")
 }
+
+test "a change that finds nothing to change says so, and leaves the other visit's draft alone" {
+  (command, is_visit_gone) = each(
+    ("Save", true),
+    ("Delete", true),
+    ("Renumber from the other bank", true),
+    ("Save", false),
+    ("Delete", false),
+  )
+  tab = open_site([visit_on("2026-05-01", braided()), visit_on("2026-06-01", braided())], span: 12)
+  tab.type("Depth, m", "0.77")
+  tab.click(css("#visits"))
+  tab.click(css("[role=menuitemradio]:last-child"))
+  tab.click("Edit the reading at 4.00 m")
+
+  var book = stored_book(tab)
+  book.replace_visit(Visit { ..book.sites[0].visits[0], section: flume(1, 1, 1) })
+  if is_visit_gone { book.remove_visit(2) }
+  store_unheard(tab, book)
+  if command is "Save" | "Delete" { tab.click(command) } else { choose_command(tab, command) }
+  expect stored_book(tab).sites == book.sites
+  if is_visit_gone {
+    expect tab.is_visible("That visit has been deleted in another tab.")
+    expect tab.value("Depth, m") == "0.77"
+  } else {
+    expect tab.has_text(css("#reading-problem"), "This reading has changed")
+  }
+}
