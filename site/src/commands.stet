@@ -16,10 +16,11 @@ pub fn turn_tape_around() {
     site.span else return warn("Enter the distance from marker to marker in the details first.")
   if has_unsaved_work(entry.draft) { return warn("Finish the reading that you're typing first.") }
 
-  notebook.change_open_visit(it => it.turn_tape_around(span)) catch beyond {
+  is_turned = notebook.change_open_visit(it => it.turn_tape_around(span)) catch beyond {
     return warn("The reading at {beyond.tape} m is past the far marker, at {span} m.")
   }
 
+  if not is_turned { return }
   entry.clear()
   toasts.show("The tape now starts on the {visit.tape_from.opposite().name} bank.")
 }

@@ -2,7 +2,7 @@
 import storage
 import widgets/dialog
 import ./notebook
-import ./rules/draft { Draft, Field, Problem }
+import ./rules/draft { Draft, Field, Problem, remove_opened }
 import ./rules/pacing { draft_after, fresh_after, has_unsaved_work, next_stop }
 import ./rules/section { Reading }
 import ./rules/units { Tape }
@@ -52,13 +52,16 @@ fn begin(next: Draft) {
 
 pub fn save() {
   typed = copy @draft
-  notebook.change_open_visit(visit => _ = typed.save_in(edit visit.section)) catch e {
-    @refusal = (typed, e)
-    return focus(e.field)
+  is_saved = notebook.change_open_visit(visit => _ = typed.save_in(edit visit.section)) catch e {
+    return refuse(e)
   }
 
-  (_, visit) = notebook.open else return
-  begin(draft_after(typed, visit.section))
+  if is_saved and notebook.open is some((_, visit)) { begin(draft_after(typed, visit.section)) }
+}
+
+fn refuse(why: Problem) {
+  @refusal = (@draft, why)
+  focus(why.field)
 }
 
 pub fn clear() { set(fresh_after(@draft, none)) }
@@ -67,11 +70,11 @@ pub fn cancel() { begin(fresh_after(@draft, none)) }
 
 pub fn delete() {
   reading = @draft.original else return
-  notebook.change_open_visit(visit => {
-    if visit.section.readings.has(reading) { visit.section.remove(reading.tape) }
-  })
+  is_deleted = notebook.change_open_visit(visit => remove_opened(reading, edit visit.section)) catch e {
+    return refuse(e)
+  }
 
-  cancel()
+  if is_deleted { cancel() }
 }
 
 pub fn correct(reading: Reading) {

@@ -1,5 +1,6 @@
 // The page's state: the saved logbook, and which of its visits is open.
 import storage
+import widgets/toasts
 import extra/undo { History }
 import ./rules/example { example_logbook }
 import ./rules/logbook { Logbook, Site, Visit, read_logbook }
@@ -104,12 +105,17 @@ pub fn redo() {
 
 fn restore(version: Logbook) { @saved.set(@book.going_back_to(version)) }
 
-pub fn change_open_visit<E>(make_change: pure fn(edit Visit) fails E) fails E {
-  id = @open_id else return
+// If the visit has gone, this says so and returns false. Another visit is then the open one.
+pub fn change_open_visit<E>(make_change: pure fn(edit Visit) fails E) -> Bool fails E {
+  id = @open_id else return false
   change(it => {
     var visit = copy try it.visit(id)
     make_change(edit visit)
     it.replace_visit(visit)
     id
   })
+
+  if @book.visit(id) is not none { return true }
+  toasts.show("That visit has been deleted in another tab.", kind: :warning)
+  false
 }

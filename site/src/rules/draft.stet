@@ -239,10 +239,7 @@ pub fn Draft.save_in(self, edit section: Section) -> Reading fails Problem {
 
   reading = @to_reading()
   if @original is some(corrected) and not section.readings.has(corrected) {
-    fail Problem {
-      field: :tape,
-      message: "This reading has changed since you opened it. Press Cancel, and open it again.",
-    }
+    fail changed_since_opened()
   }
 
   if section.readings.any(other => other.tape == reading.tape and other != @original) {
@@ -252,6 +249,23 @@ pub fn Draft.save_in(self, edit section: Section) -> Reading fails Problem {
   if @original is some(corrected) { section.remove(corrected.tape) }
   section.add(reading)
   reading
+}
+
+// Takes out a reading that was opened in the form, unless it has changed since.
+pub fn remove_opened(opened: Reading, edit section: Section) fails Problem {
+  claim succeeds == (old section.readings).has(opened)
+  claim if fails { identical(section, old section) } else { not section.readings.has(opened) }
+  claim every kept in old section.readings { kept == opened or section.readings.has(kept) }
+
+  if not section.readings.has(opened) { fail changed_since_opened() }
+  section.remove(opened.tape)
+}
+
+fn changed_since_opened() -> Problem {
+  Problem {
+    field: :tape,
+    message: "This reading has changed since you opened it. Press Cancel, and open it again.",
+  }
 }
 
 // A speed that nobody typed never counts as zero, or as any other.
