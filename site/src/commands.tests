@@ -1,7 +1,9 @@
 import csv
 import json
 import test_tabs { BrowserTab, css, open_tab }
-import ./pages { add_vertical, choose_command, column_shown, flow_shown, open_section, open_site }
+import ./pages {
+  add_vertical, choose_command, column_shown, flow_shown, open_section, open_site, type_vertical,
+}
 import ./rules/helpers { braided, edge, flume, section_of, vertical, visit_on }
 import ./rules/logbook { Logbook, Visit, read_logbook }
 import ./rules/section { Reading }
@@ -132,6 +134,30 @@ test "renumbering waits for a half-typed reading, and then leaves no place from 
   tab.type("Depth, m", "")
   choose_command(tab, "Renumber from the other bank")
   expect tab.is_visible("Tape from the right bank") and tab.value("Tape, m") == ""
+}
+
+test "a reading that was half typed when the tape was renumbered can't land across the river" {
+  tab = open_site([visit_on("2026-06-01", flume(1, 2, 1))], span: 12)
+  match each("another tab", "Undo", "Redo") {
+    "another tab" => {
+      type_vertical(tab, "3", "1.2", "60")
+      choose_command(open_tab("/"), "Renumber from the other bank")
+    }
+    step => {
+      choose_command(tab, "Renumber from the other bank")
+      if step == "Redo" { tab.click("Undo") }
+      type_vertical(tab, "3", "1.2", "60")
+      tab.click(step)
+    }
+  }
+
+  tab.type("Turns", "61")
+  tab.click("Add reading")
+  expect column_shown(tab, "tape") == ["1.00", "6.00", "11.00"]
+  expect tab.has_text(css("#reading-problem"), "The tape now starts on the")
+  tab.type("Tape, m", "9")
+  tab.click("Add reading")
+  expect column_shown(tab, "tape") == ["1.00", "6.00", "9.00", "11.00"]
 }
 
 test "renumbering needs a far marker that's beyond every reading" {
