@@ -34,12 +34,16 @@ fn first_draft() -> Draft {
 
 pub fn set(next: Draft) {
   id = @visit_id
-  @drafts.change(it => it[id] = copy next)
+  noted = Draft { ..next, tape_from: next.tape_from else notebook.open?.1.tape_from }
+  @drafts.change(it => it[id] = copy noted)
 }
 
 pub fn type_in(field: Field, text: Str) {
   var next = copy @draft
   next.texts[field] = text
+
+  // A distance that's typed again is on the tape as it is now.
+  if field == :tape { next.tape_from = none }
   set(next)
 }
 
@@ -52,7 +56,9 @@ fn begin(next: Draft) {
 
 pub fn save() {
   typed = copy @draft
-  is_saved = notebook.change_open_visit(visit => _ = typed.save_in(edit visit.section)) catch e {
+  is_saved = notebook.change_open_visit(
+    visit => _ = typed.save_in(edit visit.section, visit.tape_from)
+  ) catch e {
     return refuse(e)
   }
 
@@ -70,7 +76,9 @@ pub fn cancel() { begin(fresh_after(@draft, none)) }
 
 pub fn delete() {
   reading = @draft.original else return
-  is_deleted = notebook.change_open_visit(visit => remove_opened(reading, edit visit.section)) catch e {
+  is_deleted = notebook.change_open_visit(
+    visit => remove_opened(reading, edit visit.section)
+  ) catch e {
     return refuse(e)
   }
 

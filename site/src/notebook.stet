@@ -1,7 +1,7 @@
 // The page's state: the saved logbook, and which of its visits is open.
 import storage
-import widgets/toasts
 import extra/undo { History }
+import widgets/toasts
 import ./rules/example { example_logbook }
 import ./rules/logbook { Logbook, Site, Visit, read_logbook }
 

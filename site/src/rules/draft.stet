@@ -1,5 +1,6 @@
 // A reading as it's being typed, and how that text becomes a Reading.
 import json { Json }
+import ./logbook { Bank }
 import ./meter { Count, Current, Estimate, Meter, Seconds, Tenths, Turns, max_turns_a_second }
 import ./section { Reading, Section }
 import ./typed { read_number, written_number_is_plain }
@@ -39,6 +40,8 @@ pub data Draft is Json {
   texts: Map<Field, Text> = Map(),
   is_backward: Bool = false,
   is_lower_backward: Bool = false,
+  // Where the tape had its zero when the distance was entered, if that's been noted.
+  tape_from: Bank? = none,
 }
 
 pub data Problem { field: Field, message: Text }
@@ -208,9 +211,13 @@ fn Draft.fill(edit self, turns_field: Field, seconds_field: Field, count: Count?
   known.is_backward
 }
 
-// Puts the reading in the section, in place of the one that it corrects.
-pub fn Draft.save_in(self, edit section: Section) -> Reading fails Problem {
+// Puts the reading in place of the one that it corrects, in a section whose tape starts on this
+// bank.
+pub fn Draft.save_in(self, edit section: Section, tape_from: Bank) -> Reading fails Problem {
   claim if fails { identical(section, old section) } else { section.readings.has(result) }
+
+  // A distance from one bank is never saved as a distance from the other.
+  claim if succeeds { @tape_from is none or @tape_from == tape_from }
 
   // No reading is lost, apart from the one that's being corrected.
   claim every kept in old section.readings { kept == @original or section.readings.has(kept) }

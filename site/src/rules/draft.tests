@@ -74,13 +74,16 @@ test "an edge opens as an edge, and ignores what was typed in the fields that it
 test "a correction can move a reading, but not onto another" {
   var section = braided(), draft = Draft.of(vertical(4, 1, 0.8))
   draft.texts[:tape] = "5"
-  expect draft.save_in(edit section) fails Problem { field: :tape, .. }
+  expect draft.save_in(edit section, :left) fails Problem { field: :tape, .. }
   draft.texts[:tape] = "6"
-  _ = draft.save_in(edit section)
+  _ = draft.save_in(edit section, :left)
   expect section.at(4) is none and section.at(6) == vertical(6, 1, 0.8)
 }
 
 test "a correction doesn't replace a reading that has changed meanwhile" {
   var section = braided()
-  expect Draft.of(vertical(4, 0.9, 0.8)).save_in(edit section) fails Problem { field: :tape, .. }
+  expect Draft.of(vertical(4, 0.9, 0.8)).save_in(edit section, :left) fails Problem {
+    field: :tape,
+    ..,
+  }
 }
