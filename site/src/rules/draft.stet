@@ -230,8 +230,8 @@ pub fn Draft.save_in(self, edit section: Section, tape_from: Bank) -> Reading fa
     }
   }
 
-  // A valid reading is only refused if its place is taken, or what it corrects has gone.
-  claim if @to_reading() returns typed {
+  // Otherwise a valid reading is only refused if its place is taken, or what it corrects has gone.
+  claim if (@tape_from is none or @tape_from == tape_from) and @to_reading() returns typed {
     succeeds
       == ((@original is none or any kept in old section.readings { kept == @original })
         and every other in old section.readings { other.tape != typed.tape or other == @original })
@@ -239,7 +239,7 @@ pub fn Draft.save_in(self, edit section: Section, tape_from: Bank) -> Reading fa
 
   // Opening a reading and saving it untouched is accepted, and leaves the whole sheet as it was.
   claim every opened in old section.readings {
-    if is_enterable(opened) and identical(self, Draft.of(opened)) {
+    if is_enterable(opened) and identical(self, Draft { ..Draft.of(opened), tape_from }) {
       succeeds and section == old section
     }
   }
@@ -247,6 +247,13 @@ pub fn Draft.save_in(self, edit section: Section, tape_from: Bank) -> Reading fa
   reading = @to_reading()
   if @original is some(corrected) and not section.readings.has(corrected) {
     fail changed_since_opened()
+  }
+
+  if @tape_from is some(typed_from) and typed_from != tape_from {
+    fail Problem {
+      field: :tape,
+      message: "The tape now starts on the {tape_from.name} bank. Enter the distance from there.",
+    }
   }
 
   if section.readings.any(other => other.tape == reading.tape and other != @original) {
