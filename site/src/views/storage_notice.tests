@@ -24,6 +24,17 @@ test "a logbook that can't be read is offered as a file" {
   expect tab.downloads()[0].text() == `{"sites": [broken`
 }
 
+test "it can still be had once the example has been saved in its place" {
+  tab = open_tab("/")
+  tab.store(:unsent, "logbook", `{"sites": [broken`)
+  tab.reload()
+  add_vertical(tab, "3", "1", "60")
+  tab.reload()
+  choose_command(tab, "Back up or restore")
+  tab.click(css("dialog button", text: "Download what was saved"))
+  expect tab.downloads()[0].text() == `{"sites": [broken`
+}
+
 test "a logbook whose ids clash still opens, with its readings" {
   tab = open_section(braided())
   saved = tab.stored(:unsent, "logbook") else ""
