@@ -35,6 +35,27 @@ test "it can still be had once the example has been saved in its place" {
   expect tab.downloads()[0].text() == `{"sites": [broken`
 }
 
+test "whenever a logbook was damaged, and whatever is done next, Backups offers it" {
+  set_time_limit(2m)
+  (is_reopened, readings_added) = (each(false, true), each(0..=2))
+  tab = open_section(braided())
+  choose_command(tab, "Back up or restore")
+  expect not tab.is_visible("Download what was saved")
+  tab.click("Close")
+
+  damaged = (tab.stored(:unsent, "logbook") else "").replace(`"depth":1.00`, `"depth":-1`)
+  tab.store(:unsent, "logbook", damaged)
+  if is_reopened { tab.reload() }
+  for i in 0..readings_added {
+    add_vertical(tab, "3.{i + 1}", "1", "60")
+    tab.reload()
+  }
+
+  choose_command(tab, "Back up or restore")
+  tab.click(css("dialog button", text: "Download what was saved"))
+  expect tab.downloads()[0].text() == damaged
+}
+
 test "a logbook whose ids clash still opens, with its readings" {
   tab = open_section(braided())
   saved = tab.stored(:unsent, "logbook") else ""
