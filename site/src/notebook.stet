@@ -24,10 +24,11 @@ live saved = storage.slot(
 pub live book: Logbook = @saved.value
 pub live has_save_failed = @saved.has_failed
 
-pub var unreadable_text: Text? = if @saved.is_unreadable {
-  Storage.get(:unsent, "logbook")
-} else {
-  none
+pub var was_unreadable_at_opening = @saved.is_unreadable
+
+// The latest logbook that couldn't be read. The slot moves it aside when it next saves.
+pub fn unreadable_text() -> Text? {
+  Storage.get(:unsent, if @saved.is_unreadable { "logbook" } else { "logbook.unread" })
 }
 
 // A tab comes back to its own visit after a reload, and a new tab opens the one last changed.

@@ -7,6 +7,7 @@ import widgets/dialog
 import widgets/toasts
 import ../notebook
 import ../rules/logbook { Logbook, read_logbook }
+import ./storage_notice { UnreadableLogbook }
 
 pub view BackupDialog(on.close) {
   var problem: Text? = none
@@ -40,6 +41,7 @@ pub view BackupDialog(on.close) {
         "Your logbook is kept only in this browser. A backup keeps it safe, and carries it to another device."
       </p>
       <p>"Restoring adds the visits that aren't here, and never replaces one."</p>
+      <UnreadableLogbook>"A logbook that was saved here couldn't be read."</UnreadableLogbook>
       if @problem is some(message) { <p class="danger" role="alert">{message}</p> }
       <div class="row">
         <button class="primary" on.click={download()}>

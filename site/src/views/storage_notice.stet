@@ -7,12 +7,22 @@ pub view StorageNotice() {
       "This browser couldn't save your last change. Download a backup before you close the page."
     </p>
   }
-  if notebook.unreadable_text is some(text) {
-    <div class="alert warning row" role="alert">
+  if notebook.was_unreadable_at_opening {
+    <UnreadableLogbook>
       "The saved logbook couldn't be read, so this is the example in its place."
+    </UnreadableLogbook>
+  }
+}
+
+pub view UnreadableLogbook(children: view()) {
+  var text = notebook.unreadable_text()
+
+  if @text is some(saved) {
+    <div class="alert warning row" role="alert">
+      children()
       <button
         class="small"
-        on.click={Files.download(Files.from_bytes("unreadable-logbook.json", "text/plain", text))}
+        on.click={Files.download(Files.from_bytes("unreadable-logbook.json", "text/plain", saved))}
       >
         "Download what was saved"
       </button>
