@@ -30,6 +30,15 @@ test "a risen bed is reported, with where it moved and what that did to the flow
   ]
 }
 
+test "an older copy of the same visit, or a check on the same day, doesn't hide a risen bed" {
+  again = Visit { ..three_visits()[2], id: 1, note: "Corrected." }
+  tab = open_comparison(three_visits() + [again])
+  expect tab.texts(css("[role=tab] .badge")) == ["Bed has risen"]
+  expect tab.has_text(css(".finding"), "Since Feb 1, 2026")
+  tab.click(css("tbody button", text: "Mar 1, 2026"))
+  expect tab.texts(css(".finding h2")) == ["No sign of a shifting bed"]
+}
+
 test "a wider tolerance brings in another visit, whose flow is scaled to this level" {
   tab = open_comparison(three_visits())
   expect tab.count(css("tbody tr")) == 1
