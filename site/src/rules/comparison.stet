@@ -161,6 +161,24 @@ pub fn compare_with_earlier(site: Site, now: Gauged, tolerance: FineMeters) -> L
     .map(earlier => compare(earlier, now, site.span))
 }
 
+// Of comparisons that are newest first, the one that's shown until another is chosen.
+pub fn leading(comparisons: [Comparison], now: Gauged) -> Comparison? {
+  claim (result is none) == comparisons.is_empty()
+
+  // A visit on the same day may be a check or a copy of this one, so it never stands in for the
+  // latest from an earlier day.
+  claim every i, it in comparisons {
+    if it.earlier.visit.date < now.visit.date {
+      any j in 0..=i {
+        comparisons[j].earlier.visit.date < now.visit.date
+          and identical(result, some(comparisons[j]))
+      }
+    }
+  }
+
+  comparisons.first()
+}
+
 fn judge(bed: BedChange, now: Gauged, is_flow_off: Bool) -> Verdict {
   if now.is_beyond_noise(bed.mean_rise()) { return :filled }
   if now.is_beyond_noise(-bed.mean_rise()) { return :scoured }

@@ -1,6 +1,6 @@
 // Sets a visit beside the earlier ones at similar water levels.
 import ../preferences { Tolerance }
-import ../rules/comparison { Comparison, Gauged, gauged_visits }
+import ../rules/comparison { Comparison, Gauged, gauged_visits, leading }
 import ../rules/logbook { Site, Visit }
 import ./bed_overlay { BedOverlay }
 import ./finding { Finding }
@@ -11,7 +11,7 @@ pub view History(site: Site, now: Gauged, comparisons: List<Comparison>) {
   var chosen_id: Int? = none
 
   live shown: Comparison? =
-    comparisons.first_where(it => it.earlier.visit.id == @chosen_id) else comparisons.first()
+    comparisons.first_where(it => it.earlier.visit.id == @chosen_id) else leading(comparisons, now)
 
   <div class="history">
     <section class="card" aria-label="Finding">

@@ -1,7 +1,7 @@
 // The two things to do with a visit, which are to measure it and to compare it.
 import widgets/tabs
 import ../preferences
-import ../rules/comparison { Gauged, compare_with_earlier }
+import ../rules/comparison { Gauged, compare_with_earlier, leading }
 import ../rules/logbook { Site, Visit }
 import ./history { History, NothingToCompare }
 import ./measurement { Measurement }
@@ -25,7 +25,9 @@ pub view Screens(site: Site, visit: Visit, edit selected: Screen, on.edit) {
   >
     view label(screen) {
       {screen.label}
-      if screen == :compare and @comparisons.first() is some(latest) {
+      if screen == :compare
+          and @now is some(gauged)
+          and leading(@comparisons, gauged) is some(latest) {
         <span
           class="badge"
           class.success={latest.verdict == :steady}
