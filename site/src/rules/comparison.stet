@@ -176,7 +176,7 @@ pub fn leading(comparisons: [Comparison], now: Gauged) -> Comparison? {
     }
   }
 
-  comparisons.first()
+  comparisons.first_where(it => it.earlier.visit.date < now.visit.date) else comparisons.first()
 }
 
 fn judge(bed: BedChange, now: Gauged, is_flow_off: Bool) -> Verdict {
