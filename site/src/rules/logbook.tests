@@ -41,6 +41,12 @@ test "a backup adds only what's new, and replaces nothing" {
   expect json.try_decode<Logbook>(json.encode(book)) == book
 }
 
+test "any visit reads back from a backup as it was" (visit: Visit, name: Text, span: Tape?) {
+  var book = Logbook()
+  _ = book.add_site(Site { id: 0, name, span, visits: [visit] })
+  expect read_logbook(json.encode(book)) == book
+}
+
 test "turning the tape around renumbers the readings and keeps the flow" {
   var visit = visit_on("2026-03-01", braided())
   expect visit.turn_tape_around(11) fails PastMarker { tape: 11.5 }
