@@ -64,7 +64,8 @@ pub fn open_visit(id: Int) { @chosen_id = id }
 
 pub fn open_site(site: Site) { @chosen_id = site.newest_first().first()?.id }
 
-// A tab that was frozen may not have heard what another one saved, which Undo would then erase.
+// A tab that was frozen may not have heard what another one saved. A backup would then lack that,
+// and Undo would erase it.
 fn catch_up() { @saved.read_again() }
 
 task catch_up_on_waking {
