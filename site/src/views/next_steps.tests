@@ -1,6 +1,6 @@
 import test_tabs { css }
-import ../pages { add_vertical, flow_shown, open_section }
-import ../rules/helpers { braided, edge, section_of, vertical }
+import ../pages { add_vertical, choose_command, flow_shown, open_section, open_site }
+import ../rules/helpers { braided, edge, flume, section_of, vertical, visit_on }
 import ../rules/meter { Estimate }
 import ../rules/section { Reading }
 import ../rules/units { Meters }
@@ -69,4 +69,51 @@ test "every missing speed is listed, and its button opens that reading" {
     == ["The speed at 1.00 m is missing.", "The speed at 3.00 m is missing."]
   tab.click("Add the speed at 3.00 m")
   expect tab.value("Tape, m") == "3.00"
+}
+
+const lone_edge_at_2 = "The edge at 2.00 m has water on both sides. An island needs two edges."
+
+test "an island with one edge forgotten has no flow, until that edge is added" {
+  section = section_of([edge(0), vertical(1, 1, 0.5), edge(2), vertical(11, 1, 0.5), edge(12)])
+  tab = open_site([visit_on("2026-05-01", flume(1, 1, 1)), visit_on("2026-06-01", section)])
+  expect flow_shown(tab) == "Not known yet"
+  expect tab.count(css(".suggestions button")) == 0 and tab.count(css(".pin")) == 0
+  expect tab.count(css("[role=tab] .badge")) == 0
+  expect tab.texts(css(".totals td"))[6] == "unknown"
+  choose_command(tab, "Download this sheet as CSV")
+  expect tab.downloads()[0].text().lines().last() == "Total,,,,12.000,6.000,unknown,"
+  expect tab.texts(css(".next-steps li span")) == [lone_edge_at_2]
+  expect tab.texts(css(".doubts li"))
+    == ["The speed at 1.00 m is an estimate.", "The speed at 11.00 m is an estimate."]
+
+  tab.click("Add an edge to go with the one at 2.00 m")
+  tab.type("Tape, m", "10")
+  tab.press("enter")
+  expect flow_shown(tab) == "1.000 m³/s" and tab.texts(css(".figures .amount"))[0] == "4.00 m"
+  expect tab.texts(css(".suggestions button")) == ["0.50 m", "1.50 m", "10.50 m", "11.50 m"]
+  expect tab.count(css("[role=tab] .badge")) == 1
+}
+
+test "nor has a pier with one face forgotten" {
+  face = Reading { ..vertical(2, 1, 0.5), is_wall: true }
+  tab = open_section(section_of([edge(0), vertical(1, 1, 0.5), face, vertical(5, 1, 0.5), edge(6)]))
+  expect flow_shown(tab) == "Not known yet"
+  expect tab.texts(css(".next-steps li span")) == [lone_edge_at_2]
+
+  tab.click("Add an edge to go with the one at 2.00 m")
+  tab.click("Wall")
+  tab.click("Estimate")
+  tab.type("Tape, m", "4")
+  tab.type("Depth, m", "1")
+  tab.type("Speed, m/s", "0.5")
+  tab.click("Add reading")
+  expect flow_shown(tab) == "1.500 m³/s"
+}
+
+test "a bar that just touches the surface is two edges, 1 cm apart" {
+  tab = open_section(section_of([
+    edge(0), vertical(1, 1, 0.5), edge(2), edge(2.01), vertical(3, 1, 0.5), edge(4),
+  ]))
+  expect tab.count(css(".next-steps li span")) == 0
+  expect flow_shown(tab) == "0.998 m³/s" and tab.texts(css(".figures .amount"))[0] == "3.99 m"
 }
