@@ -75,6 +75,16 @@ pub fn total_flow(section: Section, meter: Meter) -> Flow? {
   claim (result is not none) == (is_bank_to_bank(section) and has_every_speed)
   claim if result is some(total) { total == flow_so_far(strips_of(section, meter)) }
 
+  // Dry ground is never counted as water. Wherever a reading says that the water ends, the total
+  // has water from just one side of it.
+  claim if result is not none {
+    every i, reading in section.readings {
+      if reading.depth == 0 or reading.is_wall {
+        (section.water_in(i - 1) > 0) != (section.water_in(i) > 0)
+      }
+    }
+  }
+
   strips = strips_of(section, meter)
   if not is_bank_to_bank(section) or strips.any(strip => strip.flow() is none) { return none }
   flow_so_far(strips)

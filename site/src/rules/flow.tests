@@ -1,4 +1,4 @@
-import ./helpers { Point, Small, braided, edge, river_of, section_of, vertical }
+import ./helpers { Point, Small, braided, edge, river_of, section_of, vertical, with_edges_paired }
 import ./meter { price_aa }
 import ./section { Reading }
 
@@ -32,6 +32,23 @@ test "a channel with edges and no verticals isn't taken for dry ground" {
   expect total_flow(section, price_aa) is none
 }
 
+// Whether someone who wades across gets in or out of the water at each edge, is in it at every
+// other reading, has a vertical in each channel, and ends on dry ground.
+fn can_be_waded(readings: [Reading]) -> Bool {
+  var is_in_water = false, verticals = 0
+  for reading in readings {
+    if reading.depth > 0 and not reading.is_wall {
+      if not is_in_water { return false }
+      verticals += 1
+    } else {
+      if is_in_water and verticals == 0 { return false }
+      (is_in_water, verticals) = (not is_in_water, 0)
+    }
+  }
+
+  not is_in_water
+}
+
 // This walks the river a half centimeter at a time, and gives each step to the nearest reading.
 fn flow_by_walking(readings: [Reading]) -> Int? {
   var total = 0
@@ -50,7 +67,10 @@ fn flow_by_walking(readings: [Reading]) -> Int? {
 }
 
 test "the total matches a walk across the river" (points: [(Small, Point)]) {
-  section = river_of([(0, :dry), (9, :open(9, 9))] + points + [(9, :open(9, 9)), (9, :dry)])
-  if not is_bank_to_bank(section) { return }
-  expect total_flow(section, price_aa)?.units == flow_by_walking(section.readings)
+  across: List<(Small, Point)> =
+    [(0, :dry), (9, :open(9, 9))] + points + [(9, :open(9, 9)), (9, :dry)]
+  for section in [river_of(across), river_of(with_edges_paired(across))] {
+    walked = if can_be_waded(section.readings) { flow_by_walking(section.readings) } else { none }
+    expect total_flow(section, price_aa)?.units == walked
+  }
 }

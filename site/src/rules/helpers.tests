@@ -43,6 +43,20 @@ pub fn river_of(points: [(Small, Point)]) -> Section {
   section
 }
 
+// Gives each edge that has water on both sides a twin 1 cm on, so that more rivers are finished.
+pub fn with_edges_paired(points: [(Small, Point)]) -> List<(Small, Point)> {
+  section = river_of(points)
+  var paired = List<(Small, Point)>()
+  for i, (step, point) in points {
+    paired.push((step, point))
+    if section.readings[i].is_edge() and section.is_wet(i - 1) and section.is_wet(i) {
+      paired.push((0, point))
+    }
+  }
+
+  paired
+}
+
 fn flowing(tape: Tape, depth: Small, speed: i8) -> Reading {
   vertical(tape, Meters.units(depth), Speed.units(Int(speed) * 7))
 }
