@@ -1,5 +1,5 @@
 // Tells the technician what's missing, what looks wrong, and where another reading is needed.
-import ./flow { is_open_bank, is_stranded, total_flow }
+import ./flow { is_lone_edge, is_open_bank, is_stranded, total_flow }
 import ./meter { Meter }
 import ./section { Reading, Section }
 import ./strips { Strip, strip_at }
@@ -99,19 +99,22 @@ pub proof fn no_heavy_strip_is_passed_over(
 }
 
 // Something that keeps the total from being worked out.
-pub type Omission = open_bank(Tape) | stranded_edge(Tape) | missing_speed(Tape)
+pub type Omission = open_bank(Tape) | stranded_edge(Tape) | lone_edge(Tape) | missing_speed(Tape)
 
 // What's missing at one reading. This shares no helper with the code, so that a slip shows.
 spec fn missing_at(readings: [Reading], index: Int) -> List<Omission> {
   if not 0 <= index < readings.size { return [] }
   reading = readings[index]
   (is_first, is_last) = (index == 0, index == readings.size - 1)
+  has_water_before = not is_first and in_open_water(readings[index - 1])
+  has_water_after = not is_last and in_open_water(readings[index + 1])
   var missing = List<Omission>()
   if in_open_water(reading) {
     if is_first or is_last { missing.push(:open_bank(reading.tape)) }
-  } else if (is_first or not in_open_water(readings[index - 1]))
-      and (is_last or not in_open_water(readings[index + 1])) {
+  } else if not has_water_before and not has_water_after {
     missing.push(:stranded_edge(reading.tape))
+  } else if has_water_before and has_water_after {
+    missing.push(:lone_edge(reading.tape))
   }
 
   is_uncounted = reading.current is :unmeasured | :two_point(none, _) | :two_point(_, none)
@@ -136,11 +139,13 @@ pub fn omissions(section: Section, meter: Meter) -> List<Omission> {
     invariant found.is_empty() == every i in 0..index {
       not (is_open_bank(section, i)
         or is_stranded(section, i)
+        or is_lone_edge(section, i)
         or lacks_speed(section.readings[i], meter))
     }
 
     if is_open_bank(section, index) { found.push(:open_bank(reading.tape)) }
     if is_stranded(section, index) { found.push(:stranded_edge(reading.tape)) }
+    if is_lone_edge(section, index) { found.push(:lone_edge(reading.tape)) }
     if lacks_speed(reading, meter) { found.push(:missing_speed(reading.tape)) }
   }
 
@@ -152,19 +157,15 @@ pub fn lacks_speed(reading: Reading, meter: Meter) -> Bool {
 }
 
 // Something that may be right, but is worth a second look before leaving the river.
-pub type Doubt = lone_edge(Tape) | short_count(Tape) | very_fast(Tape) | estimated(Tape)
+pub type Doubt = short_count(Tape) | very_fast(Tape) | estimated(Tape)
 
 pub const min_seconds = 30
 pub const fastest_likely: Speed = 5
 
 pub fn doubts(section: Section, meter: Meter) -> List<Doubt> {
   var found = List<Doubt>()
-  for index, reading in section.readings {
+  for reading in section.readings {
     tape = reading.tape
-    if reading.is_edge() and section.is_wet(index - 1) and section.is_wet(index) {
-      found.push(:lone_edge(tape))
-    }
-
     if reading.current.counts().any(count => count.seconds.units < min_seconds * 10) {
       found.push(:short_count(tape))
     }

@@ -60,5 +60,6 @@ test "doubtful readings are pointed out" {
   hasty = Reading { tape: 1, depth: 1, current: :one_point(Count { turns: 20, seconds: 29.9 }) }
   sound = Reading { tape: 3, depth: 1, current: :one_point(Count { turns: 20, seconds: 30 }) }
   section = section_of([edge(0), hasty, edge(2), sound, vertical(4, 1, -5.1), edge(5)])
-  expect doubts(section, price_aa) == [:short_count(1), :lone_edge(2), :very_fast(4), :estimated(4)]
+  expect doubts(section, price_aa) == [:short_count(1), :very_fast(4), :estimated(4)]
+  expect omissions(section, price_aa) == [:lone_edge(2)]
 }

@@ -1,5 +1,7 @@
 import ./example { example_logbook }
-import ./helpers { Point, Small, braided, edge, flume, river_of, section_of, vertical, visit_on }
+import ./helpers {
+  Point, Small, braided, edge, flume, river_of, section_of, vertical, visit_on, with_edges_paired,
+}
 import ./section { Reading, Section }
 import ./units { Depth, Meters, Speed }
 
@@ -156,7 +158,11 @@ type Points = List<(Small, Point)> where it.size <= 8
 
 // A finished river, with as many of these points in the middle as keep it so.
 fn gauged_river(points: [(Small, Point)], level: Level) -> Gauged {
-  section = river_of([(2, :wall(20, 5)), (9, :open(9, 9))] + points + [(9, :open(9, 9)), (9, :dry)])
+  section = river_of(
+    with_edges_paired(
+      [(2, :wall(20, 5)), (9, :open(9, 9))] + points + [(9, :open(9, 9)), (9, :dry)]
+    )
+  )
   Gauged.of(visit_on("2026-06-01", section, level: level)) else gauged_river(points[1..], level)
 }
 

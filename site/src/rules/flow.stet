@@ -18,15 +18,24 @@ pub fn is_stranded(section: Section, index: Int) -> Bool {
   section.readings[index].is_edge() and not section.is_wet(index - 1) and not section.is_wet(index)
 }
 
-// Whether the readings go from bank to bank, and skip no channel.
+// An edge with water on both sides is one side of an island or a pier, whose other side is missing.
+pub fn is_lone_edge(section: Section, index: Int) -> Bool {
+  require 0 <= index < section.readings.size
+
+  section.readings[index].is_edge() and section.is_wet(index - 1) and section.is_wet(index)
+}
+
+// Whether the readings go from bank to bank, and skip no channel and no edge.
 pub fn is_bank_to_bank(section: Section) -> Bool {
   claim result
     == (section.readings.size > 0 and every i in 0..section.readings.size {
-      not is_open_bank(section, i) and not is_stranded(section, i)
+      not is_open_bank(section, i) and not is_stranded(section, i) and not is_lone_edge(section, i)
     })
 
   for index in 0..section.readings.size {
-    if is_open_bank(section, index) or is_stranded(section, index) { return false }
+    if is_open_bank(section, index) or is_stranded(section, index) or is_lone_edge(section, index) {
+      return false
+    }
   }
 
   not section.readings.is_empty()

@@ -97,13 +97,22 @@ view OmissionItem(omission: Omission, section: Section) {
         </button>
       }
       :stranded_edge(tape) => <span>"The edge at {tape} m has no vertical beside it yet."</span>
+      :lone_edge(tape) => {
+        <span>"The edge at {tape} m has water on both sides. An island needs two edges."</span>
+        <button
+          class="small"
+          aria-label="Add an edge to go with the one at {tape} m"
+          on.click={entry.add_edge()}
+        >
+          "Add an edge"
+        </button>
+      }
     }
   </li>
 }
 
 fn explain(doubt: Doubt) -> Text {
   match doubt {
-    :lone_edge(tape) => "The edge at {tape} m has water on both sides. An island needs two edges."
     :short_count(tape) => "A count at {tape} m ran for under {min_seconds} seconds."
     :very_fast(tape) => "The speed at {tape} m is over {F64(fastest_likely).to_fixed(0)} m/s."
     :estimated(tape) => "The speed at {tape} m is an estimate."
