@@ -1,6 +1,6 @@
 import test_tabs { BrowserTab, css }
 import ../pages { open_site }
-import ../rules/helpers { edge, flume, section_of, vertical, visit_on }
+import ../rules/helpers { edge, flume, monthly, section_of, vertical, visit_on }
 import ../rules/units { FineMeters }
 
 with test_tabs
@@ -10,6 +10,8 @@ fn open_comparison(visits: List<Visit>) -> BrowserTab {
   tab.click(css("[role=tab]:last-child"))
   tab
 }
+
+fn badge(tab: BrowserTab) -> Text { tab.texts(css("[role=tab] .badge")).join("|") }
 
 // The bed was flat at 0 m on the gauge, and now slopes from 0.5 m down to -0.1 m.
 fn three_visits() -> List<Visit> {
@@ -143,4 +145,34 @@ test "a change is placed on this visit's own tape, when that starts on the right
     css(".finding"),
     "filled by up to 50 cm near 1.0 m, and been scoured by up to 10 cm near 11.0 m",
   )
+}
+
+test "a bed that creeps is found against the visit since which it has shifted" {
+  expect badge(open_comparison(monthly([1, 0.96]))) == "Steady"
+  expect badge(open_comparison(monthly([0.92, 0.96, 1]))) == "Bed has dropped"
+
+  tab = open_comparison(monthly([1, 0.96, 0.92]))
+  expect badge(tab) == "Bed has risen"
+  expect tab.texts(css(".finding h2")) == ["The bed has risen"]
+  expect tab.has_text(css(".finding"), "Since Jan 1, 2026, the bed is 6 cm higher on average.")
+  expect tab.has_text(css(".finding"), "which is 8.0% less.")
+  expect tab.texts(css(".history figure:has(.drawing) .legend span"))[1] == "Jan 1, 2026"
+  expect tab.texts(css("tbody td")) == [
+    "Feb 1, 2026", "1.000", "1.440", "1.44", "-4.2%", "+3 cm", "Steady",
+    "Jan 1, 2026", "1.000", "1.500", "1.50", "-8.0%", "+6 cm", "Bed has risen",
+  ]
+  expect tab.texts(css("tbody [aria-current]")) == ["Jan 1, 2026"]
+
+  tab.click("Feb 1, 2026")
+  expect tab.texts(css(".finding h2")) == ["No sign of a shifting bed"]
+  expect badge(tab) == "Bed has risen"
+}
+
+test "a shift that was already there at the previous visit is old news, unless it goes on" {
+  settled = open_comparison(monthly([1, 0.96, 0.92, 0.92]))
+  expect badge(settled) == "Steady" and settled.has_text(css(".finding"), "Since Mar 1, 2026")
+
+  rising = open_comparison(monthly([1, 0.96, 0.92, 0.88]))
+  expect badge(rising) == "Bed has risen"
+  expect rising.has_text(css(".finding"), "Since Feb 1, 2026, the bed is 6 cm higher on average.")
 }
