@@ -19,6 +19,12 @@ pub fn Gauged.of(visit: Visit) -> Gauged? {
   Gauged { visit, level: try visit.level, flow: try visit.flow() }
 }
 
+spec fn is_newest_first(all: [Gauged]) -> Bool {
+  every later in 0..all.size {
+    every earlier in 0..later { not all[earlier].visit.is_before(all[later].visit) }
+  }
+}
+
 pub fn gauged_visits(site: Site) -> List<Gauged> {
   claim every found in result {
     site.visits.has(found.visit) and Gauged.of(found.visit) == found
@@ -27,6 +33,8 @@ pub fn gauged_visits(site: Site) -> List<Gauged> {
   claim every visit in site.visits {
     if Gauged.of(visit) is some(gauged) { result.has(gauged) }
   }
+
+  claim is_newest_first(result)
 
   site.newest_first().filter_map(visit => Gauged.of(visit))
 }
@@ -45,6 +53,8 @@ pub fn similar_and_earlier(all: [Gauged], now: Gauged, tolerance: FineMeters) ->
       result.has(other)
     }
   }
+
+  claim if is_newest_first(all) { is_newest_first(result) }
 
   all.filter(
     other => other.visit.is_before(now.visit) and (other.level - now.level).abs() <= tolerance
@@ -152,7 +162,7 @@ pub fn compare(earlier: Gauged, now: Gauged, span: Tape?) -> Comparison {
 // Compares a visit with each similar one before it, newest first.
 pub fn compare_with_earlier(site: Site, now: Gauged, tolerance: FineMeters) -> List<Comparison> {
   spec similar = similar_and_earlier(gauged_visits(site), now, tolerance)
-  claim result.size == similar.size
+  claim result.size == similar.size and is_newest_first(similar)
   claim every i, earlier in similar {
     result[i].verdict == compare(earlier, now, site.span).verdict and result[i].earlier == earlier
   }
@@ -161,9 +171,12 @@ pub fn compare_with_earlier(site: Site, now: Gauged, tolerance: FineMeters) -> L
     .map(earlier => compare(earlier, now, site.span))
 }
 
-// Of comparisons that are newest first, the one that's shown until another is chosen.
-pub fn leading(comparisons: [Comparison], now: Gauged) -> Comparison? {
+// Of comparisons that are newest first, the one with the previous visit.
+fn since_previous(comparisons: [Comparison], now: Gauged) -> Comparison? {
   claim (result is none) == comparisons.is_empty()
+  claim if comparisons.all(it => it.earlier.visit.date >= now.visit.date) {
+    identical(result, comparisons.first())
+  }
 
   // A visit on the same day may be a check or a copy of this one, so it never stands in for the
   // latest from an earlier day.
@@ -177,6 +190,55 @@ pub fn leading(comparisons: [Comparison], now: Gauged) -> Comparison? {
   }
 
   comparisons.first_where(it => it.earlier.visit.date < now.visit.date) else comparisons.first()
+}
+
+spec fn shows_shift(found: Comparison) -> Bool { found.verdict is :filled | :scoured | :reshaped }
+
+spec fn is_shift_since_earlier_day(found: Comparison, now: Gauged) -> Bool {
+  found.earlier.visit.date < now.visit.date and shows_shift(found)
+}
+
+// Of comparisons that are newest first, the one that's shown until another is chosen.
+pub fn leading(comparisons: [Comparison], now: Gauged, span: Tape?) -> Comparison? {
+  claim (result is none) == comparisons.is_empty()
+
+  // The previous visit leads, unless the bed has shifted since an older one and not since it. The
+  // newest of those then leads, if the bed hadn't shifted from it by the previous visit.
+  claim if since_previous(comparisons, now) is some(previous) {
+    if shows_shift(previous) or not comparisons.any(it => is_shift_since_earlier_day(it, now)) {
+      identical(result, some(previous))
+    } else {
+      every i, older in comparisons {
+        if is_shift_since_earlier_day(older, now)
+            and (every j in 0..i { not is_shift_since_earlier_day(comparisons[j], now) })
+            and compare(older.earlier, previous.earlier, span) returns by_then {
+          identical(result, some(if shows_shift(by_then) { previous } else { older }))
+        }
+      }
+    }
+  }
+
+  // The page never leads with no shift above a table that has one, unless the bed had already
+  // shifted by the visit that leads.
+  claim if result is some(lead) and not shows_shift(lead) {
+    every i, row in comparisons {
+      if is_shift_since_earlier_day(row, now) {
+        any j in 0..=i {
+          is_shift_since_earlier_day(comparisons[j], now)
+            and if compare(comparisons[j].earlier, lead.earlier, span) returns by_then {
+              shows_shift(by_then)
+            }
+        }
+      }
+    }
+  }
+
+  // A visit on the same day never leads in place of one from an earlier day.
+  claim if result is some(lead) and comparisons.any(it => it.earlier.visit.date < now.visit.date) {
+    lead.earlier.visit.date < now.visit.date
+  }
+
+  since_previous(comparisons, now)
 }
 
 fn judge(bed: BedChange, now: Gauged, is_flow_off: Bool) -> Verdict {

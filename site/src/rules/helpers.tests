@@ -77,10 +77,19 @@ pub fn flume(left_depth: Depth, right_depth: Depth, speed: Estimate) -> Section 
 
 // A channel from 2 m to 6 m, with a flat bed from 3 m to 5 m.
 pub fn channel(depth: Depth) -> Section {
-  section_of([edge(2), vertical(3, depth, 0.5), vertical(4, depth, 0.5), vertical(5, depth, 0.5), edge(6)])
+  section_of([
+    edge(2),
+    vertical(3, depth, 0.5),
+    vertical(4, depth, 0.5),
+    vertical(5, depth, 0.5),
+    edge(6),
+  ])
 }
 
 // A visit to that channel on the first of each month, from January on.
 pub fn monthly(depths: [Depth]) -> List<Visit> {
-  List.filled_by(depths.size, i => visit_on("2026-{(i + 1).zero_pad(2)}-01", channel(depths[i]), id: i))
+  List.filled_by(
+    depths.size,
+    i => visit_on("2026-{(i + 1).zero_pad(2)}-01", channel(depths[i]), id: i),
+  )
 }

@@ -10,8 +10,8 @@ import ./similar_visits { SimilarVisits }
 pub view History(site: Site, now: Gauged, comparisons: List<Comparison>) {
   var chosen_id: Int? = none
 
-  live shown: Comparison? =
-    comparisons.first_where(it => it.earlier.visit.id == @chosen_id) else leading(comparisons, now)
+  live shown: Comparison? = comparisons.first_where(it => it.earlier.visit.id == @chosen_id)
+    else leading(comparisons, now, site.span)
 
   <div class="history">
     <section class="card" aria-label="Finding">

@@ -27,7 +27,7 @@ pub view Screens(site: Site, visit: Visit, edit selected: Screen, on.edit) {
       {screen.label}
       if screen == :compare
           and @now is some(gauged)
-          and leading(@comparisons, gauged) is some(latest) {
+          and leading(@comparisons, gauged, site.span) is some(latest) {
         <span
           class="badge"
           class.success={latest.verdict == :steady}
