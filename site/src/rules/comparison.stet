@@ -81,6 +81,8 @@ pub table Verdict | label: Str         | headline: Str {
   flow_changed    | "Flow has changed" | "The bed here is steady, but the flow has changed"
 }
 
+fn Verdict.is_shift(self) -> Bool { self is :filled | :scoured | :reshaped }
+
 pub data Comparison {
   earlier: Gauged,
   // These three are on the later visit's tape.
@@ -192,6 +194,7 @@ fn since_previous(comparisons: [Comparison], now: Gauged) -> Comparison? {
   comparisons.first_where(it => it.earlier.visit.date < now.visit.date) else comparisons.first()
 }
 
+// This is kept apart from `Verdict.is_shift`, so that a slip in either shows.
 spec fn shows_shift(found: Comparison) -> Bool { found.verdict is :filled | :scoured | :reshaped }
 
 spec fn is_shift_since_earlier_day(found: Comparison, now: Gauged) -> Bool {
@@ -238,7 +241,13 @@ pub fn leading(comparisons: [Comparison], now: Gauged, span: Tape?) -> Compariso
     lead.earlier.visit.date < now.visit.date
   }
 
-  since_previous(comparisons, now)
+  previous = try since_previous(comparisons, now)
+  if previous.verdict.is_shift() { return previous }
+  older = comparisons.first_where(
+    it => it.earlier.visit.date < now.visit.date and it.verdict.is_shift()
+  ) else return previous
+  is_old_news = compare(older.earlier, previous.earlier, span).verdict.is_shift()
+  if is_old_news { previous } else { older }
 }
 
 fn judge(bed: BedChange, now: Gauged, is_flow_off: Bool) -> Verdict {

@@ -1,6 +1,7 @@
 import ./example { example_logbook }
 import ./helpers {
-  Point, Small, braided, edge, flume, river_of, section_of, vertical, visit_on, with_edges_paired,
+  Point, Small, braided, channel, edge, flume, monthly, river_of, section_of, vertical, visit_on,
+  with_edges_paired,
 }
 import ./section { Reading, Section }
 import ./units { Depth, Meters, Speed }
@@ -196,4 +197,50 @@ test "any river that's measured again unchanged is steady" (points: Points, leve
     expect compare(earlier, now, 23.45).verdict == :steady
     expect compare(earlier, now, none).verdict == :steady
   }
+}
+
+// The month of the visit that leads for the last of these, and what was found since.
+fn lead_of(visits: List<Visit>) -> (Int, Verdict) {
+  site = Site { id: 0, name: "Mill Brook", visits }
+  now = gauged_visits(site)[0]
+  lead = leading(compare_with_earlier(site, now, 0.1), now, none) else panic("one is similar")
+  (lead.earlier.visit.date.month, lead.verdict)
+}
+
+test "a bed that rises 3 cm a month is found from its third visit on" {
+  visits = monthly([1, 0.97, 0.94, 0.91, 0.88, 0.85])
+  expect List.filled_by(5, i => lead_of(visits[..i + 2]))
+    == [(1, :steady), (1, :filled), (2, :filled), (3, :filled), (4, :filled)]
+}
+
+test "a shift since the previous visit leads, whatever came before" {
+  expect lead_of(monthly([0.8, 1, 0.9])) == (2, :filled)
+}
+
+test "a bed that tilts a little at a time has moved, though the flow changed in the last step" {
+  visits = [
+    visit_on("2026-01-01", flume(1, 1, 1)),
+    visit_on("2026-02-01", flume(0.85, 1.15, 1)),
+    visit_on("2026-03-01", flume(0.7, 1.3, 0.8)),
+  ]
+  expect lead_of(visits[1..]) == (2, :flow_changed) and lead_of(visits) == (1, :reshaped)
+}
+
+test "a shift is old news even if its visit's level is far from the previous one's" {
+  // The bed was at 0 m on the gauge in January, and has been at 0.2 m since.
+  visits = [
+    visit_on("2026-01-01", flume(1.1, 1.1, 0), level: 1.1),
+    visit_on("2026-02-01", flume(0.7, 0.7, 0), level: 0.9),
+    visit_on("2026-03-01", flume(0.8, 0.8, 0), level: 1),
+  ]
+  expect lead_of(visits) == (2, :steady)
+}
+
+test "only the newest visit with a shift is asked whether that's old news" {
+  expect lead_of(monthly([1, 1.2, 0.96, 0.92])) == (3, :steady)
+}
+
+test "a shift since a visit on the same day doesn't take the lead" {
+  again = visit_on("2026-02-01", channel(0.92), id: 2)
+  expect lead_of(monthly([0.96, 1]) + [again]) == (1, :steady)
 }

@@ -57,7 +57,9 @@ pub data Site is Json { id: Int, name: Text, span: Tape? = none, visits: List<Vi
 
 pub fn Site.newest_first(self) -> List<Visit> {
   claim is_permutation(result, @visits)
-  claim every i in 1..result.size { not result[i - 1].is_before(result[i]) }
+  claim every later in 0..result.size {
+    every earlier in 0..later { not result[earlier].is_before(result[later]) }
+  }
 
   @visits.sorted_by(visit => (visit.date, visit.id)).reversed()
 }

@@ -176,3 +176,13 @@ test "a shift that was already there at the previous visit is old news, unless i
   expect badge(rising) == "Bed has risen"
   expect rising.has_text(css(".finding"), "Since Feb 1, 2026, the bed is 6 cm higher on average.")
 }
+
+test "whether a shift is old news goes by the markers' distance too" {
+  // On the left bank's tape, January's channel was from 6 m to 10 m.
+  var visits = monthly([1, 1, 1])
+  visits[0].tape_from = :right
+  tab = open_site(visits, span: 12)
+  tab.click(css("[role=tab]:last-child"))
+  expect tab.texts(css("tbody td:last-child")) == ["Steady", "Bed has moved"]
+  expect badge(tab) == "Steady" and tab.has_text(css(".finding"), "Since Feb 1, 2026")
+}
