@@ -1,7 +1,7 @@
 import test_tabs { BrowserTab, css }
 import ../pages { open_site }
 import ../rules/helpers { edge, flume, monthly, section_of, vertical, visit_on }
-import ../rules/units { FineMeters }
+import ../rules/units { Depth, FineMeters }
 
 with test_tabs
 
@@ -185,4 +185,39 @@ test "whether a shift is old news goes by the markers' distance too" {
   tab.click(css("[role=tab]:last-child"))
   expect tab.texts(css("tbody td:last-child")) == ["Steady", "Bed has moved"]
   expect badge(tab) == "Steady" and tab.has_text(css(".finding"), "Since Feb 1, 2026")
+}
+
+// January's channel is 1 m deep. February's has the same distances, on a tape from the right bank.
+fn from_opposite_banks(later_depth: Depth) -> List<Visit> {
+  var visits = monthly([1, later_depth])
+  visits[1].tape_from = :right
+  visits
+}
+
+test "beds from opposite banks aren't called steady until the markers' distance is entered" {
+  (span, label, headline) = each(
+    ("12", "Bed has moved", "The bed has moved sideways"),
+    ("8", "Steady", "No sign of a shifting bed"),
+  )
+  tab = open_comparison(from_opposite_banks(1))
+  expect tab.texts(css("[role=tab] .badge.warning")) == ["Not lined up"]
+  expect tab.texts(css(".finding h2")) == ["The beds can't be lined up yet"]
+  expect tab.texts(css("tbody td"))
+    == ["Jan 1, 2026", "1.000", "1.500", "1.50", "0.0%", "0 cm", "Not lined up"]
+  expect tab.texts(css("tbody .warning")) == ["Not lined up"]
+  expect tab.count(css("polyline.before")) == 1 and tab.count(css(".history .alert")) == 1
+
+  tab.click("Enter the distance")
+  tab.type("Marker to marker, m", span)
+  tab.click("Save details")
+  expect badge(tab) == label and tab.texts(css("tbody td:last-child")) == [label]
+  expect tab.texts(css(".finding h2")) == [headline]
+  expect not tab.is_visible("Enter the distance")
+}
+
+test "a shift is still reported without that distance, with a note on how the beds were lined up" {
+  tab = open_comparison(from_opposite_banks(0.8))
+  expect badge(tab) == "Bed has risen"
+  expect tab.has_text(css(".finding"), "the bed is 15 cm higher on average.")
+  expect tab.has_text(css(".history .alert"), "the beds are only lined up by their water")
 }
