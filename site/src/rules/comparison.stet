@@ -126,6 +126,10 @@ pub fn compare(earlier: Gauged, now: Gauged, span: Tape?) -> Comparison {
   claim result.earlier == earlier
   claim if earlier.level == now.level { result.expected_flow == earlier.flow }
 
+  // The page only says that a bed has stayed put if it knows where both tapes lay.
+  spec is_lined_up = earlier.visit.tape_from == now.visit.tape_from or span is not none
+  claim if result.verdict is :steady | :flow_changed { is_lined_up }
+
   // These are README.md's thresholds.
   spec fill = result.bed.fill.units
   spec scour = result.bed.scour.units
