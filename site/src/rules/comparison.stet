@@ -79,6 +79,7 @@ pub table Verdict | label: Str         | headline: Str {
   scoured         | "Bed has dropped"  | "The bed has been scoured"
   reshaped        | "Bed has moved"    | "The bed has moved sideways"
   flow_changed    | "Flow has changed" | "The bed here is steady, but the flow has changed"
+  not_lined_up    | "Not lined up"     | "The beds can't be lined up yet"
 }
 
 fn Verdict.is_shift(self) -> Bool { self is :filled | :scoured | :reshaped }
@@ -129,6 +130,7 @@ pub fn compare(earlier: Gauged, now: Gauged, span: Tape?) -> Comparison {
   // The page only says that a bed has stayed put if it knows where both tapes lay.
   spec is_lined_up = earlier.visit.tape_from == now.visit.tape_from or span is not none
   claim if result.verdict is :steady | :flow_changed { is_lined_up }
+  claim result.is_roughly_aligned == not is_lined_up
 
   // These are README.md's thresholds.
   spec fill = result.bed.fill.units
@@ -144,14 +146,19 @@ pub fn compare(earlier: Gauged, now: Gauged, span: Tape?) -> Comparison {
     :flow_changed | :steady => not is_shift((fill - scour).abs(), now)
       and not is_shift(min(fill, scour), now)
       and (result.verdict == :flow_changed) == is_flow_off
+    :not_lined_up => not is_shift((fill - scour).abs(), now)
+      and not is_shift(min(fill, scour), now)
+      and not is_lined_up
   }
 
   marker = far_marker(earlier.bed(), now.bed(), span)
   change = bed_change(earlier, now, span)
   expected_flow = earlier.rating().scaled_to(now.level)
+  is_flow_changed = has_flow_changed(earlier.flow, expected_flow, now.flow)
+  is_roughly_aligned = earlier.visit.tape_from != now.visit.tape_from and span is none
   Comparison {
-    verdict: judge(change, now, has_flow_changed(earlier.flow, expected_flow, now.flow)),
-    is_roughly_aligned: earlier.visit.tape_from != now.visit.tape_from and span is none,
+    verdict: judge(change, now, is_roughly_aligned, is_flow_changed),
+    is_roughly_aligned,
     flow_change: if expected_flow == 0 {
       none
     } else {
@@ -254,10 +261,13 @@ pub fn leading(comparisons: [Comparison], now: Gauged, span: Tape?) -> Compariso
   if is_old_news { previous } else { older }
 }
 
-fn judge(bed: BedChange, now: Gauged, is_flow_off: Bool) -> Verdict {
+fn judge(bed: BedChange, now: Gauged, is_roughly_aligned: Bool, is_flow_off: Bool) -> Verdict {
   if now.is_beyond_noise(bed.mean_rise()) { return :filled }
   if now.is_beyond_noise(-bed.mean_rise()) { return :scoured }
   if now.is_beyond_noise(min(bed.fill, bed.scour)) { return :reshaped }
+
+  // Lining beds up by their water hides a channel that has moved sideways and kept its shape.
+  if is_roughly_aligned { return :not_lined_up }
   if is_flow_off { :flow_changed } else { :steady }
 }
 
@@ -309,8 +319,8 @@ pub proof fn either_bank_gives_the_same_finding(
   }
 }
 
-// A river that's measured again and hasn't changed is steady. That holds from either bank, even if
-// nobody has entered the distance between the markers.
+// A river that's measured again and hasn't changed is steady. From the opposite bank that takes the
+// distance between the markers, but it's never said to have shifted for want of that.
 pub proof fn an_unchanged_river_is_steady(
   earlier: Gauged,
   now: Gauged,
@@ -318,8 +328,12 @@ pub proof fn an_unchanged_river_is_steady(
   entered: Tape?,
 ) {
   require is_same_river(earlier, now, span), entered is none or entered == span
+
+  spec is_lined_up = earlier.visit.tape_from == now.visit.tape_from or entered is not none
   claim if compare(earlier, now, entered) returns found {
-    found.verdict == :steady and found.bed.fill == 0 and found.bed.scour == 0
+    found.verdict == (if is_lined_up { :steady } else { :not_lined_up })
+      and found.bed.fill == 0
+      and found.bed.scour == 0
   }
 
   same_river_has_same_sums(earlier, now, span)

@@ -76,6 +76,12 @@ test "a visit from the opposite bank lines up, with or without the markers' dist
   expect found.is_roughly_aligned == (span is none)
 }
 
+test "a changed flow isn't put down to a steady bed that can't be lined up" {
+  (earlier, now) = (from_right_bank(gauged(flume(1, 1, 1)), 12), gauged(flume(1, 1, 0.5)))
+  expect compare(earlier, now, none).verdict == :not_lined_up
+  expect compare(earlier, now, 12).verdict == :flow_changed
+}
+
 test "a channel that stood still has no percentage, but its change is noticed" {
   found = compare(gauged(flume(1, 1, 0)), gauged(flume(1, 1, 1)), none)
   expect found.flow_change is none and found.verdict == :flow_changed
@@ -191,12 +197,15 @@ test "any two rivers give the same finding from either bank, and it's drawn on t
   }
 }
 
-test "any river that's measured again unchanged is steady" (points: Points, level: Level) {
+test "any river that's measured again unchanged is steady, if it can be lined up" (
+  points: Points,
+  level: Level,
+) {
   earlier = gauged_river(points, level)
-  for now in [earlier, from_right_bank(earlier, 23.45)] {
-    expect compare(earlier, now, 23.45).verdict == :steady
-    expect compare(earlier, now, none).verdict == :steady
-  }
+  turned = from_right_bank(earlier, 23.45)
+  for now in [earlier, turned] { expect compare(earlier, now, 23.45).verdict == :steady }
+  expect compare(earlier, earlier, none).verdict == :steady
+  expect compare(earlier, turned, none).verdict == :not_lined_up
 }
 
 // The month of the visit that leads for the last of these, and what was found since.
@@ -243,4 +252,10 @@ test "only the newest visit with a shift is asked whether that's old news" {
 test "a shift since a visit on the same day doesn't take the lead" {
   again = visit_on("2026-02-01", channel(0.92), id: 2)
   expect lead_of(monthly([0.96, 1]) + [again]) == (1, :steady)
+}
+
+test "beds that can't be lined up show no shift, so they hide none since an older visit" {
+  var visits = monthly([1, 0.96, 0.92])
+  visits[1].tape_from = :right
+  expect lead_of(visits[1..]) == (2, :not_lined_up) and lead_of(visits) == (1, :filled)
 }

@@ -9,3 +9,8 @@ h2 {
 }
 
 p { max-width: 46rem; margin: 0; }
+button { justify-self: start; margin-top: 0.25rem; }
+
+@media print {
+  button { display: none; }
+}

@@ -4,13 +4,16 @@ import ../rules/bed { BedChange }
 import ../rules/comparison { Comparison, Gauged }
 import ../rules/wording { centimeters, fixed, flow_text, percent, rough_flow_text }
 
-pub view Finding(comparison: Comparison, now: Gauged) {
+pub view Finding(comparison: Comparison, now: Gauged, on.edit) {
   <div class="finding">
     <h2>{comparison.verdict.headline}</h2>
     <p>"Since {locale.date(comparison.earlier.visit.date)}, {bed_sentence(comparison)}"</p>
     <p>{flow_sentence(comparison, now)}</p>
     if comparison.verdict == :flow_changed {
       <p>"Look downstream for weed, debris or a moved bar, and check the gauge and the meter."</p>
+    }
+    if comparison.verdict == :not_lined_up {
+      <button on.click={on.edit()}>"Enter the distance"</button>
     }
   </div>
 }

@@ -7,7 +7,7 @@ import ./finding { Finding }
 import ./rating_chart { RatingChart }
 import ./similar_visits { SimilarVisits }
 
-pub view History(site: Site, now: Gauged, comparisons: List<Comparison>) {
+pub view History(site: Site, now: Gauged, comparisons: List<Comparison>, on.edit) {
   var chosen_id: Int? = none
 
   live shown: Comparison? = comparisons.first_where(it => it.earlier.visit.id == @chosen_id)
@@ -16,7 +16,7 @@ pub view History(site: Site, now: Gauged, comparisons: List<Comparison>) {
   <div class="history">
     <section class="card" aria-label="Finding">
       if @shown is some(comparison) {
-        <Finding comparison={comparison} now={now}/>
+        <Finding comparison={comparison} now={now} on.edit={on.edit()}/>
         <BedOverlay comparison={comparison} now={now}/>
       } else {
         <NoneSimilar site={site} now={now}/>

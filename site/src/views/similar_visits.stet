@@ -14,6 +14,7 @@ data Line {
   flow_change: Text,
   bed_change: Text,
   verdict: Text,
+  is_warning: Bool,
 }
 
 pub Line is fields.Fields
@@ -43,6 +44,8 @@ pub view SimilarVisits(comparisons: List<Comparison>, shown_id: Int?, on.choose:
         >
           {line.date}
         </button>
+      } else if field == "verdict" and line.is_warning {
+        <span class="badge warning">{line.verdict}</span>
       } else {
         "{@table.cell_text(line, field)}"
       }
@@ -61,5 +64,6 @@ fn line_for(comparison: Comparison) -> Line {
     flow_change: comparison.flow_change.map(change => "{signed(change * 100.0, 1)}%") else "–",
     bed_change: "{signed(F64(comparison.bed.mean_rise()) * 100.0, 0)} cm",
     verdict: comparison.verdict.label,
+    is_warning: comparison.verdict == :not_lined_up,
   }
 }
