@@ -42,7 +42,13 @@ pub view Screens(site: Site, visit: Visit, edit selected: Screen, on.edit) {
     if @selected == :measure {
       <Measurement visit={visit}/>
     } else if @now is some(gauged) {
-      <History key={visit.id} site={site} now={gauged} comparisons={@comparisons} on.edit={on.edit()}/>
+      <History
+        key={visit.id}
+        site={site}
+        now={gauged}
+        comparisons={@comparisons}
+        on.edit={on.edit()}
+      />
     } else {
       <NothingToCompare visit={visit} on.measure={@selected = :measure} on.edit={on.edit()}/>
     }
