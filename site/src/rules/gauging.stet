@@ -61,6 +61,17 @@ pub fn Gauging.new(visit: Visit, limit: ShareLimit) -> Gauging {
   }
 }
 
+// What an unfinished sheet can say of its flow. An island that lacks an edge would count as water.
+pub fn Gauging.partial_flow(self) -> Flow? {
+  claim result is none or result == @so_far
+  claim (result is none)
+    == ((any omission in @omissions { omission is :lone_edge(_) })
+      or (every strip in @strips { strip.speed is none }))
+
+  if @omissions.any(omission => omission is :lone_edge(_)) { return none }
+  if @strips.any(strip => strip.speed is not none) { @so_far } else { none }
+}
+
 // A strip's fraction of the total, which is negative if it runs against the rest.
 pub fn Gauging.share_of(self, strip: Strip) -> F64? {
   total = try @total

@@ -34,8 +34,8 @@ view Total(gauging: Gauging) {
       }
     } else {
       <p class="amount unknown">"Not known yet"</p>
-      if gauging.strips.any(strip => strip.speed is not none) {
-        <p class="remark">"{flow_text(gauging.so_far)} m³/s in the strips measured so far"</p>
+      if gauging.partial_flow() is some(so_far) {
+        <p class="remark">"{flow_text(so_far)} m³/s in the strips measured so far"</p>
       }
     }
   </div>

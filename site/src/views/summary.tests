@@ -1,6 +1,6 @@
 import test_tabs { css }
 import ../pages { flow_shown, open_section }
-import ../rules/helpers { braided }
+import ../rules/helpers { braided, edge, section_of, vertical }
 import ../rules/section { Reading, Section }
 
 with test_tabs
@@ -20,6 +20,14 @@ test "a missing speed holds back the flow, and all that depends on it" {
   expect flow_shown(tab) == "Not known yet"
   expect tab.is_visible("1.613 m³/s in the strips measured so far")
   expect tab.texts(css(".figures .amount")) == ["8.50 m", "3.75 m²", "–", "–"]
+}
+
+test "there's no flow so far while an edge has water on both sides, but the other figures stay" {
+  tab = open_section(section_of([
+    edge(0), vertical(1, 1, 0.5), edge(2), vertical(11, 1, 0.5), edge(12),
+  ]))
+  expect tab.texts(css(".total p")) == ["Not known yet"]
+  expect tab.texts(css(".figures .amount")) == ["12.00 m", "6.00 m²", "–", "–"]
 }
 
 test "an empty sheet has no flow" {
