@@ -3,7 +3,7 @@
 import ./bed { Bed, BedChange, Length, MeanHeight, far_marker }
 import ./flow { either_bank_gives_the_same_flow, same_sum_backward, strips_are_mirrored }
 import ./logbook { Bank, Site, Visit }
-import ./rating { Rating, flow_either_way, flow_per_depth }
+import ./manning { Manning, flow_either_way, flow_per_depth }
 import ./strips { Strip, strips_of }
 import ./units { Area, FineMeters, Flow, Level, Tape }
 
@@ -71,7 +71,7 @@ fn Gauged.bed_from(self, bank: Bank, marker: Length) -> Bed {
   if @visit.tape_from == bank { @bed() } else { @bed().turned(marker) }
 }
 
-pub fn Gauged.rating(self) -> Rating { Rating.of(@strips(), @level, @flow) }
+pub fn Gauged.manning(self) -> Manning { Manning.of(@strips(), @level, @flow) }
 
 pub table Verdict | label: Str         | headline: Str {
   steady          | "Steady"           | "No sign of a shifting bed"
@@ -153,7 +153,7 @@ pub fn compare(earlier: Gauged, now: Gauged, span: Tape?) -> Comparison {
 
   marker = far_marker(earlier.bed(), now.bed(), span)
   change = bed_change(earlier, now, span)
-  expected_flow = earlier.rating().scaled_to(now.level)
+  expected_flow = earlier.manning().scaled_to(now.level)
   is_flow_changed = has_flow_changed(earlier.flow, expected_flow, now.flow)
   is_roughly_aligned = earlier.visit.tape_from != now.visit.tape_from and span is none
   Comparison {
@@ -313,8 +313,8 @@ pub proof fn either_bank_gives_the_same_finding(
     one == other
   }
 
-  prove if earlier.rating().scaled_to(now.level) returns one
-      and other_earlier.rating().scaled_to(other_now.level) returns other {
+  prove if earlier.manning().scaled_to(now.level) returns one
+      and other_earlier.manning().scaled_to(other_now.level) returns other {
     one == other
   }
 }
@@ -354,7 +354,7 @@ proof fn same_river_has_same_sums(one: Gauged, other: Gauged, span: Tape) {
   spec other_strips = strips_of(other.visit.section, other.visit.meter)
   claim one.flow == other.flow and one.area() == other.area()
   claim one.visit.section.wetted_width() == other.visit.section.wetted_width()
-  claim one.rating() == other.rating()
+  claim one.manning() == other.manning()
 
   if one.visit.tape_from != other.visit.tape_from {
     either_bank_gives_the_same_flow(one.visit.section, one.visit.meter, span)

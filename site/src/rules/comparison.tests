@@ -89,7 +89,7 @@ test "a channel that stood still has no percentage, but its change is noticed" {
 
 test "slack shallows don't change how a flow is scaled" {
   marshy = section_of([edge(0), vertical(9, 0.1, 0), vertical(10, 1, 1), edge(11)])
-  expect gauged(marshy).rating().flow_at(1.2).is_near(1.355, 0.001)
+  expect gauged(marshy).manning().flow_at(1.2).is_near(1.355, 0.001)
 }
 
 test "the example's flood is found, and nothing before it, even at the widest tolerance" {

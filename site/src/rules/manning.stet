@@ -3,10 +3,10 @@ import ./strips { Strip }
 import ./units { Flow, Level }
 
 // The last two are sums over the strips, in whole units, so they're the same from either bank.
-pub data Rating { level: Level, flow: Flow, flow_either_way: Int, flow_per_depth: Int }
+pub data Manning { level: Level, flow: Flow, flow_either_way: Int, flow_per_depth: Int }
 
-pub fn Rating.of(strips: [Strip], level: Level, flow: Flow) -> Rating {
-  Rating {
+pub fn Manning.of(strips: [Strip], level: Level, flow: Flow) -> Manning {
+  Manning {
     level,
     flow,
     flow_either_way: strips.sum(flow_either_way),
@@ -22,13 +22,13 @@ pub fn flow_per_depth(strip: Strip) -> Int {
 }
 
 // By Manning's formula, the flow in a wide channel goes with its depth to the power of 5/3.
-pub fn Rating.flow_at(self, level: F64) -> F64 {
+pub fn Manning.flow_at(self, level: F64) -> F64 {
   depth = @flowing_depth() else return 0.0
   F64(@flow) * (max(depth + level - F64(@level), 0.0) / depth).pow(5.0 / 3.0)
 }
 
 // At its own level nothing is rounded, so a flow that's off by exactly 8% is judged as that.
-pub fn Rating.scaled_to(self, level: Level) -> Flow {
+pub fn Manning.scaled_to(self, level: Level) -> Flow {
   claim if level == @level { result == @flow }
 
   if level == @level { return @flow }
@@ -37,6 +37,6 @@ pub fn Rating.scaled_to(self, level: Level) -> Flow {
 
 // The mean depth, weighted by flow so that slack shallows don't count. It's a harmonic mean, since
 // a small rise changes each strip's flow in proportion to one over its depth.
-fn Rating.flowing_depth(self) -> F64? {
+fn Manning.flowing_depth(self) -> F64? {
   if @flow_either_way == 0 { none } else { F64(@flow_either_way) / F64(@flow_per_depth) / 100.0 }
 }

@@ -4,7 +4,7 @@ import ../rules/comparison { Gauged }
 import ../rules/wording { flow_text }
 import ./axis { Axis, plot }
 
-pub view RatingChart(visits: List<Gauged>, now: Gauged, earlier: Gauged?, tolerance: F64) {
+pub view FlowChart(visits: List<Gauged>, now: Gauged, earlier: Gauged?, tolerance: F64) {
   live band = [F64(now.level) - tolerance, F64(now.level) + tolerance]
   live across = Axis.around(visits.map(it => F64(it.flow)) + [0.0], 0.1, 0.001)
   live up = Axis.around(visits.map(it => F64(it.level)) + @band, 0.1, 0.01).reversed()
@@ -57,10 +57,10 @@ view Grid(across: Axis, up: Axis) {
 }
 
 fn curve(gauged: Gauged, low: F64, high: F64) -> List<(F64, F64)> {
-  rating = gauged.rating()
+  manning = gauged.manning()
   List.filled_by(11, step => {
     level = low + (high - low) * F64(step) / 10.0
-    (rating.flow_at(level), level)
+    (manning.flow_at(level), level)
   })
 }
 
