@@ -1,7 +1,8 @@
 import random
 import test_tabs { BrowserTab, css, open_tab, role }
 import ./pages {
-  add_edge, add_vertical, choose_command, flow_shown, open_section, open_site, type_vertical,
+  add_edge, add_vertical, choose_command, choose_role, flow_shown, open_section, open_site,
+  role_shown, type_vertical,
 }
 import ./rules/helpers { Point, Small, braided, edge, river_of, section_of, visit_on }
 import ./rules/logbook { Visit }
@@ -197,6 +198,15 @@ test "it asks about a half-typed reading in another visit too, unless that's bee
 
   tab.reload()
   expect tab.browser_messages().size == if is_deleted { 0 } else { 1 }
+}
+
+test "a new visit is in the rating, whatever was chosen for the one that's open" {
+  tab = open_section(braided())
+  choose_role(tab, "Starts a new rating")
+  expect role_shown(tab) == "new_start"
+  tab.click("New visit")
+  tab.click("Start measuring")
+  expect tab.is_visible("No readings yet.") and role_shown(tab) == "in_rating"
 }
 
 test "both screens fit a phone" {

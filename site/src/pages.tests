@@ -42,6 +42,24 @@ pub fn column_shown(tab: BrowserTab, field: Str) -> List<Text> {
   tab.texts(css("[data-field={field}]"))
 }
 
+pub fn open_visit(tab: BrowserTab, date: Str) {
+  tab.click(css("#visits"))
+  tab.click(css("[role=menuitemradio] .date", text: date))
+}
+
+pub fn choose_role(tab: BrowserTab, label: Str) {
+  tab.click("Edit details")
+  tab.type("Use in the rating", label)
+  tab.click("Save details")
+}
+
+pub fn role_shown(tab: BrowserTab) -> Text {
+  tab.click("Edit details")
+  role = tab.value("Use in the rating")
+  tab.click("Cancel")
+  role
+}
+
 pub fn choose_command(tab: BrowserTab, label: Str) {
   tab.click("More")
   tab.click(label)

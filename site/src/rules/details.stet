@@ -1,7 +1,7 @@
 // A site's and a visit's details as they're being typed, and how they go into the logbook.
 import time
 import unicode
-import ./logbook { Bank, Logbook, Site, Visit, only_adds }
+import ./logbook { Bank, Logbook, Role, Site, Visit, only_adds }
 import ./meter { Coefficient, Meter, Offset, Pitch, price_aa, pygmy }
 import ./section { Section }
 import ./typed { read_number }
@@ -40,6 +40,7 @@ pub data Details {
   pitch: Text = "",
   offset: Text = "",
   note: Text = "",
+  role: Role = :in_rating,
 }
 
 pub data Mistake { message: Text }
@@ -56,12 +57,14 @@ pub fn Details.of(site: Site, visit: Visit) -> Details {
     pitch: "{visit.meter.pitch}",
     offset: "{visit.meter.offset}",
     note: visit.note,
+    role: visit.role,
   }
 }
 
 // A new visit has the same equipment as the one that's open, but nothing that was observed then.
 pub fn Details.after(site: Site, visit: Visit, today: time.Date?) -> Details {
   claim result.date == today and result.level == "" and result.note == ""
+  claim result.role == :in_rating
 
   Details {
     ..Details.of(site, visit),
@@ -69,6 +72,7 @@ pub fn Details.after(site: Site, visit: Visit, today: time.Date?) -> Details {
     date: today,
     level: "",
     note: "",
+    role: :in_rating,
   }
 }
 
@@ -195,6 +199,8 @@ fn Details.read_meter(self) -> Meter fails Mistake {
 }
 
 fn Details.read_visit(self) -> Visit fails Mistake {
+  claim if succeeds { result.role == @role }
+
   date = @date else fail Mistake { message: "Enter the date." }
   Visit {
     id: 0,
@@ -203,6 +209,7 @@ fn Details.read_visit(self) -> Visit fails Mistake {
     meter: @read_meter(),
     tape_from: @tape_from,
     note: @note.trim(),
+    role: @role,
   }
 }
 

@@ -14,10 +14,19 @@ test "details that are opened and saved untouched stay as they were" (
   meter: Meter,
   tape_from: Bank,
   span: Tape?,
+  role: Role,
 ) {
   var book = two_sites()
   book.describe_site(1, "Mill", span)
-  book.replace_visit(Visit { ..book.sites[0].visits[1], level, meter, tape_from, note: "Weedy." })
+  book.replace_visit(Visit {
+    ..book.sites[0].visits[1],
+    level,
+    meter,
+    tape_from,
+    note: "Weedy.",
+    role,
+  })
+
   before = copy book
   expect Details.of(before.sites[0], before.sites[0].visits[1]).save_in(edit book) == 3
   expect book == before

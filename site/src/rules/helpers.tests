@@ -2,7 +2,7 @@ import time
 import ./logbook { Visit }
 import ./meter { Estimate, price_aa }
 import ./section { Reading, Section }
-import ./units { Depth, Level, Meters, Speed, Tape }
+import ./units { Depth, FineMeters, Level, Meters, Speed, Tape }
 
 pub fn edge(tape: Tape) -> Reading { Reading { tape, depth: 0 } }
 
@@ -73,6 +73,30 @@ pub fn flume(left_depth: Depth, right_depth: Depth, speed: Estimate) -> Section 
     vertical(6, (left_depth + right_depth).div(2, :down), speed),
     Reading { ..vertical(11, right_depth, speed), is_wall: true },
   ])
+}
+
+// A visit in 2026 to a flume that's 1 m wide and as deep as the level, so its flow is level ×
+// speed.
+pub fn flume_visit(month: Int, depth: Depth, speed: Estimate) -> Visit {
+  section = section_of([
+    Reading { ..vertical(0, depth, speed), is_wall: true },
+    vertical(0.5, depth, speed),
+    Reading { ..vertical(1, depth, speed), is_wall: true },
+  ])
+  visit_on(
+    "2026-{month.zero_pad(2)}-01",
+    section,
+    level: FineMeters.units(depth.units * 10),
+    id: month,
+  )
+}
+
+// Their flows are exactly 4 × (level − 0.3)².
+pub fn four_months() -> List<Visit> {
+  [
+    flume_visit(1, 0.4, 0.1), flume_visit(2, 1, 1.96), flume_visit(3, 0.8, 1.25),
+    flume_visit(4, 0.5, 0.32),
+  ]
 }
 
 // A channel from 2 m to 6 m, with a flat bed from 3 m to 5 m.

@@ -14,6 +14,15 @@ pub fn Bank.opposite(self) -> Bank {
   if self == :left { :right } else { :left }
 }
 
+// The part that a visit plays in the ratings of the visits after it.
+pub table Role | label: Str {
+  in_rating    | "In the rating"
+  left_out     | "Left out"
+  new_start    | "Starts a new rating"
+}
+
+pub Role is Json
+
 pub data Visit is Json {
   id: Int,
   date: time.Date,
@@ -22,6 +31,7 @@ pub data Visit is Json {
   tape_from: Bank,
   note: Text = "",
   section: Section = Section(),
+  role: Role = :in_rating,
 }
 
 pub fn Visit.flow(self) -> Flow? { total_flow(@section, @meter) }
@@ -166,6 +176,11 @@ pub spec fn is_copy(one: Visit, other: Visit) -> Bool {
   Visit { ..one, id: 0 } == Visit { ..other, id: 0 }
 }
 
+// They're one measurement, whatever has been chosen for the rating.
+spec fn is_same_visit(one: Visit, other: Visit) -> Bool {
+  is_copy(Visit { ..one, role: other.role }, other)
+}
+
 // Adds a site with all of its visits under new ids, and returns the id of its newest visit.
 pub fn Logbook.add_site(edit self, site: Site) -> Int? {
   claim (result is none) == site.visits.is_empty()
@@ -249,13 +264,23 @@ pub spec fn only_adds(before: [Site], after: [Site]) -> Bool {
   }
 }
 
-// How many visits at sites of this name are the same as this one, in everything but their ids.
+// How many visits at sites of this name are the same as this one, whatever their roles.
 pub spec fn copies(sites: [Site], name: Text, visit: Visit) -> Int {
+  sites.sum(site => if site.name == name {
+    site.visits.count(it => is_same_visit(it, visit))
+  } else {
+    0
+  })
+}
+
+// How many of those have its role too.
+spec fn copies_in_role(sites: [Site], name: Text, visit: Visit) -> Int {
   sites.sum(site => if site.name == name { site.visits.count(it => is_copy(it, visit)) } else { 0 })
 }
 
 // Adds the visits in a backup that aren't here yet, and returns their ids. Sites are matched by
 // name. Nothing is replaced, so a visit that has changed since the backup is then here twice.
+// That doesn't go for a change to its role alone.
 pub fn Logbook.merge(edit self, backup: Logbook) -> List<Int> {
   // Every site and visit stays as it was, except that a site may get a distance that it lacked.
   claim (old @sites).size <= @sites.size and every i, site in old @sites {
@@ -279,6 +304,15 @@ pub fn Logbook.merge(edit self, backup: Logbook) -> List<Int> {
     every visit: Visit {
       copies(@sites, name, visit)
         == max(copies(old @sites, name, visit), copies(backup.sites, name, visit))
+    }
+  }
+
+  // A visit that wasn't here comes back in the role that it has in the backup.
+  claim every name: Text {
+    every visit: Visit {
+      if copies(old @sites, name, visit) == 0 {
+        copies_in_role(@sites, name, visit) == copies_in_role(backup.sites, name, visit)
+      }
     }
   }
 
@@ -321,7 +355,7 @@ fn Logbook.add_missing_visits(edit self, backup: Logbook) -> List<Int> {
             copies(backup.sites, name, other),
             copies(backup.sites[..site_index], name, other)
               + if name == incoming.name {
-                oldest_first[..visit_index].count(it => is_copy(it, other))
+                oldest_first[..visit_index].count(it => is_same_visit(it, other))
               } else {
                 0
               },
@@ -333,7 +367,8 @@ fn Logbook.add_missing_visits(edit self, backup: Logbook) -> List<Int> {
         continue
       }
 
-      if @add_copy(incoming, visit) is some(id) { added.push(id) }
+      role = @missing_role(backup, incoming.name, visit)
+      if @add_copy(incoming, Visit { ..visit, role }) is some(id) { added.push(id) }
     }
   }
 
@@ -345,8 +380,29 @@ spec fn restored(here: Int, in_backup: Int, seen: Int) -> Int {
   max(here, min(in_backup, here + seen))
 }
 
+// A backup may have one visit twice, in different roles. If one of the two is here already, it's
+// the other's role that has to come back.
+fn Logbook.missing_role(self, backup: Logbook, name: Text, visit: Visit) -> Role {
+  ([visit.role].list() + Role.all).first_where(role => {
+    wanted = Visit { ..visit, role }
+    @count_in_role(name, wanted) < backup.count_in_role(name, wanted)
+  }) else panic("the backup has more copies of the visit")
+}
+
 fn Logbook.count_copies(self, name: Text, visit: Visit) -> Int {
   claim result == copies(@sites, name, visit)
+
+  @sites.sum(site => {
+    if site.name == name {
+      site.visits.count(kept => kept == Visit { ..visit, id: kept.id, role: kept.role })
+    } else {
+      0
+    }
+  })
+}
+
+fn Logbook.count_in_role(self, name: Text, visit: Visit) -> Int {
+  claim result == copies_in_role(@sites, name, visit)
 
   @sites.sum(site => {
     if site.name == name {
@@ -362,7 +418,8 @@ fn Logbook.add_copy(edit self, incoming: Site, visit: Visit) -> Int? {
   claim every name: Text {
     every other: Visit {
       copies(@sites, name, other)
-        == copies(old @sites, name, other) + Int(name == incoming.name and is_copy(visit, other))
+        == copies(old @sites, name, other)
+          + Int(name == incoming.name and is_same_visit(visit, other))
     }
   }
 

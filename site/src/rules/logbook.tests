@@ -100,3 +100,41 @@ test "a restore brings the markers' distance to a site that has none, and replac
   _ = book.merge(backup)
   expect book.sites.map(site => site.span) == [afterward, none]
 }
+
+// One visit, as many times as there are roles.
+fn book_of(roles: [Role]) -> Logbook {
+  var book = Logbook()
+  visits = roles.map(role => Visit { ..visit_on("2026-03-01", braided()), role })
+  _ = book.add_site(Site { id: 0, name: "Mill", visits })
+  book
+}
+
+fn roles_after_restoring(here: [Role], backup: [Role]) -> List<Role> {
+  var book = book_of(here)
+  _ = book.merge(book_of(backup))
+  book.sites.flat_map(site => site.visits.map(visit => visit.role))
+}
+
+test "a visit that differs only in its role is the same visit, and the role here stays" (
+  here: Role,
+  in_backup: Role,
+) {
+  expect roles_after_restoring([here], [in_backup]) == [here]
+}
+
+test "visits that aren't here come back in their own roles" (roles: List<Role>) {
+  expect roles_after_restoring([], roles) == roles
+}
+
+test "of two copies in different roles, the one that's missing comes back" {
+  backup: List<Role> = [:in_rating, :left_out]
+  expect roles_after_restoring([:in_rating], backup) == [:in_rating, :left_out]
+  expect roles_after_restoring([:left_out], backup) == [:left_out, :in_rating]
+}
+
+test "a backup from before there were roles has every visit in the rating" {
+  old_backup = `{"sites":[{"id":1,"name":"Mill","visits":[{"id":2,"date":"2026-03-01","level":1.000,"meter":{"pitch":0.6720,"offset":0.0054},"tape_from":"left","note":"","section":{"readings":[]}}]}],"next_id":3}`
+  var book = Logbook()
+  expect book.merge(read_logbook(old_backup) else Logbook()) == [2]
+  expect book.sites[0].visits[0].role == :in_rating
+}

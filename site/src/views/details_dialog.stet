@@ -3,6 +3,7 @@ import router
 import widgets/dialog
 import ../notebook
 import ../rules/details { Details, Model }
+import ../rules/logbook { Role }
 
 pub view DetailsDialog(initial: Details, on.close, on.save) {
   var details = copy initial
@@ -47,6 +48,7 @@ pub view DetailsDialog(initial: Details, on.close, on.save) {
         <small>"The level on the staff gauge is needed to compare this visit with others."</small>
       </div>
       <Equipment details={edit @details}/>
+      <RoleChoice role={edit @details.role}/>
       <label>"Note" <textarea value={edit @details.note}></textarea></label>
       if @mistake is some(message) { <p class="danger" role="alert">{message}</p> }
       <footer>
@@ -69,6 +71,18 @@ view SiteFields(edit details: Details) {
     <small>
       "The distance between the banks' markers lines up tapes that start on opposite banks."
     </small>
+  </div>
+}
+
+view RoleChoice(edit role: Role) {
+  <div class="pair">
+    <label class="whole">
+      "Use in the rating"
+      <select value={edit @role}>
+        for choice in Role.all { <option value={choice.name}>{choice.label}</option> }
+      </select>
+    </label>
+    <small>"Leave a visit out for ice or weed, and start a new rating after a flood."</small>
   </div>
 }
 
