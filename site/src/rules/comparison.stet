@@ -19,7 +19,7 @@ pub fn Gauged.of(visit: Visit) -> Gauged? {
   Gauged { visit, level: try visit.level, flow: try visit.flow() }
 }
 
-spec fn is_newest_first(all: [Gauged]) -> Bool {
+pub spec fn is_newest_first(all: [Gauged]) -> Bool {
   every later in 0..all.size {
     every earlier in 0..later { not all[earlier].visit.is_before(all[later].visit) }
   }
