@@ -215,7 +215,7 @@ test "both screens fit a phone" {
   tab.click("Two points")
   expect not tab.overflows_horizontally(css("html"))
     and not tab.overflows_horizontally(css(".sheet"))
-  tab.click(css("[role=tab]:last-child"))
+  tab.click(css("[role=tab]:nth-child(2)"))
   expect not tab.overflows_horizontally(css("html"))
 }
 
@@ -239,7 +239,7 @@ test "any river can be drawn and compared with any other" {
   visits = ["2026-01-01", "2026-02-01"].map(date => visit_on(date, random_river(edit generator)))
   tab = open_site(visits)
   expect tab.count(css("[data-field=tape]")) == visits[1].section.readings.size
-  tab.click(css("[role=tab]:last-child"))
+  tab.click(css("[role=tab]:nth-child(2)"))
   expect tab.count(css(".finding")) == 1 and not tab.screen().contains("NaN")
 }
 

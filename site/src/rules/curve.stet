@@ -90,6 +90,20 @@ fn least_squares(xs: [F64], ys: [F64]) -> Line {
   Line { intercept: mean_y - slope * mean_x, slope, sum_of_squares }
 }
 
+pub fn Curve.equation(self) -> Text {
+  sign = if @zero_level < 0 { "+" } else { "−" }
+  "flow = {@coefficient_text()} × (level {sign} {@zero_level.abs()})^{@exponent.to_fixed(2)}"
+}
+
+pub fn Curve.constants(self) -> Text {
+  "C = {@coefficient_text()}, e = {@zero_level} m and b = {@exponent.to_fixed(2)}"
+}
+
+// C has two decimals, or as many more as it needs for three digits. From 0.9995 it rounds to 1.00.
+fn Curve.coefficient_text(self) -> Text {
+  @coefficient.to_fixed((2.0 - (@coefficient / 0.9995).log10().floor()).to_int_clamped(2, 100))
+}
+
 // In cubic meters a second.
 pub fn Curve.flow_at(self, level: FineMeters) -> F64? {
   claim (result is not none) == (@lowest <= level <= @highest)

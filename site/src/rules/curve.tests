@@ -30,6 +30,13 @@ test "the gauge's zero makes no difference, even if it isn't a whole centimeter 
   expect constants(curve) == "4.00 {zero + 0.3} 2.00"
 }
 
+test "the equation has three digits of a small C, and adds an e that's below zero" {
+  expect curve_of(on_a_parabola).equation() == "flow = 4.00 × (level − 0.300)^2.00"
+  trickle = curve_of(on_a_parabola.map(((level, flow)) => (level - 1, flow.div(3200, :down))))
+  expect trickle.equation() == "flow = 0.00125 × (level + 0.700)^2.00"
+  expect trickle.constants() == "C = 0.00125, e = -0.700 m and b = 2.00"
+}
+
 test "a curve needs four visits, at three levels that span 10 cm" {
   expect fit_curve([]) is :too_few_visits
   expect fit_curve(samples_of(on_a_parabola[..3])) is :too_few_visits

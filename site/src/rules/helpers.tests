@@ -99,6 +99,17 @@ pub fn four_months() -> List<Visit> {
   ]
 }
 
+// The same levels, with flows that fall as the level rises.
+pub fn four_falling_months() -> List<Visit> {
+  [flume_visit(1, 0.4, 2), flume_visit(2, 1, 0.4), flume_visit(3, 0.8, 0.7), flume_visit(4, 0.5, 1.4)]
+}
+
+pub fn without_a_speed(visit: Visit) -> Visit {
+  var readings = copy visit.section.readings
+  readings[1].current = :unmeasured
+  Visit { ..visit, section: section_of(readings) }
+}
+
 // A channel from 2 m to 6 m, with a flat bed from 3 m to 5 m.
 pub fn channel(depth: Depth) -> Section {
   section_of([

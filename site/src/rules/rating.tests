@@ -1,5 +1,5 @@
 import ./example { example_logbook }
-import ./helpers { flume, flume_visit, four_months, section_of, visit_on }
+import ./helpers { flume, flume_visit, four_months, visit_on, without_a_speed }
 import ./logbook { Role }
 import ./section { Section }
 import ./units { Speed }
@@ -18,12 +18,6 @@ fn figures(visit: Visit, others: List<Visit> = []) -> Text {
   ]
     .map(part => part else "-")
     .join(" ")
-}
-
-fn without_a_speed(visit: Visit) -> Visit {
-  var readings = copy visit.section.readings
-  readings[1].current = :unmeasured
-  Visit { ..visit, section: section_of(readings) }
 }
 
 test "an unfinished visit has a rated flow, and nothing else" {

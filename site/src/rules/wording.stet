@@ -16,6 +16,11 @@ fn decimals_for(size: Flow) -> Int {
   if size >= 0.01 { 4 } else { 5 }
 }
 
+// Writes a rated flow as totals are written. A wild curve can give one that's too large for a Flow.
+pub fn rated_flow_text(flow: F64) -> Text {
+  Flow.from_float(flow, :half_even).map(flow_text) else fixed(flow, 1)
+}
+
 // Writes a flow that was predicted and not measured, with one decimal fewer.
 pub fn rough_flow_text(flow: F64) -> Text {
   fixed(flow, decimals_for(Flow.from_float(flow.abs(), :down) else 100) - 1)
@@ -38,5 +43,6 @@ expect flow_text(-0.0375) == "-0.0375"
 expect flow_text(0.00042) == "0.00042"
 expect flow_text(1234.56) == "1234.6"
 expect flow_text_like(-0.0001, 2) == "0.000"
+expect rated_flow_text(0.12249999999999998) == "0.123" and rated_flow_text(1e11) == "100000000000.0"
 expect percent(-0.0001) == "0.0%"
 expect signed(0.025, 3) == "+0.025" and signed(-0.0001, 2) == "0.00"

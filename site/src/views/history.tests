@@ -7,7 +7,7 @@ with test_tabs
 
 fn open_comparison(visits: List<Visit>) -> BrowserTab {
   tab = open_site(visits)
-  tab.click(css("[role=tab]:last-child"))
+  tab.click(css("[role=tab]:nth-child(2)"))
   tab
 }
 
@@ -140,7 +140,7 @@ test "levels are similar within 10 cm at first, and then within just what's chos
 test "a change is placed on this visit's own tape, when that starts on the right" {
   now = Visit { ..visit_on("2026-03-01", flume(0.5, 1.1, 1)), tape_from: :right }
   tab = open_site([visit_on("2026-02-01", flume(1, 1, 1)), now], span: 12)
-  tab.click(css("[role=tab]:last-child"))
+  tab.click(css("[role=tab]:nth-child(2)"))
   expect tab.has_text(
     css(".finding"),
     "filled by up to 50 cm near 1.0 m, and been scoured by up to 10 cm near 11.0 m",
@@ -182,7 +182,7 @@ test "whether a shift is old news goes by the markers' distance too" {
   var visits = monthly([1, 1, 1])
   visits[0].tape_from = :right
   tab = open_site(visits, span: 12)
-  tab.click(css("[role=tab]:last-child"))
+  tab.click(css("[role=tab]:nth-child(2)"))
   expect tab.texts(css("tbody td:last-child")) == ["Steady", "Bed has moved"]
   expect badge(tab) == "Steady" and tab.has_text(css(".finding"), "Since Feb 1, 2026")
 }

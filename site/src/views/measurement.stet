@@ -8,12 +8,12 @@ import ./reading_form { ReadingForm }
 import ./sheet { Sheet }
 import ./summary { Summary }
 
-pub view Measurement(visit: Visit) {
+pub view Measurement(visit: Visit, rated: F64?) {
   live gauging = Gauging(visit, preferences.share_limit)
 
   <div class="measurement">
     <section class="card river" aria-label="Result">
-      <Summary gauging={@gauging}/>
+      <Summary gauging={@gauging} rated={rated}/>
       <CrossSection visit={visit} gauging={@gauging}/>
     </section>
     <div class="entry">

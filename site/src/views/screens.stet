@@ -1,18 +1,23 @@
-// The two things to do with a visit, which are to measure it and to compare it.
+// The three things to do with a visit: to measure it, to compare it, and to check it on the rating.
 import widgets/tabs
 import ../preferences
 import ../rules/comparison { Gauged, compare_with_earlier, leading }
 import ../rules/logbook { Site, Visit }
+import ../rules/rating { Rating, assess }
 import ./history { History, NothingToCompare }
 import ./measurement { Measurement }
+import ./rating_check { RatingCheck }
 
 pub table Screen | label: Str {
   measure        | "Measure"
   compare        | "Compare"
+  rating         | "Rating"
 }
 
 pub view Screens(site: Site, visit: Visit, edit selected: Screen, on.edit) {
   live now = Gauged.of(visit)
+  live rating = Rating.on(site, visit.date)
+  live assessment = assess(visit, @rating.fit.curve())
   live comparisons =
     @now.map(gauged => compare_with_earlier(site, gauged, preferences.tolerance)) else []
 
@@ -36,11 +41,28 @@ pub view Screens(site: Site, visit: Visit, edit selected: Screen, on.edit) {
           {latest.verdict.label}
         </span>
       }
+      if screen == :rating and @assessment.standing is some(standing) {
+        <span
+          class="badge"
+          class.success={standing == :on_rating}
+          class.warning={standing == :off_rating}
+        >
+          {standing.label}
+        </span>
+      }
     }
   </tabs.Tabs>
   <tabs.Panel id="screens">
     if @selected == :measure {
-      <Measurement visit={visit}/>
+      <Measurement visit={visit} rated={@assessment.rated}/>
+    } else if @selected == :rating {
+      <RatingCheck
+        visit={visit}
+        rating={@rating}
+        assessment={@assessment}
+        on.measure={@selected = :measure}
+        on.edit={on.edit()}
+      />
     } else if @now is some(gauged) {
       <History
         key={visit.id}

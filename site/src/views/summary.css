@@ -39,6 +39,9 @@ h2, p, dl, dd { margin: 0; }
 .total .amount span { font-size: 1.25rem; letter-spacing: 0; }
 .total .unknown { color: var(--muted-foreground); font-size: 1.75rem; }
 
+.rated { color: var(--muted-foreground); font-size: 0.875rem; }
+.rated strong { color: var(--foreground); font-variant-numeric: tabular-nums; }
+
 .figures {
   display: grid;
   grid-template-columns: repeat(4, auto);

@@ -1,10 +1,15 @@
 // The flow, and the figures that go with it.
 import ../rules/gauging { Gauging }
-import ../rules/wording { fixed, flow_text, flow_text_like, percent }
+import ../rules/wording { fixed, flow_text, flow_text_like, percent, rated_flow_text }
 
-pub view Summary(gauging: Gauging) {
+pub view Summary(gauging: Gauging, rated: F64?) {
   <div class="summary">
-    <Total gauging={gauging}/>
+    <div>
+      <Total gauging={gauging}/>
+      if rated is some(flow) {
+        <p class="rated">"Rated flow " <strong>"{rated_flow_text(flow)} m³/s"</strong></p>
+      }
+    </div>
     <dl class="figures">
       <Figure name="Wetted width" amount="{gauging.wetted_width} m">
         if gauging.dry_width > 0 { "{gauging.dry_width} m dry left out" }

@@ -1,0 +1,113 @@
+import test_tabs { BrowserTab, css, open_tab }
+import ../pages { choose_role, open_site, open_visit }
+import ../rules/helpers { flume_visit, four_falling_months, four_months, without_a_speed }
+import ../rules/section { Section }
+import ../rules/units { Meters, Speed }
+
+with test_tabs
+
+fn open_rating(visits: List<Visit>) -> BrowserTab {
+  tab = open_site(visits)
+  tab.click(css("[role=tab]:nth-child(3)"))
+  tab
+}
+
+fn badge(tab: BrowserTab) -> Text { tab.texts(css("[role=tab]:nth-child(3) .badge")).join("|") }
+
+fn figures(tab: BrowserTab) -> List<Text> { tab.texts(css(".rating dd")) }
+
+const advice = "Measure again, to tell a slip from a change in the river."
+
+test "the rated flow is there before the first reading, and the rest waits for a total" {
+  may = flume_visit(5, 0.6, 0.6)
+  tab = open_rating(
+    four_months() + [each(Visit { ..may, section: Section() }, without_a_speed(may))]
+  )
+  expect tab.texts(css(".equation > *")) == [
+    "flow = 4.00 × (level − 0.300)^2.00",
+    "C = 4.00, e = 0.300 m and b = 2.00. It covers 0.400 to 1.000 m.",
+  ]
+  expect figures(tab) == ["0.360 m³/s", "–", "–"] and badge(tab) == ""
+  tab.click("See what's missing")
+  expect tab.texts(css(".summary .rated")) == ["Rated flow 0.360 m³/s"]
+}
+
+test "a visit that's off the rating gets a warning, and the advice to measure again" {
+  (speed, departure, shift, label): (Speed, Str, Str, Str) = each(
+    (0.6, "0.0%", "0 mm", "On the rating"),
+    (0.5, "-16.7%", "-26 mm", "Off the rating"),
+    (0.648, "+8.0%", "+12 mm", "On the rating"),
+    (0.649, "+8.2%", "+12 mm", "Off the rating"),
+    (0, "-100.0%", "–", "Off the rating"),
+  )
+  tab = open_rating(four_months() + [flume_visit(5, 0.6, speed)])
+  expect figures(tab) == ["0.360 m³/s", departure, shift] and badge(tab) == label
+  is_off = label == "Off the rating"
+  expect tab.count(css("[role=tab]:nth-child(3) .warning")) == Int(is_off)
+  expect tab.is_visible(advice) == is_off
+}
+
+test "a level that isn't covered is outside the rating, and has no figures on either tab" {
+  expect badge(open_rating(four_months() + [flume_visit(5, 1, 1.96)])) == "On the rating"
+  tab = open_rating(four_months() + [flume_visit(5, 1.01, 1.96)])
+  expect badge(tab) == "Outside the rating" and figures(tab) == []
+  tab.click("Measure")
+  expect tab.count(css(".summary .rated")) == 0
+}
+
+test "a visit with no level is asked for one" {
+  tab = open_rating(four_months() + [Visit { ..flume_visit(5, 0.6, 0.6), level: none }])
+  expect badge(tab) == "" and figures(tab) == []
+  tab.click("Enter the water level")
+  tab.type("Water level, m", "0.6")
+  tab.click("Save details")
+  expect badge(tab) == "On the rating"
+}
+
+test "when there's no rating, the page says why" {
+  (visits, reason) = each(
+    (four_months(), "A rating needs four visits from earlier days, and this one has only 3."),
+    (
+      List.filled_by(5, i => flume_visit(i + 1, if i < 2 { 0.4 } else { 0.6 }, 1)),
+      "A rating needs three different water levels, and its 4 visits have fewer.",
+    ),
+    (
+      List.filled_by(5, i => flume_visit(i + 1, Meters.units(40 + i * 3), 1)),
+      "A rating needs water levels that span at least 10 cm, and its 4 visits' are closer.",
+    ),
+    (
+      four_falling_months() + [flume_visit(5, 0.6, 0.6)],
+      "No curve fits the 4 earlier visits, since their flows don't rise with the level as a river's do.",
+    ),
+  )
+  tab = open_rating(visits)
+  expect tab.is_visible(reason) and badge(tab) == ""
+}
+
+test "what's chosen for May changes June's rating, and not May's" {
+  tab = open_rating(four_months() + [flume_visit(5, 0.6, 0.5), flume_visit(6, 0.6, 0.6)])
+  expect tab.has_text(css(".equation"), "C = 4.01, e = 0.270 m and b = 2.25.")
+  expect figures(tab) == ["0.331 m³/s", "+8.7%", "+13 mm"] and badge(tab) == "Off the rating"
+
+  open_visit(tab, "May 1, 2026")
+  choose_role(tab, "Left out")
+  expect figures(tab) == ["0.360 m³/s", "-16.7%", "-26 mm"]
+  open_visit(tab, "Jun 1, 2026")
+  expect figures(tab) == ["0.360 m³/s", "0.0%", "0 mm"]
+
+  open_visit(tab, "May 1, 2026")
+  choose_role(tab, "Starts a new rating")
+  expect figures(tab) == ["0.360 m³/s", "-16.7%", "-26 mm"]
+  open_visit(tab, "Jun 1, 2026")
+  expect badge(tab) == ""
+  expect tab.is_visible(
+    "A new rating was started on May 1, 2026, so the visits before that don't count."
+  )
+}
+
+test "the example is off the rating, and its bed has risen" {
+  tab = open_tab("/")
+  expect tab.texts(css("[role=tab] .badge")) == ["Bed has risen", "Off the rating"]
+  tab.click(css("[role=tab]:nth-child(3)"))
+  expect figures(tab)[0].starts_with("7.86") and figures(tab)[2] == "-94 mm"
+}
