@@ -7,6 +7,23 @@ main {
   padding: 1rem var(--gutter) 3rem;
 }
 
+/* A phone has no room for three tabs with their badges beside them. The room below is kept, so that
+   the form doesn't jump when a badge comes. */
+@media screen and (max-width: 40rem) {
+  main :global([role="tablist"]) { justify-content: space-between; gap: 0; }
+
+  main :global([role="tab"]) {
+    flex-direction: column;
+    justify-content: start;
+    gap: 0.125rem;
+    height: auto;
+    min-height: 3.5rem;
+    padding: 0.375rem 0.125rem;
+  }
+
+  main :global([role="tab"] .badge) { padding-inline: 0.25rem; font-size: 0.75rem; }
+}
+
 @media print {
   main { padding: 0; }
   main :global(:is([role="tablist"], button.icon)) { display: none; }

@@ -40,3 +40,7 @@ polyline {
 .earlier { background: var(--foreground); }
 .now { background: var(--water); }
 .dot.now { width: 1rem; height: 1rem; }
+
+.stroke { display: inline-block; width: 1rem; margin-right: 0.375rem; vertical-align: middle; }
+.stroke { border-top: 1.5px dashed var(--foreground); }
+.level { border-top: 1.5px solid var(--water); }

@@ -4,7 +4,7 @@ import ../rules/comparison { Comparison, Gauged, gauged_visits, leading }
 import ../rules/logbook { Site, Visit }
 import ./bed_overlay { BedOverlay }
 import ./finding { Finding }
-import ./flow_chart { FlowChart }
+import ./flow_chart { ComparisonChart }
 import ./similar_visits { SimilarVisits }
 
 pub view History(site: Site, now: Gauged, comparisons: List<Comparison>, on.edit) {
@@ -24,7 +24,7 @@ pub view History(site: Site, now: Gauged, comparisons: List<Comparison>, on.edit
     </section>
     <section class="card" aria-label="Every visit">
       <h2>"Flow against water level"</h2>
-      <FlowChart
+      <ComparisonChart
         visits={gauged_visits(site)}
         now={now}
         earlier={@shown?.earlier}

@@ -18,6 +18,11 @@ section { display: grid; grid-template-columns: minmax(0, 1fr); gap: 1rem; align
 dt { font-weight: 500; }
 dd { font-size: 1.25rem; font-weight: 600; font-variant-numeric: tabular-nums; }
 
+@media screen and (min-width: 64rem) {
+  .rating { grid-template: auto 1fr / repeat(2, minmax(0, 1fr)); }
+  .curve { grid-area: 1 / 2 / 3; align-self: start; }
+}
+
 @media print {
   .outcome button { display: none; }
 }

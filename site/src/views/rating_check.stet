@@ -4,6 +4,8 @@ import ../rules/curve { Curve }
 import ../rules/logbook { Visit }
 import ../rules/rating { Assessment, Rating }
 import ../rules/wording { flow_text, rated_flow_text, signed }
+import ./flow_chart { RatingChart }
+import ./rated_visits { RatedVisits }
 
 pub view RatingCheck(visit: Visit, rating: Rating, assessment: Assessment, on.measure, on.edit) {
   if rating.fit is :found(curve) {
@@ -19,6 +21,11 @@ pub view RatingCheck(visit: Visit, rating: Rating, assessment: Assessment, on.me
       </section>
       <section class="card curve" aria-label="The rating">
         <Equation curve={curve}/>
+        <RatingChart curve={curve} visits={rating.visits} visit={visit}/>
+      </section>
+      <section class="card" aria-label="The rating's visits">
+        <h2>"The rating's visits"</h2>
+        <RatedVisits curve={curve} visits={rating.visits}/>
       </section>
     </div>
   } else {

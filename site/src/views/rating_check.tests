@@ -111,3 +111,45 @@ test "the example is off the rating, and its bed has risen" {
   tab.click(css("[role=tab]:nth-child(3)"))
   expect figures(tab)[0].starts_with("7.86") and figures(tab)[2] == "-94 mm"
 }
+
+test "the rating's visits are listed newest first, with their departures, and can be opened" {
+  tab = open_rating(four_months() + [flume_visit(5, 0.6, 0.5), flume_visit(6, 0.6, 0.6)])
+  expect tab.texts(css("tbody td")) == [
+    "May 1, 2026", "0.600", "0.300", "-9.4%",
+    "Apr 1, 2026", "0.500", "0.160", "+8.8%",
+    "Mar 1, 2026", "0.800", "1.000", "+4.1%",
+    "Feb 1, 2026", "1.000", "1.960", "-0.7%",
+    "Jan 1, 2026", "0.400", "0.0400", "-1.8%",
+  ]
+  tab.click(css("tbody button", text: "May 1, 2026"))
+  expect figures(tab) == ["0.360 m³/s", "-16.7%", "-26 mm"]
+  expect tab.texts(css("tbody td:last-child")) == ["0.0%", "0.0%", "0.0%", "0.0%"]
+}
+
+test "the curve is drawn over just its range, with its own visits and this one" {
+  left_out = Visit { ..flume_visit(5, 0.6, 0.5), role: :left_out }
+  tab = open_rating(four_months() + [left_out, flume_visit(6, 1.4, 1)])
+  expect tab.count(css(".dot")) == 5
+  expect tab.attribute(css(".dot.now"), "aria-label") == "Jun 1, 2026: 1.400 m³/s at 1.400 m"
+
+  // The chart runs from -0.196 to 2.156 m³/s, and from 1.5 m down to 0.3 m. At 0.7 m it's 0.64
+  // m³/s.
+  points = (tab.attribute(css(".chart polyline"), "points") else "").split(' ').list()
+  expect [points[0], points[20], points[40]] == ["10.034,91.667", "35.544,66.667", "91.667,41.667"]
+  expect points.size == 41
+}
+
+test "an unfinished visit is drawn as its level" {
+  tab = open_rating(four_months() + [without_a_speed(flume_visit(5, 0.7, 1))])
+  expect tab.count(css(".dot")) == 4 and tab.count(css(".dot.now")) == 0
+  expect (tab.attribute(css(".band.level"), "style") else "").contains("top: 50%")
+}
+
+test "the tab fits a phone, with the longest badges" {
+  tab = open_rating(four_months() + [flume_visit(5, each(0.6, 1.01), 0.5)])
+  tab.resize(320, 700)
+  expect tab.texts(css("[role=tab] .badge"))[0] == "Flow has changed"
+  for part in ["html", "[role=tablist]", ".visits"] {
+    expect not tab.overflows_horizontally(css(part))
+  }
+}
