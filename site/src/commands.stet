@@ -1,4 +1,4 @@
-// The commands that apply to a whole visit.
+// The commands that apply to a whole visit, or to its site.
 import locale
 import widgets/dialog
 import widgets/toasts
@@ -6,7 +6,7 @@ import ./entry
 import ./notebook
 import ./preferences
 import ./rules/example { example_logbook }
-import ./rules/export { sheet_csv }
+import ./rules/export { rating_table_csv, sheet_csv }
 import ./rules/gauging { Gauging }
 import ./rules/pacing { has_unsaved_work }
 
@@ -60,6 +60,12 @@ pub fn download_sheet() {
   (site, visit) = notebook.open else return
   text = sheet_csv(site, visit, Gauging(visit, preferences.share_limit))
   Files.download(Files.from_bytes("{site.name} {visit.date}.csv", "text/csv", text))
+}
+
+pub fn download_rating_table() {
+  (site, _) = notebook.open else return
+  text = rating_table_csv(site) else return
+  Files.download(Files.from_bytes("{site.name} rating.csv", "text/csv", text))
 }
 
 pub fn load_example() {

@@ -2,12 +2,16 @@ import csv
 import json
 import test_tabs { BrowserTab, css, open_tab }
 import ./pages {
-  add_vertical, choose_command, column_shown, flow_shown, open_section, open_site, type_vertical,
+  add_vertical, choose_command, column_shown, flow_shown, open_section, open_site, open_visit,
+  type_vertical,
 }
-import ./rules/helpers { braided, edge, flume, section_of, vertical, visit_on }
+import ./rules/helpers {
+  braided, edge, flume, flume_visit, four_falling_months, four_months, section_of, vertical,
+  visit_on,
+}
 import ./rules/logbook { Logbook, Visit, read_logbook }
 import ./rules/section { Reading }
-import ./rules/units { Tape }
+import ./rules/units { Speed, Tape }
 
 with test_tabs
 
@@ -201,17 +205,63 @@ test "the CSV has the sheet, and says where a speed is missing" {
   choose_command(tab, "Download this sheet as CSV")
   file = tab.downloads()[0]
   expect file.name == "Mill Brook 2026-06-01.csv"
-  expect file.text().lines()[..7] == [
+  expect file.text().lines()[..10] == [
     "Site,Mill Brook", "Date,2026-06-01", "Water level (m),1.000", "Tape from,left bank",
     "Meter pitch (m),0.6720", "Meter offset (m/s),0.0054", "Note,",
+    "Rated flow (m3/s),unknown", "Departure,unknown", "Shift (mm),unknown",
   ]
-  expect csv.rows(file.text(), ',')[8..].map(cells => cells.join(",")) == [
+  expect csv.rows(file.text(), ',')[11..].map(cells => cells.join(",")) == [
     "0.00,0.00,Water's edge,,0.500,0.000,0.000,",
     "1.00,1.00,Estimate,-0.500,1.000,1.000,-0.500,",
     "2.00,1.00,,missing,1.000,1.000,unknown,",
     "3.00,0.00,Water's edge,,0.500,0.000,0.000,",
     "Total,,,,3.000,2.000,unknown,",
   ]
+}
+
+fn download(tab: BrowserTab, command: Str) -> List<Text> {
+  choose_command(tab, command)
+  csv.rows(tab.downloads()[0].text(), ',').map(cells => cells.join(","))
+}
+
+test "the CSV has the rated flow, the departure and the shift" {
+  (speed, departure, shift): (Speed, Str, Str) =
+    each((0.5, "-16.7%", "-26"), (0.648, "+8.0%", "+12"), (0, "-100.0%", "unknown"))
+  tab = open_site(four_months() + [flume_visit(5, 0.6, speed)])
+  expect download(tab, "Download this sheet as CSV")[7..10]
+    == ["Rated flow (m3/s),0.360", "Departure,{departure}", "Shift (mm),{shift}"]
+}
+
+test "the rating table takes in every visit, whichever is open" {
+  tab = open_site(four_months())
+  open_visit(tab, each("Jan 1, 2026", "Apr 1, 2026"))
+  rows = download(tab, "Download the rating table")
+  expect tab.downloads()[0].name == "Mill Brook rating.csv"
+  expect rows[..9] == [
+    "Site,Mill Brook",
+    "Equation,flow = 4.00 × (level − 0.300)^2.00",
+    "Visit,2026-04-01",
+    "Visit,2026-03-01",
+    "Visit,2026-02-01",
+    "Visit,2026-01-01",
+    "Water level (m),Flow (m3/s)",
+    "0.40,0.0400",
+    "0.41,0.0484",
+  ]
+  expect rows[7..].size == 61 and rows[42] == "0.75,0.810" and rows.last() == "1.00,1.960"
+}
+
+test "it has only the whole centimeters that are covered, below the gauge's zero too" {
+  lowered = four_months().map(visit => Visit { ..visit, level: visit.level.map(it => it - 1.005) })
+  rows = download(open_site(lowered), "Download the rating table")
+  expect rows[7] == "-0.60,0.0441" and rows.last() == "-0.01,1.932"
+}
+
+test "there's no rating table without a rating" {
+  restarted = four_months() + [Visit { ..flume_visit(5, 0.6, 0.6), role: :new_start }]
+  tab = open_site(each(four_falling_months(), four_months()[..3].list(), restarted))
+  tab.click("More")
+  expect tab.is_disabled("Download the rating table")
 }
 
 test "a visit that's started after an Undo doesn't get the undone one's half-typed reading" {

@@ -3,6 +3,7 @@ import icons { Icon }
 import widgets/menus
 import ../commands
 import ../notebook
+import ../rules/rating { Rating }
 import ./backup_dialog { BackupDialog }
 
 pub view TopBar(on.new_site, on.new_visit) {
@@ -42,11 +43,15 @@ view MoreMenu() {
   var is_backing_up = false
 
   live has_visit = notebook.open is not none
+  live has_rating = notebook.open is some((site, _)) and Rating.of(site).fit is :found(_)
 
   <menus.Menu class="ghost icon" aria-label="More">
     view label() { <Icon name={icons.ellipsis_vertical}/> }
     <menus.MenuItem disabled={not @has_visit} on.click={commands.download_sheet()}>
       <Icon name={icons.sheet}/>"Download this sheet as CSV"
+    </menus.MenuItem>
+    <menus.MenuItem disabled={not @has_rating} on.click={commands.download_rating_table()}>
+      <Icon name={icons.chart_spline}/>"Download the rating table"
     </menus.MenuItem>
     <menus.MenuItem on.click={Window.print()}><Icon name={icons.printer}/>"Print"</menus.MenuItem>
     <menus.MenuItem on.click={@is_backing_up = true}>
