@@ -1,6 +1,7 @@
 // Compares a visit with the earlier ones at similar water levels. A river that's unchanged carries
 // the same flow at the same level, so a difference means that something has moved.
 import ./bed { Bed, BedChange, Length, MeanHeight, far_marker }
+import ./curve { Curve }
 import ./flow { either_bank_gives_the_same_flow, same_sum_backward, strips_are_mirrored }
 import ./logbook { Bank, Site, Visit }
 import ./manning { Manning, flow_either_way, flow_per_depth }
@@ -92,16 +93,32 @@ pub data Comparison {
   bed: BedChange,
   // The beds were lined up by their water, for want of the distance between the markers.
   is_roughly_aligned: Bool,
+  // The rating that scaled the earlier flow. Without one, Manning's formula did.
+  scaled_by: Curve?,
   expected_flow: Flow,
   // As a fraction of the expected flow, unless that's zero.
   flow_change: F64?,
   verdict: Verdict,
 }
 
-// Two fair measurements of one flow can differ by 8%. Scaling a flow to another level is a guess,
-// so a quarter of what that changed is allowed as well.
-fn has_flow_changed(earlier: Flow, scaled: Flow, now: Flow) -> Bool {
-  (now - scaled).abs() * 100 > scaled.abs() * 8 + (scaled - earlier).abs() * 25
+// A steep rating can scale a mistyped flow past what a Flow can hold. This is about ten times the
+// most that a sheet can total, so stopping here changes no finding.
+const most_scaled_flow = 500_000_000.0
+
+// At its own level nothing is rounded, so a flow that's off by exactly 8% is judged as that.
+fn Gauged.scaled_to(self, level: Level, rating: Curve?) -> Flow {
+  curve = rating else return @manning().scaled_to(level)
+  if level == @level { return @flow }
+  scaled = curve.scale(@flow, @level, level) else panic("the rating covers both levels")
+  Flow.from_float(scaled.clamp(-most_scaled_flow, most_scaled_flow), :half_even)
+    else panic("it fits")
+}
+
+// Two fair measurements of one flow can differ by 8%. Manning's formula is a guess, so a quarter of
+// what that changed is allowed as well.
+fn has_flow_changed(earlier: Flow, scaled: Flow, now: Flow, is_by_rating: Bool) -> Bool {
+  guessed = if is_by_rating { 0 } else { (scaled - earlier).abs() }
+  (now - scaled).abs() * 100 > scaled.abs() * 8 + guessed * 25
 }
 
 // A rod stands on stones, so a mean change of up to 3 cm, or a twentieth of the depth, means
@@ -123,7 +140,8 @@ fn bed_change(earlier: Gauged, now: Gauged, span: Tape?) -> BedChange {
   BedChange.between(earlier.bed_from(:left, marker), now.bed_from(:left, marker))
 }
 
-pub fn compare(earlier: Gauged, now: Gauged, span: Tape?) -> Comparison {
+// The rating is the later visit's, if it has one.
+pub fn compare(earlier: Gauged, now: Gauged, span: Tape?, rating: Curve? = none) -> Comparison {
   claim result.earlier == earlier
   claim if earlier.level == now.level { result.expected_flow == earlier.flow }
 
@@ -132,12 +150,18 @@ pub fn compare(earlier: Gauged, now: Gauged, span: Tape?) -> Comparison {
   claim if result.verdict is :steady | :flow_changed { is_lined_up }
   claim result.is_roughly_aligned == not is_lined_up
 
+  // The rating is used just where it covers both levels.
+  spec is_rated = rating is some(it)
+    and it.lowest <= min(earlier.level, now.level)
+    and max(earlier.level, now.level) <= it.highest
+  claim if is_rated { identical(result.scaled_by, rating) } else { result.scaled_by is none }
+
   // These are README.md's thresholds.
   spec fill = result.bed.fill.units
   spec scour = result.bed.scour.units
   spec expected = result.expected_flow.units
   spec is_flow_off = (now.flow.units - expected).abs() * 100
-    > 8 * expected.abs() + 25 * (expected - earlier.flow.units).abs()
+    > 8 * expected.abs() + (if is_rated { 0 } else { 25 * (expected - earlier.flow.units).abs() })
   claim match result.verdict {
     :filled => is_shift(fill - scour, now)
     :scoured => is_shift(scour - fill, now)
@@ -153,8 +177,10 @@ pub fn compare(earlier: Gauged, now: Gauged, span: Tape?) -> Comparison {
 
   marker = far_marker(earlier.bed(), now.bed(), span)
   change = bed_change(earlier, now, span)
-  expected_flow = earlier.manning().scaled_to(now.level)
-  is_flow_changed = has_flow_changed(earlier.flow, expected_flow, now.flow)
+  is_by_rating = rating is some(curve) and curve.covers(earlier.level) and curve.covers(now.level)
+  scaled_by = if is_by_rating { rating } else { none }
+  expected_flow = earlier.scaled_to(now.level, scaled_by)
+  is_flow_changed = has_flow_changed(earlier.flow, expected_flow, now.flow, is_by_rating)
   is_roughly_aligned = earlier.visit.tape_from != now.visit.tape_from and span is none
   Comparison {
     verdict: judge(change, now, is_roughly_aligned, is_flow_changed),
@@ -164,6 +190,7 @@ pub fn compare(earlier: Gauged, now: Gauged, span: Tape?) -> Comparison {
     } else {
       F64(now.flow - expected_flow) / F64(expected_flow)
     },
+    scaled_by,
     expected_flow,
     earlier,
     before: earlier.bed_from(now.visit.tape_from, marker),
@@ -173,15 +200,21 @@ pub fn compare(earlier: Gauged, now: Gauged, span: Tape?) -> Comparison {
 }
 
 // Compares a visit with each similar one before it, newest first.
-pub fn compare_with_earlier(site: Site, now: Gauged, tolerance: FineMeters) -> List<Comparison> {
+pub fn compare_with_earlier(
+  site: Site,
+  now: Gauged,
+  tolerance: FineMeters,
+  rating: Curve?,
+) -> List<Comparison> {
   spec similar = similar_and_earlier(gauged_visits(site), now, tolerance)
   claim result.size == similar.size and is_newest_first(similar)
   claim every i, earlier in similar {
-    result[i].verdict == compare(earlier, now, site.span).verdict and result[i].earlier == earlier
+    result[i].verdict == compare(earlier, now, site.span, rating: rating).verdict
+      and result[i].earlier == earlier
   }
 
   similar_and_earlier(gauged_visits(site), now, tolerance)
-    .map(earlier => compare(earlier, now, site.span))
+    .map(earlier => compare(earlier, now, site.span, rating: rating))
 }
 
 // Of comparisons that are newest first, the one with the previous visit.
@@ -271,6 +304,15 @@ fn judge(bed: BedChange, now: Gauged, is_roughly_aligned: Bool, is_flow_off: Boo
   if is_flow_off { :flow_changed } else { :steady }
 }
 
+// A rating changes no bed and no shift, which are all that `leading` goes by.
+pub proof fn a_rating_changes_no_shift(earlier: Gauged, now: Gauged, span: Tape?, rating: Curve?) {
+  claim if compare(earlier, now, span, rating: rating) returns rated
+      and compare(earlier, now, span) returns plain {
+    rated.bed == plain.bed
+      and (rated.verdict == plain.verdict or not (shows_shift(rated) or shows_shift(plain)))
+  }
+}
+
 // Both have the same level and the same readings, though their tapes may start on opposite banks.
 pub spec fn is_same_river(one: Gauged, other: Gauged, span: Tape) -> Bool {
   (this, that) = (one.visit, other.visit)
@@ -293,11 +335,12 @@ pub proof fn either_bank_gives_the_same_finding(
   other_earlier: Gauged,
   other_now: Gauged,
   span: Tape,
+  rating: Curve?,
 ) {
   require is_same_river(earlier, other_earlier, span), is_same_river(now, other_now, span)
 
-  claim if compare(earlier, now, span) returns one
-      and compare(other_earlier, other_now, span) returns other {
+  claim if compare(earlier, now, span, rating: rating) returns one
+      and compare(other_earlier, other_now, span, rating: rating) returns other {
     one.verdict == other.verdict
       and one.expected_flow == other.expected_flow
       and one.bed.fill == other.bed.fill
@@ -326,11 +369,12 @@ pub proof fn an_unchanged_river_is_steady(
   now: Gauged,
   span: Tape,
   entered: Tape?,
+  rating: Curve?,
 ) {
   require is_same_river(earlier, now, span), entered is none or entered == span
 
   spec is_lined_up = earlier.visit.tape_from == now.visit.tape_from or entered is not none
-  claim if compare(earlier, now, entered) returns found {
+  claim if compare(earlier, now, entered, rating: rating) returns found {
     found.verdict == (if is_lined_up { :steady } else { :not_lined_up })
       and found.bed.fill == 0
       and found.bed.scour == 0

@@ -1,8 +1,9 @@
 import ./example { example_logbook }
 import ./helpers {
-  Point, Small, braided, channel, edge, flume, monthly, river_of, section_of, vertical, visit_on,
-  with_edges_paired,
+  Point, Small, braided, channel, edge, flume, flume_visit, four_months, monthly, river_of,
+  section_of, vertical, visit_on, with_edges_paired,
 }
+import ./rating { Rating }
 import ./section { Reading, Section }
 import ./units { Depth, Meters, Speed }
 
@@ -94,8 +95,11 @@ test "slack shallows don't change how a flow is scaled" {
 
 test "the example's flood is found, and nothing before it, even at the widest tolerance" {
   site = example_logbook().sites[0]
-  verdicts =
-    gauged_visits(site).map(now => compare_with_earlier(site, now, 0.3).map(it => it.verdict))
+  verdicts = gauged_visits(site).map(now => {
+    rating = Rating.on(site, now.visit.date).fit.curve()
+    compare_with_earlier(site, now, 0.3, rating).map(it => it.verdict)
+  })
+
   expect verdicts == [[:filled, :filled, :filled], [:steady], [:steady], [:steady], []]
 }
 
@@ -135,6 +139,55 @@ test "a quarter of what the scaling changed is allowed as well" {
   speeds: List<Speed> = [0.964, 0.965, 1.293, 1.294]
   verdicts = speeds.map(speed => against_flat_bed(flume(1.2, 1.2, speed), level: 1.2).verdict)
   expect verdicts == [:flow_changed, :steady, :steady, :flow_changed]
+}
+
+fn compare_on_rating(earlier: Visit, now: Visit, rated: List<Visit> = four_months()) -> Comparison {
+  (some(before), some(after)) = (Gauged.of(earlier), Gauged.of(now)) else panic("they're finished")
+  compare(
+    before,
+    after,
+    none,
+    rating: Rating.of(Site { id: 0, name: "", visits: rated }).fit.curve(),
+  )
+}
+
+test "no quarter is added to a flow that the rating scaled" {
+  speeds: List<Speed> = [0.551, 0.552, 0.648, 0.649]
+  expect speeds.map(
+    speed => compare_on_rating(four_months()[3], flume_visit(5, 0.6, speed)).verdict
+  ) == [:flow_changed, :steady, :steady, :flow_changed]
+}
+
+test "it's the earlier visit's own flow that's scaled, even if that was off the rating" {
+  expect compare_on_rating(flume_visit(4, 0.5, 0.16), flume_visit(5, 0.6, 0.3)).expected_flow
+    == 0.18
+  expect compare_on_rating(flume_visit(4, 0.5, -0.16), flume_visit(5, 0.6, 0.3)).expected_flow
+    == -0.18
+}
+
+test "the rating isn't used if it leaves out either level" {
+  (inside, outside) = (flume_visit(5, 1, 1.96), flume_visit(5, 1.01, 1.96))
+  expect compare_on_rating(inside, inside).scaled_by is not none
+  expect compare_on_rating(inside, outside).scaled_by is none
+  expect compare_on_rating(outside, inside).scaled_by is none
+}
+
+test "a huge flow that a steep rating scales past all reason has still changed" {
+  // These flows are 10,000 × (level − 0.99)⁴, so 30 cm multiplies a flow by 923,521.
+  rows: List<(Level, Depth, Speed)> = [
+    (1, 0.01, 0.001), (1.09, 0.1, 1), (1.19, 1, 1.6), (1.39, 4, 6.4),
+  ]
+  rated = rows.map(
+    ((level, depth, speed)) => visit_on("2026-01-01", flume(depth, depth, speed), level: level)
+  )
+  wide = section_of([edge(0), vertical(2500, 100, 10), edge(5000)])
+  slower = section_of([edge(0), vertical(2500, 100, 9), edge(5000)])
+  found = compare_on_rating(
+    visit_on("2026-02-01", wide),
+    visit_on("2026-03-01", slower, level: 1.3),
+    rated: rated,
+  )
+  expect found.expected_flow == 500_000_000 and found.verdict == :flow_changed
 }
 
 test "narrow channels are compared, however much dry ground lies between them" {
@@ -212,7 +265,7 @@ test "any river that's measured again unchanged is steady, if it can be lined up
 fn lead_of(visits: List<Visit>) -> (Int, Verdict) {
   site = Site { id: 0, name: "Mill Brook", visits }
   now = gauged_visits(site)[0]
-  lead = leading(compare_with_earlier(site, now, 0.1), now, none) else panic("one is similar")
+  lead = leading(compare_with_earlier(site, now, 0.1, none), now, none) else panic("one is similar")
   (lead.earlier.visit.date.month, lead.verdict)
 }
 

@@ -104,12 +104,22 @@ fn Curve.coefficient_text(self) -> Text {
   @coefficient.to_fixed((2.0 - (@coefficient / 0.9995).log10().floor()).to_int_clamped(2, 100))
 }
 
+pub fn Curve.covers(self, level: FineMeters) -> Bool { @lowest <= level <= @highest }
+
 // In cubic meters a second.
 pub fn Curve.flow_at(self, level: FineMeters) -> F64? {
   claim (result is not none) == (@lowest <= level <= @highest)
 
-  if not @lowest <= level <= @highest { return none }
+  if not @covers(level) { return none }
   @coefficient * F64(level - @zero_level).pow(@exponent)
+}
+
+// What a flow that was measured at one level comes to at another, by the ratio of their rated
+// flows.
+pub fn Curve.scale(self, flow: Flow, from: Level, to: FineMeters) -> F64? {
+  claim (result is not none) == (@covers(from) and @covers(to))
+
+  F64(flow) * ((try @flow_at(to)) / (try @flow_at(from)))
 }
 
 // How far above `level` the equation gives this flow, in meters. That may be outside the range.

@@ -101,7 +101,10 @@ pub fn four_months() -> List<Visit> {
 
 // The same levels, with flows that fall as the level rises.
 pub fn four_falling_months() -> List<Visit> {
-  [flume_visit(1, 0.4, 2), flume_visit(2, 1, 0.4), flume_visit(3, 0.8, 0.7), flume_visit(4, 0.5, 1.4)]
+  [
+    flume_visit(1, 0.4, 2), flume_visit(2, 1, 0.4), flume_visit(3, 0.8, 0.7),
+    flume_visit(4, 0.5, 1.4),
+  ]
 }
 
 pub fn without_a_speed(visit: Visit) -> Visit {

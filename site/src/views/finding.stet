@@ -9,6 +9,13 @@ pub view Finding(comparison: Comparison, now: Gauged, on.edit) {
     <h2>{comparison.verdict.headline}</h2>
     <p>"Since {locale.date(comparison.earlier.visit.date)}, {bed_sentence(comparison)}"</p>
     <p>{flow_sentence(comparison, now)}</p>
+    <p class="muted">
+      if comparison.scaled_by is none {
+        "The earlier flow was scaled by Manning's formula, since no rating covers both levels."
+      } else {
+        "The earlier flow was scaled by this visit's rating."
+      }
+    </p>
     if comparison.verdict == :flow_changed {
       <p>"Look downstream for weed, debris or a moved bar, and check the gauge and the meter."</p>
     }

@@ -1,25 +1,30 @@
 // Plots each visit's flow against its water level. Visits to an unchanged river lie on one curve.
 import locale
-import ../rules/comparison { Gauged }
+import ../rules/comparison { Comparison, Gauged }
 import ../rules/curve { Curve }
 import ../rules/logbook { Visit }
 import ../rules/units { FineMeters }
 import ../rules/wording { flow_text }
 import ./axis { Axis, plot }
 
-pub view ComparisonChart(visits: List<Gauged>, now: Gauged, earlier: Gauged?, tolerance: F64) {
-  live band = [F64(now.level) - tolerance, F64(now.level) + tolerance]
+pub view ComparisonChart(
+  visits: List<Gauged>,
+  now: Gauged,
+  comparison: Comparison?,
+  tolerance: FineMeters,
+) {
+  live (low, high) = (now.level - tolerance, now.level + tolerance)
 
   <FlowChart
     visits={visits}
     now_id={now.visit.id}
-    earlier_id={earlier?.visit.id}
-    line={earlier.map(gauged => scaled_line(gauged, @band[0], @band[1])) else []}
-    band={(@band[0], @band[1])}
+    earlier_id={comparison?.earlier.visit.id}
+    line={comparison.map(it => scaled_line(it, @low, @high)) else []}
+    band={(F64(@low), F64(@high))}
     across={flow_axis(visits, [])}
   >
     <span><i class="swatch now"></i>"This visit"</span>
-    if earlier is some(gauged) {
+    if comparison?.earlier is some(gauged) {
       <span><i class="swatch earlier"></i>"{locale.date(gauged.visit.date)}, and its curve"</span>
     }
     <span><i class="swatch other"></i>"Other visits"</span>
@@ -42,7 +47,9 @@ pub view RatingChart(curve: Curve, visits: List<Gauged>, visit: Visit) {
     across={flow_axis(@shown, @line)}
   >
     if @now is not none { <span><i class="swatch now"></i>"This visit"</span> }
-    if visit.level is not none { <span><i class="stroke level"></i>"This visit's level"</span> }
+    if visit.level is not none {
+      <span><i class="stroke level"></i>"This visit's level"</span>
+    }
     <span><i class="swatch other"></i>"The rating's visits"</span>
     <span><i class="stroke"></i>"The rating"</span>
   </FlowChart>
@@ -66,7 +73,12 @@ view FlowChart(
     <div class="chart">
       if band is some((low, high)) {
         (top, height) = @up.stretch(low, high)
-        <div class="band" class.level={low == high} style.top="{top}%" style.height="{height}%"></div>
+        <div
+          class="band"
+          class.level={low == high}
+          style.top="{top}%"
+          style.height="{height}%"
+        ></div>
       }
       <Grid across={across} up={@up}/>
       if not line.is_empty() {
@@ -108,17 +120,26 @@ view Grid(across: Axis, up: Axis) {
 }
 
 // Flows at evenly spaced levels, from one to another.
-fn line_between(low: FineMeters, high: FineMeters, flow_at: fn(FineMeters) -> F64?) -> List<(F64, F64)> {
-  List.filled_by(41, step => low + FineMeters.units((high - low).units * step / 40))
+fn line_between(
+  low: FineMeters,
+  high: FineMeters,
+  flow_at: fn(FineMeters) -> F64?,
+) -> List<(F64, F64)> {
+  List
+    .filled_by(41, step => low + FineMeters.units((high - low).units * step / 40))
     .filter_map(level => flow_at(level).map(flow => (flow, F64(level))))
 }
 
-fn scaled_line(gauged: Gauged, low: F64, high: F64) -> List<(F64, F64)> {
-  manning = gauged.manning()
-  List.filled_by(11, step => {
-    level = low + (high - low) * F64(step) / 10.0
-    (manning.flow_at(level), level)
-  })
+// The earlier flow, scaled as the comparison scaled it. A rating goes no further than it covers.
+fn scaled_line(comparison: Comparison, low: FineMeters, high: FineMeters) -> List<(F64, F64)> {
+  earlier = comparison.earlier
+  if comparison.scaled_by is some(curve) {
+    (from, to) = (max(low, curve.lowest), min(high, curve.highest))
+    return line_between(from, to, level => curve.scale(earlier.flow, earlier.level, level))
+  }
+
+  manning = earlier.manning()
+  line_between(low, high, level => manning.flow_at(F64(level)))
 }
 
 fn describe(gauged: Gauged) -> Text {

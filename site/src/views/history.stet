@@ -27,8 +27,8 @@ pub view History(site: Site, now: Gauged, comparisons: List<Comparison>, on.edit
       <ComparisonChart
         visits={gauged_visits(site)}
         now={now}
-        earlier={@shown?.earlier}
-        tolerance={F64(preferences.tolerance)}
+        comparison={@shown}
+        tolerance={preferences.tolerance}
       />
     </section>
     <section class="card visits" aria-label="Earlier visits">

@@ -1,7 +1,9 @@
 import test_tabs { BrowserTab, css }
 import ../pages { open_site }
-import ../rules/helpers { edge, flume, monthly, section_of, vertical, visit_on }
-import ../rules/units { Depth, FineMeters }
+import ../rules/helpers {
+  edge, flume, flume_visit, four_months, monthly, section_of, vertical, visit_on,
+}
+import ../rules/units { Depth, FineMeters, Speed }
 
 with test_tabs
 
@@ -29,6 +31,7 @@ test "a risen bed is reported, with where it moved and what that did to the flow
     "The bed has risen",
     "Since Feb 1, 2026, the bed is 20 cm higher on average. It has filled by up to 50 cm near 1.0 m, and been scoured by up to 10 cm near 11.0 m.",
     "At this water level, the river as it was then would carry about 10.00 m³/s. This visit measured 8.000 m³/s, which is 20.0% less.",
+    "The earlier flow was scaled by Manning's formula, since no rating covers both levels.",
   ]
 }
 
@@ -220,4 +223,30 @@ test "a shift is still reported without that distance, with a note on how the be
   expect badge(tab) == "Bed has risen"
   expect tab.has_text(css(".finding"), "the bed is 15 cm higher on average.")
   expect tab.has_text(css(".history .alert"), "the beds are only lined up by their water")
+}
+
+test "where the rating covers both levels, it scales the earlier flow" {
+  (speed, change, label): (Speed, Str, Str) =
+    each((0.6, "0.0%", "Steady"), (0.5, "-16.7%", "Flow has changed"))
+  tab = open_comparison(four_months() + [flume_visit(5, 0.6, speed)])
+  expect tab.texts(css("[role=tab] .badge"))[0] == label
+  expect tab.texts(css("tbody td"))
+    == ["Apr 1, 2026", "0.500", "0.160", "0.36", change, "0 cm", label]
+  expect tab.is_visible("The earlier flow was scaled by this visit's rating.")
+}
+
+test "outside the rating, Manning's formula still does" {
+  tab = open_comparison(four_months() + [flume_visit(5, 1.01, 1.96)])
+  expect tab.texts(css("tbody td"))
+    == ["Feb 1, 2026", "1.000", "1.960", "1.99", "-0.7%", "0 cm", "Steady"]
+  expect tab.has_text(css(".finding"), "scaled by Manning's formula")
+}
+
+test "the chart's curve follows the rating, and stops where that does" {
+  tab = open_comparison(four_months() + [flume_visit(5, 0.95, 1.779)])
+
+  // The chart runs from -0.196 to 2.156 m³/s, and from 1.115 m down to 0.335 m. The rating gives
+  // 1.21 m³/s at 0.85 m, where Manning's formula would give 1.49, and ends at 1 m.
+  points = (tab.attribute(css(".chart polyline"), "points") else "").split(' ').list()
+  expect points.first() == "59.779,33.974" and points.last() == "91.667,14.744"
 }

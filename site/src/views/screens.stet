@@ -17,9 +17,10 @@ pub table Screen | label: Str {
 pub view Screens(site: Site, visit: Visit, edit selected: Screen, on.edit) {
   live now = Gauged.of(visit)
   live rating = Rating.on(site, visit.date)
-  live assessment = assess(visit, @rating.fit.curve())
+  live curve = @rating.fit.curve()
+  live assessment = assess(visit, @curve)
   live comparisons =
-    @now.map(gauged => compare_with_earlier(site, gauged, preferences.tolerance)) else []
+    @now.map(gauged => compare_with_earlier(site, gauged, preferences.tolerance, @curve)) else []
 
   <tabs.Tabs
     id="screens"
