@@ -74,6 +74,11 @@ pub fn Site.newest_first(self) -> List<Visit> {
   @visits.sorted_by(visit => (visit.date, visit.id)).reversed()
 }
 
+// The site as it was before this day.
+pub fn Site.before(self, day: time.Date) -> Site {
+  Site { ..self, visits: @visits.filter(visit => visit.date < day) }
+}
+
 // Sites and visits take their ids from one counter.
 pub type Logbook {
   pub readonly sites: List<Site> = [],

@@ -51,16 +51,20 @@ fn samples(visits: [Gauged]) -> List<Sample> {
 
 // The rating that judges a visit on this day.
 pub fn Rating.on(site: Site, day: time.Date) -> Rating {
-  claim identical(result, Rating.of(Site {
-    id: 0,
-    name: "",
-    visits: site.visits.filter(it => it.date < day),
-  }))
-
   // A curve is only bent by finished measurements, from earlier days.
   claim every it in result.visits { it.visit.date < day and it.visit.flow() == it.flow }
 
-  Rating.of(Site { id: 0, name: "", visits: site.visits.filter(visit => visit.date < day) })
+  Rating.of(site.before(day))
+}
+
+// Whatever is added, changed or deleted on a day or after it, that day's rating stays the same.
+pub proof fn later_visits_change_no_rating(site: Site, changed: List<Visit>, day: time.Date) {
+  require changed.filter(it => it.date < day) == site.visits.filter(it => it.date < day)
+
+  claim if Rating.on(site, day) returns one
+      and Rating.on(Site { ..site, visits: changed }, day) returns other {
+    identical(one, other)
+  }
 }
 
 pub table Standing | label: Str {

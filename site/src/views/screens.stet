@@ -16,7 +16,10 @@ pub table Screen | label: Str {
 
 pub view Screens(site: Site, visit: Visit, edit selected: Screen, on.edit) {
   live now = Gauged.of(visit)
-  live rating = Rating.on(site, visit.date)
+
+  // This is `Rating.on` in two steps, so that the curve isn't fitted again after every reading.
+  live earlier = site.before(visit.date)
+  live rating = Rating.of(@earlier)
   live curve = @rating.fit.curve()
   live assessment = assess(visit, @curve)
   live comparisons =
