@@ -183,7 +183,7 @@ pub spec fn is_copy(one: Visit, other: Visit) -> Bool {
 
 // They're one measurement, whatever has been chosen for the rating.
 spec fn is_same_visit(one: Visit, other: Visit) -> Bool {
-  is_copy(Visit { ..one, role: other.role }, other)
+  Visit { ..one, id: 0, role: :in_rating } == Visit { ..other, id: 0, role: :in_rating }
 }
 
 // Adds a site with all of its visits under new ids, and returns the id of its newest visit.
@@ -283,6 +283,39 @@ spec fn copies_in_role(sites: [Site], name: Text, visit: Visit) -> Int {
   sites.sum(site => if site.name == name { site.visits.count(it => is_copy(it, visit)) } else { 0 })
 }
 
+// No visit is in any role more often than it was before, or than it is in the backup.
+spec fn makes_up_no_role(before: [Site], backup: [Site], after: [Site]) -> Bool {
+  every name: Text {
+    every visit: Visit {
+      copies_in_role(after, name, visit)
+        <= max(copies_in_role(before, name, visit), copies_in_role(backup, name, visit))
+    }
+  }
+}
+
+// Each copy has one of the three roles.
+proof fn copies_by_role(sites: [Site], name: Text, visit: Visit) {
+  spec rated = copies_in_role(sites, name, Visit { ..visit, role: :in_rating })
+  spec left_out = copies_in_role(sites, name, Visit { ..visit, role: :left_out })
+  spec starts = copies_in_role(sites, name, Visit { ..visit, role: :new_start })
+  claim copies(sites, name, visit) == rated + left_out + starts
+  claim rated >= 0 and left_out >= 0 and starts >= 0
+
+  if sites.size > 0 {
+    copies_by_role(sites[1..], name, visit)
+    count_by_role(sites[0].visits, visit)
+  }
+}
+
+proof fn count_by_role(visits: [Visit], visit: Visit) {
+  claim visits.count(it => is_same_visit(it, visit))
+    == visits.count(it => is_copy(it, Visit { ..visit, role: :in_rating }))
+      + visits.count(it => is_copy(it, Visit { ..visit, role: :left_out }))
+      + visits.count(it => is_copy(it, Visit { ..visit, role: :new_start }))
+
+  if visits.size > 0 { count_by_role(visits[1..], visit) }
+}
+
 // Adds the visits in a backup that aren't here yet, and returns their ids. Sites are matched by
 // name. Nothing is replaced, so a visit that has changed since the backup is then here twice.
 // That doesn't go for a change to its role alone.
@@ -313,6 +346,7 @@ pub fn Logbook.merge(edit self, backup: Logbook) -> List<Int> {
   }
 
   // A visit that wasn't here comes back in the role that it has in the backup.
+  claim makes_up_no_role(old @sites, backup.sites, @sites)
   claim every name: Text {
     every visit: Visit {
       if copies(old @sites, name, visit) == 0 {
@@ -327,11 +361,23 @@ pub fn Logbook.merge(edit self, backup: Logbook) -> List<Int> {
       else backup.sites.first_where(it => it.name == site.name and it.span is not none)?.span
   }
 
+  prove every name: Text {
+    every visit: Visit {
+      copies(old @sites, name, visit) > 0
+        or copies_in_role(@sites, name, visit) == copies_in_role(backup.sites, name, visit)
+    }
+  } by {
+    copies_by_role(old @sites, name, visit)
+    copies_by_role(backup.sites, name, visit)
+    copies_by_role(@sites, name, visit)
+  }
+
   added
 }
 
 fn Logbook.add_missing_visits(edit self, backup: Logbook) -> List<Int> {
   claim only_adds(old @sites, @sites)
+  claim makes_up_no_role(old @sites, backup.sites, @sites)
   claim every name: Text {
     every visit: Visit {
       copies(@sites, name, visit)
@@ -368,12 +414,7 @@ fn Logbook.add_missing_visits(edit self, backup: Logbook) -> List<Int> {
         }
       }
 
-      if @count_copies(incoming.name, visit) >= backup.count_copies(incoming.name, visit) {
-        continue
-      }
-
-      role = @missing_role(backup, incoming.name, visit)
-      if @add_copy(incoming, Visit { ..visit, role }) is some(id) { added.push(id) }
+      if @add_if_missing(backup, incoming, visit) is some(id) { added.push(id) }
     }
   }
 
@@ -385,9 +426,32 @@ spec fn restored(here: Int, in_backup: Int, seen: Int) -> Int {
   max(here, min(in_backup, here + seen))
 }
 
+fn Logbook.add_if_missing(edit self, backup: Logbook, incoming: Site, visit: Visit) -> Int? {
+  claim only_adds(old @sites, @sites)
+  claim makes_up_no_role(old @sites, backup.sites, @sites)
+  claim every name: Text {
+    every other: Visit {
+      here = copies(old @sites, name, other)
+      is_added = name == incoming.name
+        and is_same_visit(visit, other)
+        and here < copies(backup.sites, name, other)
+      copies(@sites, name, other) == here + Int(is_added)
+    }
+  }
+
+  if @count_copies(incoming.name, visit) >= backup.count_copies(incoming.name, visit) {
+    return none
+  }
+
+  @add_copy(incoming, Visit { ..visit, role: @missing_role(backup, incoming.name, visit) })
+}
+
 // A backup may have one visit twice, in different roles. If one of the two is here already, it's
 // the other's role that has to come back.
 fn Logbook.missing_role(self, backup: Logbook, name: Text, visit: Visit) -> Role {
+  claim copies_in_role(@sites, name, Visit { ..visit, role: result })
+    < copies_in_role(backup.sites, name, Visit { ..visit, role: result })
+
   ([visit.role].list() + Role.all).first_where(role => {
     wanted = Visit { ..visit, role }
     @count_in_role(name, wanted) < backup.count_in_role(name, wanted)
@@ -425,6 +489,14 @@ fn Logbook.add_copy(edit self, incoming: Site, visit: Visit) -> Int? {
       copies(@sites, name, other)
         == copies(old @sites, name, other)
           + Int(name == incoming.name and is_same_visit(visit, other))
+    }
+  }
+
+  claim every name: Text {
+    every other: Visit {
+      copies_in_role(@sites, name, other)
+        == copies_in_role(old @sites, name, other)
+          + Int(name == incoming.name and is_copy(visit, other))
     }
   }
 
