@@ -31,6 +31,21 @@ pub fn fit_curve(samples: [Sample]) -> Fit {
       and (any sample in samples { curve.lowest < sample.level < curve.highest })
   }
 
+  // Nor are the levels blamed unless they're at fault.
+  claim if result is :too_few_levels {
+    every low in samples {
+      every high in samples {
+        not any it in samples { low.level < it.level < high.level }
+      }
+    }
+  }
+
+  claim if result is :levels_too_close {
+    every low in samples {
+      every high in samples { high.level - low.level < 0.1 }
+    }
+  }
+
   if samples.size < 4 { return :too_few_visits }
   levels = samples.map(sample => sample.level)
   (some(lowest), some(highest)) = (levels.min(), levels.max()) else panic("there are four")

@@ -46,6 +46,9 @@ pub fn Rating.of(site: Site) -> Rating {
 }
 
 fn samples(visits: [Gauged]) -> List<Sample> {
+  claim result.size == visits.size
+  claim every i, it in visits { result[i].level == it.level and result[i].flow == it.flow }
+
   visits.map(it => Sample { level: it.level, flow: it.flow })
 }
 
@@ -53,6 +56,15 @@ fn samples(visits: [Gauged]) -> List<Sample> {
 pub fn Rating.on(site: Site, day: time.Date) -> Rating {
   // A curve is only bent by finished measurements, from earlier days.
   claim every it in result.visits { it.visit.date < day and it.visit.flow() == it.flow }
+
+  // And it has just the visits that count among those.
+  spec earlier = site.visits.filter(visit => visit.date < day)
+  claim every it in result.visits { earlier.has(it.visit) and is_rated(it.visit, earlier) }
+  claim every visit in earlier {
+    if is_rated(visit, earlier) {
+      any it in result.visits { it.visit == visit }
+    }
+  }
 
   Rating.of(site.before(day))
 }
