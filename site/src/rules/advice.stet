@@ -17,7 +17,8 @@ pub fn is_heavy(strip: Strip, total: Flow, limit: ShareLimit) -> Bool {
       false
     }
 
-  strip.flow() is some(flow) and flow.units.abs() * 100 > total.units.abs() * limit
+  // The total may be a rated flow, which a wild curve can make far larger than any river's.
+  strip.flow() is some(flow) and flow.units.abs() * 100 > i128(total.units).abs() * limit
 }
 
 // A meter can't tell apart two verticals that are closer than this.

@@ -29,6 +29,10 @@ test "still water needs no more readings, but currents that cancel out do" {
   expect places(slack, 10) == ["0.50", "1.50", "2.50"]
 }
 
+test "no strip is heavy beside the largest flow that a wild rating can give" {
+  expect suggestions(braided(), price_aa, Flow.units(Int.max_value()), each(5, 100)) == []
+}
+
 test "a gap under 10 cm isn't split" {
   expect places(section_of([edge(0), vertical(0.09, 1, 1), edge(0.19)]), 10) == ["0.14"]
 }

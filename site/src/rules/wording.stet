@@ -6,8 +6,11 @@ pub fn flow_text(flow: Flow) -> Text { flow_text_like(flow, flow) }
 
 // Writes a part of a flow with as many decimals as the whole has.
 pub fn flow_text_like(flow: Flow, whole: Flow) -> Text {
-  places = decimals_for(whole.abs())
-  F64(flow.round(places, :half_up) else flow).to_fixed(places)
+  F64(rounded_like(flow, whole)).to_fixed(decimals_for(whole.abs()))
+}
+
+fn rounded_like(flow: Flow, whole: Flow) -> Flow {
+  flow.round(decimals_for(whole.abs()), :half_up) else flow
 }
 
 fn decimals_for(size: Flow) -> Int {
@@ -19,6 +22,11 @@ fn decimals_for(size: Flow) -> Int {
 // Writes a rated flow as totals are written. A wild curve can give one that's too large for a Flow.
 pub fn rated_flow_text(flow: F64) -> Text {
   Flow.from_float(flow, :half_even).map(flow_text) else fixed(flow, 1)
+}
+
+// The number that `rated_flow_text` writes, unless it's too large for a Flow.
+pub fn rated_flow_as_shown(flow: F64) -> Flow? {
+  Flow.from_float(flow, :half_even).map(exact => rounded_like(exact, exact))
 }
 
 // Writes a flow that was predicted and not measured, with one decimal fewer.
@@ -44,5 +52,11 @@ expect flow_text(0.00042) == "0.00042"
 expect flow_text(1234.56) == "1234.6"
 expect flow_text_like(-0.0001, 2) == "0.000"
 expect rated_flow_text(0.12249999999999998) == "0.123" and rated_flow_text(1e11) == "100000000000.0"
+expect rated_flow_as_shown(0.12249999999999998) == 0.123 and rated_flow_as_shown(1e11) is none
 expect percent(-0.0001) == "0.0%"
 expect signed(0.025, 3) == "+0.025" and signed(-0.0001, 2) == "0.00"
+
+test "a rated flow as it's shown is the number that's written" (digits: u32) {
+  flow = F64(digits) / each(1.0, 1e3, 1e5, 1e7, 1e9)
+  expect rated_flow_as_shown(flow) == Flow.read(rated_flow_text(flow))
+}
