@@ -6,6 +6,7 @@ import ./flow { flow_so_far, total_flow, upstream_flow }
 import ./logbook { Visit }
 import ./strips { Strip, strips_of }
 import ./units { Area, Flow, Meters }
+import ./wording { rated_flow_as_shown }
 
 pub data Gauging {
   strips: List<Strip>,
@@ -18,21 +19,33 @@ pub data Gauging {
   limit: ShareLimit,
   omissions: List<Omission>,
   doubts: List<Doubt>,
-  // There are none until there's a total for the strips to be a share of.
+  // The flow that the limit is a share of. It's only for advice, since it may not be a measured
+  // one.
+  reference: Flow?,
+  // There are none without a reference.
   suggestions: List<Suggestion>,
 }
 
-pub fn Gauging.new(visit: Visit, limit: ShareLimit) -> Gauging {
+pub fn Gauging.new(visit: Visit, limit: ShareLimit, rated: F64? = none) -> Gauging {
   // These are the proved ones, for this visit's readings and its own meter.
   claim result.strips == strips_of(visit.section, visit.meter)
   claim result.total == total_flow(visit.section, visit.meter)
   claim result.omissions == omissions(visit.section, visit.meter)
   claim result.doubts == doubts(visit.section, visit.meter)
   claim result.limit == limit
-  claim if result.total is some(total) {
-    result.suggestions == suggestions(visit.section, visit.meter, total, limit)
+  claim if result.reference is some(flow) {
+    result.suggestions == suggestions(visit.section, visit.meter, flow, limit)
   } else {
     result.suggestions.is_empty()
+  }
+
+  // The rated flow stands in until there's a total, unless an island may be counted as water.
+  claim if result.total is not none {
+    result.reference == result.total
+  } else if rated is some(flow) and not any it in result.omissions { it is :lone_edge(_) } {
+    result.reference == rated_flow_as_shown(flow)
+  } else {
+    result.reference is none
   }
 
   // The figures that are shown together agree with each other.
@@ -46,6 +59,8 @@ pub fn Gauging.new(visit: Visit, limit: ShareLimit) -> Gauging {
   (section, meter) = (visit.section, visit.meter)
   strips = strips_of(section, meter)
   total = total_flow(section, meter)
+  missing = omissions(section, meter)
+  reference = if total is none { stand_in(rated, missing) } else { total }
   Gauging {
     strips,
     total,
@@ -55,11 +70,19 @@ pub fn Gauging.new(visit: Visit, limit: ShareLimit) -> Gauging {
     dry_width: section.dry_width(),
     area: strips.sum(strip => strip.area()),
     limit,
-    omissions: omissions(section, meter),
+    omissions: missing,
     doubts: doubts(section, meter),
-    suggestions: total.map(known => suggestions(section, meter, known, limit)) else [],
+    reference,
+    suggestions: reference.map(flow => suggestions(section, meter, flow, limit)) else [],
   }
 }
+
+// An island that lacks an edge would count as water, so a suggestion could be on dry ground.
+fn stand_in(rated: F64?, missing: [Omission]) -> Flow? {
+  if has_lone_edge(missing) { none } else { rated_flow_as_shown(try rated) }
+}
+
+fn has_lone_edge(missing: [Omission]) -> Bool { missing.any(omission => omission is :lone_edge(_)) }
 
 // What an unfinished sheet can say of its flow. An island that lacks an edge would count as water.
 pub fn Gauging.partial_flow(self) -> Flow? {
@@ -68,7 +91,7 @@ pub fn Gauging.partial_flow(self) -> Flow? {
     == ((any omission in @omissions { omission is :lone_edge(_) })
       or (every strip in @strips { strip.speed is none }))
 
-  if @omissions.any(omission => omission is :lone_edge(_)) { return none }
+  if has_lone_edge(@omissions) { return none }
   if @strips.any(strip => strip.speed is not none) { @so_far } else { none }
 }
 
@@ -80,12 +103,14 @@ pub fn Gauging.share_of(self, strip: Strip) -> F64? {
 
 pub fn Gauging.is_heavy(self, strip: Strip) -> Bool {
   claim result
-    == (@total is some(total)
+    == (@reference is some(whole)
       and strip.flow() is some(flow)
-      and flow.units.abs() * 100 > total.units.abs() * @limit)
+      and flow.units.abs() * 100 > whole.units.abs() * @limit)
 
-  @total is some(total) and is_heavy(strip, total, @limit)
+  @reference is some(whole) and is_heavy(strip, whole, @limit)
 }
+
+pub fn Gauging.heavy_count(self) -> Int { @strips.count(strip => @is_heavy(strip)) }
 
 pub fn Gauging.largest_share(self) -> F64? {
   @strips.filter_map(strip => @share_of(strip)?.abs()).max()
@@ -98,11 +123,17 @@ pub fn Gauging.mean_speed(self) -> F64? {
 pub fn Gauging.vertical_count(self) -> Int { @strips.count(strip => strip.reading.depth > 0) }
 
 // A strip that the page marks as heavy has a suggestion on each side that has 10 cm of water.
-pub proof fn heavy_strips_get_suggestions(visit: Visit, limit: ShareLimit, index: Int, gap: Int) {
+pub proof fn heavy_strips_get_suggestions(
+  visit: Visit,
+  limit: ShareLimit,
+  rated: F64?,
+  index: Int,
+  gap: Int,
+) {
   require 0 <= index < visit.section.readings.size, gap == index - 1 or gap == index
   require visit.section.water_in(gap) >= 0.1
 
-  spec gauging = Gauging(visit, limit)
+  spec gauging = Gauging(visit, limit, rated: rated)
   claim if gauging.is_heavy(gauging.strips[index]) {
     any found in gauging.suggestions { found.gap == gap }
   }

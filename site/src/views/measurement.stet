@@ -9,7 +9,7 @@ import ./sheet { Sheet }
 import ./summary { Summary }
 
 pub view Measurement(visit: Visit, rated: F64?) {
-  live gauging = Gauging(visit, preferences.share_limit)
+  live gauging = Gauging(visit, preferences.share_limit, rated: rated)
 
   <div class="measurement">
     <section class="card river" aria-label="Result">

@@ -22,8 +22,14 @@ pub view NextSteps(section: Section, gauging: Gauging) {
           <OmissionItem omission={omission} section={section}/>
         }
       </ul>
+      if gauging.heavy_count() > 0 { <HeavyStrips gauging={gauging} whole="the rated flow"/> }
+    } else if gauging.heavy_count() > 0 {
+      <HeavyStrips gauging={gauging} whole="the flow"/>
     } else {
-      <Spacing gauging={gauging}/>
+      <p class="success">
+        <Icon name={icons.circle_check}/>
+        " No strip carries more than {gauging.limit}% of the flow."
+      </p>
     }
     if not gauging.doubts.is_empty() {
       <h3>"Worth a second look"</h3>
@@ -45,18 +51,9 @@ view LimitChoice() {
   </label>
 }
 
-view Spacing(gauging: Gauging) {
-  live heavy_count = gauging.strips.count(strip => gauging.is_heavy(strip))
-
-  if @heavy_count == 0 {
-    <p class="success">
-      <Icon name={icons.circle_check}/>
-      " No strip carries more than {gauging.limit}% of the flow."
-    </p>
-    return
-  }
+view HeavyStrips(gauging: Gauging, whole: Str) {
   <p>
-    "{@heavy_count.with_noun("strip carries", "strips carry")} more than {gauging.limit}% of the flow"
+    "{gauging.heavy_count().with_noun("strip carries", "strips carry")} more than {gauging.limit}% of {whole}"
     if gauging.suggestions.is_empty() {
       ", but there's no room for another vertical there."
     } else {
