@@ -3,7 +3,7 @@ import test_tabs { BrowserTab, css }
 import ../pages {
   add_edge, choose_command, choose_role, column_shown, flow_shown, open_site, open_visit,
 }
-import ../rules/helpers { edge, four_months, section_of, vertical, visit_on }
+import ../rules/helpers { edge, flume_visit, four_months, section_of, vertical, visit_on }
 import ../rules/meter { Estimate }
 import ../rules/section { Reading }
 import ../rules/units { Level, Tape }
@@ -153,6 +153,26 @@ test "with no rated flow, nothing is marked or suggested" {
 
   expect tab.count(css(".summary .rated")) == 0 and what_next(tab) == [far_edge_missing]
   expect_advice(tab, [], [])
+}
+
+// With the other visit in the rating, the rated flow would be 0.331 m³/s, and a strip over its
+// limit.
+test "no visit from the same day or later is in the rated flow, even one that was begun first" {
+  (month, id) = each((5, 5), (5, 7), (6, 7))
+  other = Visit { ..flume_visit(month, 0.6, 0.5), id }
+  tab = open_site(four_months() + [other, may(part_way(middle_speed: 0.4))])
+  if id > 6 {
+    tab.click(css("#visits"))
+    tab.click(css("[role=menuitemradio]:nth-child(2)"))
+  }
+
+  expect what_next(tab)[0] == far_edge_missing
+  expect tab.texts(css(".summary .rated")) == ["Rated flow 0.360 m³/s"]
+  expect_advice(tab, [], [])
+  tab.click(css("[role=tab]:nth-child(3)"))
+  expect tab.texts(css(".rating dd")) == ["0.360 m³/s", "–", "–"]
+  expect tab.texts(css("tbody button"))
+    == ["Apr 1, 2026", "Mar 1, 2026", "Feb 1, 2026", "Jan 1, 2026"]
 }
 
 test "a missing speed holds back no other strip's advice, and isn't over the limit itself" {
