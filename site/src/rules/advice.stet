@@ -130,6 +130,13 @@ pub fn omissions(section: Section, meter: Meter) -> List<Omission> {
   claim result
     == range_list(0, section.readings.size).flat_map(i => missing_at(section.readings, i))
 
+  // The advice relies on hearing of an edge that has water on both sides.
+  claim every i in 0..section.readings.size {
+    if is_lone_edge(section, i) {
+      any it in result { it is :lone_edge(_) }
+    }
+  }
+
   // Whenever the total is held back, the technician is told why.
   claim if not section.readings.is_empty() {
     result.is_empty() == (total_flow(section, meter) is not none)

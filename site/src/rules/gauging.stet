@@ -2,7 +2,7 @@
 import ./advice {
   Doubt, Omission, ShareLimit, Suggestion, doubts, is_heavy, omissions, suggestions,
 }
-import ./flow { flow_so_far, total_flow, upstream_flow }
+import ./flow { flow_so_far, is_lone_edge, total_flow, upstream_flow }
 import ./logbook { Visit }
 import ./strips { Strip, strips_of }
 import ./units { Area, Flow, Meters }
@@ -137,4 +137,37 @@ pub proof fn heavy_strips_get_suggestions(
   claim if gauging.is_heavy(gauging.strips[index]) {
     any found in gauging.suggestions { found.gap == gap }
   }
+}
+
+// A rated flow changes nothing on a sheet that has a total, and only the advice on one that hasn't.
+// So it's never the total, the flow so far, or what a strip has a share of.
+pub proof fn a_rated_flow_only_gives_advice(visit: Visit, limit: ShareLimit, rated: F64) {
+  spec unrated = Gauging(visit, limit)
+  spec gauging = Gauging(visit, limit, rated: rated)
+  claim if unrated.total is not none { gauging == unrated }
+  claim gauging
+    == Gauging { ..unrated, reference: gauging.reference, suggestions: gauging.suggestions }
+
+  claim if gauging.total is none {
+    every strip in gauging.strips { gauging.share_of(strip) is none }
+  }
+}
+
+// Wherever a reading says that the water ends and the sheet has water on both sides of it, one side
+// is really dry. Nobody is sent anywhere until that's settled, whatever the rated flow.
+pub proof fn no_advice_beside_half_an_island(
+  visit: Visit,
+  limit: ShareLimit,
+  rated: F64?,
+  index: Int,
+) {
+  require 0 <= index < visit.section.readings.size
+  require visit.section.readings[index].depth == 0 or visit.section.readings[index].is_wall
+  require visit.section.water_in(index - 1) > 0 and visit.section.water_in(index) > 0
+
+  spec gauging = Gauging(visit, limit, rated: rated)
+  claim gauging.suggestions.is_empty()
+  claim every strip in gauging.strips { not gauging.is_heavy(strip) }
+
+  prove is_lone_edge(visit.section, index)
 }
