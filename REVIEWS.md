@@ -83,3 +83,71 @@ Each of these follows README.md, and could still hurt a user.
   first Backward ticked, the speed is 0.000 m/s and nothing is said.
 - **Should the width and the area wait while an island lacks an edge?** With 2 m of water and a 2.5 m
   island, the summary says "Wetted width 4.50 m". The flow is held back, and the edge is asked for.
+
+## 2027-01-09, a second look, at ef2ef90
+
+I drove the released page in Chromium, and looked where the review above didn't. These showed no bug:
+
+- **Paper:** all three screens as PDFs, and Measure from dark mode and with very long counts.
+- **Downloads:** on 20 random sites, the strips' widths, flows and shares in the CSV, and 1,593 rows of
+  rating tables, agreed with a model written apart from the page. Names like formulas are escaped.
+- **Renumbering** those 20 sheets changed no flow or badge, and doing it twice gave the sheet back.
+- **Bad days:** a killed browser, blocked storage, and reopening at `/` with a server that's down,
+  stalled or failing. No saved reading was lost.
+- **Input:** five time zones, a two-digit year, double clicks, Ctrl+Z with a dialog open, and three
+  good backups dropped at once.
+
+I had no other browser and no real phone. The code is unchanged, so bugs 1 to 3 are still open, and
+the numbers go on from them.
+
+### Bugs
+
+**4. After a failed save, Undo erases what another tab has saved.** In tab A, restore a backup that's
+too large for the browser's storage. Mine had 1,600 visits like the example's. A says that it couldn't
+save. Open tab B, add a site "Birch" and two readings, which are saved. Go back to A and press Undo.
+
+- **Right:** Birch is kept. README.md says that Undo's history ends "when another tab saves", and with
+  a backup that fits, A's Undo is disabled by then.
+- **Seen:** Birch and its readings are gone from both tabs and from storage. Neither tab says so, and
+  A's warning goes away. B's Undo is disabled, and neither Redo in A nor a reload brings them back.
+
+It's the same if A's failed save was one reading, with storage full, and B deleted a visit to make room.
+
+**5. On a phone, nothing on the screen says that readings aren't being saved.** Use a 390 × 800 screen.
+Start a visit, add an edge, and then fill the browser's storage. Add three verticals.
+
+- **Right:** the technician sees that a save has failed. There may be no other warning, since README.md
+  says that a phone may not ask before the page is left.
+- **Seen:** each reading is drawn and the form moves on, just as when it's saved. The warning is at the
+  top of the page, over 400 px above the screen, the whole time. I closed the tab with no prompt, and in
+  a new one the visit had only its edge.
+
+**6. A damaged backup is passed over in silence if it's dropped with a good one.** Make two backups of
+different sites, and cut one file short. Drop both on the Backups dialog together, in either order.
+
+- **Right:** the page names the file that it couldn't read. Dropped alone, that one gets "bad.json isn't
+  a backup with any visits in it."
+- **Seen:** the dialog closes, and the only message is "Added 2 visits." So it seems that both were
+  restored, and the second site isn't there.
+
+### For the owner to decide
+
+None of these breaks README.md, and each could hurt a user. The first three use February to May from
+bug 1 with January's second visit, where May has a rated flow of 0.360 m³/s and is "On the rating".
+
+- **Should a restore say when the backup has another choice for the rating?** Two devices have those
+  visits, and one on April 15 at 0.600 m and 0.300 m/s. Mark that one "Left out" on the first, and carry
+  a backup over. The second says "All of those visits are already here", and gives May 0.259 m³/s and
+  "Off the rating", against 0.360 on the first. Only a visit's details show which choice it has.
+- **Should a restore ask before it joins two sites with one name?** A backup with another river of the
+  same name, and one visit on March 15 at 0.600 m and 0.100 m/s, took May to 0.202 m³/s and off the
+  rating. It said only "Added 1 visit." Nor does it mention that the markers' distances differ. With
+  9 m here and the true 8 m in the backup, bug 1's channel from each bank is "Bed has moved".
+- **Should a level far outside the rating get a warning?** Type 6.000 for 0.600 on April 15, with a speed
+  of 0.600 m/s. That visit is just "Outside the rating", with no advice to check it. It then joins the
+  rating, and May goes to 0.305 m³/s and "Off the rating".
+- **Should Ctrl+Z on a Backward tick take out the last reading?** In the fields beside it, it undoes
+  typing. Just after a tick, it leaves the tick and removes the previous vertical from the sheet. Adding
+  the reading in hand then disables Redo.
+- **Should the page come back to the visit in hand after a crash?** I killed the browser a few seconds
+  into a new visit. Its readings were kept, but the page opened on the visit before, ready to add to it.
