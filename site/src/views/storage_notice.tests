@@ -1,6 +1,7 @@
-import test_tabs { css, open_tab }
-import ../pages { add_vertical, choose_command, flow_shown, open_section }
+import test_tabs { BrowserTab, css, open_tab }
+import ../pages { add_edge, add_vertical, choose_command, column_shown, flow_shown, open_section }
 import ../rules/helpers { braided }
+import ../rules/section { Section }
 
 with test_tabs
 
@@ -71,4 +72,37 @@ test "the page isn't left without asking while its last change is unsaved" {
   add_vertical(tab, "3", "1", "60")
   tab.reload()
   expect tab.browser_messages() == ["Leave site?"]
+}
+
+// Whether the whole warning is on a screen of this height.
+fn shows_warning(tab: BrowserTab, height: Int) -> Bool {
+  warning = tab.bounding_box(css(".alert.danger"))
+  warning.y >= 0.0 and warning.y + warning.height <= F64(height)
+}
+
+// Whether all of the control that has the focus is on that screen, and clear of the warning.
+fn shows_focus(tab: BrowserTab, height: Int) -> Bool {
+  control = tab.bounding_box(css(":focus"))
+  control.y >= 0.0
+    and control.y + control.height <= F64(height)
+    and not control.overlaps(tab.bounding_box(css(".alert.danger")))
+}
+
+test "on a phone, the warning is in sight until the readings have been saved" {
+  tab = open_section(Section())
+  tab.resize(390, 800)
+  add_edge(tab, "0")
+  tab.set_storage_full(true)
+  for tape in ["1", "2"] {
+    add_vertical(tab, tape, "1", "40")
+    expect shows_warning(tab, 800) and shows_focus(tab, 800)
+  }
+
+  tab.scroll_by(css("html"), 0.0, 9000.0)
+  expect shows_warning(tab, 800)
+  tab.set_storage_full(false)
+  add_vertical(tab, "3", "1", "40")
+  expect tab.count(css(".alert.danger")) == 0
+  tab.reload()
+  expect column_shown(tab, "tape") == ["0.00", "1.00", "2.00", "3.00"]
 }
