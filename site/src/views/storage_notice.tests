@@ -1,5 +1,7 @@
 import test_tabs { BrowserTab, css, open_tab }
-import ../pages { add_edge, add_vertical, choose_command, column_shown, flow_shown, open_section }
+import ../pages {
+  add_edge, add_vertical, choose_command, choose_role, column_shown, flow_shown, open_section,
+}
 import ../rules/helpers { braided }
 import ../rules/section { Section }
 
@@ -105,4 +107,48 @@ test "on a phone, the warning is in sight until the readings have been saved" {
   expect tab.count(css(".alert.danger")) == 0
   tab.reload()
   expect column_shown(tab, "tape") == ["0.00", "1.00", "2.00", "3.00"]
+}
+
+test "whatever went unsaved, the warning is in sight at any scroll and covers no control in use" {
+  set_time_limit(2m)
+  (width, height) = each((320, 400), (390, 800), (1280, 500))
+  tab = open_section(braided())
+  tab.resize(width, height)
+  change = each("reading", "correction", "details")
+  if change == "correction" {
+    tab.click("Edit the reading at 4.00 m")
+    tab.type("Depth, m", "1.1")
+  }
+
+  tab.set_storage_full(true)
+  match change {
+    "reading" => add_vertical(tab, "3", "1", "60")
+    "correction" => tab.press("enter")
+    else => choose_role(tab, "Left out")
+  }
+
+  expect shows_warning(tab, height) and shows_focus(tab, height)
+  for distance in [9000.0, -300.0, -300.0, -9000.0] {
+    tab.scroll_by(css(".alert.danger"), 0.0, distance)
+    expect shows_warning(tab, height)
+  }
+
+  // Going backward from the foot of the page brings each control in under the top of the screen.
+  tab.scroll_by(css(".alert.danger"), 0.0, 9000.0)
+  tab.focus("Add reading")
+  while not tab.is_focused(css("button", text: "Vertical")) {
+    tab.press("shift+tab")
+    expect shows_warning(tab, height) and shows_focus(tab, height)
+  }
+}
+
+test "the warning doesn't land on a field that's at the very top of the screen" {
+  tab = open_section(braided())
+  tab.resize(each(320, 390), 400)
+  tab.click(css("button", text: "Water's edge"))
+  tab.type("Tape, m", "14")
+  tab.scroll_by("Tape, m", 0.0, tab.bounding_box("Tape, m").y - 2.0)
+  tab.set_storage_full(true)
+  tab.press("enter")
+  expect tab.is_focused("Tape, m") and shows_warning(tab, 400) and shows_focus(tab, 400)
 }
