@@ -13,7 +13,7 @@ import ./rules/logbook { Logbook }
 import ./views/details_dialog { DetailsDialog }
 import ./views/heading { Heading }
 import ./views/screens { Screen, Screens }
-import ./views/storage_notice { StorageNotice }
+import ./views/storage_notice { SaveWarning, UnreadableLogbook }
 import ./views/top_bar { TopBar }
 
 // A visit is only deleted once someone has said yes.
@@ -52,8 +52,13 @@ view Page() {
     }}
   >
     <TopBar on.new_site={ask_for_site()} on.new_visit={ask_for_visit()}/>
+    if notebook.has_save_failed { <SaveWarning/> }
     <main>
-      <StorageNotice/>
+      if notebook.was_unreadable_at_opening {
+        <UnreadableLogbook>
+          "The saved logbook couldn't be read, so this is the example in its place."
+        </UnreadableLogbook>
+      }
       if notebook.open is some((site, visit)) {
         <Heading
           site={site}

@@ -4,7 +4,7 @@
 
 @media screen and (min-width: 64rem) {
   .measurement { grid-template: auto 1fr / minmax(0, 1fr) 22rem; }
-  .entry { grid-area: 1 / 2 / 3; position: sticky; top: 1rem; align-self: start; }
+  .entry { grid-area: 1 / 2 / 3; position: sticky; top: calc(1rem + var(--covered, 0px)); align-self: start; }
 }
 
 @media print {
