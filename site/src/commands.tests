@@ -2,14 +2,14 @@ import csv
 import json
 import test_tabs { BrowserTab, css, open_tab }
 import ./pages {
-  add_vertical, choose_command, column_shown, flow_shown, open_section, open_site, open_visit,
-  type_vertical,
+  add_vertical, choose_command, column_shown, delete_open_visit, flow_shown, open_section,
+  open_site, open_visit, stored_book, type_vertical,
 }
 import ./rules/helpers {
   braided, edge, flume, flume_visit, four_falling_months, four_months, section_of, vertical,
   visit_on,
 }
-import ./rules/logbook { Logbook, Visit, read_logbook }
+import ./rules/logbook { Logbook, Visit }
 import ./rules/section { Reading }
 import ./rules/units { Speed, Tape }
 
@@ -33,10 +33,6 @@ test "Undo can't erase another tab's reading" {
   expect first.is_enabled("Undo")
   add_vertical(open_tab("/"), "6", "0.3", "0")
   expect first.is_disabled("Undo")
-}
-
-fn stored_book(tab: BrowserTab) -> Logbook {
-  read_logbook(tab.stored(:unsent, "logbook") else "") else panic("it was saved")
 }
 
 // This tab is frozen, as a phone's often is, so it doesn't hear of what the other one saves.
@@ -172,11 +168,6 @@ test "renumbering needs a far marker that's beyond every reading" {
   tab = open_site([visit_on("2026-06-01", braided())], span: span)
   choose_command(tab, "Renumber from the other bank")
   expect tab.is_visible(message) and tab.is_visible("Tape from the left bank")
-}
-
-fn delete_open_visit(tab: BrowserTab) {
-  choose_command(tab, "Delete this visit")
-  tab.click("Delete visit")
 }
 
 test "visits are deleted until none is left, and Undo brings back the last one" {

@@ -2,7 +2,7 @@
 import json
 import test_tabs { BrowserTab, css, open_tab }
 import ./rules/helpers { visit_on }
-import ./rules/logbook { Logbook, Site, Visit }
+import ./rules/logbook { Logbook, Site, Visit, read_logbook }
 import ./rules/section { Section }
 import ./rules/units { Tape }
 
@@ -63,4 +63,26 @@ pub fn role_shown(tab: BrowserTab) -> Text {
 pub fn choose_command(tab: BrowserTab, label: Str) {
   tab.click("More")
   tab.click(label)
+}
+
+pub fn delete_open_visit(tab: BrowserTab) {
+  choose_command(tab, "Delete this visit")
+  tab.click("Delete visit")
+}
+
+pub fn stored_book(tab: BrowserTab) -> Logbook {
+  read_logbook(tab.stored(:unsent, "logbook") else "") else panic("it was saved")
+}
+
+pub fn back_up(tab: BrowserTab) -> List<u8> {
+  choose_command(tab, "Back up or restore")
+  tab.click("Download a backup")
+  tab.click("Close")
+  tab.downloads().last()?.body else []
+}
+
+pub fn restore(tab: BrowserTab, contents: [u8]) {
+  choose_command(tab, "Back up or restore")
+  tab.add_file("backup.json", "application/json", contents)
+  tab.drop_files(css("dialog h2"), ["backup.json"])
 }

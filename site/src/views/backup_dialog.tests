@@ -1,16 +1,11 @@
-import test_tabs { BrowserTab, css, open_tab }
+import test_tabs { css, open_tab }
 import ../pages {
-  choose_command, choose_role, flow_shown, open_section, open_site, open_visit, role_shown,
+  back_up, choose_command, choose_role, flow_shown, open_section, open_site, open_visit, restore,
+  role_shown,
 }
 import ../rules/helpers { braided, flume_visit, four_months }
 
 with test_tabs
-
-fn restore(tab: BrowserTab, contents: [u8]) {
-  choose_command(tab, "Back up or restore")
-  tab.add_file("backup.json", "application/json", contents)
-  tab.drop_files(css("dialog h2"), ["backup.json"])
-}
 
 test "a backup carries a visit to another device, once" {
   phone = open_section(braided())
@@ -31,13 +26,6 @@ test "a file that isn't a backup changes nothing" {
   restore(tab, each("tape,depth", `{"name": "x"}`).bytes)
   expect tab.is_visible("backup.json isn't a backup with any visits in it.")
   expect flow_shown(tab) == "2.113 m³/s"
-}
-
-fn back_up(tab: BrowserTab) -> List<u8> {
-  choose_command(tab, "Back up or restore")
-  tab.click("Download a backup")
-  tab.click("Close")
-  tab.downloads().last()?.body else []
 }
 
 test "a visit that's left out stays so after a restore, and a new backup carries that" {

@@ -1,5 +1,8 @@
-import test_tabs { BrowserTab, css }
-import ../pages { add_vertical, column_shown, open_site, open_visit }
+import json
+import test_tabs { BrowserTab, css, open_tab }
+import ../pages {
+  add_vertical, column_shown, delete_open_visit, open_site, open_visit, restore, stored_book,
+}
 import ../rules/helpers { monthly }
 
 with test_tabs
@@ -21,5 +24,82 @@ test "Undo and Redo open the visit that they change, though another was saved un
     tab.click(button)
     expect visit_shown(tab) == "Feb 1, 2026"
     expect column_shown(tab, "tape").has("3.50") == has_vertical
+  }
+}
+
+type Work = add_reading | write_note | save_details | save_reading | delete | undo | redo
+type Place = Int where 0 <= it <= 2
+type Steps = List<(Place, Work)> where it.size <= 8
+
+const month_names: List<Text> = ["Jan", "Feb", "Mar"]
+
+fn undo_state(tab: BrowserTab) -> (Bool, Bool, Text?) {
+  (tab.is_enabled("Undo"), tab.is_enabled("Redo"), tab.stored(:unsent, "logbook"))
+}
+
+// Presses Undo or Redo, if it's enabled, and expects whatever visit that changed to be open.
+fn step_in_sight(tab: BrowserTab, button: Str) {
+  if tab.is_disabled(button) { return }
+  before = stored_book(tab)
+  tab.click(button)
+  for visit in stored_book(tab).sites[0].visits.filter(it => before.visit(it.id) != it) {
+    expect visit_shown(tab) == "{month_names[visit.date.month - 1]} 1, 2026"
+  }
+}
+
+test "whatever was done before, Undo and Redo change no visit out of sight" (steps: Steps) {
+  set_time_limit(2m)
+  tab = open_site(monthly([1, 1, 1]))
+  for i, (place, work) in [(0, Work.add_reading)] + steps {
+    visits = stored_book(tab).sites[0].visits
+    open_visit(tab, "{month_names[visits[place % visits.size].date.month - 1]} 1, 2026")
+    match work {
+      :add_reading => add_vertical(tab, "3.{i + 1}", "1", "30")
+      :write_note => {
+        tab.click("Edit details")
+        tab.type("Note", "Step {i}")
+        tab.click("Save details")
+      }
+      :save_details | :save_reading => {
+        before = undo_state(tab)
+        save_untouched(tab, work == :save_details)
+        expect undo_state(tab) == before
+      }
+      :delete => if visits.size > 1 { delete_open_visit(tab) }
+      :undo => step_in_sight(tab, "Undo")
+      :redo => step_in_sight(tab, "Redo")
+    }
+  }
+
+  for button in ["Undo", "Redo"] {
+    while tab.is_enabled(button) { step_in_sight(tab, button) }
+  }
+}
+
+test "an untouched save in another tab doesn't end the history" {
+  tab = open_site(monthly([1, 1]))
+  add_vertical(tab, "3.5", "1", "30")
+  other = open_tab("/")
+  open_visit(other, "Jan 1, 2026")
+  save_untouched(other, each(true, false))
+  expect tab.is_enabled("Undo")
+}
+
+test "they open a site whose distance they change, when a restore brought only that" {
+  tab = open_site(monthly([1]))
+  var backup = stored_book(tab)
+  backup.describe_site(1, "Mill Brook", 8)
+  tab.click("New site")
+  tab.type("Site name", "Ford")
+  tab.click("Start measuring")
+  restore(tab, json.encode(backup).bytes)
+  for (button, span) in [("Undo", ""), ("Redo", "8.00")] {
+    tab.click(css("#sites"))
+    tab.click(css("[role=menuitemradio]", text: "Ford"))
+    tab.click(button)
+    expect tab.texts(css("h1")) == ["Mill Brook"]
+    tab.click("Edit details")
+    expect tab.value("Marker to marker, m") == span
+    tab.click("Cancel")
   }
 }
