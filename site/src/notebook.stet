@@ -81,7 +81,7 @@ pub fn change<E>(make_change: pure fn(edit Logbook) -> Int? fails E) fails E {
   before = copy @book
   changed_id = @saved.change(it => {
     id = make_change(edit it)
-    it.last_changed = id else it.last_changed
+    if it.sites != before.sites { it.last_changed = id else it.last_changed }
     id
   })
 
@@ -92,20 +92,20 @@ pub fn change<E>(make_change: pure fn(edit Logbook) -> Int? fails E) fails E {
 pub fn undo() {
   catch_up()
   var earlier = copy @book
-  if not @history.undo(edit earlier) { return }
-  @chosen_id = @book.last_changed
-  restore(earlier)
+  if @history.undo(edit earlier) { restore(earlier, @book.last_changed) }
 }
 
 pub fn redo() {
   catch_up()
   var later = copy @book
-  if not @history.redo(edit later) { return }
-  @chosen_id = later.last_changed
-  restore(later)
+  if @history.redo(edit later) { restore(later, later.last_changed) }
 }
 
-fn restore(version: Logbook) { @saved.set(@book.going_back_to(version)) }
+// `worked_in` is the visit in which the step was first taken.
+fn restore(version: Logbook, worked_in: Int?) {
+  @chosen_id = version.visit_changed_since(@book, worked_in) else worked_in
+  @saved.set(@book.going_back_to(version))
+}
 
 // If the visit has gone, this says so and returns false. Another visit is then the open one.
 pub fn change_open_visit<E>(make_change: pure fn(edit Visit) fails E) -> Bool fails E {

@@ -125,6 +125,29 @@ pub fn Logbook.going_back_to(self, version: Logbook) -> Logbook {
   Logbook { ..version, next_id: max(version.next_id, @next_id) }
 }
 
+// A visit to open that shows how this differs from another version. If several would, it's the
+// preferred one. There's none if the only difference is that something has gone.
+pub fn Logbook.visit_changed_since(self, other: Logbook, preferred: Int?) -> Int? {
+  // If any visit is new or has changed, it's one of those.
+  claim every site in @sites {
+    every visit in site.visits {
+      other.visit(visit.id) == visit
+        or (result is some(id) and @visit(id) is some(shown) and other.visit(id) != shown)
+    }
+  }
+
+  var changed = @sites.flat_map(site => site.visits.filter(it => other.visit(it.id) != it))
+  if changed.is_empty() {
+    changed = @sites
+      .filter(site => other.sites.any(
+        it => it.id == site.id and (it.name, it.span) != (site.name, site.span)
+      ))
+      .flat_map(site => site.visits)
+  }
+
+  if changed.any(it => it.id == preferred) { preferred } else { changed.last()?.id }
+}
+
 fn Logbook.take_id(edit self) -> Int {
   @next_id += 1
   @next_id - 1

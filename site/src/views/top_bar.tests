@@ -1,4 +1,5 @@
 import json
+import random
 import test_tabs { BrowserTab, css, open_tab }
 import ../pages {
   add_vertical, column_shown, delete_open_visit, open_site, open_visit, restore, stored_book,
@@ -28,8 +29,6 @@ test "Undo and Redo open the visit that they change, though another was saved un
 }
 
 type Work = add_reading | write_note | save_details | save_reading | delete | undo | redo
-type Place = Int where 0 <= it <= 2
-type Steps = List<(Place, Work)> where it.size <= 8
 
 const month_names: List<Text> = ["Jan", "Feb", "Mar"]
 
@@ -47,14 +46,16 @@ fn step_in_sight(tab: BrowserTab, button: Str) {
   }
 }
 
-test "whatever was done before, Undo and Redo change no visit out of sight" (steps: Steps) {
+test "whatever was done before, Undo and Redo change no visit out of sight" {
   set_time_limit(2m)
   tab = open_site(monthly([1, 1, 1]))
-  for i, (place, work) in [(0, Work.add_reading)] + steps {
+  var generator = random.new(each(0..8))
+  for i in 0..12 {
+    work = Work.all[generator.below(Work.all.size)]
     visits = stored_book(tab).sites[0].visits
-    open_visit(tab, "{month_names[visits[place % visits.size].date.month - 1]} 1, 2026")
+    open_visit(tab, "{month_names[visits[generator.below(visits.size)].date.month - 1]} 1, 2026")
     match work {
-      :add_reading => add_vertical(tab, "3.{i + 1}", "1", "30")
+      :add_reading => add_vertical(tab, "3.{i + 11}", "1", "30")
       :write_note => {
         tab.click("Edit details")
         tab.type("Note", "Step {i}")
