@@ -2,13 +2,20 @@ import json
 import random
 import test_tabs { BrowserTab, css, open_tab }
 import ../pages {
-  add_vertical, column_shown, delete_open_visit, open_site, open_visit, restore, stored_book,
+  add_edge, add_vertical, back_up, column_shown, delete_open_visit, open_site, open_visit, restore,
+  stored_book,
 }
 import ../rules/helpers { monthly }
 
 with test_tabs
 
 fn visit_shown(tab: BrowserTab) -> Text { tab.texts(css("#visits")).join("|") }
+
+fn add_site(tab: BrowserTab, name: Str) {
+  tab.click("New site")
+  tab.type("Site name", name)
+  tab.click("Start measuring")
+}
 
 fn save_untouched(tab: BrowserTab, is_details: Bool) {
   tab.click(if is_details { "Edit details" } else { "Edit the reading at 4.00 m" })
@@ -90,9 +97,7 @@ test "they open a site whose distance they change, when a restore brought only t
   tab = open_site(monthly([1]))
   var backup = stored_book(tab)
   backup.describe_site(1, "Mill Brook", 8)
-  tab.click("New site")
-  tab.type("Site name", "Ford")
-  tab.click("Start measuring")
+  add_site(tab, "Ford")
   restore(tab, json.encode(backup).bytes)
   for (button, span) in [("Undo", ""), ("Redo", "8.00")] {
     tab.click(css("#sites"))
@@ -103,4 +108,25 @@ test "they open a site whose distance they change, when a restore brought only t
     expect tab.value("Marker to marker, m") == span
     tab.click("Cancel")
   }
+}
+
+test "after a failed save, the history ends when another tab saves, and the readings stay" {
+  tab = open_site(monthly([1]))
+  tab.set_storage_full(true)
+  add_vertical(tab, "3.5", "1", "30")
+  tab.set_storage_full(false)
+  other = open_tab("/")
+  add_site(other, "Birch")
+  add_edge(other, "0")
+  add_vertical(other, "1", "1", "30")
+
+  expect tab.is_disabled("Undo") and tab.is_disabled("Redo")
+  for keys in ["ctrl+z", "ctrl+shift+z"] {
+    tab.press_in("Edit details", keys)
+    expect column_shown(tab, "tape").has("3.50") and tab.count(css(".alert.danger")) == 1
+  }
+
+  expect back_up(tab).contains(`"tape":3.50`)
+  fresh = open_tab("/")
+  expect fresh.texts(css("h1")) == ["Birch"] and column_shown(fresh, "tape") == ["0.00", "1.00"]
 }
