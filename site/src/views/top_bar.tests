@@ -6,6 +6,7 @@ import ../pages {
   stored_book,
 }
 import ../rules/helpers { monthly }
+import ../rules/logbook { Site }
 
 with test_tabs
 
@@ -129,4 +130,49 @@ test "after a failed save, the history ends when another tab saves, and the read
   expect back_up(tab).contains(`"tape":3.50`)
   fresh = open_tab("/")
   expect fresh.texts(css("h1")) == ["Birch"] and column_shown(fresh, "tape") == ["0.00", "1.00"]
+}
+
+test "whatever a tab did before and does afterward, it never erases another tab's work" {
+  set_time_limit(2m)
+  tab = open_site(monthly([1]))
+  add_vertical(tab, "3.1", "1", "30")
+  tab.set_storage_full(true)
+  match each("nothing", "a reading", "Undo") {
+    "nothing" => {}
+    "a reading" => add_vertical(tab, "3.2", "1", "30")
+    else => tab.click("Undo")
+  }
+
+  tab.set_storage_full(false)
+  var book = stored_book(tab)
+  _ = book.add_site(Site { id: 0, name: "Birch", visits: monthly([2]) })
+  is_heard = each(true, false)
+  tab.store(:unsent, "logbook", json.encode(book), is_heard: is_heard)
+  if is_heard { expect tab.is_disabled("Undo") and tab.is_disabled("Redo") }
+
+  // A frozen tab only finds out when it next acts, and any of these may come first.
+  first = each("ctrl+z", "ctrl+shift+z", "add")
+  for i, step in [first, "ctrl+z", "add", "ctrl+z", "ctrl+z", "ctrl+shift+z"] {
+    from_before = column_shown(tab, "tape").filter(tape => tape.starts_with("3."))
+    if step == "add" {
+      add_vertical(tab, "4.{i + 1}", "1", "30")
+    } else {
+      tab.press_in("Edit details", step)
+    }
+
+    expect stored_book(tab).sites.get(1) == book.sites[1]
+    expect column_shown(tab, "tape").filter(tape => tape.starts_with("3.")) == from_before
+  }
+}
+
+test "with no other tab, a change that couldn't be saved can still be undone and redone" {
+  tab = open_site(monthly([1]))
+  tab.set_storage_full(true)
+  add_vertical(tab, "3.5", "1", "30")
+  tab.click("Undo")
+  expect not column_shown(tab, "tape").has("3.50")
+  tab.set_storage_full(false)
+  tab.click("Redo")
+  expect tab.count(css(".alert.danger")) == 0
+  expect column_shown(open_tab("/"), "tape").has("3.50")
 }
