@@ -21,6 +21,14 @@ live saved = storage.slot(
   on.outside_change: @history.clear(),
 )
 
+// After a failed save the slot keeps its own value, and no longer reports other tabs' saves.
+live other_tabs = storage.watch("logbook", on.outside_change: catch_up())
+
+// What was stored when this tab last looked or saved.
+var seen_text = stored_text()
+
+fn stored_text() -> Text? { Storage.get(:unsent, "logbook") }
+
 pub live book: Logbook = @saved.value
 pub live has_save_failed = @saved.has_failed
 
@@ -66,7 +74,10 @@ pub fn open_site(site: Site) { @chosen_id = site.newest_first().first()?.id }
 
 // A tab that was frozen may not have heard what another one saved. A backup would then lack that,
 // and Undo would erase it.
-fn catch_up() { @saved.read_again() }
+fn catch_up() {
+  @saved.read_again()
+  if replace(edit @seen_text, stored_text()) != @seen_text { @history.clear() }
+}
 
 task catch_up_on_waking {
   loop {
@@ -85,6 +96,7 @@ pub fn change<E>(make_change: pure fn(edit Logbook) -> Int? fails E) fails E {
     id
   })
 
+  @seen_text = stored_text()
   @chosen_id = changed_id else @chosen_id
   if @book.sites != before.sites { @history.record(before) }
 }
@@ -104,7 +116,10 @@ pub fn redo() {
 // `worked_in` is the visit in which the step was first taken.
 fn restore(version: Logbook, worked_in: Int?) {
   @chosen_id = version.visit_changed_since(@book, worked_in) else worked_in
-  @saved.set(@book.going_back_to(version))
+
+  // Unlike `set`, this won't write over a save that the slot hasn't taken in.
+  @saved.change(it => it = it.going_back_to(version))
+  @seen_text = stored_text()
 }
 
 // If the visit has gone, this says so and returns false. Another visit is then the open one.
