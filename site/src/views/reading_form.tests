@@ -1,4 +1,4 @@
-import test_tabs { css, role }
+import test_tabs { BrowserTab, css, role }
 import ../pages { add_edge, add_vertical, column_shown, flow_shown, open_section, type_vertical }
 import ../rules/helpers { braided }
 import ../rules/section { Section }
@@ -58,6 +58,53 @@ test "Enter after the turns doesn't add a count with the last vertical's seconds
   expect not column_shown(tab, "tape").has("6.00") and tab.is_focused("Seconds")
   for key in ["5", "2", "enter"] { tab.press(key) }
   expect column_shown(tab, "counts").has("30 in 52 s")
+}
+
+// The form still has the 40 seconds of the vertical at 1 m.
+fn after_one_vertical() -> BrowserTab {
+  tab = open_section(Section())
+  add_edge(tab, "0")
+  add_vertical(tab, "1", "0.5", "40")
+  tab
+}
+
+test "nor does Enter in any other field, or on the tick" {
+  tab = after_one_vertical()
+  for (field, text) in [("Tape, m", "2"), ("Turns", "50"), ("Depth, m", "0.6")] {
+    tab.type(field, text)
+  }
+
+  tab.press_in(each("Depth, m", "Tape, m", role(:checkbox, "Backward")), "enter")
+  expect column_shown(tab, "tape") == ["0.00", "1.00"] and tab.is_focused("Seconds")
+  for key in ["6", "0", "enter"] { tab.press(key) }
+  expect column_shown(tab, "counts")[2] == "50 in 60 s" and column_shown(tab, "speed")[2] == "0.565"
+}
+
+test "with two points, Enter adds the reading only from the lower point's seconds" {
+  tab = after_one_vertical()
+  tab.click("Two points")
+  type_vertical(tab, "2", "1", "50")
+  tab.type("Turns at the lower point", "30")
+  tab.type("Seconds at the lower point", "45")
+  tab.press_in(each(css("#field-seconds"), "Backward at the lower point"), "enter")
+  expect column_shown(tab, "tape").size == 2 and tab.is_focused("Seconds at the lower point")
+  tab.press("enter")
+  expect column_shown(tab, "counts")[2] == "50 in 40 s; 30 in 45 s"
+}
+
+test "in a correction or an estimate, Enter still saves from the depth or the tick" {
+  tab = after_one_vertical()
+  if each(true, false) {
+    tab.click("Edit the reading at 1.00 m")
+  } else {
+    tab.click("Estimate")
+    tab.type("Tape, m", "2")
+    tab.type("Speed, m/s", "0.3")
+  }
+
+  tab.type("Depth, m", "0.6")
+  tab.press_in(each("Depth, m", role(:checkbox, "Backward")), "enter")
+  expect column_shown(tab, "depth").last() == "0.60"
 }
 
 test "an old reading's seconds don't pass to the next vertical, however it's left" {
