@@ -20,6 +20,20 @@ pub fn next_stop(draft: Draft, after: Field?) -> Field? {
   claim if after == :turns { result == :seconds }
   claim if after == :lower_turns { result == :lower_seconds }
 
+  // For a new count it only goes forward, never past a Seconds field, and saves just from the last.
+  spec shown = fields_of(draft)
+  claim every from, field in shown {
+    if after == field and draft.original is none and shown.has(:seconds) {
+      if from == shown.size - 1 {
+        result is none
+      } else {
+        any to in from + 1..shown.size {
+          result == shown[to] and every i in from + 1..to { shown[i] is not :seconds | :lower_seconds }
+        }
+      }
+    }
+  }
+
   if after == :turns { return :seconds }
   if after == :lower_turns { return :lower_seconds }
   fields = fields_of(draft)

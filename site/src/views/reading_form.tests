@@ -92,6 +92,36 @@ test "with two points, Enter adds the reading only from the lower point's second
   expect column_shown(tab, "counts")[2] == "50 in 40 s; 30 in 45 s"
 }
 
+test "from every control of a full form, Enter visits each Seconds that's left before it adds" {
+  (kind, key) = each(("Vertical", "enter"), ("Wall", "shift+enter"))
+  tab = after_one_vertical()
+  tab.click("Two points")
+  (upper, lower) = (css("#field-seconds"), css("#field-lower_seconds"))
+  stops: List<(Text, List<Text>)> = [
+    ("Tape, m", [upper, lower]),
+    ("Depth, m", [upper, lower]),
+    (css("#field-turns"), [upper, lower]),
+    (css("fieldset:first-of-type [type=checkbox]"), [upper, lower]),
+    (upper, [lower]),
+    ("Turns at the lower point", [lower]),
+    ("Backward at the lower point", [lower]),
+    (lower, []),
+  ]
+  for i, (control, expected) in stops {
+    tab.click(css("button", text: kind))
+    type_vertical(tab, "{i + 2}", "1", "50")
+    tab.type("Turns at the lower point", "30")
+    tab.type("Seconds at the lower point", "45")
+    tab.press_in(control, key)
+    for seconds in expected {
+      expect tab.is_focused(seconds) and column_shown(tab, "tape").size == i + 2
+      tab.press(key)
+    }
+
+    expect column_shown(tab, "tape").size == i + 3
+  }
+}
+
 test "in a correction or an estimate, Enter still saves from the depth or the tick" {
   tab = after_one_vertical()
   if each(true, false) {
