@@ -13,6 +13,11 @@ pub fn fields_of(draft: Draft) -> List<Field> {
   }
 }
 
+// Its seconds may be the last vertical's.
+pub fn is_new_count(draft: Draft) -> Bool {
+  draft.original is none and draft.kind != :edge and draft.method != :estimate
+}
+
 // Where Enter goes from a field, which is usually the next blank one. If there's none, Enter saves
 // the reading.
 pub fn next_stop(draft: Draft, after: Field?) -> Field? {
@@ -38,7 +43,10 @@ pub fn next_stop(draft: Draft, after: Field?) -> Field? {
   if after == :lower_turns { return :lower_seconds }
   fields = fields_of(draft)
   start = if after is some(field) and fields.find(field) is some(index) { index + 1 } else { 0 }
-  fields[start..].first_where(field => draft.text(field).is_blank())
+  stops_at_seconds = after is not none and is_new_count(draft)
+  fields[start..].first_where(
+    field => draft.text(field).is_blank() or (stops_at_seconds and field is :seconds | :lower_seconds)
+  )
 }
 
 // Whether it holds something that was measured, and that would be lost with it.

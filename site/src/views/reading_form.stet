@@ -3,7 +3,7 @@ import browser
 import ../entry
 import ../rules/draft { Draft, Field, Kind, Method }
 import ../rules/meter { Meter }
-import ../rules/pacing { next_stop }
+import ../rules/pacing { is_new_count, next_stop }
 import ../rules/typed { read_number }
 import ../rules/units { Meters }
 
@@ -85,6 +85,7 @@ view SpeedFields(draft: Draft, meter: Meter) {
         type="checkbox"
         checked={draft.is_backward}
         on.change={entry.set(Draft { ..draft, is_backward: checked })}
+        on.keydown={pace_count(event, :turns)}
       />
       "Backward"
     </label>
@@ -104,6 +105,7 @@ view LowerCount(draft: Draft) {
         aria-label="Backward at the lower point"
         checked={draft.is_lower_backward}
         on.change={entry.set(Draft { ..draft, is_lower_backward: checked })}
+        on.keydown={pace_count(event, :lower_turns)}
       />
       "Backward"
     </label>
@@ -124,15 +126,23 @@ view NumberField(field: Field, label: Str, full_label: Str? = none) {
       aria-describedby={if @is_wrong { "reading-problem" }}
       value={entry.draft.text(field)}
       on.input={entry.type_in(field, value)}
-      on.keydown.enter={
-        if next_stop(entry.draft, field) is some(next) {
-          event.prevent_default()
-          entry.focus(next)
-          select_text(next)
-        }
-      }
+      on.keydown={if event.shift { pace_count(event, field) } else { pace(event, field) }}
     />
   </label>
+}
+
+// Enter goes on from this field. If there's nowhere to go, it's left to submit the form.
+fn pace(event: KeyEvent, from: Field) {
+  if event.key != "Enter" { return }
+  next = next_stop(entry.draft, from) else return
+  event.prevent_default()
+  entry.focus(next)
+  select_text(next)
+}
+
+// Enter on a tick, or with Shift, saves at once, unless that could skip a new count's seconds.
+fn pace_count(event: KeyEvent, from: Field) {
+  if is_new_count(entry.draft) { pace(event, from) }
 }
 
 // Seconds that were kept from the last vertical can then be typed over, or accepted with Enter.
