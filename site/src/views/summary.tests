@@ -1,7 +1,8 @@
 import test_tabs { css }
-import ../pages { flow_shown, open_section }
+import ../pages { column_shown, flow_shown, open_section }
 import ../rules/helpers { braided, edge, section_of, vertical }
 import ../rules/section { Reading, Section }
+import ../rules/units { Depth }
 
 with test_tabs
 
@@ -34,4 +35,12 @@ test "an empty sheet has no flow" {
   tab = open_section(Section())
   expect flow_shown(tab) == "Not known yet"
   expect tab.texts(css(".figures .amount")) == ["0.00 m", "0.00 m²", "–", "–"]
+}
+
+test "an area that's a tie rounds up" {
+  (depth, in_summary, in_sheet): (Depth, Str, Str) =
+    each((0.29, "0.15 m²", "0.145"), (0.28, "0.14 m²", "0.140"), (0.57, "0.29 m²", "0.285"))
+  tab = open_section(section_of([edge(0), vertical(0.5, depth, 0.5), edge(1)]))
+  expect tab.texts(css(".figures .amount"))[1] == in_summary
+  expect column_shown(tab, "area").last() == in_sheet
 }
