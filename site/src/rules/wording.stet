@@ -40,11 +40,15 @@ pub fn percent(fraction: F64) -> Text { "{fixed(fraction * 100.0, 1)}%" }
 
 // Writes a change, with a plus sign if it's a rise.
 pub fn signed(number: F64, places: Int) -> Text {
-  if number.round_to(places) > 0.0 { "+{fixed(number, places)}" } else { fixed(number, places) }
+  if rounded(number, places) > 0.0 { "+{fixed(number, places)}" } else { fixed(number, places) }
 }
 
 // Unlike `to_fixed`, this never writes a zero with a minus sign.
-pub fn fixed(number: F64, places: Int) -> Text { (number.round_to(places) + 0.0).to_fixed(places) }
+pub fn fixed(number: F64, places: Int) -> Text { (rounded(number, places) + 0.0).to_fixed(places) }
+
+// A tie goes away from zero, as it does in a flow. A float can fall short of a tie such as 0.145 in
+// its last few bits, so it's given those back first.
+fn rounded(number: F64, places: Int) -> F64 { (number * (1.0 + 2e-15)).round_to(places) }
 
 expect flow_text(2.1125) == "2.113"
 expect flow_text(-0.0375) == "-0.0375"

@@ -1,5 +1,5 @@
 import test_tabs { css }
-import ../pages { column_shown, flow_shown, open_section }
+import ../pages { flow_shown, open_section }
 import ../rules/helpers { braided, edge, section_of, vertical }
 import ../rules/section { Reading, Section }
 import ../rules/units { Depth }
@@ -42,5 +42,5 @@ test "an area that's a tie rounds up" {
     each((0.29, "0.15 m²", "0.145"), (0.28, "0.14 m²", "0.140"), (0.57, "0.29 m²", "0.285"))
   tab = open_section(section_of([edge(0), vertical(0.5, depth, 0.5), edge(1)]))
   expect tab.texts(css(".figures .amount"))[1] == in_summary
-  expect column_shown(tab, "area").last() == in_sheet
+  expect tab.texts(css(".totals td:nth-child(6)")) == [in_sheet]
 }
