@@ -3,12 +3,13 @@ import ../pages { open_site }
 import ../rules/helpers {
   edge, flume, flume_visit, four_months, monthly, section_of, vertical, visit_on,
 }
-import ../rules/units { Depth, FineMeters, Speed }
+import ../rules/section { Reading }
+import ../rules/units { Depth, FineMeters, Speed, Tape }
 
 with test_tabs
 
-fn open_comparison(visits: List<Visit>) -> BrowserTab {
-  tab = open_site(visits)
+fn open_comparison(visits: List<Visit>, span: Tape? = none) -> BrowserTab {
+  tab = open_site(visits, span: span)
   tab.click(css("[role=tab]:nth-child(2)"))
   tab
 }
@@ -223,6 +224,44 @@ test "a shift is still reported without that distance, with a note on how the be
   expect badge(tab) == "Bed has risen"
   expect tab.has_text(css(".finding"), "the bed is 15 cm higher on average.")
   expect tab.has_text(css(".history .alert"), "the beds are only lined up by their water")
+}
+
+fn says_impossible(tab: BrowserTab, span: Tape) -> Bool {
+  tab.has_text(
+    css(".history"),
+    "The distance between the markers, {span} m, can't be right, since there's a reading at 6.00 m.",
+  )
+}
+
+test "a distance that a reading is past lines up no beds, and the page says that it's wrong" {
+  span: Tape = each(5.99, 3, 0)
+  tab = open_comparison(from_opposite_banks(1), span: 8)
+  expect badge(tab) == "Steady" and tab.count(css(".history .alert")) == 0
+  tab.click("Edit details")
+  tab.type("Marker to marker, m", "{span}")
+  tab.click("Save details")
+  expect badge(tab) == "Not lined up" and says_impossible(tab, span)
+  tab.click("Enter the distance")
+  expect tab.value("Marker to marker, m") == "{span}"
+}
+
+test "a shift is still reported with such a distance, and the same note" {
+  tab = open_comparison(from_opposite_banks(0.8), span: 3)
+  expect badge(tab) == "Bed has risen" and says_impossible(tab, 3)
+}
+
+test "the reading may be the earlier visit's, and one right at the marker isn't past it" {
+  var visits = from_opposite_banks(1)
+  visits[1].section =
+    section_of(visits[1].section.readings.map(it => Reading { ..it, tape: it.tape - 2 }))
+  expect badge(open_comparison(visits, span: 6)) == "Steady"
+  tab = open_comparison(visits, span: 5)
+  expect badge(tab) == "Not lined up" and says_impossible(tab, 5)
+}
+
+test "beds from the same bank don't need the distance, so nothing is said of it" {
+  tab = open_comparison(monthly([1, 1]), span: 3)
+  expect badge(tab) == "Steady" and tab.count(css(".history .alert")) == 0
 }
 
 test "where the rating covers both levels, it scales the earlier flow" {
