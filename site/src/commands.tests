@@ -9,7 +9,7 @@ import ./rules/helpers {
   braided, edge, flume, flume_visit, four_falling_months, four_months, section_of, vertical,
   visit_on,
 }
-import ./rules/logbook { Logbook, Visit }
+import ./rules/logbook { Bank, Logbook, Visit }
 import ./rules/section { Reading }
 import ./rules/units { Speed, Tape }
 
@@ -168,6 +168,16 @@ test "renumbering needs a far marker that's beyond every reading" {
   tab = open_site([visit_on("2026-06-01", braided())], span: span)
   choose_command(tab, "Renumber from the other bank")
   expect tab.is_visible(message) and tab.is_visible("Tape from the left bank")
+}
+
+test "nor does it put a visit on another's tape, by a distance that the other has a reading past" {
+  (other_bank, is_refused): (Bank, Bool) = each((:right, true), (:left, false))
+  other = Visit { ..visit_on("2026-05-01", braided()), tape_from: other_bank }
+  tab = open_site([other, visit_on("2026-06-01", flume(1, 1, 1))], span: 11)
+  choose_command(tab, "Renumber from the other bank")
+  expect tab.is_visible("Tape from the left bank") == is_refused
+  expect tab.is_visible("The reading at 11.50 m on May 1, 2026 is past the far marker, at 11.00 m.")
+    == is_refused
 }
 
 test "visits are deleted until none is left, and Undo brings back the last one" {

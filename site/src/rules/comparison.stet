@@ -313,6 +313,27 @@ pub proof fn a_rating_changes_no_shift(earlier: Gauged, now: Gauged, span: Tape?
   }
 }
 
+spec fn has_reading_past(gauged: Gauged, span: Tape) -> Bool {
+  any reading in gauged.visit.section.readings { reading.tape > span }
+}
+
+// Beds from opposite banks are compared as if no distance had been entered, if a reading is past it.
+pub proof fn an_impossible_distance_lines_up_nothing(
+  earlier: Gauged,
+  now: Gauged,
+  span: Tape,
+  rating: Curve?,
+) {
+  require earlier.visit.tape_from != now.visit.tape_from
+  require has_reading_past(earlier, span) or has_reading_past(now, span)
+
+  claim if compare(earlier, now, span, rating: rating) returns found
+      and compare(earlier, now, none, rating: rating) returns without {
+    found.is_roughly_aligned
+      and (found.verdict, found.before, found.bed) == (without.verdict, without.before, without.bed)
+  }
+}
+
 // Both have the same level and the same readings, though their tapes may start on opposite banks.
 pub spec fn is_same_river(one: Gauged, other: Gauged, span: Tape) -> Bool {
   (this, that) = (one.visit, other.visit)
