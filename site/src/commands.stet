@@ -16,6 +16,14 @@ pub fn turn_tape_around() {
     site.span else return warn("Enter the distance from marker to marker in the details first.")
   if has_unsaved_work(entry.draft) { return warn("Finish the reading that you're typing first.") }
 
+  // A distance that fits this visit mustn't put it on the tape of one that shows it to be wrong.
+  across = site.visits.filter(it => it.tape_from != visit.tape_from)
+  if visit.section.furthest() <= span
+      and across.first_where(it => it.section.furthest() > span) is some(other) {
+    place = "{other.section.furthest()} m on {locale.date(other.date)}"
+    return warn("The reading at {place} is past the far marker, at {span} m.")
+  }
+
   is_turned = notebook.change_open_visit(it => it.turn_tape_around(span)) catch beyond {
     return warn("The reading at {beyond.tape} m is past the far marker, at {span} m.")
   }

@@ -85,6 +85,29 @@ pub table Verdict | label: Str         | headline: Str {
 
 fn Verdict.is_shift(self) -> Bool { self is :filled | :scoured | :reshaped }
 
+// A distance between the markers that can't be right, and the furthest reading, which is past it.
+pub data ImpossibleSpan { span: Tape, furthest: Tape }
+
+// Tapes from the same bank are lined up without the distance, so it isn't questioned then.
+fn ImpossibleSpan.of(earlier: Visit, now: Visit, span: Tape?) -> ImpossibleSpan? {
+  entered = try span
+  furthest = max(earlier.section.furthest(), now.section.furthest())
+  if earlier.tape_from == now.tape_from or furthest <= entered { return none }
+  ImpossibleSpan { span: entered, furthest }
+}
+
+spec fn has_reading_past(gauged: Gauged, span: Tape) -> Bool {
+  any reading in gauged.visit.section.readings { reading.tape > span }
+}
+
+// Whether it's known where both tapes lay.
+spec fn can_line_up(earlier: Gauged, now: Gauged, span: Tape?) -> Bool {
+  earlier.visit.tape_from == now.visit.tape_from
+    or (span is some(known)
+      and not has_reading_past(earlier, known)
+      and not has_reading_past(now, known))
+}
+
 pub data Comparison {
   earlier: Gauged,
   // These three are on the later visit's tape.
@@ -93,6 +116,8 @@ pub data Comparison {
   bed: BedChange,
   // The beds were lined up by their water, for want of the distance between the markers.
   is_roughly_aligned: Bool,
+  // A distance was entered, but couldn't be used.
+  impossible_span: ImpossibleSpan?,
   // The rating that scaled the earlier flow. Without one, Manning's formula did.
   scaled_by: Curve?,
   expected_flow: Flow,
@@ -146,9 +171,18 @@ pub fn compare(earlier: Gauged, now: Gauged, span: Tape?, rating: Curve? = none)
   claim if earlier.level == now.level { result.expected_flow == earlier.flow }
 
   // The page only says that a bed has stayed put if it knows where both tapes lay.
-  spec is_lined_up = earlier.visit.tape_from == now.visit.tape_from or span is not none
+  spec is_lined_up = can_line_up(earlier, now, span)
   claim if result.verdict is :steady | :flow_changed { is_lined_up }
   claim result.is_roughly_aligned == not is_lined_up
+
+  // A distance is never set aside in silence, and it's given with the furthest reading.
+  claim (result.impossible_span is not none) == (span is not none and not is_lined_up)
+  claim if result.impossible_span is some(wrong) {
+    readings = earlier.visit.section.readings + now.visit.section.readings
+    wrong.span == span
+      and (any reading in readings { reading.tape == wrong.furthest })
+      and every reading in readings { reading.tape <= wrong.furthest }
+  }
 
   // The rating is used just where it covers both levels.
   spec is_rated = rating is some(it)
@@ -175,16 +209,19 @@ pub fn compare(earlier: Gauged, now: Gauged, span: Tape?, rating: Curve? = none)
       and not is_lined_up
   }
 
-  marker = far_marker(earlier.bed(), now.bed(), span)
-  change = bed_change(earlier, now, span)
+  impossible_span = ImpossibleSpan.of(earlier.visit, now.visit, span)
+  usable_span = if impossible_span is none { span } else { none }
+  marker = far_marker(earlier.bed(), now.bed(), usable_span)
+  change = bed_change(earlier, now, usable_span)
   is_by_rating = rating is some(curve) and curve.covers(earlier.level) and curve.covers(now.level)
   scaled_by = if is_by_rating { rating } else { none }
   expected_flow = earlier.scaled_to(now.level, scaled_by)
   is_flow_changed = has_flow_changed(earlier.flow, expected_flow, now.flow, is_by_rating)
-  is_roughly_aligned = earlier.visit.tape_from != now.visit.tape_from and span is none
+  is_roughly_aligned = earlier.visit.tape_from != now.visit.tape_from and usable_span is none
   Comparison {
     verdict: judge(change, now, is_roughly_aligned, is_flow_changed),
     is_roughly_aligned,
+    impossible_span,
     flow_change: if expected_flow == 0 {
       none
     } else {
@@ -313,11 +350,8 @@ pub proof fn a_rating_changes_no_shift(earlier: Gauged, now: Gauged, span: Tape?
   }
 }
 
-spec fn has_reading_past(gauged: Gauged, span: Tape) -> Bool {
-  any reading in gauged.visit.section.readings { reading.tape > span }
-}
-
-// Beds from opposite banks are compared as if no distance had been entered, if a reading is past it.
+// Beds from opposite banks are compared as if no distance had been entered, if a reading is past
+// it.
 pub proof fn an_impossible_distance_lines_up_nothing(
   earlier: Gauged,
   now: Gauged,
@@ -359,6 +393,7 @@ pub proof fn either_bank_gives_the_same_finding(
   rating: Curve?,
 ) {
   require is_same_river(earlier, other_earlier, span), is_same_river(now, other_now, span)
+  require not has_reading_past(earlier, span), not has_reading_past(now, span)
 
   claim if compare(earlier, now, span, rating: rating) returns one
       and compare(other_earlier, other_now, span, rating: rating) returns other {

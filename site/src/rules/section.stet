@@ -61,6 +61,9 @@ pub fn Section.water_in(self, gap: Int) -> Meters {
   if @is_wet(gap) { @readings[gap + 1].tape - @readings[gap].tape } else { 0 }
 }
 
+// How far out the tape was read.
+pub fn Section.furthest(self) -> Tape { @readings.last()?.tape else 0 }
+
 // The distance from the first reading to the last.
 pub fn Section.span(self) -> Meters {
   if @readings.is_empty() { 0 } else { @readings[@readings.size - 1].tape - @readings[0].tape }
