@@ -1,9 +1,10 @@
-import test_tabs { css, open_tab }
+import test_tabs { BrowserTab, css, open_tab }
 import ../pages {
-  back_up, choose_command, choose_role, flow_shown, open_section, open_site, open_visit, restore,
-  role_shown,
+  back_up, choose_command, choose_role, delete_open_visit, flow_shown, open_section, open_site,
+  open_visit, restore, role_shown,
 }
-import ../rules/helpers { braided, flume_visit, four_months }
+import ../rules/helpers { braided, channel, flume_visit, four_months, visit_on }
+import ../rules/logbook { Visit }
 
 with test_tabs
 
@@ -42,4 +43,76 @@ test "a visit that's left out stays so after a restore, and a new backup carries
   expect office.is_visible("Added 6 visits.") and role_shown(office) == "in_rating"
   open_visit(office, "May 1, 2026")
   expect role_shown(office) == "left_out"
+}
+
+// The first two are on January 1, with a flood between them.
+fn flooded_flume() -> List<Visit> {
+  var visits = [flume_visit(1, 0.6, 0.3)].list() + four_months() + [flume_visit(5, 0.6, 0.6)]
+  visits[1].role = :new_start
+  visits
+}
+
+// The menu is newest first, and counts from 1.
+fn open_row(tab: BrowserTab, row: Int) {
+  tab.click(css("#visits"))
+  tab.click(css("[role=menuitemradio]:nth-of-type({row})"))
+}
+
+fn may_is_on_the_rating(tab: BrowserTab) -> Bool {
+  open_visit(tab, "May 1, 2026")
+  tab.is_visible("Rated flow 0.360 m³/s") and tab.is_visible("On the rating")
+}
+
+test "a visit from before a flood is restored before it, and a half-typed reading stays put" {
+  tab = open_site(flooded_flume())
+  backup = back_up(tab)
+  open_row(tab, 6)
+  delete_open_visit(tab)
+  open_row(tab, 5)
+  tab.type("Depth, m", "0.77")
+  restore(tab, backup)
+  tab.reload()
+  open_row(tab, 6)
+  expect flow_shown(tab) == "0.180 m³/s" and tab.value("Depth, m") == ""
+  open_row(tab, 5)
+  expect flow_shown(tab) == "0.0400 m³/s" and tab.value("Depth, m") == "0.77"
+  expect may_is_on_the_rating(tab)
+}
+
+test "so is a copy of it that has gained a note on another device" {
+  tab = open_site(flooded_flume())
+  office = open_tab("/", browser: "office")
+  restore(office, back_up(tab))
+  open_row(office, 6)
+  office.click("Edit details")
+  office.type("Note", "Before the flood.")
+  office.click("Save details")
+  restore(tab, back_up(office))
+  open_row(tab, 7)
+  expect flow_shown(tab) == "0.180 m³/s" and not tab.is_visible("Before the flood.")
+  delete_open_visit(tab)
+  expect may_is_on_the_rating(tab)
+}
+
+test "a start is restored before the visit that followed it that day" {
+  var visits = flooded_flume()[1..].list()
+  visits[1].date = visits[0].date
+  tab = open_site(visits)
+  backup = back_up(tab)
+  open_row(tab, 5)
+  delete_open_visit(tab)
+  restore(tab, backup)
+  expect may_is_on_the_rating(tab)
+}
+
+test "a morning's visit is restored before the evening's, whose bed has still risen" {
+  tab = open_site([visit_on("2026-01-01", channel(1)), visit_on("2026-01-01", channel(0.7))])
+  backup = back_up(tab)
+  open_row(tab, 2)
+  delete_open_visit(tab)
+  restore(tab, backup)
+  tab.click(css("[role=tab]:nth-child(2)"))
+  expect tab.is_visible("Nothing to compare with yet")
+  open_row(tab, 1)
+  expect tab.texts(css("[role=tab] .badge")) == ["Bed has risen"]
 }
