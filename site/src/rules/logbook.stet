@@ -139,9 +139,11 @@ pub fn Logbook.visit_changed_since(self, other: Logbook, preferred: Int?) -> Int
   var changed = @sites.flat_map(site => site.visits.filter(it => other.visit(it.id) != it))
   if changed.is_empty() {
     changed = @sites
-      .filter(site => other.sites.any(
-        it => it.id == site.id and (it.name, it.span) != (site.name, site.span)
-      ))
+      .filter(
+        site => other.sites.any(
+          it => it.id == site.id and (it.name, it.span) != (site.name, site.span)
+        )
+      )
       .flat_map(site => site.visits)
   }
 

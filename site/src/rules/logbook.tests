@@ -138,3 +138,75 @@ test "a backup from before there were roles has every visit in the rating" {
   expect book.merge(read_logbook(old_backup) else Logbook()) == [2]
   expect book.sites[0].visits[0].role == :in_rating
 }
+
+// There are few of each, so that visits often share a day, or are the same in all but their role.
+type Day = Int where 1 <= it <= 2
+type Mark = Int where 0 <= it <= 3
+
+fn marked(day: Day, mark: Int, role: Role = :in_rating) -> Visit {
+  Visit { ..visit_on("2026-03-0{day}", Section()), note: "{mark}", role }
+}
+
+// The visits are begun in this order.
+fn begun(visits: [Visit]) -> Logbook {
+  var book = Logbook()
+  _ = book.add_site(Site { id: 0, name: "Mill", visits: visits.first_items(1) })
+  for i in 1..visits.size { _ = book.add_visit(1, visits[i]) }
+  book
+}
+
+fn oldest_first(book: Logbook) -> List<Visit> {
+  book.sites.flat_map(site => site.newest_first().reversed())
+}
+
+fn without_ids(visits: [Visit]) -> List<Visit> { visits.map(it => Visit { ..it, id: 0 }) }
+
+test "whichever visits are deleted, and however often, a restore puts each back in its place" (
+  rows: List<(Day, Mark, Role, Bool, Bool)>,
+) {
+  backup = begun(rows.map(row => marked(row.0, row.1, role: row.2)))
+  var book = copy backup
+  for deletions in [rows.map(row => row.3), rows.map(row => row.4)] {
+    for i, visit in oldest_first(book) {
+      if deletions[i] { book.remove_visit(visit.id) }
+    }
+
+    kept = oldest_first(book)
+    added = book.merge(backup)
+    expect without_ids(oldest_first(book)) == without_ids(oldest_first(backup))
+    expect oldest_first(book).filter(it => not added.has(it.id)) == kept
+  }
+}
+
+// The rule as the owner gave it, for one day's visits, of which no two are alike.
+fn restored_day(here: [Visit], backup: [Visit]) -> List<Visit> {
+  var day = List<Visit>()
+  for gap in 0..=here.size {
+    for i, visit in backup {
+      follower = here.find_where(it => backup[i + 1..].has(it)) else here.size
+      if not here.has(visit) and follower == gap { day.push(visit) }
+    }
+
+    if gap < here.size { day.push(here[gap]) }
+  }
+
+  day
+}
+
+test "in any two orders, an added visit goes just before the earliest here that follows it" (
+  rows: List<(Day, u8?, u8?, Role)>,
+) {
+  // Each visit may have a turn here and one in the backup. Its role there needn't be the same.
+  numbered = List.filled_by(rows.size, i => (marked(rows[i].0, i), rows[i]))
+  here = numbered.filter(it => it.1.1 is not none).sorted_by(it => it.1.1 else 0).map(it => it.0)
+  backup = numbered.filter(it => it.1.2 is not none).sorted_by(it => it.1.2 else 0)
+  var book = begun(here)
+  _ = book.merge(begun(backup.map(it => Visit { ..it.0, role: it.1.3 })))
+  expected = [1, 2].flat_map(
+    day => restored_day(
+      here.filter(it => it.date.day == day),
+      backup.map(it => it.0).filter(it => it.date.day == day),
+    )
+  )
+  expect oldest_first(book).map(it => it.note) == expected.map(it => it.note)
+}
