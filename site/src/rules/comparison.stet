@@ -20,9 +20,9 @@ pub fn Gauged.of(visit: Visit) -> Gauged? {
   Gauged { visit, level: try visit.level, flow: try visit.flow() }
 }
 
-pub spec fn is_newest_first(all: [Gauged]) -> Bool {
+pub spec fn is_newest_first(all: [Gauged], site: Site) -> Bool {
   every later in 0..all.size {
-    every earlier in 0..later { not all[earlier].visit.is_before(all[later].visit) }
+    every earlier in 0..later { not site.is_before(all[earlier].visit, all[later].visit) }
   }
 }
 
@@ -35,12 +35,13 @@ pub fn gauged_visits(site: Site) -> List<Gauged> {
     if Gauged.of(visit) is some(gauged) { result.has(gauged) }
   }
 
-  claim is_newest_first(result)
+  claim is_newest_first(result, site)
 
   site.newest_first().filter_map(visit => Gauged.of(visit))
 }
 
-pub fn similar_and_earlier(all: [Gauged], now: Gauged, tolerance: FineMeters) -> List<Gauged> {
+pub fn similar_and_earlier(site: Site, now: Gauged, tolerance: FineMeters) -> List<Gauged> {
+  spec all = gauged_visits(site)
   claim every found in result {
     all.has(found)
       and found.visit.date <= now.visit.date
@@ -55,10 +56,10 @@ pub fn similar_and_earlier(all: [Gauged], now: Gauged, tolerance: FineMeters) ->
     }
   }
 
-  claim if is_newest_first(all) { is_newest_first(result) }
+  claim is_newest_first(result, site)
 
-  all.filter(
-    other => other.visit.is_before(now.visit) and (other.level - now.level).abs() <= tolerance
+  gauged_visits(site).filter(
+    other => site.is_before(other.visit, now.visit) and (other.level - now.level).abs() <= tolerance
   )
 }
 
@@ -243,14 +244,14 @@ pub fn compare_with_earlier(
   tolerance: FineMeters,
   rating: Curve?,
 ) -> List<Comparison> {
-  spec similar = similar_and_earlier(gauged_visits(site), now, tolerance)
-  claim result.size == similar.size and is_newest_first(similar)
+  spec similar = similar_and_earlier(site, now, tolerance)
+  claim result.size == similar.size and is_newest_first(similar, site)
   claim every i, earlier in similar {
     result[i].verdict == compare(earlier, now, site.span, rating: rating).verdict
       and result[i].earlier == earlier
   }
 
-  similar_and_earlier(gauged_visits(site), now, tolerance)
+  similar_and_earlier(site, now, tolerance)
     .map(earlier => compare(earlier, now, site.span, rating: rating))
 }
 

@@ -25,7 +25,8 @@ test "only earlier visits within the tolerance are similar" {
     gauged(braided(), level: 1.101, date: "2026-05-01", id: 7),
     gauged(braided(), level: 0.9, date: "2026-04-01", id: 8),
   ]
-  expect similar_and_earlier(all, now, 0.1).map(found => found.visit.id) == [4, 8]
+  site = Site { id: 0, name: "Mill Brook", visits: all.map(it => it.visit) }
+  expect similar_and_earlier(site, now, 0.1).map(found => found.visit.id) == [6, 8]
 }
 
 test "a visit with a missing speed or no level is never compared" {

@@ -36,11 +36,6 @@ pub data Visit is Json {
 
 pub fn Visit.flow(self) -> Flow? { total_flow(@section, @meter) }
 
-// Of two visits on one day, the one that was started first is the earlier.
-pub fn Visit.is_before(self, other: Visit) -> Bool {
-  @date < other.date or (@date == other.date and @id < other.id)
-}
-
 pub data PastMarker { tape: Tape }
 
 // Renumbers the readings from the other bank's marker.
@@ -62,16 +57,27 @@ pub fn Visit.turn_tape_around(edit self, span: Tape) {
   @tape_from = @tape_from.opposite()
 }
 
-// `span` is the distance between the markers on the two banks, where the tape is tied.
+// `span` is the distance between the markers on the two banks, where the tape is tied. The visits
+// of any one day are in the order that they were begun.
 pub data Site is Json { id: Int, name: Text, span: Tape? = none, visits: List<Visit> = [] }
+
+pub fn Site.is_before(self, one: Visit, other: Visit) -> Bool {
+  one.date < other.date or (one.date == other.date and @place_of(one) < @place_of(other))
+}
+
+fn Site.place_of(self, visit: Visit) -> Int {
+  @visits.find_where(it => it.id == visit.id) else @visits.size
+}
 
 pub fn Site.newest_first(self) -> List<Visit> {
   claim is_permutation(result, @visits)
   claim every later in 0..result.size {
-    every earlier in 0..later { not result[earlier].is_before(result[later]) }
+    every earlier in 0..later { not @is_before(result[earlier], result[later]) }
   }
 
-  @visits.sorted_by(visit => (visit.date, visit.id)).reversed()
+  var visits = copy @visits
+  visits.sort_with((one, other) => @is_before(one, other))
+  visits.reversed()
 }
 
 // The site as it was before this day.

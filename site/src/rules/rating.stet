@@ -7,6 +7,10 @@ import ./logbook { Site, Visit }
 // The visits are newest first. `started` is the day of the latest start, if there's been one.
 pub data Rating { started: time.Date?, visits: List<Gauged>, fit: Fit }
 
+spec fn begun_at(visit: Visit, all: [Visit]) -> Int {
+  all.find_where(it => it.id == visit.id) else all.size
+}
+
 // This shares no helper with the code that picks the visits, so that a slip shows.
 spec fn is_rated(visit: Visit, all: [Visit]) -> Bool {
   visit.role != :left_out
@@ -16,7 +20,7 @@ spec fn is_rated(visit: Visit, all: [Visit]) -> Bool {
     and every start in all {
       start.role != :new_start
         or start.date < visit.date
-        or (start.date == visit.date and start.id <= visit.id)
+        or (start.date == visit.date and begun_at(start, all) <= begun_at(visit, all))
     }
 }
 
@@ -32,13 +36,13 @@ pub fn Rating.of(site: Site) -> Rating {
     }
   }
 
-  claim is_newest_first(result.visits)
+  claim is_newest_first(result.visits, site)
   claim identical(result.fit, fit_curve(samples(result.visits)))
 
   newest_first = site.newest_first()
   start: read Visit? = newest_first.first_where(visit => visit.role == :new_start)
   visits = gauged_visits(site).filter(it => {
-    is_superseded = start is some(latest) and it.visit.is_before(latest)
+    is_superseded = start is some(latest) and site.is_before(it.visit, latest)
     it.flow > 0 and it.visit.role != :left_out and not is_superseded
   })
 

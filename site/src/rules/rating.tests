@@ -99,8 +99,8 @@ test "the latest start ends the rating before it, even if it's unfinished" {
 
 test "on the day of a start, only the visits that were begun before it are ignored" {
   may = flume_visit(5, 0.6, 0.5)
-  day = [Visit { ..may, id: 7 }, may, Visit { ..may, id: 6, role: :new_start }]
-  expect rated_ids(four_months() + day) == [7, 6]
+  day = [Visit { ..may, id: 7 }, Visit { ..may, id: 6, role: :new_start }, may]
+  expect rated_ids(four_months() + day) == [5, 6]
 }
 
 type Month = Int where 5 <= it <= 12

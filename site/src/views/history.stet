@@ -55,7 +55,7 @@ view ToleranceChoice() {
 
 view NoneSimilar(site: Site, now: Gauged) {
   live nearest = gauged_visits(site)
-    .filter(other => other.visit.is_before(now.visit))
+    .filter(other => site.is_before(other.visit, now.visit))
     .map(other => (other.level - now.level).abs())
     .min()
 
