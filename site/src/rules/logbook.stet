@@ -3,6 +3,7 @@ import json { Json }
 import time
 import ./flow { either_bank_gives_the_same_flow, total_flow }
 import ./meter { Meter }
+import ./placing { placed_visits }
 import ./section { Section }
 import ./units { Flow, Level, Tape }
 
@@ -217,6 +218,12 @@ spec fn is_same_visit(one: Visit, other: Visit) -> Bool {
   Visit { ..one, id: 0, role: :in_rating } == Visit { ..other, id: 0, role: :in_rating }
 }
 
+pub fn Visit.is_same_as(self, other: Visit) -> Bool {
+  claim result == is_same_visit(self, other)
+
+  self == Visit { ..other, id: @id, role: @role }
+}
+
 // Adds a site with all of its visits under new ids, and returns the id of its newest visit.
 pub fn Logbook.add_site(edit self, site: Site) -> Int? {
   claim (result is none) == site.visits.is_empty()
@@ -300,6 +307,13 @@ pub spec fn only_adds(before: [Site], after: [Site]) -> Bool {
   }
 }
 
+// What's been added to those sites has ids from `first_id` on.
+spec fn adds_ids_from(first_id: Int, before: [Site], after: [Site]) -> Bool {
+  every i, site in before {
+    every j in site.visits.size..after[i].visits.size { after[i].visits[j].id >= first_id }
+  }
+}
+
 // How many visits at sites of this name are the same as this one, whatever their roles.
 pub spec fn copies(sites: [Site], name: Text, visit: Visit) -> Int {
   sites.sum(site => if site.name == name {
@@ -351,11 +365,12 @@ proof fn count_by_role(visits: [Visit], visit: Visit) {
 // name. Nothing is replaced, so a visit that has changed since the backup is then here twice.
 // That doesn't go for a change to its role alone.
 pub fn Logbook.merge(edit self, backup: Logbook) -> List<Int> {
-  // Every site and visit stays as it was, except that a site may get a distance that it lacked.
+  // Every site and visit stays as it was, and in its order, except that a site may get a distance
+  // that it lacked.
   claim (old @sites).size <= @sites.size and every i, site in old @sites {
     now = @sites[i]
     (now.id, now.name) == (site.id, site.name)
-      and site.visits.is_prefix_of(now.visits)
+      and now.visits.filter(it => it.id < old @next_id) == site.visits
       and (now.span == site.span
         or (site.span is none
           and any it in backup.sites { (it.name, it.span) == (now.name, now.span) }))
@@ -386,7 +401,9 @@ pub fn Logbook.merge(edit self, backup: Logbook) -> List<Int> {
     }
   }
 
+  first_added = @next_id
   added = @add_missing_visits(backup)
+  @place_added_visits(first_added, backup)
   for edit site in @sites {
     site.span = site.span
       else backup.sites.first_where(it => it.name == site.name and it.span is not none)?.span
@@ -406,8 +423,31 @@ pub fn Logbook.merge(edit self, backup: Logbook) -> List<Int> {
   added
 }
 
+fn Logbook.place_added_visits(edit self, first_added: Int, backup: Logbook) {
+  claim @sites.size == (old @sites).size and every i, site in old @sites {
+    now = @sites[i]
+    now == Site { ..site, visits: now.visits }
+      and now.visits.filter(it => it.id < first_added)
+        == site.visits.filter(it => it.id < first_added)
+  }
+
+  claim every name: Text {
+    every visit: Visit {
+      copies(@sites, name, visit) == copies(old @sites, name, visit)
+        and copies_in_role(@sites, name, visit) == copies_in_role(old @sites, name, visit)
+    }
+  }
+
+  for i in 0..@sites.size {
+    site = @sites[i]
+    backed_up = backup.sites.filter(it => it.name == site.name).flat_map(it => it.visits)
+    @sites[i].visits = placed_visits(site, first_added, Site { ..site, visits: backed_up })
+  }
+}
+
+// Each goes at the end of its site's list, with a new id.
 fn Logbook.add_missing_visits(edit self, backup: Logbook) -> List<Int> {
-  claim only_adds(old @sites, @sites)
+  claim only_adds(old @sites, @sites) and adds_ids_from(old @next_id, old @sites, @sites)
   claim makes_up_no_role(old @sites, backup.sites, @sites)
   claim every name: Text {
     every visit: Visit {
@@ -418,6 +458,7 @@ fn Logbook.add_missing_visits(edit self, backup: Logbook) -> List<Int> {
 
   var added = List<Int>()
   for site_index, incoming in backup.sites {
+    invariant @next_id >= old @next_id and adds_ids_from(old @next_id, old @sites, @sites)
     invariant every name: Text {
       every visit: Visit {
         copies(@sites, name, visit) == restored(
@@ -430,6 +471,7 @@ fn Logbook.add_missing_visits(edit self, backup: Logbook) -> List<Int> {
 
     oldest_first = incoming.newest_first().reversed()
     for visit_index, visit in oldest_first {
+      invariant @next_id >= old @next_id and adds_ids_from(old @next_id, old @sites, @sites)
       invariant every name: Text {
         every other: Visit {
           copies(@sites, name, other) == restored(
@@ -458,7 +500,8 @@ spec fn restored(here: Int, in_backup: Int, seen: Int) -> Int {
 }
 
 fn Logbook.add_if_missing(edit self, backup: Logbook, incoming: Site, visit: Visit) -> Int? {
-  claim only_adds(old @sites, @sites)
+  claim only_adds(old @sites, @sites) and adds_ids_from(old @next_id, old @sites, @sites)
+  claim @next_id >= old @next_id
   claim makes_up_no_role(old @sites, backup.sites, @sites)
   claim every name: Text {
     every other: Visit {
@@ -493,11 +536,7 @@ fn Logbook.count_copies(self, name: Text, visit: Visit) -> Int {
   claim result == copies(@sites, name, visit)
 
   @sites.sum(site => {
-    if site.name == name {
-      site.visits.count(kept => kept == Visit { ..visit, id: kept.id, role: kept.role })
-    } else {
-      0
-    }
+    if site.name == name { site.visits.count(kept => kept.is_same_as(visit)) } else { 0 }
   })
 }
 
@@ -514,7 +553,8 @@ fn Logbook.count_in_role(self, name: Text, visit: Visit) -> Int {
 }
 
 fn Logbook.add_copy(edit self, incoming: Site, visit: Visit) -> Int? {
-  claim only_adds(old @sites, @sites)
+  claim only_adds(old @sites, @sites) and adds_ids_from(old @next_id, old @sites, @sites)
+  claim @next_id >= old @next_id
   claim every name: Text {
     every other: Visit {
       copies(@sites, name, other)

@@ -129,7 +129,7 @@ test "visits that aren't here come back in their own roles" (roles: List<Role>) 
 test "of two copies in different roles, the one that's missing comes back" {
   backup: List<Role> = [:in_rating, :left_out]
   expect roles_after_restoring([:in_rating], backup) == [:in_rating, :left_out]
-  expect roles_after_restoring([:left_out], backup) == [:left_out, :in_rating]
+  expect roles_after_restoring([:left_out], backup) == [:in_rating, :left_out]
 }
 
 test "a backup from before there were roles has every visit in the rating" {

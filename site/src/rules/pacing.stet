@@ -33,7 +33,8 @@ pub fn next_stop(draft: Draft, after: Field?) -> Field? {
         result is none
       } else {
         any to in from + 1..shown.size {
-          result == shown[to] and every i in from + 1..to { shown[i] is not :seconds | :lower_seconds }
+          result == shown[to]
+            and every i in from + 1..to { shown[i] is not :seconds | :lower_seconds }
         }
       }
     }
@@ -45,7 +46,8 @@ pub fn next_stop(draft: Draft, after: Field?) -> Field? {
   start = if after is some(field) and fields.find(field) is some(index) { index + 1 } else { 0 }
   stops_at_seconds = after is not none and is_new_count(draft)
   fields[start..].first_where(
-    field => draft.text(field).is_blank() or (stops_at_seconds and field is :seconds | :lower_seconds)
+    field => draft.text(field).is_blank()
+      or (stops_at_seconds and field is :seconds | :lower_seconds)
   )
 }
 
