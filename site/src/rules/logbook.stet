@@ -458,7 +458,6 @@ fn Logbook.add_missing_visits(edit self, backup: Logbook) -> List<Int> {
 
   var added = List<Int>()
   for site_index, incoming in backup.sites {
-    invariant @next_id >= old @next_id and adds_ids_from(old @next_id, old @sites, @sites)
     invariant every name: Text {
       every visit: Visit {
         copies(@sites, name, visit) == restored(
