@@ -1,5 +1,8 @@
 # Reviews
 
+Bugs 1 to 5 have since been fixed, and a distance that a reading is past is no longer used. The owner
+has left bug 6 and the other questions as they are, and README.md gives them as limits.
+
 ## 2027-01-09, at 51bdbfe
 
 I drove the built page in Chromium, with real clicks and keys. On 196 random visits with islands,
