@@ -158,10 +158,10 @@ test "with no rated flow, nothing is marked or suggested" {
 // With the other visit in the rating, the rated flow would be 0.331 m³/s, and a strip over its
 // limit.
 test "no visit from the same day or later is in the rated flow, even one that was begun first" {
-  (month, id) = each((5, 5), (5, 7), (6, 7))
-  other = Visit { ..flume_visit(month, 0.6, 0.5), id }
-  tab = open_site(four_months() + [other, may(part_way(middle_speed: 0.4))])
-  if id > 6 {
+  (month, is_begun_first) = each((5, true), (5, false), (6, false))
+  (other, now) = (flume_visit(month, 0.6, 0.5), may(part_way(middle_speed: 0.4)))
+  tab = open_site(four_months() + if is_begun_first { [other, now] } else { [now, other] })
+  if not is_begun_first {
     tab.click(css("#visits"))
     tab.click(css("[role=menuitemradio]:nth-child(2)"))
   }
