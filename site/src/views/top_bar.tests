@@ -176,3 +176,19 @@ test "with no other tab, a change that couldn't be saved can still be undone and
   expect tab.count(css(".alert.danger")) == 0
   expect column_shown(open_tab("/"), "tape").has("3.50")
 }
+
+test "an untouched save doesn't pass off an unsaved reading as saved, or drop it" {
+  tab = open_site(monthly([1]))
+  tab.set_storage_full(true)
+  add_vertical(tab, "3.5", "1", "30")
+  has_other_saved = each(false, true)
+  if has_other_saved {
+    tab.set_storage_full(false)
+    add_site(open_tab("/"), "Birch")
+  }
+
+  for is_details in [true, false] { save_untouched(tab, is_details) }
+  expect column_shown(tab, "tape").has("3.50") and tab.count(css(".alert.danger")) == 1
+  expect tab.is_disabled("Undo") == has_other_saved
+  expect stored_book(tab).sites.size == 1 + Int(has_other_saved)
+}
