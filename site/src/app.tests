@@ -1,8 +1,8 @@
 import random
 import test_tabs { BrowserTab, css, open_tab, role }
 import ./pages {
-  add_edge, add_vertical, choose_command, choose_role, flow_shown, open_section, open_site,
-  role_shown, type_vertical,
+  add_edge, add_vertical, choose_command, choose_role, flow_shown, open_screen, open_section,
+  open_site, role_shown, type_vertical,
 }
 import ./rules/helpers { Point, Small, braided, edge, river_of, section_of, visit_on }
 import ./rules/logbook { Visit }
@@ -215,7 +215,7 @@ test "both screens fit a phone" {
   tab.click("Two points")
   expect not tab.overflows_horizontally(css("html"))
     and not tab.overflows_horizontally(css(".sheet"))
-  tab.click(css("[role=tab]:nth-child(2)"))
+  open_screen(tab, :compare)
   expect not tab.overflows_horizontally(css("html"))
 }
 
@@ -239,7 +239,7 @@ test "any river can be drawn and compared with any other" {
   visits = ["2026-01-01", "2026-02-01"].map(date => visit_on(date, random_river(edit generator)))
   tab = open_site(visits)
   expect tab.count(css("[data-field=tape]")) == visits[1].section.readings.size
-  tab.click(css("[role=tab]:nth-child(2)"))
+  open_screen(tab, :compare)
   expect tab.count(css(".finding")) == 1 and not tab.screen().contains("NaN")
 }
 

@@ -5,6 +5,7 @@ import ./rules/helpers { visit_on }
 import ./rules/logbook { Logbook, Site, Visit, read_logbook }
 import ./rules/section { Section }
 import ./rules/units { Tape }
+import ./views/screens { Screen }
 
 // Opens the page on a site that has just these visits.
 pub fn open_site(visits: List<Visit>, span: Tape? = none) -> BrowserTab {
@@ -17,6 +18,19 @@ pub fn open_site(visits: List<Visit>, span: Tape? = none) -> BrowserTab {
 }
 
 pub fn open_section(section: Section) -> BrowserTab { open_site([visit_on("2026-06-01", section)]) }
+
+pub fn open_screen(tab: BrowserTab, screen: Screen) {
+  tab.click(css("[role=tab]", showing: screen.label))
+}
+
+// What each screen's tab says beside its name.
+pub data Badges { measure: Text = "", compare: Text = "", rating: Text = "" }
+
+pub fn badges(tab: BrowserTab) -> Badges {
+  shown =
+    Screen.all.map(it => tab.texts(css("[role=tab]:nth-child({Int(it) + 1}) .badge")).join("|"))
+  Badges { measure: shown[0], compare: shown[1], rating: shown[2] }
+}
 
 pub fn flow_shown(tab: BrowserTab) -> Text { tab.texts(css(".total .amount")).join("|") }
 

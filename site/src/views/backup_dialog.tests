@@ -1,7 +1,7 @@
 import test_tabs { BrowserTab, css, open_tab }
 import ../pages {
-  back_up, choose_command, choose_role, delete_open_visit, flow_shown, open_section, open_site,
-  open_visit, restore, role_shown,
+  Badges, back_up, badges, choose_command, choose_role, delete_open_visit, flow_shown, open_screen,
+  open_section, open_site, open_visit, restore, role_shown,
 }
 import ../rules/helpers { braided, channel, flume_visit, four_months, visit_on }
 import ../rules/logbook { Visit }
@@ -111,8 +111,8 @@ test "a morning's visit is restored before the evening's, whose bed has still ri
   open_row(tab, 2)
   delete_open_visit(tab)
   restore(tab, backup)
-  tab.click(css("[role=tab]:nth-child(2)"))
+  open_screen(tab, :compare)
   expect tab.is_visible("Nothing to compare with yet")
   open_row(tab, 1)
-  expect tab.texts(css("[role=tab] .badge")) == ["Bed has risen"]
+  expect badges(tab) == Badges { compare: "Bed has risen" }
 }

@@ -1,5 +1,5 @@
 import test_tabs { BrowserTab, css }
-import ../pages { open_site }
+import ../pages { Badges, badges, open_screen, open_site }
 import ../rules/helpers {
   edge, flume, flume_visit, four_months, monthly, section_of, vertical, visit_on,
 }
@@ -10,11 +10,9 @@ with test_tabs
 
 fn open_comparison(visits: List<Visit>, span: Tape? = none) -> BrowserTab {
   tab = open_site(visits, span: span)
-  tab.click(css("[role=tab]:nth-child(2)"))
+  open_screen(tab, :compare)
   tab
 }
-
-fn badge(tab: BrowserTab) -> Text { tab.texts(css("[role=tab] .badge")).join("|") }
 
 // The bed was flat at 0 m on the gauge, and now slopes from 0.5 m down to -0.1 m.
 fn three_visits() -> List<Visit> {
@@ -27,7 +25,7 @@ fn three_visits() -> List<Visit> {
 
 test "a risen bed is reported, with where it moved and what that did to the flow" {
   tab = open_comparison(three_visits())
-  expect tab.texts(css("[role=tab] .badge")) == ["Bed has risen"]
+  expect badges(tab) == Badges { compare: "Bed has risen" }
   expect tab.texts(css(".finding > *")) == [
     "The bed has risen",
     "Since Feb 1, 2026, the bed is 20 cm higher on average. It has filled by up to 50 cm near 1.0 m, and been scoured by up to 10 cm near 11.0 m.",
@@ -39,7 +37,7 @@ test "a risen bed is reported, with where it moved and what that did to the flow
 test "an older copy of the same visit, or a check on the same day, doesn't hide a risen bed" {
   again = Visit { ..three_visits()[2], id: 1, note: "Corrected." }
   tab = open_comparison(three_visits() + [again])
-  expect tab.texts(css("[role=tab] .badge")) == ["Bed has risen"]
+  expect badges(tab) == Badges { compare: "Bed has risen" }
   expect tab.has_text(css(".finding"), "Since Feb 1, 2026")
   tab.click(css("tbody button", text: "Mar 1, 2026"))
   expect tab.texts(css(".finding h2")) == ["No sign of a shifting bed"]
@@ -143,8 +141,7 @@ test "levels are similar within 10 cm at first, and then within just what's chos
 
 test "a change is placed on this visit's own tape, when that starts on the right" {
   now = Visit { ..visit_on("2026-03-01", flume(0.5, 1.1, 1)), tape_from: :right }
-  tab = open_site([visit_on("2026-02-01", flume(1, 1, 1)), now], span: 12)
-  tab.click(css("[role=tab]:nth-child(2)"))
+  tab = open_comparison([visit_on("2026-02-01", flume(1, 1, 1)), now], span: 12)
   expect tab.has_text(
     css(".finding"),
     "filled by up to 50 cm near 1.0 m, and been scoured by up to 10 cm near 11.0 m",
@@ -152,11 +149,11 @@ test "a change is placed on this visit's own tape, when that starts on the right
 }
 
 test "a bed that creeps is found against the visit since which it has shifted" {
-  expect badge(open_comparison(monthly([1, 0.96]))) == "Steady"
-  expect badge(open_comparison(monthly([0.92, 0.96, 1]))) == "Bed has dropped"
+  expect badges(open_comparison(monthly([1, 0.96]))) == Badges { compare: "Steady" }
+  expect badges(open_comparison(monthly([0.92, 0.96, 1]))) == Badges { compare: "Bed has dropped" }
 
   tab = open_comparison(monthly([1, 0.96, 0.92]))
-  expect badge(tab) == "Bed has risen"
+  expect badges(tab) == Badges { compare: "Bed has risen" }
   expect tab.texts(css(".finding h2")) == ["The bed has risen"]
   expect tab.has_text(css(".finding"), "Since Jan 1, 2026, the bed is 6 cm higher on average.")
   expect tab.has_text(css(".finding"), "which is 8.0% less.")
@@ -169,15 +166,16 @@ test "a bed that creeps is found against the visit since which it has shifted" {
 
   tab.click("Feb 1, 2026")
   expect tab.texts(css(".finding h2")) == ["No sign of a shifting bed"]
-  expect badge(tab) == "Bed has risen"
+  expect badges(tab) == Badges { compare: "Bed has risen" }
 }
 
 test "a shift that was already there at the previous visit is old news, unless it goes on" {
   settled = open_comparison(monthly([1, 0.96, 0.92, 0.92]))
-  expect badge(settled) == "Steady" and settled.has_text(css(".finding"), "Since Mar 1, 2026")
+  expect badges(settled) == Badges { compare: "Steady" }
+    and settled.has_text(css(".finding"), "Since Mar 1, 2026")
 
   rising = open_comparison(monthly([1, 0.96, 0.92, 0.88]))
-  expect badge(rising) == "Bed has risen"
+  expect badges(rising) == Badges { compare: "Bed has risen" }
   expect rising.has_text(css(".finding"), "Since Feb 1, 2026, the bed is 6 cm higher on average.")
 }
 
@@ -185,10 +183,10 @@ test "whether a shift is old news goes by the markers' distance too" {
   // On the left bank's tape, January's channel was from 6 m to 10 m.
   var visits = monthly([1, 1, 1])
   visits[0].tape_from = :right
-  tab = open_site(visits, span: 12)
-  tab.click(css("[role=tab]:nth-child(2)"))
+  tab = open_comparison(visits, span: 12)
   expect tab.texts(css("tbody td:last-child")) == ["Steady", "Bed has moved"]
-  expect badge(tab) == "Steady" and tab.has_text(css(".finding"), "Since Feb 1, 2026")
+  expect badges(tab) == Badges { compare: "Steady" }
+    and tab.has_text(css(".finding"), "Since Feb 1, 2026")
 }
 
 // January's channel is 1 m deep. February's has the same distances, on a tape from the right bank.
@@ -214,14 +212,15 @@ test "beds from opposite banks aren't called steady until the markers' distance 
   tab.click("Enter the distance")
   tab.type("Marker to marker, m", span)
   tab.click("Save details")
-  expect badge(tab) == label and tab.texts(css("tbody td:last-child")) == [label]
+  expect badges(tab) == Badges { compare: label }
+    and tab.texts(css("tbody td:last-child")) == [label]
   expect tab.texts(css(".finding h2")) == [headline]
   expect not tab.is_visible("Enter the distance")
 }
 
 test "a shift is still reported without that distance, with a note on how the beds were lined up" {
   tab = open_comparison(from_opposite_banks(0.8))
-  expect badge(tab) == "Bed has risen"
+  expect badges(tab) == Badges { compare: "Bed has risen" }
   expect tab.has_text(css(".finding"), "the bed is 15 cm higher on average.")
   expect tab.has_text(css(".history .alert"), "the beds are only lined up by their water")
 }
@@ -236,39 +235,39 @@ fn says_impossible(tab: BrowserTab, span: Tape) -> Bool {
 test "a distance that a reading is past lines up no beds, and the page says that it's wrong" {
   span: Tape = each(5.99, 3, 0)
   tab = open_comparison(from_opposite_banks(1), span: 8)
-  expect badge(tab) == "Steady" and tab.count(css(".history .alert")) == 0
+  expect badges(tab) == Badges { compare: "Steady" } and tab.count(css(".history .alert")) == 0
   tab.click("Edit details")
   tab.type("Marker to marker, m", "{span}")
   tab.click("Save details")
-  expect badge(tab) == "Not lined up" and says_impossible(tab, span)
+  expect badges(tab) == Badges { compare: "Not lined up" } and says_impossible(tab, span)
   tab.click("Enter the distance")
   expect tab.value("Marker to marker, m") == "{span}"
 }
 
 test "a shift is still reported with such a distance, and the same note" {
   tab = open_comparison(from_opposite_banks(0.8), span: 3)
-  expect badge(tab) == "Bed has risen" and says_impossible(tab, 3)
+  expect badges(tab) == Badges { compare: "Bed has risen" } and says_impossible(tab, 3)
 }
 
 test "the reading may be the earlier visit's, and one right at the marker isn't past it" {
   var visits = from_opposite_banks(1)
   visits[1].section =
     section_of(visits[1].section.readings.map(it => Reading { ..it, tape: it.tape - 2 }))
-  expect badge(open_comparison(visits, span: 6)) == "Steady"
+  expect badges(open_comparison(visits, span: 6)) == Badges { compare: "Steady" }
   tab = open_comparison(visits, span: 5)
-  expect badge(tab) == "Not lined up" and says_impossible(tab, 5)
+  expect badges(tab) == Badges { compare: "Not lined up" } and says_impossible(tab, 5)
 }
 
 test "beds from the same bank don't need the distance, so nothing is said of it" {
   tab = open_comparison(monthly([1, 1]), span: 3)
-  expect badge(tab) == "Steady" and tab.count(css(".history .alert")) == 0
+  expect badges(tab) == Badges { compare: "Steady" } and tab.count(css(".history .alert")) == 0
 }
 
 test "where the rating covers both levels, it scales the earlier flow" {
   (speed, change, label): (Speed, Str, Str) =
     each((0.6, "0.0%", "Steady"), (0.5, "-16.7%", "Flow has changed"))
   tab = open_comparison(four_months() + [flume_visit(5, 0.6, speed)])
-  expect tab.texts(css("[role=tab] .badge"))[0] == label
+  expect badges(tab).compare == label
   expect tab.texts(css("tbody td"))
     == ["Apr 1, 2026", "0.500", "0.160", "0.36", change, "0 cm", label]
   expect tab.is_visible("The earlier flow was scaled by this visit's rating.")

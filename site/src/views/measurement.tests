@@ -1,7 +1,8 @@
 // The advice on an unfinished sheet, where the rated flow stands in for the total.
 import test_tabs { BrowserTab, css }
 import ../pages {
-  add_edge, choose_command, choose_role, column_shown, flow_shown, open_site, open_visit,
+  add_edge, badges, choose_command, choose_role, column_shown, flow_shown, open_screen, open_site,
+  open_visit,
 }
 import ../rules/helpers { edge, flume_visit, four_months, section_of, vertical, visit_on }
 import ../rules/meter { Estimate }
@@ -133,7 +134,7 @@ test "the total takes over once the far edge is in" {
   tab = open_may(part_way())
   add_edge(tab, "1.00")
   expect flow_shown(tab) == "0.120 m³/s"
-  expect tab.texts(css("[role=tab]:nth-child(3) .badge")) == ["Off the rating"]
+  expect badges(tab).rating == "Off the rating"
   expect what_next(tab) == ["3 strips carry more than 10% of the flow. Take another reading at:"]
   expect_advice(tab, ["0.20", "0.40", "0.80"], ["0.10", "0.30", "0.60", "0.90"])
 }
@@ -169,7 +170,7 @@ test "no visit from the same day or later is in the rated flow, even one that wa
   expect what_next(tab)[0] == far_edge_missing
   expect tab.texts(css(".summary .rated")) == ["Rated flow 0.360 m³/s"]
   expect_advice(tab, [], [])
-  tab.click(css("[role=tab]:nth-child(3)"))
+  open_screen(tab, :rating)
   expect tab.texts(css(".rating dd")) == ["0.360 m³/s", "–", "–"]
   expect tab.texts(css("tbody button"))
     == ["Apr 1, 2026", "Mar 1, 2026", "Feb 1, 2026", "Jan 1, 2026"]

@@ -1,5 +1,7 @@
 import test_tabs { css }
-import ../pages { add_vertical, choose_command, flow_shown, open_section, open_site }
+import ../pages {
+  Badges, add_vertical, badges, choose_command, flow_shown, open_section, open_site,
+}
 import ../rules/helpers { braided, edge, flume, section_of, vertical, visit_on }
 import ../rules/meter { Estimate }
 import ../rules/section { Reading }
@@ -78,7 +80,7 @@ test "an island with one edge forgotten has no flow, until that edge is added" {
   tab = open_site([visit_on("2026-05-01", flume(1, 1, 1)), visit_on("2026-06-01", section)])
   expect flow_shown(tab) == "Not known yet"
   expect tab.count(css(".suggestions button")) == 0 and tab.count(css(".pin")) == 0
-  expect tab.count(css("[role=tab] .badge")) == 0
+  expect badges(tab) == Badges {}
   expect tab.texts(css(".totals td"))[6] == "unknown"
   choose_command(tab, "Download this sheet as CSV")
   expect tab.downloads()[0].text().lines().last() == "Total,,,,12.000,6.000,unknown,"
@@ -91,7 +93,7 @@ test "an island with one edge forgotten has no flow, until that edge is added" {
   tab.press("enter")
   expect flow_shown(tab) == "1.000 m³/s" and tab.texts(css(".figures .amount"))[0] == "4.00 m"
   expect tab.texts(css(".suggestions button")) == ["0.50 m", "1.50 m", "10.50 m", "11.50 m"]
-  expect tab.count(css("[role=tab] .badge")) == 1
+  expect badges(tab) == Badges { compare: "Bed has risen" }
 }
 
 test "nor has a pier with one face forgotten" {

@@ -1,5 +1,5 @@
 import test_tabs { BrowserTab, css, open_tab }
-import ../pages { choose_role, open_site, open_visit }
+import ../pages { Badges, badges, choose_role, open_screen, open_site, open_visit }
 import ../rules/helpers { flume_visit, four_falling_months, four_months, without_a_speed }
 import ../rules/section { Section }
 import ../rules/units { Meters, Speed }
@@ -8,11 +8,9 @@ with test_tabs
 
 fn open_rating(visits: List<Visit>) -> BrowserTab {
   tab = open_site(visits)
-  tab.click(css("[role=tab]:nth-child(3)"))
+  open_screen(tab, :rating)
   tab
 }
-
-fn badge(tab: BrowserTab) -> Text { tab.texts(css("[role=tab]:nth-child(3) .badge")).join("|") }
 
 fn figures(tab: BrowserTab) -> List<Text> { tab.texts(css(".rating dd")) }
 
@@ -27,7 +25,7 @@ test "the rated flow is there before the first reading, and the rest waits for a
     "flow = 4.00 × (level − 0.300)^2.00",
     "C = 4.00, e = 0.300 m and b = 2.00. It covers 0.400 to 1.000 m.",
   ]
-  expect figures(tab) == ["0.360 m³/s", "–", "–"] and badge(tab) == ""
+  expect figures(tab) == ["0.360 m³/s", "–", "–"] and badges(tab).rating == ""
   tab.click("See what's missing")
   expect tab.texts(css(".summary .rated")) == ["Rated flow 0.360 m³/s"]
 }
@@ -41,27 +39,27 @@ test "a visit that's off the rating gets a warning, and the advice to measure ag
     (0, "-100.0%", "–", "Off the rating"),
   )
   tab = open_rating(four_months() + [flume_visit(5, 0.6, speed)])
-  expect figures(tab) == ["0.360 m³/s", departure, shift] and badge(tab) == label
+  expect figures(tab) == ["0.360 m³/s", departure, shift] and badges(tab).rating == label
   is_off = label == "Off the rating"
-  expect tab.count(css("[role=tab]:nth-child(3) .warning")) == Int(is_off)
+  expect tab.texts(css("[role=tab] .warning")).has(label) == is_off
   expect tab.is_visible(advice) == is_off
 }
 
 test "a level that isn't covered is outside the rating, and has no figures on either tab" {
-  expect badge(open_rating(four_months() + [flume_visit(5, 1, 1.96)])) == "On the rating"
+  expect badges(open_rating(four_months() + [flume_visit(5, 1, 1.96)])).rating == "On the rating"
   tab = open_rating(four_months() + [flume_visit(5, 1.01, 1.96)])
-  expect badge(tab) == "Outside the rating" and figures(tab) == []
-  tab.click("Measure")
+  expect badges(tab).rating == "Outside the rating" and figures(tab) == []
+  open_screen(tab, :measure)
   expect tab.count(css(".summary .rated")) == 0
 }
 
 test "a visit with no level is asked for one" {
   tab = open_rating(four_months() + [Visit { ..flume_visit(5, 0.6, 0.6), level: none }])
-  expect badge(tab) == "" and figures(tab) == []
+  expect badges(tab).rating == "" and figures(tab) == []
   tab.click("Enter the water level")
   tab.type("Water level, m", "0.6")
   tab.click("Save details")
-  expect badge(tab) == "On the rating"
+  expect badges(tab).rating == "On the rating"
 }
 
 test "when there's no rating, the page says why" {
@@ -81,13 +79,14 @@ test "when there's no rating, the page says why" {
     ),
   )
   tab = open_rating(visits)
-  expect tab.is_visible(reason) and badge(tab) == ""
+  expect tab.is_visible(reason) and badges(tab).rating == ""
 }
 
 test "what's chosen for May changes June's rating, and not May's" {
   tab = open_rating(four_months() + [flume_visit(5, 0.6, 0.5), flume_visit(6, 0.6, 0.6)])
   expect tab.has_text(css(".equation"), "C = 4.01, e = 0.270 m and b = 2.25.")
-  expect figures(tab) == ["0.331 m³/s", "+8.7%", "+13 mm"] and badge(tab) == "Off the rating"
+  expect figures(tab) == ["0.331 m³/s", "+8.7%", "+13 mm"]
+    and badges(tab).rating == "Off the rating"
 
   open_visit(tab, "May 1, 2026")
   choose_role(tab, "Left out")
@@ -99,7 +98,7 @@ test "what's chosen for May changes June's rating, and not May's" {
   choose_role(tab, "Starts a new rating")
   expect figures(tab) == ["0.360 m³/s", "-16.7%", "-26 mm"]
   open_visit(tab, "Jun 1, 2026")
-  expect badge(tab) == ""
+  expect badges(tab).rating == ""
   expect tab.is_visible(
     "A new rating was started on May 1, 2026, so the visits before that don't count."
   )
@@ -107,8 +106,8 @@ test "what's chosen for May changes June's rating, and not May's" {
 
 test "the example is off the rating, and its bed has risen" {
   tab = open_tab("/")
-  expect tab.texts(css("[role=tab] .badge")) == ["Bed has risen", "Off the rating"]
-  tab.click(css("[role=tab]:nth-child(3)"))
+  expect badges(tab) == Badges { compare: "Bed has risen", rating: "Off the rating" }
+  open_screen(tab, :rating)
   expect figures(tab)[0].starts_with("7.86") and figures(tab)[2] == "-94 mm"
 }
 
@@ -148,7 +147,7 @@ test "an unfinished visit is drawn as its level" {
 test "the tab fits a phone, with the longest badges" {
   tab = open_rating(four_months() + [flume_visit(5, each(0.6, 1.01), 0.5)])
   tab.resize(320, 700)
-  expect tab.texts(css("[role=tab] .badge"))[0] == "Flow has changed"
+  expect badges(tab).compare == "Flow has changed"
   for part in ["html", "[role=tablist]", ".visits"] {
     expect not tab.overflows_horizontally(css(part))
   }
