@@ -1,8 +1,9 @@
 import random
 import test_tabs { BrowserTab, css, open_tab, role }
 import ./pages {
-  add_edge, add_vertical, choose_command, choose_role, flow_shown, open_screen, open_section,
-  open_site, role_shown, type_vertical,
+  add_edge, add_site, add_vertical, change_detail, choose_role, choose_site, delete_open_visit,
+  flow_shown, open_screen, open_section, open_site, open_visit, role_shown, site_shown, start_visit,
+  type_vertical, visit_shown, visits_listed,
 }
 import ./rules/helpers { Point, Small, braided, edge, river_of, section_of, visit_on }
 import ./rules/logbook { Visit }
@@ -27,8 +28,7 @@ test "a new site is measured with its own meter, and the old one is still there"
   add_vertical(tab, "1", "0.5", "80")
   add_edge(tab, "2")
   expect flow_shown(tab) == "0.255 m³/s"
-  tab.click(css("#sites"))
-  tab.click(role(:menuitemradio, "Mill Brook"))
+  choose_site(tab, "Mill Brook")
   expect flow_shown(tab) == "2.113 m³/s"
 }
 
@@ -43,46 +43,35 @@ test "a new visit starts empty, and each visit keeps its own half-typed reading"
   tab.type("Date", "2026-07-04")
   tab.click("Start measuring")
   expect tab.is_visible("No readings yet.")
-  tab.click(css("#visits"))
-  expect tab.texts(css("[role=menuitemradio] span"))
-    == ["Jul 4, 2026", "unfinished", "Jun 1, 2026", "2.113 m³/s"]
-  tab.click(css("[role=menuitemradio]:last-child"))
+  expect visits_listed(tab) == ["Jul 4, 2026", "unfinished", "Jun 1, 2026", "2.113 m³/s"]
+  open_visit(tab, "Jun 1, 2026")
   expect tab.value("Depth, m") == "0.77"
 }
 
 test "a reload comes back to the visit that was being typed in" {
   tab = open_site([visit_on("2026-05-01", braided()), visit_on("2026-06-01", braided())])
-  tab.click(css("#visits"))
-  tab.click(css("[role=menuitemradio]:last-child"))
+  open_visit(tab, "May 1, 2026")
   type_vertical(tab, "3", "1", "57")
   tab.reload()
-  expect tab.texts(css("#visits")) == ["May 1, 2026"] and tab.value("Turns") == "57"
+  expect visit_shown(tab) == "May 1, 2026" and tab.value("Turns") == "57"
 }
 
 test "a tab stays on its visit, however it came to it and whatever another tab changes" {
   tab = open_site(["2026-04-01", "2026-05-01", "2026-06-01"].map(date => visit_on(date, braided())))
   match each("opening", "choosing", "adding", "undoing", "deleting") {
     "opening" => {}
-    "choosing" => {
-      tab.click(css("#visits"))
-      tab.click(css("[role=menuitemradio]:nth-of-type(2)"))
-    }
+    "choosing" => open_visit(tab, "May 1, 2026")
     way => {
-      tab.click(begin(tab, :new_site))
+      add_site(tab, "Ford")
       if way == "undoing" { tab.click("Undo") }
-      if way == "deleting" {
-        choose_command(tab, "Delete this visit")
-        tab.click("Delete visit")
-      }
+      if way == "deleting" { delete_open_visit(tab) }
     }
   }
 
   shown = tab.texts(css("#sites, #visits"))
   other = open_tab("/")
-  other.click(css("#sites"))
-  other.click(role(:menuitemradio, "Mill Brook"))
-  other.click(css("#visits"))
-  other.click(css("[role=menuitemradio]:last-child"))
+  choose_site(other, "Mill Brook")
+  open_visit(other, "Apr 1, 2026")
   add_vertical(other, "3", "1", "60")
   expect tab.texts(css("#sites, #visits")) == shown
   tab.reload()
@@ -92,9 +81,7 @@ test "a tab stays on its visit, however it came to it and whatever another tab c
 test "changing the meter works the speeds out again from the turns" {
   tab = open_section(braided())
   add_vertical(tab, "3", "1", "60")
-  tab.click("Edit details")
-  tab.type("Current meter", "Pygmy")
-  tab.click("Save details")
+  change_detail(tab, "Current meter", "Pygmy")
   expect flow_shown(tab) == "2.062 m³/s"  // 1.6125 + 0.449
 }
 
@@ -113,7 +100,7 @@ test "details that are wrong are refused, and Cancel changes nothing" {
   }
 
   tab.click("Cancel")
-  expect tab.texts(css("h1")) == ["Mill Brook"]
+  expect site_shown(tab) == "Mill Brook"
 }
 
 test "two tabs add readings to one sheet, and neither loses the other's" {
@@ -131,9 +118,7 @@ test "details that were open meanwhile don't erase a level that another tab save
   first = open_section(braided())
   second = open_tab("/")
   first.click("Edit details")
-  second.click("Edit details")
-  second.type("Water level, m", "1.5")
-  second.click("Save details")
+  change_detail(second, "Water level, m", "1.5")
   first.type("Note", "Weed on the gauge.")
   first.click("Save details")
   expect second.texts(css(".fact"))[0] == "Water level 1.500 m"
@@ -188,13 +173,7 @@ test "it asks about a half-typed reading in another visit too, unless that's bee
   is_deleted = each(false, true)
   tab = open_site([visit_on("2026-05-01", braided()), visit_on("2026-06-01", braided())])
   tab.type("Depth, m", "0.77")
-  if is_deleted {
-    choose_command(tab, "Delete this visit")
-    tab.click("Delete visit")
-  } else {
-    tab.click(css("#visits"))
-    tab.click(css("[role=menuitemradio]:last-child"))
-  }
+  if is_deleted { delete_open_visit(tab) } else { open_visit(tab, "May 1, 2026") }
 
   tab.reload()
   expect tab.browser_messages().size == if is_deleted { 0 } else { 1 }
@@ -204,8 +183,7 @@ test "a new visit is in the rating, whatever was chosen for the one that's open"
   tab = open_section(braided())
   choose_role(tab, "Starts a new rating")
   expect role_shown(tab) == "new_start"
-  tab.click("New visit")
-  tab.click("Start measuring")
+  start_visit(tab)
   expect tab.is_visible("No readings yet.") and role_shown(tab) == "in_rating"
 }
 

@@ -2,8 +2,9 @@ import csv
 import json
 import test_tabs { BrowserTab, css, open_tab }
 import ./pages {
-  add_vertical, choose_command, column_shown, delete_open_visit, flow_shown, open_section,
-  open_site, open_visit, stored_book, type_vertical,
+  add_vertical, back_up, choose_command, column_shown, delete_open_visit, download, flow_shown,
+  open_section, open_site, open_visit, renumber, site_shown, start_visit, stored_book,
+  type_vertical, visits_listed,
 }
 import ./rules/helpers {
   braided, edge, flume, flume_visit, four_falling_months, four_months, section_of, vertical,
@@ -75,9 +76,7 @@ test "a backup from a tab that was frozen has what another one saved meanwhile" 
   tab.hide()
   add_reading_unheard(tab)
   tab.show()
-  choose_command(tab, "Back up or restore")
-  tab.click("Download a backup")
-  expect tab.downloads()[0].text().contains(`"tape":6.00`)
+  expect back_up(tab).contains(`"tape":6.00`)
 }
 
 test "a tab that comes back into sight shows just what a new one would" {
@@ -99,7 +98,7 @@ test "a tab that comes back into sight shows just what a new one would" {
 
 test "renumbering from the other bank changes the tapes and not the flow" {
   tab = open_site([visit_on("2026-06-01", flume(1, 2, 1))], span: 15)
-  choose_command(tab, "Renumber from the other bank")
+  renumber(tab)
   expect column_shown(tab, "tape") == ["4.00", "9.00", "14.00"]
   expect column_shown(tab, "depth") == ["2.00", "1.50", "1.00"]
   expect flow_shown(tab) == "15.000 m³/s" and tab.is_visible("Tape from the right bank")
@@ -107,7 +106,7 @@ test "renumbering from the other bank changes the tapes and not the flow" {
 
 test "an edit that was opened before an Undo can't land in the wrong place" {
   tab = open_site([visit_on("2026-06-01", flume(1, 2, 1))], span: 15)
-  choose_command(tab, "Renumber from the other bank")
+  renumber(tab)
   tab.click("Edit the reading at 9.00 m")
   tab.click("Undo")
   tab.click("Save")
@@ -117,7 +116,7 @@ test "an edit that was opened before an Undo can't land in the wrong place" {
 
 test "nor can it delete the reading that's in that place now" {
   tab = open_site([visit_on("2026-06-01", flume(1, 2, 1))], span: 12)
-  choose_command(tab, "Renumber from the other bank")
+  renumber(tab)
   tab.click("Edit the reading at 1.00 m")
   tab.click("Undo")
   tab.click("Delete")
@@ -128,11 +127,11 @@ test "renumbering waits for a half-typed reading, and then leaves no place from 
   tab = open_site([visit_on("2026-06-01", flume(1, 2, 1))], span: 15)
   tab.type("Tape, m", "3")
   tab.type("Depth, m", "1.2")
-  choose_command(tab, "Renumber from the other bank")
+  renumber(tab)
   expect tab.is_visible("Finish the reading that you're typing first.")
   expect tab.is_visible("Tape from the left bank") and tab.value("Depth, m") == "1.2"
   tab.type("Depth, m", "")
-  choose_command(tab, "Renumber from the other bank")
+  renumber(tab)
   expect tab.is_visible("Tape from the right bank") and tab.value("Tape, m") == ""
 }
 
@@ -141,10 +140,10 @@ test "a reading that was half typed when the tape was renumbered can't land acro
   match each("another tab", "Undo", "Redo") {
     "another tab" => {
       type_vertical(tab, "3", "1.2", "60")
-      choose_command(open_tab("/"), "Renumber from the other bank")
+      renumber(open_tab("/"))
     }
     step => {
-      choose_command(tab, "Renumber from the other bank")
+      renumber(tab)
       if step == "Redo" { tab.click("Undo") }
       type_vertical(tab, "3", "1.2", "60")
       tab.click(step)
@@ -166,7 +165,7 @@ test "renumbering needs a far marker that's beyond every reading" {
     (some(11), "The reading at 11.50 m is past the far marker, at 11.00 m."),
   )
   tab = open_site([visit_on("2026-06-01", braided())], span: span)
-  choose_command(tab, "Renumber from the other bank")
+  renumber(tab)
   expect tab.is_visible(message) and tab.is_visible("Tape from the left bank")
 }
 
@@ -174,7 +173,7 @@ test "nor does it put a visit on another's tape, by a distance that the other ha
   (other_bank, is_refused): (Bank, Bool) = each((:right, true), (:left, false))
   other = Visit { ..visit_on("2026-05-01", braided()), tape_from: other_bank }
   tab = open_site([other, visit_on("2026-06-01", flume(1, 1, 1))], span: 11)
-  choose_command(tab, "Renumber from the other bank")
+  renumber(tab)
   expect tab.is_visible("Tape from the left bank") == is_refused
   expect tab.is_visible("The reading at 11.50 m on May 1, 2026 is past the far marker, at 11.00 m.")
     == is_refused
@@ -193,7 +192,7 @@ test "visits are deleted until none is left, and Undo brings back the last one" 
   expect flow_shown(tab) == "10.000 m³/s"
   tab.click("Redo")
   tab.click("Load the example")
-  expect tab.texts(css("h1")) == ["Alder Creek (example)"]
+  expect site_shown(tab) == "Alder Creek (example)"
 }
 
 test "the CSV has the sheet, and says where a speed is missing" {
@@ -203,8 +202,7 @@ test "the CSV has the sheet, and says where a speed is missing" {
     Reading { tape: 2, depth: 1 },
     edge(3),
   ]))
-  choose_command(tab, "Download this sheet as CSV")
-  file = tab.downloads()[0]
+  file = download(tab, "Download this sheet as CSV")
   expect file.name == "Mill Brook 2026-06-01.csv"
   expect file.text().lines()[..10] == [
     "Site,Mill Brook", "Date,2026-06-01", "Water level (m),1.000", "Tape from,left bank",
@@ -220,23 +218,22 @@ test "the CSV has the sheet, and says where a speed is missing" {
   ]
 }
 
-fn download(tab: BrowserTab, command: Str) -> List<Text> {
-  choose_command(tab, command)
-  csv.rows(tab.downloads()[0].text(), ',').map(cells => cells.join(","))
+fn download_rows(tab: BrowserTab, command: Str) -> List<Text> {
+  csv.rows(download(tab, command).text(), ',').map(cells => cells.join(","))
 }
 
 test "the CSV has the rated flow, the departure and the shift" {
   (speed, departure, shift): (Speed, Str, Str) =
     each((0.5, "-16.7%", "-26"), (0.648, "+8.0%", "+12"), (0, "-100.0%", "unknown"))
   tab = open_site(four_months() + [flume_visit(5, 0.6, speed)])
-  expect download(tab, "Download this sheet as CSV")[7..10]
+  expect download_rows(tab, "Download this sheet as CSV")[7..10]
     == ["Rated flow (m3/s),0.360", "Departure,{departure}", "Shift (mm),{shift}"]
 }
 
 test "the rating table takes in every visit, whichever is open" {
   tab = open_site(four_months())
   open_visit(tab, each("Jan 1, 2026", "Apr 1, 2026"))
-  rows = download(tab, "Download the rating table")
+  rows = download_rows(tab, "Download the rating table")
   expect tab.downloads()[0].name == "Mill Brook rating.csv"
   expect rows[..9] == [
     "Site,Mill Brook",
@@ -254,7 +251,7 @@ test "the rating table takes in every visit, whichever is open" {
 
 test "it has only the whole centimeters that are covered, below the gauge's zero too" {
   lowered = four_months().map(visit => Visit { ..visit, level: visit.level.map(it => it - 1.005) })
-  rows = download(open_site(lowered), "Download the rating table")
+  rows = download_rows(open_site(lowered), "Download the rating table")
   expect rows[7] == "-0.60,0.0441" and rows.last() == "-0.01,1.932"
 }
 
@@ -267,12 +264,10 @@ test "there's no rating table without a rating" {
 
 test "a visit that's started after an Undo doesn't get the undone one's half-typed reading" {
   tab = open_section(braided())
-  tab.click("New visit")
-  tab.click("Start measuring")
+  start_visit(tab)
   tab.type("Tape, m", "7.7")
   tab.click("Undo")
-  tab.click("New visit")
-  tab.click("Start measuring")
+  start_visit(tab)
   expect tab.is_visible("No readings yet.") and tab.value("Tape, m") == ""
 }
 
@@ -280,9 +275,7 @@ test "a reading goes into the open visit, and leaves the site's other ones alone
   tab = open_site([visit_on("2026-05-01", braided()), visit_on("2026-06-01", braided())])
   add_vertical(tab, "3", "1", "60")
   tab.reload()
-  tab.click(css("#visits"))
-  expect tab.texts(css("[role=menuitemradio] span"))
-    == ["Jun 1, 2026", "2.626 m³/s", "May 1, 2026", "2.113 m³/s"]
+  expect visits_listed(tab) == ["Jun 1, 2026", "2.626 m³/s", "May 1, 2026", "2.113 m³/s"]
 }
 
 test "a reading for a visit that has just been deleted isn't passed off as added" {
@@ -304,8 +297,7 @@ test "a change that finds nothing to change says so, and leaves the other visit'
   )
   tab = open_site([visit_on("2026-05-01", braided()), visit_on("2026-06-01", braided())], span: 12)
   tab.type("Depth, m", "0.77")
-  tab.click(css("#visits"))
-  tab.click(css("[role=menuitemradio]:last-child"))
+  open_visit(tab, "May 1, 2026")
   tab.click("Edit the reading at 4.00 m")
 
   var book = stored_book(tab)

@@ -1,6 +1,6 @@
 // Helpers for the tests that open the page.
 import json
-import test_tabs { BrowserTab, css, open_tab }
+import test_tabs { BrowserTab, TestFile, css, open_tab, role }
 import ./rules/helpers { visit_on }
 import ./rules/logbook { Logbook, Site, Visit, read_logbook }
 import ./rules/section { Section }
@@ -56,28 +56,73 @@ pub fn column_shown(tab: BrowserTab, field: Str) -> List<Text> {
   tab.texts(css("[data-field={field}]"))
 }
 
+pub fn site_shown(tab: BrowserTab) -> Text { tab.texts(css("h1")).join("|") }
+
+pub fn choose_site(tab: BrowserTab, name: Str) {
+  tab.click(css("#sites"))
+  tab.click(role(:menuitemradio, name))
+}
+
+pub fn add_site(tab: BrowserTab, name: Str) {
+  tab.click("New site")
+  tab.type("Site name", name)
+  tab.click("Start measuring")
+}
+
+pub fn visit_shown(tab: BrowserTab) -> Text { tab.texts(css("#visits")).join("|") }
+
+// Each visit's date and then its flow, from the menu of visits.
+pub fn visits_listed(tab: BrowserTab) -> List<Text> {
+  tab.click(css("#visits"))
+  listed = tab.texts(css("[role=menuitemradio] span"))
+  tab.press("escape")
+  listed
+}
+
 pub fn open_visit(tab: BrowserTab, date: Str) {
   tab.click(css("#visits"))
   tab.click(css("[role=menuitemradio] .date", text: date))
 }
 
-pub fn choose_role(tab: BrowserTab, label: Str) {
+// This is for visits that share a date. The menu is newest first, and counts from 1.
+pub fn open_visit_in_row(tab: BrowserTab, row: Int) {
+  tab.click(css("#visits"))
+  tab.click(css("[role=menuitemradio]:nth-of-type({row})"))
+}
+
+pub fn start_visit(tab: BrowserTab) {
+  tab.click("New visit")
+  tab.click("Start measuring")
+}
+
+pub fn change_detail(tab: BrowserTab, field: Str, text: Str) {
   tab.click("Edit details")
-  tab.type("Use in the rating", label)
+  tab.type(field, text)
   tab.click("Save details")
 }
 
-pub fn role_shown(tab: BrowserTab) -> Text {
+pub fn detail_shown(tab: BrowserTab, field: Str) -> Text {
   tab.click("Edit details")
-  role = tab.value("Use in the rating")
+  shown = tab.value(field)
   tab.click("Cancel")
-  role
+  shown
 }
+
+pub fn choose_role(tab: BrowserTab, label: Str) { change_detail(tab, "Use in the rating", label) }
+
+pub fn role_shown(tab: BrowserTab) -> Text { detail_shown(tab, "Use in the rating") }
 
 pub fn choose_command(tab: BrowserTab, label: Str) {
   tab.click("More")
   tab.click(label)
 }
+
+pub fn download(tab: BrowserTab, command: Str) -> TestFile {
+  choose_command(tab, command)
+  tab.downloads().last() else panic("the command downloads a file")
+}
+
+pub fn renumber(tab: BrowserTab) { choose_command(tab, "Renumber from the other bank") }
 
 pub fn delete_open_visit(tab: BrowserTab) {
   choose_command(tab, "Delete this visit")

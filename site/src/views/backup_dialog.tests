@@ -1,7 +1,7 @@
 import test_tabs { BrowserTab, css, open_tab }
 import ../pages {
-  Badges, back_up, badges, choose_command, choose_role, delete_open_visit, flow_shown, open_screen,
-  open_section, open_site, open_visit, restore, role_shown,
+  Badges, back_up, badges, change_detail, choose_role, delete_open_visit, flow_shown, open_screen,
+  open_section, open_site, open_visit, open_visit_in_row, restore, role_shown,
 }
 import ../rules/helpers { braided, channel, flume_visit, four_months, visit_on }
 import ../rules/logbook { Visit }
@@ -10,13 +10,12 @@ with test_tabs
 
 test "a backup carries a visit to another device, once" {
   phone = open_section(braided())
-  choose_command(phone, "Back up or restore")
-  phone.click("Download a backup")
+  backup = back_up(phone)
 
   office = open_tab("/", browser: "office")
-  restore(office, phone.downloads()[0].body)
+  restore(office, backup)
   expect office.is_visible("Added 1 visit.") and flow_shown(office) == "2.113 m³/s"
-  restore(office, phone.downloads()[0].body)
+  restore(office, backup)
   expect office.is_visible("All of those visits are already here.")
   office.click(css("#sites"))
   expect office.texts(css("[role=menuitemradio]")) == ["Alder Creek (example)", "Mill Brook"]
@@ -52,12 +51,6 @@ fn flooded_flume() -> List<Visit> {
   visits
 }
 
-// The menu is newest first, and counts from 1.
-fn open_row(tab: BrowserTab, row: Int) {
-  tab.click(css("#visits"))
-  tab.click(css("[role=menuitemradio]:nth-of-type({row})"))
-}
-
 fn may_is_on_the_rating(tab: BrowserTab) -> Bool {
   open_visit(tab, "May 1, 2026")
   tab.is_visible("Rated flow 0.360 m³/s") and tab.is_visible("On the rating")
@@ -66,15 +59,15 @@ fn may_is_on_the_rating(tab: BrowserTab) -> Bool {
 test "a visit from before a flood is restored before it, and a half-typed reading stays put" {
   tab = open_site(flooded_flume())
   backup = back_up(tab)
-  open_row(tab, 6)
+  open_visit_in_row(tab, 6)
   delete_open_visit(tab)
-  open_row(tab, 5)
+  open_visit_in_row(tab, 5)
   tab.type("Depth, m", "0.77")
   restore(tab, backup)
   tab.reload()
-  open_row(tab, 6)
+  open_visit_in_row(tab, 6)
   expect flow_shown(tab) == "0.180 m³/s" and tab.value("Depth, m") == ""
-  open_row(tab, 5)
+  open_visit_in_row(tab, 5)
   expect flow_shown(tab) == "0.0400 m³/s" and tab.value("Depth, m") == "0.77"
   expect may_is_on_the_rating(tab)
 }
@@ -83,12 +76,10 @@ test "so is a copy of it that has gained a note on another device" {
   tab = open_site(flooded_flume())
   office = open_tab("/", browser: "office")
   restore(office, back_up(tab))
-  open_row(office, 6)
-  office.click("Edit details")
-  office.type("Note", "Before the flood.")
-  office.click("Save details")
+  open_visit_in_row(office, 6)
+  change_detail(office, "Note", "Before the flood.")
   restore(tab, back_up(office))
-  open_row(tab, 7)
+  open_visit_in_row(tab, 7)
   expect flow_shown(tab) == "0.180 m³/s" and not tab.is_visible("Before the flood.")
   delete_open_visit(tab)
   expect may_is_on_the_rating(tab)
@@ -99,7 +90,7 @@ test "a start is restored before the visit that followed it that day" {
   visits[1].date = visits[0].date
   tab = open_site(visits)
   backup = back_up(tab)
-  open_row(tab, 5)
+  open_visit_in_row(tab, 5)
   delete_open_visit(tab)
   restore(tab, backup)
   expect may_is_on_the_rating(tab)
@@ -108,11 +99,11 @@ test "a start is restored before the visit that followed it that day" {
 test "a morning's visit is restored before the evening's, whose bed has still risen" {
   tab = open_site([visit_on("2026-01-01", channel(1)), visit_on("2026-01-01", channel(0.7))])
   backup = back_up(tab)
-  open_row(tab, 2)
+  open_visit_in_row(tab, 2)
   delete_open_visit(tab)
   restore(tab, backup)
   open_screen(tab, :compare)
   expect tab.is_visible("Nothing to compare with yet")
-  open_row(tab, 1)
+  open_visit_in_row(tab, 1)
   expect badges(tab) == Badges { compare: "Bed has risen" }
 }

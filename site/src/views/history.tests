@@ -1,5 +1,5 @@
 import test_tabs { BrowserTab, css }
-import ../pages { Badges, badges, open_screen, open_site }
+import ../pages { Badges, badges, change_detail, open_screen, open_site }
 import ../rules/helpers {
   edge, flume, flume_visit, four_months, monthly, section_of, vertical, visit_on,
 }
@@ -77,9 +77,7 @@ test "beds that could only be lined up roughly say so, until the markers' distan
   turned = Visit { ..visit_on("2026-01-01", flume(1.1, 0.5, 1)), tape_from: :right }
   tab = open_comparison([turned, visit_on("2026-03-01", flume(0.5, 1.1, 1))])
   expect tab.count(css(".history .alert")) == 1
-  tab.click("Edit details")
-  tab.type("Marker to marker, m", "12")
-  tab.click("Save details")
+  change_detail(tab, "Marker to marker, m", "12")
   expect tab.count(css(".history .alert")) == 0
   expect tab.is_visible("No sign of a shifting bed")
 }
@@ -116,9 +114,7 @@ test "each visit is plotted at its flow and level, and the curve goes through th
 
 test "the left bank stays on the left when the tape's zero is on the right" {
   tab = open_comparison(three_visits())
-  tab.click("Edit details")
-  tab.type("Tape's zero is on the", "Right bank")
-  tab.click("Save details")
+  change_detail(tab, "Tape's zero is on the", "Right bank")
   expect tab.is_visible("Tape from the right bank")
   expect (tab.attribute(css("polyline.after"), "points") else "").contains(
     "94.643,46.449 50,67.756 5.357,89.063"
@@ -236,9 +232,7 @@ test "a distance that a reading is past lines up no beds, and the page says that
   span: Tape = each(5.99, 3, 0)
   tab = open_comparison(from_opposite_banks(1), span: 8)
   expect badges(tab) == Badges { compare: "Steady" } and tab.count(css(".history .alert")) == 0
-  tab.click("Edit details")
-  tab.type("Marker to marker, m", "{span}")
-  tab.click("Save details")
+  change_detail(tab, "Marker to marker, m", "{span}")
   expect badges(tab) == Badges { compare: "Not lined up" } and says_impossible(tab, span)
   tab.click("Enter the distance")
   expect tab.value("Marker to marker, m") == "{span}"

@@ -1,8 +1,8 @@
 // The advice on an unfinished sheet, where the rated flow stands in for the total.
 import test_tabs { BrowserTab, css }
 import ../pages {
-  add_edge, badges, choose_command, choose_role, column_shown, flow_shown, open_screen, open_site,
-  open_visit,
+  add_edge, badges, change_detail, choose_role, column_shown, download, flow_shown, open_screen,
+  open_site, open_visit, open_visit_in_row,
 }
 import ../rules/helpers { edge, flume_visit, four_months, section_of, vertical, visit_on }
 import ../rules/meter { Estimate }
@@ -70,8 +70,7 @@ test "the flow, the shares, the largest strip, the badges and the CSV wait for t
   expect column_shown(tab, "share") == ["", "", "", ""]
   expect tab.count(css(".bar span, .limit, [role=tab] .badge")) == 0
   expect tab.texts(css(".figures .amount")) == ["0.80 m", "0.21 m²", "–", "–"]
-  choose_command(tab, "Download this sheet as CSV")
-  expect tab.downloads()[0].text().lines().last_items(3) == [
+  expect download(tab, "Download this sheet as CSV").text().lines().last_items(3) == [
     "0.40,0.30,Estimate,0.500,0.300,0.090,0.045,",
     "0.80,0.30,Estimate,0.500,0.200,0.060,0.030,",
     "Total,,,,0.800,0.210,unknown,",
@@ -143,9 +142,7 @@ test "with no rated flow, nothing is marked or suggested" {
   tab = open_may(part_way())
   level: Str? = each("1.010", "", none)
   if level is some(typed) {
-    tab.click("Edit details")
-    tab.type("Water level, m", typed)
-    tab.click("Save details")
+    change_detail(tab, "Water level, m", typed)
   } else {
     open_visit(tab, "Apr 1, 2026")
     choose_role(tab, "Left out")
@@ -162,11 +159,7 @@ test "no visit from the same day or later is in the rated flow, even one that wa
   (month, is_begun_first) = each((5, true), (5, false), (6, false))
   (other, now) = (flume_visit(month, 0.6, 0.5), may(part_way(middle_speed: 0.4)))
   tab = open_site(four_months() + if is_begun_first { [other, now] } else { [now, other] })
-  if not is_begun_first {
-    tab.click(css("#visits"))
-    tab.click(css("[role=menuitemradio]:nth-child(2)"))
-  }
-
+  if not is_begun_first { open_visit_in_row(tab, 2) }
   expect what_next(tab)[0] == far_edge_missing
   expect tab.texts(css(".summary .rated")) == ["Rated flow 0.360 m³/s"]
   expect_advice(tab, [], [])

@@ -1,7 +1,5 @@
 import test_tabs { css }
-import ../pages {
-  Badges, add_vertical, badges, choose_command, flow_shown, open_section, open_site,
-}
+import ../pages { Badges, add_vertical, badges, download, flow_shown, open_section, open_site }
 import ../rules/helpers { braided, edge, flume, section_of, vertical, visit_on }
 import ../rules/meter { Estimate }
 import ../rules/section { Reading }
@@ -82,8 +80,8 @@ test "an island with one edge forgotten has no flow, until that edge is added" {
   expect tab.count(css(".suggestions button")) == 0 and tab.count(css(".pin")) == 0
   expect badges(tab) == Badges {}
   expect tab.texts(css(".totals td"))[6] == "unknown"
-  choose_command(tab, "Download this sheet as CSV")
-  expect tab.downloads()[0].text().lines().last() == "Total,,,,12.000,6.000,unknown,"
+  expect download(tab, "Download this sheet as CSV").text().lines().last()
+    == "Total,,,,12.000,6.000,unknown,"
   expect tab.texts(css(".next-steps li span")) == [lone_edge_at_2]
   expect tab.texts(css(".doubts li"))
     == ["The speed at 1.00 m is an estimate.", "The speed at 11.00 m is an estimate."]

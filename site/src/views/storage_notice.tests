@@ -1,6 +1,7 @@
 import test_tabs { BrowserTab, css, open_tab }
 import ../pages {
-  add_edge, add_vertical, choose_command, choose_role, column_shown, flow_shown, open_section,
+  add_edge, add_vertical, back_up, choose_command, choose_role, column_shown, flow_shown,
+  open_section,
 }
 import ../rules/helpers { braided }
 import ../rules/section { Section }
@@ -14,9 +15,7 @@ test "when the browser's storage is full, the work goes on and can be backed up"
   add_vertical(tab, "6", "0.3", "0")
   expect flow_shown(tab) == "2.476 m³/s"
   expect tab.has_text(css(".alert"), "couldn't save your last change")
-  choose_command(tab, "Back up or restore")
-  tab.click("Download a backup")
-  expect tab.downloads()[0].text().contains(`"turns":60`)
+  expect back_up(tab).contains(`"turns":60`)
 }
 
 test "a logbook that can't be read is offered as a file" {
@@ -27,15 +26,19 @@ test "a logbook that can't be read is offered as a file" {
   expect tab.downloads()[0].text() == `{"sites": [broken`
 }
 
+fn download_unreadable(tab: BrowserTab) -> Text {
+  choose_command(tab, "Back up or restore")
+  tab.click(css("dialog button", text: "Download what was saved"))
+  tab.downloads()[0].text()
+}
+
 test "it can still be had once the example has been saved in its place" {
   tab = open_tab("/")
   tab.store(:unsent, "logbook", `{"sites": [broken`)
   tab.reload()
   add_vertical(tab, "3", "1", "60")
   tab.reload()
-  choose_command(tab, "Back up or restore")
-  tab.click(css("dialog button", text: "Download what was saved"))
-  expect tab.downloads()[0].text() == `{"sites": [broken`
+  expect download_unreadable(tab) == `{"sites": [broken`
 }
 
 test "whenever a logbook was damaged, and whatever is done next, Backups offers it" {
@@ -54,9 +57,7 @@ test "whenever a logbook was damaged, and whatever is done next, Backups offers 
     tab.reload()
   }
 
-  choose_command(tab, "Back up or restore")
-  tab.click(css("dialog button", text: "Download what was saved"))
-  expect tab.downloads()[0].text() == damaged
+  expect download_unreadable(tab) == damaged
 }
 
 test "a logbook whose ids clash still opens, with its readings" {

@@ -2,21 +2,14 @@ import json
 import random
 import test_tabs { BrowserTab, css, open_tab }
 import ../pages {
-  add_edge, add_vertical, back_up, column_shown, delete_open_visit, open_site, open_visit, restore,
-  stored_book,
+  add_edge, add_site, add_vertical, back_up, change_detail, choose_site, column_shown,
+  delete_open_visit, detail_shown, open_site, open_visit, restore, site_shown, stored_book,
+  visit_shown,
 }
 import ../rules/helpers { monthly }
 import ../rules/logbook { Site }
 
 with test_tabs
-
-fn visit_shown(tab: BrowserTab) -> Text { tab.texts(css("#visits")).join("|") }
-
-fn add_site(tab: BrowserTab, name: Str) {
-  tab.click("New site")
-  tab.type("Site name", name)
-  tab.click("Start measuring")
-}
 
 fn save_untouched(tab: BrowserTab, is_details: Bool) {
   tab.click(if is_details { "Edit details" } else { "Edit the reading at 4.00 m" })
@@ -64,11 +57,7 @@ test "whatever was done before, Undo and Redo change no visit out of sight" {
     open_visit(tab, "{month_names[visits[generator.below(visits.size)].date.month - 1]} 1, 2026")
     match work {
       :add_reading => add_vertical(tab, "3.{i + 11}", "1", "30")
-      :write_note => {
-        tab.click("Edit details")
-        tab.type("Note", "Step {i}")
-        tab.click("Save details")
-      }
+      :write_note => change_detail(tab, "Note", "Step {i}")
       :save_details | :save_reading => {
         before = undo_state(tab)
         save_untouched(tab, work == :save_details)
@@ -101,13 +90,10 @@ test "they open a site whose distance they change, when a restore brought only t
   add_site(tab, "Ford")
   restore(tab, json.encode(backup).bytes)
   for (button, span) in [("Undo", ""), ("Redo", "8.00")] {
-    tab.click(css("#sites"))
-    tab.click(css("[role=menuitemradio]", text: "Ford"))
+    choose_site(tab, "Ford")
     tab.click(button)
-    expect tab.texts(css("h1")) == ["Mill Brook"]
-    tab.click("Edit details")
-    expect tab.value("Marker to marker, m") == span
-    tab.click("Cancel")
+    expect site_shown(tab) == "Mill Brook"
+    expect detail_shown(tab, "Marker to marker, m") == span
   }
 }
 
@@ -129,7 +115,7 @@ test "after a failed save, the history ends when another tab saves, and the read
 
   expect back_up(tab).contains(`"tape":3.50`)
   fresh = open_tab("/")
-  expect fresh.texts(css("h1")) == ["Birch"] and column_shown(fresh, "tape") == ["0.00", "1.00"]
+  expect site_shown(fresh) == "Birch" and column_shown(fresh, "tape") == ["0.00", "1.00"]
 }
 
 test "whatever a tab did before and does afterward, it never erases another tab's work" {
