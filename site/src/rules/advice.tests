@@ -1,4 +1,4 @@
-import ./helpers { braided, edge, section_of, vertical }
+import ./helpers { braided, edge, section_of, vertical, wall }
 import ./meter { Count, price_aa }
 
 fn places(section: Section, limit: ShareLimit) -> List<Text> {
@@ -49,9 +49,13 @@ test "every missing speed is named, and not only the first" {
     current: :two_point(Count { turns: 9, seconds: 40 }, none),
   }
 
-  wall = Reading { tape: 4, depth: 1, is_wall: true }
-  section =
-    section_of([edge(0), Reading { tape: 1, depth: 1 }, vertical(2, 1, 0), half_counted, wall])
+  section = section_of([
+    edge(0),
+    Reading { tape: 1, depth: 1 },
+    vertical(2, 1, 0),
+    half_counted,
+    wall(4, 1, none),
+  ])
   expect omissions(section, price_aa) == [:missing_speed(1), :missing_speed(3), :missing_speed(4)]
 }
 

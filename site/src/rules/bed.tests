@@ -1,4 +1,4 @@
-import ./helpers { Point, Small, edge, river_of, section_of, vertical, visit_on }
+import ./helpers { Point, Small, edge, river_of, section_of, vertical, visit_on, wall }
 import ./section { Reading, Section }
 import ./units { FineMeters, Meters }
 
@@ -45,7 +45,7 @@ test "the fill and the scour match a walk across the river" (
 }
 
 test "a shelf that's just level with the lower water isn't part of the width" {
-  pool = [Reading { ..vertical(0, 1, 1), is_wall: true }, vertical(1, 1, 1)]
+  pool = [wall(0, 1, 1), vertical(1, 1, 1)]
   before = section_of(pool.list() + [edge(2)])
   after = section_of(pool.list() + [vertical(2, 0.1, 1), vertical(4, 0.1, 1), edge(5)])
 
@@ -61,7 +61,8 @@ test "the widest and deepest beds don't overflow, however far apart their levels
 }
 
 test "a pier is drawn up to the surface" {
-  faces = [Meters(2), Meters(3)].map(tape => Reading { ..vertical(tape, 1, 1), is_wall: true })
-  section = section_of([edge(0), vertical(1, 1, 1), faces[0], faces[1], vertical(4, 1, 1), edge(5)])
+  section = section_of([
+    edge(0), vertical(1, 1, 1), wall(2, 1, 1), wall(3, 1, 1), vertical(4, 1, 1), edge(5),
+  ])
   expect bed_of(section, 1).outline()[2..6] == [(2.0, 0.0), (2.0, 1.0), (3.0, 1.0), (3.0, 0.0)]
 }

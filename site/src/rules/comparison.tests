@@ -1,7 +1,7 @@
 import ./example { example_logbook }
 import ./helpers {
   Point, Small, braided, channel, edge, flume, flume_visit, four_months, monthly, river_of,
-  section_of, vertical, visit_on, with_edges_paired,
+  section_of, vertical, visit_on, wall, with_edges_paired,
 }
 import ./rating { Rating }
 import ./section { Reading, Section }
@@ -204,8 +204,8 @@ test "a pier isn't taken for a change when the tape comes from the other bank" {
     now = gauged(section_of([
       edge(0),
       vertical(0.01, 0.5, 1),
-      Reading { ..vertical(0.01 + face, 0.5, 1), is_wall: true },
-      Reading { ..vertical(119.9, 0.5, 1), is_wall: true },
+      wall(0.01 + face, 0.5, 1),
+      wall(119.9, 0.5, 1),
       vertical(119.95, 0.5, 1),
       edge(120),
     ]))

@@ -1,6 +1,6 @@
 import time
 import ./logbook { Visit }
-import ./meter { Estimate, price_aa }
+import ./meter { Current, Estimate, price_aa }
 import ./section { Reading, Section }
 import ./units { Depth, FineMeters, Level, Meters, Speed, Tape }
 
@@ -8,6 +8,15 @@ pub fn edge(tape: Tape) -> Reading { Reading { tape, depth: 0 } }
 
 pub fn vertical(tape: Tape, depth: Depth, speed: Estimate) -> Reading {
   Reading { tape, depth, current: :estimated(speed) }
+}
+
+pub fn wall(tape: Tape, depth: Depth, speed: Estimate?) -> Reading {
+  Reading {
+    tape,
+    depth,
+    is_wall: true,
+    current: speed.map(it => Current.estimated(it)) else :unmeasured,
+  }
 }
 
 pub fn section_of(readings: [Reading]) -> Section {
@@ -69,20 +78,16 @@ pub fn visit_on(date: Str, section: Section, level: Level? = 1, id: Int = 0) -> 
 // A channel with walls at 1 m and 11 m, whose bed slopes evenly from one to the other.
 pub fn flume(left_depth: Depth, right_depth: Depth, speed: Estimate) -> Section {
   section_of([
-    Reading { ..vertical(1, left_depth, speed), is_wall: true },
+    wall(1, left_depth, speed),
     vertical(6, (left_depth + right_depth).div(2, :down), speed),
-    Reading { ..vertical(11, right_depth, speed), is_wall: true },
+    wall(11, right_depth, speed),
   ])
 }
 
 // A visit in 2026 to a flume that's 1 m wide and as deep as the level, so its flow is level ×
 // speed.
 pub fn flume_visit(month: Int, depth: Depth, speed: Estimate) -> Visit {
-  section = section_of([
-    Reading { ..vertical(0, depth, speed), is_wall: true },
-    vertical(0.5, depth, speed),
-    Reading { ..vertical(1, depth, speed), is_wall: true },
-  ])
+  section = section_of([wall(0, depth, speed), vertical(0.5, depth, speed), wall(1, depth, speed)])
   visit_on(
     "2026-{month.zero_pad(2)}-01",
     section,

@@ -1,4 +1,4 @@
-import ./helpers { edge, section_of, vertical }
+import ./helpers { edge, section_of, vertical, wall }
 import ./meter { Count }
 
 fn guess(tapes: [Tape], added: Tape) -> Tape? {
@@ -19,7 +19,7 @@ test "there's no guess after uneven steps, in mid-river, past zero or at the far
 
 test "only the method and the seconds pass to the next vertical" {
   eddy = Count { turns: 20, seconds: 50, is_backward: true }
-  saved = Reading { tape: 2, depth: 1, is_wall: true, current: :two_point(eddy, eddy) }
+  saved = Reading { ..wall(2, 1, none), current: :two_point(eddy, eddy) }
   next = draft_after(Draft { ..Draft.of(saved), original: none }, section_of([saved]))
   expect Field.all.map(field => next.text(field)) == ["", "", "", "50", "", "50", ""]
   expect Draft { ..next, texts: Map() } == Draft { method: :two_point }

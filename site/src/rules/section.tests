@@ -1,5 +1,5 @@
 import json
-import ./helpers { braided, edge, section_of, vertical }
+import ./helpers { braided, edge, section_of, vertical, wall }
 
 test "readings are kept in order along the tape" {
   section = section_of([edge(5), edge(1), vertical(3, 1, 1)])
@@ -20,11 +20,9 @@ test "the wetted width leaves out an island" {
 }
 
 test "a pier is dry ground between two walls" {
-  faces = [
-    Reading { tape: 4, depth: 1, is_wall: true },
-    Reading { tape: 5, depth: 1, is_wall: true },
-  ]
-  section = section_of([edge(0), vertical(2, 1, 1), faces[0], faces[1], vertical(6, 1, 1), edge(8)])
+  section = section_of([
+    edge(0), vertical(2, 1, 1), wall(4, 1, none), wall(5, 1, none), vertical(6, 1, 1), edge(8),
+  ])
   expect section.wetted_width() == 7
 }
 

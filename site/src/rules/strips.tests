@@ -1,4 +1,4 @@
-import ./helpers { Point, Small, braided, edge, river_of, section_of, vertical }
+import ./helpers { Point, Small, braided, edge, river_of, section_of, vertical, wall }
 import ./meter { price_aa }
 
 test "each strip reaches halfway to its neighbors, and stops at an island" {
@@ -21,8 +21,7 @@ test "half a centimeter isn't rounded away" {
 }
 
 test "a wall needs a speed, and a dry edge doesn't" {
-  wall = Reading { tape: 2, depth: 1, is_wall: true }
-  strips = strips_of(section_of([edge(0), vertical(1, 1, 1), wall]), price_aa)
+  strips = strips_of(section_of([edge(0), vertical(1, 1, 1), wall(2, 1, none)]), price_aa)
   expect strips[0].flow() == 0
   expect strips[2].flow() is none
 }

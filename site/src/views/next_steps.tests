@@ -1,6 +1,6 @@
 import test_tabs { css }
 import ../pages { Badges, add_vertical, badges, download, flow_shown, open_section, open_site }
-import ../rules/helpers { braided, edge, flume, section_of, vertical, visit_on }
+import ../rules/helpers { braided, edge, flume, section_of, vertical, visit_on, wall }
 import ../rules/meter { Estimate }
 import ../rules/section { Reading }
 import ../rules/units { Meters }
@@ -95,7 +95,7 @@ test "an island with one edge forgotten has no flow, until that edge is added" {
 }
 
 test "nor has a pier with one face forgotten" {
-  face = Reading { ..vertical(2, 1, 0.5), is_wall: true }
+  face = wall(2, 1, 0.5)
   tab = open_section(section_of([edge(0), vertical(1, 1, 0.5), face, vertical(5, 1, 0.5), edge(6)]))
   expect flow_shown(tab) == "Not known yet"
   expect tab.texts(css(".next-steps li span")) == [lone_edge_at_2]

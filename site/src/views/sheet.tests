@@ -1,6 +1,6 @@
 import test_tabs { BrowserTab, css }
 import ../pages { open_section }
-import ../rules/helpers { edge, section_of, vertical }
+import ../rules/helpers { edge, section_of, vertical, wall }
 import ../rules/meter { Count }
 import ../rules/section { Reading, Section }
 import ../rules/units { Meters }
@@ -21,7 +21,7 @@ test "each line has its strip's arithmetic, and the last adds them up" {
     edge(1),
     Reading { tape: 2, depth: 0.5, current: :one_point(brisk) },
     Reading { tape: 4, depth: 1, current: :two_point(brisk, eddy) },
-    Reading { ..vertical(4.5, 0.8, -0.1), is_wall: true },
+    wall(4.5, 0.8, -0.1),
   ]))
   expect rows(tab) == [
     "1.00|0.00|Water's edge||0.500|0.000|0.000|0.0%",
