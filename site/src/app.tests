@@ -169,7 +169,7 @@ test "the browser asks before the page is left, just when something would be los
   expect tab.browser_messages() == if is_finished and not is_full { [] } else { ["Leave site?"] }
 }
 
-test "it asks about a half-typed reading in another visit too, unless that's been deleted" {
+test "the browser asks about a half-typed reading in any visit that hasn't been deleted" {
   is_deleted = each(false, true)
   tab = open_site([visit_on("2026-05-01", braided()), visit_on("2026-06-01", braided())])
   tab.type("Depth, m", "0.77")
@@ -187,7 +187,7 @@ test "a new visit is in the rating, whatever was chosen for the one that's open"
   expect tab.is_visible("No readings yet.") and role_shown(tab) == "in_rating"
 }
 
-test "both screens fit a phone" {
+test "the Measure and Compare screens fit a phone" {
   tab = open_tab("/")
   tab.resize(375, 700)
   tab.click("Two points")

@@ -49,7 +49,7 @@ fn add_reading_unheard(tab: BrowserTab) {
   store_unheard(tab, book)
 }
 
-test "nor can it erase one that this tab hasn't heard of" {
+test "Undo can't erase another tab's reading that this tab hasn't heard of" {
   is_saved_first = each(true, false)
   tab = open_section(braided())
   if is_saved_first { add_reading_unheard(tab) }
@@ -61,7 +61,7 @@ test "nor can it erase one that this tab hasn't heard of" {
   expect column_shown(tab, "tape").has("3.00") == not is_saved_first
 }
 
-test "nor can Redo" {
+test "Redo can't erase another tab's reading that this tab hasn't heard of" {
   tab = open_section(braided())
   add_vertical(tab, "3", "1", "60")
   tab.click("Undo")
@@ -114,7 +114,7 @@ test "an edit that was opened before an Undo can't land in the wrong place" {
   expect column_shown(tab, "tape") == ["1.00", "6.00", "11.00"]
 }
 
-test "nor can it delete the reading that's in that place now" {
+test "an edit that was opened before an Undo can't delete the reading that's in its place now" {
   tab = open_site([visit_on("2026-06-01", flume(1, 2, 1))], span: 12)
   renumber(tab)
   tab.click("Edit the reading at 1.00 m")
@@ -169,7 +169,7 @@ test "renumbering needs a far marker that's beyond every reading" {
   expect tab.is_visible(message) and tab.is_visible("Tape from the left bank")
 }
 
-test "nor does it put a visit on another's tape, by a distance that the other has a reading past" {
+test "a visit isn't renumbered onto the tape of another that has a reading past the far marker" {
   (other_bank, is_refused): (Bank, Bool) = each((:right, true), (:left, false))
   other = Visit { ..visit_on("2026-05-01", braided()), tape_from: other_bank }
   tab = open_site([other, visit_on("2026-06-01", flume(1, 1, 1))], span: 11)
@@ -249,7 +249,7 @@ test "the rating table takes in every visit, whichever is open" {
   expect rows[7..].size == 61 and rows[42] == "0.75,0.810" and rows.last() == "1.00,1.960"
 }
 
-test "it has only the whole centimeters that are covered, below the gauge's zero too" {
+test "the rating table has only the whole centimeters that are covered, even below zero" {
   lowered = four_months().map(visit => Visit { ..visit, level: visit.level.map(it => it - 1.005) })
   rows = download_rows(open_site(lowered), "Download the rating table")
   expect rows[7] == "-0.60,0.0441" and rows.last() == "-0.01,1.932"

@@ -42,7 +42,7 @@ test "higher water over the same bed isn't a shift" {
   expect found.bed.mean_rise() == 0 and found.verdict == :steady
 }
 
-test "nor is water that has spread up sloping banks" {
+test "water that has spread up sloping banks isn't a shift" {
   low = section_of([edge(1), vertical(3, 1, 1), edge(5)])
   high = section_of([edge(0), vertical(3, 1.5, 1), edge(6)])
   change = compare(gauged(low), gauged(high, level: 1.5), none).bed
@@ -116,7 +116,7 @@ test "a shallow bed has shifted once it has moved by over 3 cm" {
   expect after_rising(0.4, -0.03, level) == :steady and after_rising(0.4, -0.031, level) == :scoured
 }
 
-test "a deep one has to move by over a twentieth of its mean depth" {
+test "a deep bed has shifted once it has moved by over a twentieth of its mean depth" {
   level: Level = each(0.1, 1, 1.24, 312.457)
   expect after_rising(2, 0.1, level) == :steady and after_rising(2, 0.101, level) == :filled
   expect after_rising(2, -0.1, level) == :steady and after_rising(2, -0.101, level) == :scoured
@@ -134,7 +134,7 @@ test "a flow has changed once it's off by over 8%, in either direction" {
   expect verdicts == [:flow_changed, :steady, :steady, :flow_changed]
 }
 
-test "a quarter of what the scaling changed is allowed as well" {
+test "a flow may also be off by a quarter of what Manning's formula changed" {
   // 10 m³/s is scaled to 13.5509, so the flow can be off by 1.0841 + 0.8877. That's from 11.579 to
   // 15.523 m³/s, in 12 m² of water.
   speeds: List<Speed> = [0.964, 0.965, 1.293, 1.294]
@@ -159,7 +159,7 @@ test "no quarter is added to a flow that the rating scaled" {
   ) == [:flow_changed, :steady, :steady, :flow_changed]
 }
 
-test "it's the earlier visit's own flow that's scaled, even if that was off the rating" {
+test "the rating scales the earlier visit's own flow, even if that was off the rating" {
   expect compare_on_rating(flume_visit(4, 0.5, 0.16), flume_visit(5, 0.6, 0.3)).expected_flow
     == 0.18
   expect compare_on_rating(flume_visit(4, 0.5, -0.16), flume_visit(5, 0.6, 0.3)).expected_flow

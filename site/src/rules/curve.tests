@@ -68,8 +68,8 @@ test "e is from 1 cm to 10 m below the lowest level" {
   expect curve_of([(20, 400), (21, 441), (22, 484), (23, 529)]).zero_level == 10
 }
 
-// The ticket's rule, by the textbook's sums. It gives each allowed e, with its C, b and sum of
-// squares.
+// A plain model of the fit, by the textbook's sums. It gives each allowed e, with its C, b and sum
+// of squares.
 fn model_fits(samples: [Sample]) -> List<(FineMeters, F64, F64, F64)> {
   lowest = samples.map(it => it.level).min() else 0
   List.filled_by(1000, i => lowest - FineMeters.units(10 * (i + 1))).filter_map(e => {
@@ -129,7 +129,11 @@ test "a higher level never has less flow, and each flow leads back to its level"
   }
 }
 
-test "nor has it with any levels and flows at all" (samples: List<Sample>, one: u8, other: u8) {
+test "a higher level never has less flow, whatever levels and flows were fitted" (
+  samples: List<Sample>,
+  one: u8,
+  other: u8,
+) {
   curve = fit_curve(samples).curve() else return
   flows = [min(one, other), max(one, other)].map(share => {
     rise = (curve.highest - curve.lowest).units * Int(share) / 255

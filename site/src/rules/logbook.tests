@@ -178,7 +178,7 @@ test "whichever visits are deleted, and however often, a restore puts each back 
   }
 }
 
-// The rule as the owner gave it, for one day's visits, of which no two are alike.
+// A plain model of where restored visits go, for one day's visits, of which no two are alike.
 fn restored_day(here: [Visit], backup: [Visit]) -> List<Visit> {
   var day = List<Visit>()
   for gap in 0..=here.size {

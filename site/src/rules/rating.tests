@@ -41,7 +41,7 @@ test "a visit is off the rating once its departure is over 8.0%" {
   ]
 }
 
-test "it's the departure as shown that counts" {
+test "on or off the rating goes by the departure as it's shown" {
   // The rated flow at 0.8 m is 1 m³/s, and these carry 1.0804, 1.0805 and 0.9195 m³/s.
   visits = [flume(0.04, 0.04, 2.701), flume(0.05, 0.05, 2.161), flume(0.05, 0.05, 1.839)].map(
     section => visit_on("2026-05-01", section, level: 0.8)

@@ -27,7 +27,7 @@ test "any measure is rounded as its exact value would be, at a tie and on either
   }
 }
 
-test "so is any mean speed, share or change, which is one measure over another" (
+test "any mean speed, share or change is rounded as its exact value would be" (
   whole: Whole,
   factor: u8,
 ) {

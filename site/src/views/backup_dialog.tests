@@ -72,7 +72,7 @@ test "a visit from before a flood is restored before it, and a half-typed readin
   expect may_is_on_the_rating(tab)
 }
 
-test "so is a copy of it that has gained a note on another device" {
+test "a visit from before a flood is restored before it, with a note from another device" {
   tab = open_site(flooded_flume())
   office = open_tab("/", browser: "office")
   restore(office, back_up(tab))

@@ -214,7 +214,7 @@ test "beds from opposite banks aren't called steady until the markers' distance 
   expect not tab.is_visible("Enter the distance")
 }
 
-test "a shift is still reported without that distance, with a note on how the beds were lined up" {
+test "a shift is reported without the markers' distance, with a note on how it was lined up" {
   tab = open_comparison(from_opposite_banks(0.8))
   expect badges(tab) == Badges { compare: "Bed has risen" }
   expect tab.has_text(css(".finding"), "the bed is 15 cm higher on average.")
@@ -238,12 +238,12 @@ test "a distance that a reading is past lines up no beds, and the page says that
   expect tab.value("Marker to marker, m") == "{span}"
 }
 
-test "a shift is still reported with such a distance, and the same note" {
+test "a shift is reported though a reading is past the markers' distance, with a note of that" {
   tab = open_comparison(from_opposite_banks(0.8), span: 3)
   expect badges(tab) == Badges { compare: "Bed has risen" } and says_impossible(tab, 3)
 }
 
-test "the reading may be the earlier visit's, and one right at the marker isn't past it" {
+test "an earlier visit's reading can be past the far marker, but one right at it isn't" {
   var visits = from_opposite_banks(1)
   visits[1].section =
     section_of(visits[1].section.readings.map(it => Reading { ..it, tape: it.tape - 2 }))
@@ -267,7 +267,7 @@ test "where the rating covers both levels, it scales the earlier flow" {
   expect tab.is_visible("The earlier flow was scaled by this visit's rating.")
 }
 
-test "outside the rating, Manning's formula still does" {
+test "outside the rating, Manning's formula scales the earlier flow" {
   tab = open_comparison(four_months() + [flume_visit(5, 1.01, 1.96)])
   expect tab.texts(css("tbody td"))
     == ["Feb 1, 2026", "1.000", "1.960", "1.99", "-0.7%", "0 cm", "Steady"]

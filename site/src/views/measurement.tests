@@ -112,7 +112,7 @@ test "a strip may carry exactly the limit of the rated flow, forward or backward
   }
 }
 
-test "it's the rated flow as it's shown that counts" {
+test "the strip limit goes by the rated flow as it's shown" {
   // Unrounded, the rated flows are 0.37454 and 0.36240 m³/s.
   // The strips carry 0.0375 and 0.036225 m³/s, so each is on the other side of the limit by those.
   rounded_up = open_may([edge(0), vertical(0.5, 0.4, 0.375)], level: 0.606)

@@ -94,7 +94,7 @@ test "an island with one edge forgotten has no flow, until that edge is added" {
   expect badges(tab) == Badges { compare: "Bed has risen" }
 }
 
-test "nor has a pier with one face forgotten" {
+test "a pier with one face forgotten has no flow, until that face is added" {
   face = wall(2, 1, 0.5)
   tab = open_section(section_of([edge(0), vertical(1, 1, 0.5), face, vertical(5, 1, 0.5), edge(6)]))
   expect flow_shown(tab) == "Not known yet"

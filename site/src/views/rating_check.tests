@@ -144,7 +144,7 @@ test "an unfinished visit is drawn as its level" {
   expect (tab.attribute(css(".band.level"), "style") else "").contains("top: 50%")
 }
 
-test "the tab fits a phone, with the longest badges" {
+test "the Rating screen fits a phone, with the longest badges" {
   tab = open_rating(four_months() + [flume_visit(5, each(0.6, 1.01), 0.5)])
   tab.resize(320, 700)
   expect badges(tab).compare == "Flow has changed"

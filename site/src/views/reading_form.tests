@@ -68,7 +68,7 @@ fn after_one_vertical() -> BrowserTab {
   tab
 }
 
-test "nor does Enter in any other field, or on the tick" {
+test "Enter in the tape, in the depth or on the tick stops at the last vertical's seconds" {
   tab = after_one_vertical()
   for (field, text) in [("Tape, m", "2"), ("Turns", "50"), ("Depth, m", "0.6")] {
     tab.type(field, text)
@@ -196,7 +196,7 @@ test "a half-typed reading outlasts a reload, and isn't dropped without asking" 
   expect tab.value("Tape, m") == "4.00"
 }
 
-test "nor is a correction that only changes the direction" {
+test "a correction that only changes the direction isn't dropped without asking" {
   tab = open_section(braided())
   tab.click("Edit the reading at 4.00 m")
   tab.click(role(:checkbox, "Backward"))
@@ -206,7 +206,7 @@ test "nor is a correction that only changes the direction" {
   expect flow_shown(tab) == "-0.288 m³/s"  // 2.1125 - 2 × 1.2
 }
 
-test "nor is a water's edge, whose tape is all that there is to it" {
+test "a water's edge whose tape has been typed isn't dropped without asking" {
   tab = open_section(braided())
   tab.click(css("button", text: "Water's edge"))
   tab.type("Tape, m", "14")

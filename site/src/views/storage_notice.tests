@@ -32,7 +32,7 @@ fn download_unreadable(tab: BrowserTab) -> Text {
   tab.downloads()[0].text()
 }
 
-test "it can still be had once the example has been saved in its place" {
+test "a logbook that can't be read is still offered once the example is saved in its place" {
   tab = open_tab("/")
   tab.store(:unsent, "logbook", `{"sites": [broken`)
   tab.reload()
@@ -143,7 +143,7 @@ test "whatever went unsaved, the warning is in sight at any scroll and covers no
   }
 }
 
-test "the warning doesn't land on a field that's at the very top of the screen" {
+test "the warning of a failed save doesn't land on a field at the very top of the screen" {
   tab = open_section(braided())
   tab.resize(each(320, 390), 400)
   tab.click(css("button", text: "Water's edge"))

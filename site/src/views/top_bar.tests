@@ -74,7 +74,7 @@ test "whatever was done before, Undo and Redo change no visit out of sight" {
   }
 }
 
-test "an untouched save in another tab doesn't end the history" {
+test "an untouched save in another tab doesn't end Undo's history" {
   tab = open_site(monthly([1, 1]))
   add_vertical(tab, "3.5", "1", "30")
   other = open_tab("/")
@@ -83,7 +83,7 @@ test "an untouched save in another tab doesn't end the history" {
   expect tab.is_enabled("Undo")
 }
 
-test "they open a site whose distance they change, when a restore brought only that" {
+test "Undo and Redo open a site whose distance they change, when a restore brought only that" {
   tab = open_site(monthly([1]))
   var backup = stored_book(tab)
   backup.describe_site(1, "Mill Brook", 8)
@@ -97,7 +97,7 @@ test "they open a site whose distance they change, when a restore brought only t
   }
 }
 
-test "after a failed save, the history ends when another tab saves, and the readings stay" {
+test "after a failed save, Undo's history ends when another tab saves, and the readings stay" {
   tab = open_site(monthly([1]))
   tab.set_storage_full(true)
   add_vertical(tab, "3.5", "1", "30")
