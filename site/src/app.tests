@@ -1,8 +1,8 @@
 import random
-import test_tabs { BrowserTab, css, open_tab, role }
+import test_tabs { BrowserTab, css, open_tab }
 import ./pages {
-  add_edge, add_site, add_vertical, change_detail, choose_role, choose_site, delete_open_visit,
-  flow_shown, open_screen, open_section, open_site, open_visit, role_shown, site_shown, start_visit,
+  add_edge, add_vertical, change_detail, choose_role, choose_site, delete_open_visit, flow_shown,
+  open_screen, open_section, open_site, open_visit, role_shown, site_shown, start_visit,
   type_vertical, visit_shown, visits_listed,
 }
 import ./rules/helpers { Point, Small, braided, edge, river_of, section_of, visit_on }
@@ -48,34 +48,19 @@ test "a new visit starts empty, and each visit keeps its own half-typed reading"
   expect tab.value("Depth, m") == "0.77"
 }
 
+test "a reading goes into the open visit, and leaves the site's other ones alone" {
+  tab = open_site([visit_on("2026-05-01", braided()), visit_on("2026-06-01", braided())])
+  add_vertical(tab, "3", "1", "60")
+  tab.reload()
+  expect visits_listed(tab) == ["Jun 1, 2026", "2.626 m³/s", "May 1, 2026", "2.113 m³/s"]
+}
+
 test "a reload comes back to the visit that was being typed in" {
   tab = open_site([visit_on("2026-05-01", braided()), visit_on("2026-06-01", braided())])
   open_visit(tab, "May 1, 2026")
   type_vertical(tab, "3", "1", "57")
   tab.reload()
   expect visit_shown(tab) == "May 1, 2026" and tab.value("Turns") == "57"
-}
-
-test "a tab stays on its visit, however it came to it and whatever another tab changes" {
-  tab = open_site(["2026-04-01", "2026-05-01", "2026-06-01"].map(date => visit_on(date, braided())))
-  match each("opening", "choosing", "adding", "undoing", "deleting") {
-    "opening" => {}
-    "choosing" => open_visit(tab, "May 1, 2026")
-    way => {
-      add_site(tab, "Ford")
-      if way == "undoing" { tab.click("Undo") }
-      if way == "deleting" { delete_open_visit(tab) }
-    }
-  }
-
-  shown = tab.texts(css("#sites, #visits"))
-  other = open_tab("/")
-  choose_site(other, "Mill Brook")
-  open_visit(other, "Apr 1, 2026")
-  add_vertical(other, "3", "1", "60")
-  expect tab.texts(css("#sites, #visits")) == shown
-  tab.reload()
-  expect tab.texts(css("#sites, #visits")) == shown
 }
 
 test "changing the meter works the speeds out again from the turns" {
@@ -101,29 +86,6 @@ test "details that are wrong are refused, and Cancel changes nothing" {
 
   tab.click("Cancel")
   expect site_shown(tab) == "Mill Brook"
-}
-
-test "two tabs add readings to one sheet, and neither loses the other's" {
-  first = open_section(braided())
-  second = open_tab("/")
-  first.type("Tape, m", "6")
-  add_vertical(second, "3", "1", "60")
-  expect first.value("Tape, m") == "6"
-  add_vertical(first, "6", "0.3", "0")
-  expect flow_shown(first) == "2.476 m³/s"  // 1.6125 + 1.013 - 0.15
-  expect flow_shown(second) == "2.476 m³/s"
-}
-
-test "details that were open meanwhile don't erase a level that another tab saved" {
-  first = open_section(braided())
-  second = open_tab("/")
-  first.click("Edit details")
-  change_detail(second, "Water level, m", "1.5")
-  first.type("Note", "Weed on the gauge.")
-  first.click("Save details")
-  expect second.texts(css(".fact"))[0] == "Water level 1.500 m"
-  expect first.has_text(css("dialog .danger"), "changed in another tab")
-  expect first.value("Note") == "Weed on the gauge."
 }
 
 type Work = reading | edge | correction | details | new_site

@@ -124,6 +124,11 @@ pub fn download(tab: BrowserTab, command: Str) -> TestFile {
 
 pub fn renumber(tab: BrowserTab) { choose_command(tab, "Renumber from the other bank") }
 
+pub fn save_untouched(tab: BrowserTab, is_details: Bool) {
+  tab.click(if is_details { "Edit details" } else { "Edit the reading at 4.00 m" })
+  tab.click(if is_details { "Save details" } else { "Save" })
+}
+
 pub fn delete_open_visit(tab: BrowserTab) {
   choose_command(tab, "Delete this visit")
   tab.click("Delete visit")

@@ -1,6 +1,6 @@
 import ./helpers { Point, Small, edge, river_of, section_of, vertical, visit_on, wall }
 import ./section { Reading, Section }
-import ./units { FineMeters, Meters }
+import ./units { FineMeters }
 
 fn bed_of(section: Section, level: Level) -> Bed { Bed.of(visit_on("2026-06-01", section), level) }
 
