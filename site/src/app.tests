@@ -1,8 +1,8 @@
 import random
-import test_tabs { BrowserTab, css, open_tab }
+import test_tabs { BrowserTab, css, open_tab, role }
 import ./pages {
-  add_edge, add_vertical, change_detail, choose_role, choose_site, delete_open_visit, flow_shown,
-  open_screen, open_section, open_site, open_visit, role_shown, site_shown, start_visit,
+  add_edge, add_vertical, change_detail, choose_role, choose_site, column_shown, delete_open_visit,
+  flow_shown, open_screen, open_section, open_site, open_visit, role_shown, site_shown, start_visit,
   type_vertical, visit_shown, visits_listed,
 }
 import ./rules/helpers { Point, Small, braided, edge, river_of, section_of, visit_on }
@@ -11,6 +11,26 @@ import ./rules/meter { Count, Meter }
 import ./rules/section { Reading, Section }
 
 with test_tabs
+
+test "the README's example gives the flow, the figures and the suggestions that it shows" {
+  tab = open_tab("/")
+  tab.click("New site")
+  tab.type("Site name", "Ford")
+  tab.type("Water level, m", "0.600")
+  tab.click("Start measuring")
+  add_edge(tab, "0")
+  add_vertical(tab, "1", "0.50", "40")
+  add_vertical(tab, "2", "0.80", "60")
+  type_vertical(tab, "3", "0.40", "20", seconds: "50")
+  tab.click(role(:checkbox, "Backward"))
+  tab.click("Add reading")
+  add_edge(tab, "4")
+  expect flow_shown(tab) == "1.039 m³/s"
+  expect tab.is_visible("after subtracting 0.110 that runs backward")
+  expect column_shown(tab, "speed") == ["", "0.677", "1.013", "-0.274", ""]
+  expect tab.texts(css(".figures .amount")) == ["4.00 m", "1.70 m²", "0.611 m/s", "78.0%"]
+  expect tab.texts(css(".suggestions button")) == ["0.50 m", "1.50 m", "2.50 m", "3.50 m"]
+}
 
 test "a new site is measured with its own meter, and the old one is still there" {
   tab = open_section(braided())

@@ -4,8 +4,8 @@ import ./pages {
   column_shown, download, flow_shown, open_section, open_site, open_visit, renumber, type_vertical,
 }
 import ./rules/helpers {
-  braided, edge, flume, flume_visit, four_falling_months, four_months, section_of, vertical,
-  visit_on,
+  braided, channel, edge, flume, flume_visit, four_falling_months, four_months, monthly, section_of,
+  vertical, visit_on,
 }
 import ./rules/logbook { Bank, Visit }
 import ./rules/section { Reading }
@@ -75,6 +75,34 @@ test "a visit isn't renumbered onto the tape of another that has a reading past 
   expect tab.is_visible("Tape from the left bank") == is_refused
   expect tab.is_visible("The reading at 11.50 m on May 1, 2026 is past the far marker, at 11.00 m.")
     == is_refused
+}
+
+// January's channel is read from the right bank. February's is from the left, this much further on.
+fn open_from_opposite_banks(further: Tape, span: Tape?) -> BrowserTab {
+  var visits = monthly([1, 1])
+  visits[0].tape_from = :right
+  visits[1].section =
+    section_of(channel(1).readings.map(it => Reading { ..it, tape: it.tape + further }))
+  open_site(visits, span: span)
+}
+
+test "renumbering asks for the distance, then for the typed reading, then about its own readings" {
+  (span, depth, message): (Tape?, Str, Str) = each(
+    (none, "1.2", "Enter the distance from marker to marker in the details first."),
+    (some(5), "1.2", "Finish the reading that you're typing first."),
+    (some(5), "", "The reading at 7.00 m is past the far marker, at 5.00 m."),
+  )
+  tab = open_from_opposite_banks(1, span)
+  tab.type("Depth, m", depth)
+  renumber(tab)
+  expect tab.is_visible(message)
+  expect column_shown(tab, "tape") == ["3.00", "4.00", "5.00", "6.00", "7.00"]
+}
+
+test "a reading right at the far marker doesn't stop renumbering, in either visit" {
+  tab = open_from_opposite_banks(0, 6)
+  renumber(tab)
+  expect column_shown(tab, "tape") == ["0.00", "1.00", "2.00", "3.00", "4.00"]
 }
 
 test "the CSV has the sheet, and says where a speed is missing" {

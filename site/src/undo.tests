@@ -4,10 +4,11 @@ import random
 import test_tabs { BrowserTab, css, open_tab }
 import ./pages {
   add_site, add_vertical, change_detail, choose_command, choose_site, column_shown,
-  delete_open_visit, detail_shown, flow_shown, open_section, open_site, open_visit, renumber,
-  restore, save_untouched, site_shown, start_visit, stored_book, visit_shown,
+  delete_open_visit, detail_shown, flow_shown, open_screen, open_section, open_site, open_visit,
+  renumber, restore, save_untouched, site_shown, start_visit, stored_book, visit_shown,
 }
 import ./rules/helpers { braided, flume, monthly, visit_on }
+import ./rules/logbook { Logbook, Site }
 
 with test_tabs
 
@@ -104,6 +105,46 @@ test "Undo and Redo open a site whose distance they change, when a restore broug
     expect site_shown(tab) == "Mill Brook"
     expect detail_shown(tab, "Marker to marker, m") == span
   }
+}
+
+test "a restore opens the last visit that it adds, and Redo opens that again" {
+  tab = open_site(monthly([1, 1]))
+  var backup = Logbook()
+  _ = backup.add_site(Site { id: 0, name: "Birch", visits: monthly([1, 1, 1, 1])[2..] })
+  restore(tab, json.encode(backup).bytes)
+  expect (site_shown(tab), visit_shown(tab)) == ("Birch", "Apr 1, 2026")
+  tab.click("Undo")
+  expect (site_shown(tab), visit_shown(tab)) == ("Mill Brook", "Feb 1, 2026")
+  expect stored_book(tab).sites.size == 1
+  tab.click("Redo")
+  expect (site_shown(tab), visit_shown(tab)) == ("Birch", "Apr 1, 2026")
+}
+
+test "deleting a site's only visit opens the newest one left, and not the one last changed" {
+  tab = open_site(monthly([1, 1]))
+  add_site(tab, "Ford")
+  choose_site(tab, "Mill Brook")
+  open_visit(tab, "Jan 1, 2026")
+  add_vertical(tab, "3.5", "1", "30")
+  choose_site(tab, "Ford")
+  delete_open_visit(tab)
+  expect visit_shown(tab) == "Feb 1, 2026"
+  tab.click("Undo")
+  expect site_shown(tab) == "Ford"
+  tab.click("Redo")
+  expect visit_shown(tab) == "Feb 1, 2026" and visit_shown(open_tab("/")) == "Feb 1, 2026"
+}
+
+test "the strip limit and the tolerance are no steps of Undo, and outlast a reload" {
+  tab = open_site(monthly([1, 1]))
+  tab.type("Strip limit", "20%")
+  open_screen(tab, :compare)
+  tab.type("Within", "5 cm")
+  expect tab.is_disabled("Undo")
+  tab.reload()
+  expect tab.value("Strip limit") == "20"
+  open_screen(tab, :compare)
+  expect tab.value("Within") == "5"
 }
 
 type Work = add_reading | write_note | save_details | save_reading | delete | undo | redo

@@ -1,7 +1,7 @@
 import test_tabs { BrowserTab, css, open_tab }
 import ../pages {
   Badges, back_up, badges, change_detail, choose_role, delete_open_visit, flow_shown, open_screen,
-  open_section, open_site, open_visit, open_visit_in_row, restore, role_shown,
+  open_section, open_site, open_visit, open_visit_in_row, restore, role_shown, visits_listed,
 }
 import ../rules/helpers { braided, channel, flume_visit, four_months, visit_on }
 import ../rules/logbook { Visit }
@@ -106,4 +106,20 @@ test "a morning's visit is restored before the evening's, whose bed has still ri
   expect tab.is_visible("Nothing to compare with yet")
   open_visit_in_row(tab, 1)
   expect badges(tab) == Badges { compare: "Bed has risen" }
+}
+
+test "a visit that's been corrected since the backup doesn't place the restored ones" {
+  tab = open_site([visit_on("2026-01-01", channel(1)), visit_on("2026-01-01", channel(0.7))])
+  backup = back_up(tab)
+  open_visit_in_row(tab, 2)
+  delete_open_visit(tab)
+  change_detail(tab, "Note", "Weed")
+  restore(tab, backup)
+  expect tab.is_visible("Added 2 visits.")
+  expect visits_listed(tab)
+    == ["Jan 1, 2026", "1.050 m³/s", "Jan 1, 2026", "1.500 m³/s", "Jan 1, 2026", "1.050 m³/s"]
+  for row in 1..=3 {
+    open_visit_in_row(tab, row)
+    expect tab.is_visible("Weed") == (row == 3)
+  }
 }

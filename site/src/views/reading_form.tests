@@ -137,6 +137,16 @@ test "in a correction or an estimate, Enter still saves from the depth or the ti
   expect column_shown(tab, "depth").last() == "0.60"
 }
 
+test "in a correction, Enter goes from the turns to the seconds, and Shift+Enter saves at once" {
+  tab = after_one_vertical()
+  tab.click("Edit the reading at 1.00 m")
+  tab.type("Turns", "50")
+  tab.press("enter")
+  expect tab.is_focused("Seconds") and column_shown(tab, "counts")[1] == "40 in 40 s"
+  tab.press_in("Turns", "shift+enter")
+  expect column_shown(tab, "counts")[1] == "50 in 40 s"
+}
+
 test "an old reading's seconds don't pass to the next vertical, however it's left" {
   tab = open_section(braided())
   type_vertical(tab, "3.2", "1", "60", seconds: "52")

@@ -1,5 +1,5 @@
 import test_tabs { BrowserTab, css }
-import ../pages { open_section }
+import ../pages { column_shown, flow_shown, open_section }
 import ../rules/helpers { edge, section_of, vertical, wall }
 import ../rules/meter { Count }
 import ../rules/section { Reading, Section }
@@ -30,6 +30,14 @@ test "each line has its strip's arithmetic, and the last adds them up" {
     "4.50|0.80|Wall, Estimate|-0.100|0.250|0.200|-0.020|-1.7%",
     "Total||||3.500|2.200|1.202|",
   ]
+}
+
+test "the mean of two points is rounded to the even mm/s, when it's halfway between two" {
+  // The points' speeds are 0.677 and 0.476 m/s.
+  (upper, lower) = (Count { turns: 40, seconds: 40 }, Count { turns: 28, seconds: 40 })
+  middle = Reading { tape: 1, depth: 1, current: :two_point(upper, lower) }
+  tab = open_section(section_of([edge(0), middle, edge(2)]))
+  expect column_shown(tab, "speed")[1] == "0.576" and flow_shown(tab) == "0.576 m³/s"
 }
 
 test "a missing speed is shown as missing, and never as 0" {
