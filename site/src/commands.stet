@@ -9,6 +9,7 @@ import ./rules/example { example_logbook }
 import ./rules/export { rating_table_csv, sheet_csv }
 import ./rules/gauging { Gauging }
 import ./rules/pacing { has_unsaved_work }
+import ./rules/restoring { merge }
 
 pub fn turn_tape_around() {
   (site, visit) = notebook.open else return
@@ -77,7 +78,7 @@ pub fn download_rating_table() {
 }
 
 pub fn load_example() {
-  notebook.change(book => book.merge(example_logbook()).last())
+  notebook.change(book => merge(edit book, example_logbook()).last())
 }
 
 fn warn(text: Str) { toasts.show(text, kind: :warning) }

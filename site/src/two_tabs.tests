@@ -1,7 +1,11 @@
 // Two tabs that share one logbook, and that mustn't lose each other's work.
 import json
 import test_tabs { BrowserTab, css, open_tab }
-import ./pages { add_edge, add_site, add_vertical, back_up, change_detail, choose_command, choose_site, column_shown, delete_open_visit, flow_shown, open_section, open_site, open_visit, save_untouched, site_shown, stored_book }
+import ./pages {
+  add_edge, add_site, add_vertical, back_up, change_detail, choose_command, choose_site,
+  column_shown, delete_open_visit, flow_shown, open_section, open_site, open_visit, save_untouched,
+  site_shown, stored_book,
+}
 import ./rules/helpers { braided, flume, monthly, vertical, visit_on }
 import ./rules/logbook { Logbook, Site, Visit }
 

@@ -1,5 +1,5 @@
 import time
-import ./logbook { Visit }
+import ./logbook { Logbook, Site, Visit }
 import ./meter { Current, Estimate, price_aa }
 import ./section { Reading, Section }
 import ./units { Depth, FineMeters, Level, Meters, Speed, Tape }
@@ -135,4 +135,15 @@ pub fn monthly(depths: [Depth]) -> List<Visit> {
     depths.size,
     i => visit_on("2026-{(i + 1).zero_pad(2)}-01", channel(depths[i]), id: i),
   )
+}
+
+pub fn site_with(name: Str, dates: [Str]) -> Site {
+  Site { id: 0, name, visits: dates.map(date => visit_on(date, braided())) }
+}
+
+pub fn contents(book: Logbook) -> List<Text> {
+  book.sites.map(site => {
+    visits = site.newest_first().map(visit => "{visit.date} #{visit.id}")
+    "{site.name}: {visits.join(", ")}"
+  })
 }

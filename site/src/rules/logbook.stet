@@ -3,7 +3,6 @@ import json { Json }
 import time
 import ./flow { either_bank_gives_the_same_flow, total_flow }
 import ./meter { Meter }
-import ./placing { placed_visits }
 import ./section { Section }
 import ./units { Flow, Level, Tape }
 
@@ -198,6 +197,13 @@ pub fn Logbook.replace_visit(edit self, changed: Visit) {
   }
 }
 
+// Puts the visits of the site at this place in another order.
+pub fn Logbook.reorder_visits(edit self, place: Int, take visits: List<Visit>) {
+  proved require 0 <= place < @sites.size and is_permutation(visits, @sites[place].visits)
+
+  @sites[place].visits = visits
+}
+
 pub fn Logbook.describe_site(edit self, id: Int, name: Str, span: Tape?) {
   claim @sites.size == (old @sites).size
   claim every i, site in old @sites {
@@ -211,17 +217,6 @@ pub fn Logbook.describe_site(edit self, id: Int, name: Str, span: Tape?) {
 // They differ in nothing but their ids.
 pub spec fn is_copy(one: Visit, other: Visit) -> Bool {
   Visit { ..one, id: 0 } == Visit { ..other, id: 0 }
-}
-
-// They're one measurement, whatever has been chosen for the rating.
-spec fn is_same_visit(one: Visit, other: Visit) -> Bool {
-  Visit { ..one, id: 0, role: :in_rating } == Visit { ..other, id: 0, role: :in_rating }
-}
-
-pub fn Visit.is_same_as(self, other: Visit) -> Bool {
-  claim result == is_same_visit(self, other)
-
-  self == Visit { ..other, id: @id, role: @role }
 }
 
 // Adds a site with all of its visits under new ids, and returns the id of its newest visit.
@@ -304,274 +299,5 @@ pub spec fn only_adds(before: [Site], after: [Site]) -> Bool {
   before.size <= after.size and every i, site in before {
     (after[i].id, after[i].name, after[i].span) == (site.id, site.name, site.span)
       and site.visits.is_prefix_of(after[i].visits)
-  }
-}
-
-// What's been added to those sites has ids from `first_id` on.
-spec fn adds_ids_from(first_id: Int, before: [Site], after: [Site]) -> Bool {
-  every i, site in before {
-    every j in site.visits.size..after[i].visits.size { after[i].visits[j].id >= first_id }
-  }
-}
-
-// How many visits at sites of this name are the same as this one, whatever their roles.
-pub spec fn copies(sites: [Site], name: Text, visit: Visit) -> Int {
-  sites.sum(site => if site.name == name {
-    site.visits.count(it => is_same_visit(it, visit))
-  } else {
-    0
-  })
-}
-
-// How many of those have its role too.
-spec fn copies_in_role(sites: [Site], name: Text, visit: Visit) -> Int {
-  sites.sum(site => if site.name == name { site.visits.count(it => is_copy(it, visit)) } else { 0 })
-}
-
-// No visit is in any role more often than it was before, or than it is in the backup.
-spec fn makes_up_no_role(before: [Site], backup: [Site], after: [Site]) -> Bool {
-  every name: Text {
-    every visit: Visit {
-      copies_in_role(after, name, visit)
-        <= max(copies_in_role(before, name, visit), copies_in_role(backup, name, visit))
-    }
-  }
-}
-
-// Each copy has one of the three roles.
-proof fn copies_by_role(sites: [Site], name: Text, visit: Visit) {
-  spec rated = copies_in_role(sites, name, Visit { ..visit, role: :in_rating })
-  spec left_out = copies_in_role(sites, name, Visit { ..visit, role: :left_out })
-  spec starts = copies_in_role(sites, name, Visit { ..visit, role: :new_start })
-  claim copies(sites, name, visit) == rated + left_out + starts
-  claim rated >= 0 and left_out >= 0 and starts >= 0
-
-  if sites.size > 0 {
-    copies_by_role(sites[1..], name, visit)
-    count_by_role(sites[0].visits, visit)
-  }
-}
-
-proof fn count_by_role(visits: [Visit], visit: Visit) {
-  claim visits.count(it => is_same_visit(it, visit))
-    == visits.count(it => is_copy(it, Visit { ..visit, role: :in_rating }))
-      + visits.count(it => is_copy(it, Visit { ..visit, role: :left_out }))
-      + visits.count(it => is_copy(it, Visit { ..visit, role: :new_start }))
-
-  if visits.size > 0 { count_by_role(visits[1..], visit) }
-}
-
-// Adds the visits in a backup that aren't here yet, and returns their ids. Sites are matched by
-// name. Nothing is replaced, so a visit that has changed since the backup is then here twice.
-// That doesn't go for a change to its role alone.
-pub fn Logbook.merge(edit self, backup: Logbook) -> List<Int> {
-  // Every site and visit stays as it was, and in its order, except that a site may get a distance
-  // that it lacked.
-  claim (old @sites).size <= @sites.size and every i, site in old @sites {
-    now = @sites[i]
-    (now.id, now.name) == (site.id, site.name)
-      and now.visits.filter(it => it.id < old @next_id) == site.visits
-      and (now.span == site.span
-        or (site.span is none
-          and any it in backup.sites { (it.name, it.span) == (now.name, now.span) }))
-  }
-
-  // A site that has the distance between its markers in the backup isn't left without one.
-  claim every incoming in backup.sites {
-    every site in @sites {
-      site.name != incoming.name or incoming.span is none or site.span is not none
-    }
-  }
-
-  // No visit in the backup is left out, none is added twice, and none is made up.
-  claim every name: Text {
-    every visit: Visit {
-      copies(@sites, name, visit)
-        == max(copies(old @sites, name, visit), copies(backup.sites, name, visit))
-    }
-  }
-
-  // A visit that wasn't here comes back in the role that it has in the backup.
-  claim makes_up_no_role(old @sites, backup.sites, @sites)
-  claim every name: Text {
-    every visit: Visit {
-      if copies(old @sites, name, visit) == 0 {
-        copies_in_role(@sites, name, visit) == copies_in_role(backup.sites, name, visit)
-      }
-    }
-  }
-
-  first_added = @next_id
-  added = @add_missing_visits(backup)
-  @place_added_visits(first_added, backup)
-  for edit site in @sites {
-    site.span = site.span
-      else backup.sites.first_where(it => it.name == site.name and it.span is not none)?.span
-  }
-
-  prove every name: Text {
-    every visit: Visit {
-      copies(old @sites, name, visit) > 0
-        or copies_in_role(@sites, name, visit) == copies_in_role(backup.sites, name, visit)
-    }
-  } by {
-    copies_by_role(old @sites, name, visit)
-    copies_by_role(backup.sites, name, visit)
-    copies_by_role(@sites, name, visit)
-  }
-
-  added
-}
-
-fn Logbook.place_added_visits(edit self, first_added: Int, backup: Logbook) {
-  claim @sites.size == (old @sites).size and every i, site in old @sites {
-    now = @sites[i]
-    now == Site { ..site, visits: now.visits }
-      and now.visits.filter(it => it.id < first_added)
-        == site.visits.filter(it => it.id < first_added)
-  }
-
-  claim every name: Text {
-    every visit: Visit {
-      copies(@sites, name, visit) == copies(old @sites, name, visit)
-        and copies_in_role(@sites, name, visit) == copies_in_role(old @sites, name, visit)
-    }
-  }
-
-  for i in 0..@sites.size {
-    site = @sites[i]
-    backed_up = backup.sites.filter(it => it.name == site.name).flat_map(it => it.visits)
-    @sites[i].visits = placed_visits(site, first_added, Site { ..site, visits: backed_up })
-  }
-}
-
-// Each goes at the end of its site's list, with a new id.
-fn Logbook.add_missing_visits(edit self, backup: Logbook) -> List<Int> {
-  claim only_adds(old @sites, @sites) and adds_ids_from(old @next_id, old @sites, @sites)
-  claim makes_up_no_role(old @sites, backup.sites, @sites)
-  claim every name: Text {
-    every visit: Visit {
-      copies(@sites, name, visit)
-        == max(copies(old @sites, name, visit), copies(backup.sites, name, visit))
-    }
-  }
-
-  var added = List<Int>()
-  for site_index, incoming in backup.sites {
-    invariant every name: Text {
-      every visit: Visit {
-        copies(@sites, name, visit) == restored(
-          copies(old @sites, name, visit),
-          copies(backup.sites, name, visit),
-          copies(backup.sites[..site_index], name, visit),
-        )
-      }
-    }
-
-    oldest_first = incoming.newest_first().reversed()
-    for visit_index, visit in oldest_first {
-      invariant @next_id >= old @next_id and adds_ids_from(old @next_id, old @sites, @sites)
-      invariant every name: Text {
-        every other: Visit {
-          copies(@sites, name, other) == restored(
-            copies(old @sites, name, other),
-            copies(backup.sites, name, other),
-            copies(backup.sites[..site_index], name, other)
-              + if name == incoming.name {
-                oldest_first[..visit_index].count(it => is_same_visit(it, other))
-              } else {
-                0
-              },
-          )
-        }
-      }
-
-      if @add_if_missing(backup, incoming, visit) is some(id) { added.push(id) }
-    }
-  }
-
-  added
-}
-
-// How many copies of a visit there are, once `seen` of those in the backup have been looked at.
-spec fn restored(here: Int, in_backup: Int, seen: Int) -> Int {
-  max(here, min(in_backup, here + seen))
-}
-
-fn Logbook.add_if_missing(edit self, backup: Logbook, incoming: Site, visit: Visit) -> Int? {
-  claim only_adds(old @sites, @sites) and adds_ids_from(old @next_id, old @sites, @sites)
-  claim @next_id >= old @next_id
-  claim makes_up_no_role(old @sites, backup.sites, @sites)
-  claim every name: Text {
-    every other: Visit {
-      here = copies(old @sites, name, other)
-      is_added = name == incoming.name
-        and is_same_visit(visit, other)
-        and here < copies(backup.sites, name, other)
-      copies(@sites, name, other) == here + Int(is_added)
-    }
-  }
-
-  if @count_copies(incoming.name, visit) >= backup.count_copies(incoming.name, visit) {
-    return none
-  }
-
-  @add_copy(incoming, Visit { ..visit, role: @missing_role(backup, incoming.name, visit) })
-}
-
-// A backup may have one visit twice, in different roles. If one of the two is here already, it's
-// the other's role that has to come back.
-fn Logbook.missing_role(self, backup: Logbook, name: Text, visit: Visit) -> Role {
-  claim copies_in_role(@sites, name, Visit { ..visit, role: result })
-    < copies_in_role(backup.sites, name, Visit { ..visit, role: result })
-
-  ([visit.role].list() + Role.all).first_where(role => {
-    wanted = Visit { ..visit, role }
-    @count_in_role(name, wanted) < backup.count_in_role(name, wanted)
-  }) else panic("the backup has more copies of the visit")
-}
-
-fn Logbook.count_copies(self, name: Text, visit: Visit) -> Int {
-  claim result == copies(@sites, name, visit)
-
-  @sites.sum(site => {
-    if site.name == name { site.visits.count(kept => kept.is_same_as(visit)) } else { 0 }
-  })
-}
-
-fn Logbook.count_in_role(self, name: Text, visit: Visit) -> Int {
-  claim result == copies_in_role(@sites, name, visit)
-
-  @sites.sum(site => {
-    if site.name == name {
-      site.visits.count(kept => kept == Visit { ..visit, id: kept.id })
-    } else {
-      0
-    }
-  })
-}
-
-fn Logbook.add_copy(edit self, incoming: Site, visit: Visit) -> Int? {
-  claim only_adds(old @sites, @sites) and adds_ids_from(old @next_id, old @sites, @sites)
-  claim @next_id >= old @next_id
-  claim every name: Text {
-    every other: Visit {
-      copies(@sites, name, other)
-        == copies(old @sites, name, other)
-          + Int(name == incoming.name and is_same_visit(visit, other))
-    }
-  }
-
-  claim every name: Text {
-    every other: Visit {
-      copies_in_role(@sites, name, other)
-        == copies_in_role(old @sites, name, other)
-          + Int(name == incoming.name and is_copy(visit, other))
-    }
-  }
-
-  match @sites.first_where(site => site.name == incoming.name)?.id {
-    some(id) => @add_visit(id, visit)
-    none => @add_site(Site { ..incoming, visits: [visit] })
   }
 }

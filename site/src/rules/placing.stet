@@ -1,4 +1,5 @@
 // Where the visits that a restore adds go among their day's others.
+import ./copies { is_same_as }
 import ./logbook { Site, Visit }
 
 // The site's visits, once those with ids from `first_added` on have been put in their places.
@@ -18,7 +19,7 @@ fn ages_in(backup: [Visit], visits: [Visit]) -> Map<Int, Int> {
   var ages = Map<Int, Int>(), unmatched = List.filled_by(backup.size, i => i), previous = 0
   for visit in visits {
     age = unmatched
-        .filter(i => backup[i].is_same_as(visit))
+        .filter(i => is_same_as(backup[i], visit))
         .min_by(i => (backup[i].role != visit.role, i < previous, i))
       else continue
     unmatched.retain(i => i != age)

@@ -7,6 +7,7 @@ import widgets/dialog
 import widgets/toasts
 import ../notebook
 import ../rules/logbook { Logbook, read_logbook }
+import ../rules/restoring { merge }
 import ./storage_notice { UnreadableLogbook }
 
 pub view BackupDialog(on.close) {
@@ -22,7 +23,7 @@ pub view BackupDialog(on.close) {
     }
 
     before = notebook.book.visit_count()
-    notebook.change(book => book.merge(backup).last())
+    notebook.change(book => merge(edit book, backup).last())
     added = notebook.book.visit_count() - before
     toasts.show(
       if added == 0 {

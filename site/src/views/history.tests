@@ -1,6 +1,8 @@
 import test_tabs { BrowserTab, css }
 import ../pages { Badges, badges, change_detail, open_screen, open_site }
-import ../rules/helpers { edge, flume, flume_visit, four_months, monthly, section_of, vertical, visit_on }
+import ../rules/helpers {
+  edge, flume, flume_visit, four_months, monthly, section_of, vertical, visit_on,
+}
 import ../rules/section { Reading }
 import ../rules/units { Depth, FineMeters, Speed, Tape }
 

@@ -1,6 +1,9 @@
 // The advice on an unfinished sheet, where the rated flow stands in for the total.
 import test_tabs { BrowserTab, css }
-import ../pages { add_edge, badges, change_detail, choose_role, column_shown, download, flow_shown, open_screen, open_site, open_visit, open_visit_in_row }
+import ../pages {
+  add_edge, badges, change_detail, choose_role, column_shown, download, flow_shown, open_screen,
+  open_site, open_visit, open_visit_in_row,
+}
 import ../rules/helpers { edge, flume_visit, four_months, section_of, vertical, visit_on }
 import ../rules/meter { Estimate }
 import ../rules/section { Reading }

@@ -1,5 +1,8 @@
 import test_tabs { BrowserTab, css, open_tab }
-import ../pages { add_edge, add_vertical, back_up, choose_command, choose_role, column_shown, flow_shown, open_section }
+import ../pages {
+  add_edge, add_vertical, back_up, choose_command, choose_role, column_shown, flow_shown,
+  open_section,
+}
 import ../rules/helpers { braided }
 import ../rules/section { Section }
 
