@@ -215,7 +215,7 @@ pub fn Logbook.describe_site(edit self, id: Int, name: Str, span: Tape?) {
 }
 
 // They differ in nothing but their ids.
-pub spec fn is_copy(one: Visit, other: Visit) -> Bool {
+pub spec fn is_copy_in_same_role(one: Visit, other: Visit) -> Bool {
   Visit { ..one, id: 0 } == Visit { ..other, id: 0 }
 }
 
@@ -229,7 +229,9 @@ pub fn Logbook.add_site(edit self, site: Site) -> Int? {
       and (added.name, added.span) == (site.name, site.span)
       and added.visits.size == site.visits.size
       and added.visits.last()?.id == id
-      and every i, visit in site.newest_first().reversed() { is_copy(added.visits[i], visit) }
+      and every i, visit in site.newest_first().reversed() {
+        is_copy_in_same_role(added.visits[i], visit)
+      }
   }
 
   if site.visits.is_empty() { return none }

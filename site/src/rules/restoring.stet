@@ -1,16 +1,17 @@
 // Restores a backup, by adding what it has to the logbook that's here.
 import ./copies {
-  copies, copies_by_role, copies_in_role, count_copies, count_in_role, is_same_visit,
+  copies_by_role, copies_in_any_role, copies_in_same_role, count_in_any_role, count_in_same_role,
+  is_copy_in_any_role,
 }
-import ./logbook { Logbook, Role, Site, Visit, is_copy, only_adds }
+import ./logbook { Logbook, Role, Site, Visit, is_copy_in_same_role, only_adds }
 import ./placing { placed_visits }
 
 // No visit is in any role more often than it was before, or than it is in the backup.
 spec fn makes_up_no_role(before: [Site], backup: [Site], after: [Site]) -> Bool {
   every name: Text {
     every visit: Visit {
-      copies_in_role(after, name, visit)
-        <= max(copies_in_role(before, name, visit), copies_in_role(backup, name, visit))
+      copies_in_same_role(after, name, visit)
+        <= max(copies_in_same_role(before, name, visit), copies_in_same_role(backup, name, visit))
     }
   }
 }
@@ -40,8 +41,10 @@ pub fn merge(edit book: Logbook, backup: Logbook) -> List<Int> {
   // No visit in the backup is left out, none is added twice, and none is made up.
   claim every name: Text {
     every visit: Visit {
-      copies(book.sites, name, visit)
-        == max(copies(old book.sites, name, visit), copies(backup.sites, name, visit))
+      copies_in_any_role(book.sites, name, visit) == max(
+        copies_in_any_role(old book.sites, name, visit),
+        copies_in_any_role(backup.sites, name, visit),
+      )
     }
   }
 
@@ -49,8 +52,9 @@ pub fn merge(edit book: Logbook, backup: Logbook) -> List<Int> {
   claim makes_up_no_role(old book.sites, backup.sites, book.sites)
   claim every name: Text {
     every visit: Visit {
-      if copies(old book.sites, name, visit) == 0 {
-        copies_in_role(book.sites, name, visit) == copies_in_role(backup.sites, name, visit)
+      if copies_in_any_role(old book.sites, name, visit) == 0 {
+        copies_in_same_role(book.sites, name, visit)
+          == copies_in_same_role(backup.sites, name, visit)
       }
     }
   }
@@ -62,8 +66,9 @@ pub fn merge(edit book: Logbook, backup: Logbook) -> List<Int> {
 
   prove every name: Text {
     every visit: Visit {
-      copies(old book.sites, name, visit) > 0
-        or copies_in_role(book.sites, name, visit) == copies_in_role(backup.sites, name, visit)
+      copies_in_any_role(old book.sites, name, visit) > 0
+        or copies_in_same_role(book.sites, name, visit)
+          == copies_in_same_role(backup.sites, name, visit)
     }
   } by {
     copies_by_role(old book.sites, name, visit)
@@ -84,8 +89,9 @@ fn place_added_visits(edit book: Logbook, first_added: Int, backup: Logbook) {
 
   claim every name: Text {
     every visit: Visit {
-      copies(book.sites, name, visit) == copies(old book.sites, name, visit)
-        and copies_in_role(book.sites, name, visit) == copies_in_role(old book.sites, name, visit)
+      copies_in_any_role(book.sites, name, visit) == copies_in_any_role(old book.sites, name, visit)
+        and copies_in_same_role(book.sites, name, visit)
+          == copies_in_same_role(old book.sites, name, visit)
     }
   }
 
@@ -120,8 +126,10 @@ fn add_missing_visits(edit book: Logbook, backup: Logbook) -> List<Int> {
   claim makes_up_no_role(old book.sites, backup.sites, book.sites)
   claim every name: Text {
     every visit: Visit {
-      copies(book.sites, name, visit)
-        == max(copies(old book.sites, name, visit), copies(backup.sites, name, visit))
+      copies_in_any_role(book.sites, name, visit) == max(
+        copies_in_any_role(old book.sites, name, visit),
+        copies_in_any_role(backup.sites, name, visit),
+      )
     }
   }
 
@@ -129,10 +137,10 @@ fn add_missing_visits(edit book: Logbook, backup: Logbook) -> List<Int> {
   for site_index, incoming in backup.sites {
     invariant every name: Text {
       every visit: Visit {
-        copies(book.sites, name, visit) == restored(
-          copies(old book.sites, name, visit),
-          copies(backup.sites, name, visit),
-          copies(backup.sites[..site_index], name, visit),
+        copies_in_any_role(book.sites, name, visit) == restored(
+          copies_in_any_role(old book.sites, name, visit),
+          copies_in_any_role(backup.sites, name, visit),
+          copies_in_any_role(backup.sites[..site_index], name, visit),
         )
       }
     }
@@ -143,12 +151,12 @@ fn add_missing_visits(edit book: Logbook, backup: Logbook) -> List<Int> {
         and adds_ids_from(old book.next_id, old book.sites, book.sites)
       invariant every name: Text {
         every other: Visit {
-          copies(book.sites, name, other) == restored(
-            copies(old book.sites, name, other),
-            copies(backup.sites, name, other),
-            copies(backup.sites[..site_index], name, other)
+          copies_in_any_role(book.sites, name, other) == restored(
+            copies_in_any_role(old book.sites, name, other),
+            copies_in_any_role(backup.sites, name, other),
+            copies_in_any_role(backup.sites[..site_index], name, other)
               + if name == incoming.name {
-                oldest_first[..visit_index].count(it => is_same_visit(it, other))
+                oldest_first[..visit_index].count(it => is_copy_in_any_role(it, other))
               } else {
                 0
               },
@@ -175,16 +183,16 @@ fn add_if_missing(edit book: Logbook, backup: Logbook, incoming: Site, visit: Vi
   claim makes_up_no_role(old book.sites, backup.sites, book.sites)
   claim every name: Text {
     every other: Visit {
-      here = copies(old book.sites, name, other)
+      here = copies_in_any_role(old book.sites, name, other)
       is_added = name == incoming.name
-        and is_same_visit(visit, other)
-        and here < copies(backup.sites, name, other)
-      copies(book.sites, name, other) == here + Int(is_added)
+        and is_copy_in_any_role(visit, other)
+        and here < copies_in_any_role(backup.sites, name, other)
+      copies_in_any_role(book.sites, name, other) == here + Int(is_added)
     }
   }
 
-  if count_copies(book.sites, incoming.name, visit)
-      >= count_copies(backup.sites, incoming.name, visit) {
+  if count_in_any_role(book.sites, incoming.name, visit)
+      >= count_in_any_role(backup.sites, incoming.name, visit) {
     return none
   }
 
@@ -197,12 +205,12 @@ fn add_if_missing(edit book: Logbook, backup: Logbook, incoming: Site, visit: Vi
 // A backup may have one visit twice, in different roles. If one of the two is here already, it's
 // the other's role that has to come back.
 fn missing_role(book: Logbook, backup: Logbook, name: Text, visit: Visit) -> Role {
-  claim copies_in_role(book.sites, name, Visit { ..visit, role: result })
-    < copies_in_role(backup.sites, name, Visit { ..visit, role: result })
+  claim copies_in_same_role(book.sites, name, Visit { ..visit, role: result })
+    < copies_in_same_role(backup.sites, name, Visit { ..visit, role: result })
 
   ([visit.role].list() + Role.all).first_where(role => {
     wanted = Visit { ..visit, role }
-    count_in_role(book.sites, name, wanted) < count_in_role(backup.sites, name, wanted)
+    count_in_same_role(book.sites, name, wanted) < count_in_same_role(backup.sites, name, wanted)
   }) else panic("the backup has more copies of the visit")
 }
 
@@ -212,17 +220,17 @@ fn add_copy(edit book: Logbook, incoming: Site, visit: Visit) -> Int? {
   claim book.next_id >= old book.next_id
   claim every name: Text {
     every other: Visit {
-      copies(book.sites, name, other)
-        == copies(old book.sites, name, other)
-          + Int(name == incoming.name and is_same_visit(visit, other))
+      copies_in_any_role(book.sites, name, other)
+        == copies_in_any_role(old book.sites, name, other)
+          + Int(name == incoming.name and is_copy_in_any_role(visit, other))
     }
   }
 
   claim every name: Text {
     every other: Visit {
-      copies_in_role(book.sites, name, other)
-        == copies_in_role(old book.sites, name, other)
-          + Int(name == incoming.name and is_copy(visit, other))
+      copies_in_same_role(book.sites, name, other)
+        == copies_in_same_role(old book.sites, name, other)
+          + Int(name == incoming.name and is_copy_in_same_role(visit, other))
     }
   }
 
