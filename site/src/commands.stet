@@ -78,7 +78,7 @@ pub fn download_rating_table() {
 }
 
 pub fn load_example() {
-  notebook.change(book => merge(edit book, example_logbook()).last())
+  notebook.change(book => merge(edit book, example_logbook()))
 }
 
 fn warn(text: Str) { toasts.show(text, kind: :warning) }

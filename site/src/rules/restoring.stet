@@ -16,10 +16,10 @@ spec fn makes_up_no_role(before: [Site], backup: [Site], after: [Site]) -> Bool 
   }
 }
 
-// Adds the visits in a backup that aren't here yet, and returns their ids. Sites are matched by
-// name. Nothing is replaced, so a visit that has changed since the backup is then here twice.
-// That doesn't go for a change to its role alone.
-pub fn merge(edit book: Logbook, backup: Logbook) -> List<Int> {
+// Adds the visits in a backup that aren't here yet, and returns the id of the last that it added.
+// Sites are matched by name. Nothing is replaced, so a visit that has changed since the backup is
+// then here twice. That doesn't go for a change to its role alone.
+pub fn merge(edit book: Logbook, backup: Logbook) -> Int? {
   // Every site and visit stays as it was, and in its order, except that a site may get a distance
   // that it lacked.
   claim (old book.sites).size <= book.sites.size and every i, site in old book.sites {
@@ -59,8 +59,9 @@ pub fn merge(edit book: Logbook, backup: Logbook) -> List<Int> {
     }
   }
 
+  // Ids only go up, so what's added is whatever has an id from this one on.
   first_added = book.next_id
-  added = add_missing_visits(edit book, backup)
+  add_missing_visits(edit book, backup)
   place_added_visits(edit book, first_added, backup)
   fill_in_spans(edit book, backup)
 
@@ -76,7 +77,8 @@ pub fn merge(edit book: Logbook, backup: Logbook) -> List<Int> {
     copies_by_role(book.sites, name, visit)
   }
 
-  added
+  // A new site takes its id before its visit does, so the last id is always a visit's.
+  if book.next_id > first_added { book.next_id - 1 } else { none }
 }
 
 fn place_added_visits(edit book: Logbook, first_added: Int, backup: Logbook) {
@@ -120,7 +122,7 @@ spec fn adds_ids_from(first_id: Int, before: [Site], after: [Site]) -> Bool {
 }
 
 // Each goes at the end of its site's list, with a new id.
-fn add_missing_visits(edit book: Logbook, backup: Logbook) -> List<Int> {
+fn add_missing_visits(edit book: Logbook, backup: Logbook) {
   claim only_adds(old book.sites, book.sites)
     and adds_ids_from(old book.next_id, old book.sites, book.sites)
   claim makes_up_no_role(old book.sites, backup.sites, book.sites)
@@ -133,7 +135,6 @@ fn add_missing_visits(edit book: Logbook, backup: Logbook) -> List<Int> {
     }
   }
 
-  var added = List<Int>()
   for site_index, incoming in backup.sites {
     invariant every name: Text {
       every visit: Visit {
@@ -164,11 +165,9 @@ fn add_missing_visits(edit book: Logbook, backup: Logbook) -> List<Int> {
         }
       }
 
-      if add_if_missing(edit book, backup, incoming, visit) is some(id) { added.push(id) }
+      add_if_missing(edit book, backup, incoming, visit)
     }
   }
-
-  added
 }
 
 // How many copies of a visit there are, once `seen` of those in the backup have been looked at.
@@ -176,7 +175,7 @@ spec fn restored(here: Int, in_backup: Int, seen: Int) -> Int {
   max(here, min(in_backup, here + seen))
 }
 
-fn add_if_missing(edit book: Logbook, backup: Logbook, incoming: Site, visit: Visit) -> Int? {
+fn add_if_missing(edit book: Logbook, backup: Logbook, incoming: Site, visit: Visit) {
   claim only_adds(old book.sites, book.sites)
     and adds_ids_from(old book.next_id, old book.sites, book.sites)
   claim book.next_id >= old book.next_id
@@ -191,15 +190,10 @@ fn add_if_missing(edit book: Logbook, backup: Logbook, incoming: Site, visit: Vi
     }
   }
 
-  if count_in_any_role(book.sites, incoming.name, visit)
-      >= count_in_any_role(backup.sites, incoming.name, visit) {
-    return none
+  name = incoming.name
+  if count_in_any_role(book.sites, name, visit) < count_in_any_role(backup.sites, name, visit) {
+    add_copy(edit book, incoming, Visit { ..visit, role: missing_role(book, backup, name, visit) })
   }
-
-  add_copy(edit book, incoming, Visit {
-    ..visit,
-    role: missing_role(book, backup, incoming.name, visit),
-  })
 }
 
 // A backup may have one visit twice, in different roles. If one of the two is here already, it's
@@ -214,7 +208,7 @@ fn missing_role(book: Logbook, backup: Logbook, name: Text, visit: Visit) -> Rol
   }) else panic("the backup has more copies of the visit")
 }
 
-fn add_copy(edit book: Logbook, incoming: Site, visit: Visit) -> Int? {
+fn add_copy(edit book: Logbook, incoming: Site, visit: Visit) {
   claim only_adds(old book.sites, book.sites)
     and adds_ids_from(old book.next_id, old book.sites, book.sites)
   claim book.next_id >= old book.next_id
@@ -234,7 +228,7 @@ fn add_copy(edit book: Logbook, incoming: Site, visit: Visit) -> Int? {
     }
   }
 
-  match book.sites.first_where(site => site.name == incoming.name)?.id {
+  _ = match book.sites.first_where(site => site.name == incoming.name)?.id {
     some(id) => book.add_visit(id, visit)
     none => book.add_site(Site { ..incoming, visits: [visit] })
   }

@@ -5,13 +5,23 @@ import ./meter { pygmy }
 import ./section { Section }
 import ./units { Tape }
 
+// Restores a backup, and returns the ids of the visits that are new.
+fn ids_added_by(edit book: Logbook, backup: Logbook) -> List<Int> {
+  before = copy book
+  last_added = merge(edit book, backup)
+  ids = book.sites.flat_map(site => site.visits.map(visit => visit.id))
+  added = ids.filter(id => before.visit(id) is none).sorted()
+  expect last_added == added.last()
+  added
+}
+
 test "a backup adds only what's new, and replaces nothing" {
   var book = Logbook(), backup = Logbook()
   _ = book.add_site(site_with("Mill", ["2026-03-01"]))
   _ = backup.add_site(site_with("Ford", ["2026-01-01"]))
   _ = backup.add_site(site_with("Mill", ["2026-03-01", "2026-05-01"]))
-  expect merge(edit book, backup) == [4, 5]
-  expect merge(edit book, backup) == []
+  expect ids_added_by(edit book, backup) == [4, 5]
+  expect ids_added_by(edit book, backup) == []
   expect contents(book) == ["Mill: 2026-05-01 #5, 2026-03-01 #2", "Ford: 2026-01-01 #4"]
   expect json.try_decode<Logbook>(json.encode(book)) == book
 }
@@ -29,15 +39,15 @@ test "a visit that differs in any one thing is another visit" {
   var book = Logbook(), backup = Logbook()
   _ = book.add_site(Site { id: 0, name: "Mill", visits: [kept] })
   _ = backup.add_site(Site { id: 0, name: "Mill", visits: [changed] })
-  expect merge(edit book, backup) == [3]
+  expect ids_added_by(edit book, backup) == [3]
   expect book.sites[0].visits == [Visit { ..kept, id: 2 }, Visit { ..changed, id: 3 }]
 }
 
 test "two visits that gave the same numbers are both restored, with their site's markers" {
   var book = Logbook(), backup = Logbook()
   _ = backup.add_site(Site { ..site_with("Mill", ["2026-03-01", "2026-03-01"]), span: 12 })
-  expect merge(edit book, backup) == [2, 3]
-  expect merge(edit book, backup) == []
+  expect ids_added_by(edit book, backup) == [2, 3]
+  expect ids_added_by(edit book, backup) == []
   expect book == backup
 }
 
@@ -85,7 +95,7 @@ test "of two copies in different roles, the one that's missing comes back" {
 test "a backup from before there were roles has every visit in the rating" {
   old_backup = `{"sites":[{"id":1,"name":"Mill","visits":[{"id":2,"date":"2026-03-01","level":1.000,"meter":{"pitch":0.6720,"offset":0.0054},"tape_from":"left","note":"","section":{"readings":[]}}]}],"next_id":3}`
   var book = Logbook()
-  expect merge(edit book, read_logbook(old_backup) else Logbook()) == [2]
+  expect ids_added_by(edit book, read_logbook(old_backup) else Logbook()) == [2]
   expect book.sites[0].visits[0].role == :in_rating
 }
 
@@ -122,7 +132,7 @@ test "whichever visits are deleted, and however often, a restore puts each back 
     }
 
     kept = oldest_first(book)
-    added = merge(edit book, backup)
+    added = ids_added_by(edit book, backup)
     expect without_ids(oldest_first(book)) == without_ids(oldest_first(backup))
     expect oldest_first(book).filter(it => not added.has(it.id)) == kept
   }

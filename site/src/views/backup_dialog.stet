@@ -23,7 +23,7 @@ pub view BackupDialog(on.close) {
     }
 
     before = notebook.book.visit_count()
-    notebook.change(book => merge(edit book, backup).last())
+    notebook.change(book => merge(edit book, backup))
     added = notebook.book.visit_count() - before
     toasts.show(
       if added == 0 {
