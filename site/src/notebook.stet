@@ -4,6 +4,7 @@ import extra/undo { History }
 import widgets/toasts
 import ./rules/example { example_logbook }
 import ./rules/logbook { Logbook, Site, Visit, read_logbook }
+import ./rules/versions { going_back_to, visit_changed_since }
 
 // This is cleared when another tab saves, since undoing would then erase that tab's work.
 var history = History<Logbook>.new(max_steps: 100)
@@ -115,10 +116,10 @@ pub fn redo() {
 
 // `worked_in` is the visit in which the step was first taken.
 fn restore(version: Logbook, worked_in: Int?) {
-  @chosen_id = version.visit_changed_since(@book, worked_in) else worked_in
+  @chosen_id = visit_changed_since(version, @book, worked_in) else worked_in
 
   // Unlike `set`, this won't write over a save that the slot hasn't taken in.
-  @saved.change(it => it = it.going_back_to(version))
+  @saved.change(it => it = going_back_to(version, it))
   @seen_text = stored_text()
 }
 

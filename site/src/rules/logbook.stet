@@ -123,43 +123,13 @@ pub fn read_logbook(text: Str) -> Logbook? {
   renumbered
 }
 
-// An earlier version, for Undo. An id is never given out twice, or a new visit could get an undone
-// one's half-typed reading.
-pub fn Logbook.going_back_to(self, version: Logbook) -> Logbook {
-  claim result.sites == version.sites and result.next_id >= @next_id
-
-  Logbook { ..version, next_id: max(version.next_id, @next_id) }
-}
-
-// A visit to open that shows how this differs from another version. If several would, it's the
-// preferred one. There's none if the only difference is that something has gone.
-pub fn Logbook.visit_changed_since(self, other: Logbook, preferred: Int?) -> Int? {
-  // If any visit is new or has changed, it's one of those.
-  claim every site in @sites {
-    every visit in site.visits {
-      other.visit(visit.id) == visit
-        or (result is some(id) and @visit(id) is some(shown) and other.visit(id) != shown)
-    }
-  }
-
-  var changed = @sites.flat_map(site => site.visits.filter(it => other.visit(it.id) != it))
-  if changed.is_empty() {
-    changed = @sites
-      .filter(
-        site => other.sites.any(
-          it => it.id == site.id and (it.name, it.span) != (site.name, site.span)
-        )
-      )
-      .flat_map(site => site.visits)
-  }
-
-  if changed.any(it => it.id == preferred) { preferred } else { changed.last()?.id }
-}
-
 fn Logbook.take_id(edit self) -> Int {
   @next_id += 1
   @next_id - 1
 }
+
+// None of the ids below this one will be given out.
+pub fn Logbook.skip_to_id(edit self, id: Int) { @next_id = max(@next_id, id) }
 
 pub fn Logbook.visit_count(self) -> Int { @sites.sum(site => site.visits.size) }
 
