@@ -77,8 +77,6 @@ pub fn download_rating_table() {
   Files.download(Files.from_bytes("{site.name} rating.csv", "text/csv", text))
 }
 
-pub fn load_example() {
-  notebook.change(book => merge(edit book, example_logbook()))
-}
+pub fn load_example() { notebook.change(book => merge(edit book, example_logbook())) }
 
 fn warn(text: Str) { toasts.show(text, kind: :warning) }

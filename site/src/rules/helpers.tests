@@ -1,4 +1,5 @@
 import time
+import ./gauged { Gauged }
 import ./logbook { Logbook, Site, Visit }
 import ./meter { Current, Estimate, price_aa }
 import ./section { Reading, Section }
@@ -73,6 +74,10 @@ fn flowing(tape: Tape, depth: Small, speed: i8) -> Reading {
 pub fn visit_on(date: Str, section: Section, level: Level? = 1, id: Int = 0) -> Visit {
   day = time.Date.parse(date) else panic("a test's dates are valid")
   Visit { id, date: day, level, meter: price_aa, tape_from: :left, section }
+}
+
+pub fn gauged(section: Section, level: Level = 1, date: Str = "2026-06-01", id: Int = 0) -> Gauged {
+  Gauged.of(visit_on(date, section, level: level, id: id)) else panic("the section is finished")
 }
 
 // A channel with walls at 1 m and 11 m, whose bed slopes evenly from one to the other.

@@ -1,7 +1,7 @@
 // A site's rating, and how a visit stands against it.
 import time
-import ./comparison { Gauged, gauged_visits, is_newest_first }
 import ./curve { Curve, Fit, Sample, fit_curve }
+import ./gauged { Gauged, gauged_visits, is_newest_first }
 import ./logbook { Site, Visit }
 
 // The visits are newest first. `started` is the day of the latest start, if there's been one.

@@ -1,7 +1,8 @@
 // Two beds on one drawing, with the ground that has come and gone between them.
 import locale
 import ../rules/bed { Bed, Sample }
-import ../rules/comparison { Comparison, Gauged }
+import ../rules/comparison { Comparison }
+import ../rules/gauged { Gauged }
 import ./axis { Axis, plot }
 import ./ground { filled_below }
 import ./tape_measure { TapeMeasure }

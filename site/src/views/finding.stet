@@ -1,7 +1,8 @@
 // What a comparison found, in words.
 import locale
 import ../rules/bed { BedChange }
-import ../rules/comparison { Comparison, Gauged }
+import ../rules/comparison { Comparison }
+import ../rules/gauged { Gauged }
 import ../rules/wording { centimeters, fixed, flow_text, percent, rough_flow_text }
 
 pub view Finding(comparison: Comparison, now: Gauged, on.edit) {

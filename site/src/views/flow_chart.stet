@@ -1,7 +1,8 @@
 // Plots each visit's flow against its water level. Visits to an unchanged river lie on one curve.
 import locale
-import ../rules/comparison { Comparison, Gauged }
+import ../rules/comparison { Comparison }
 import ../rules/curve { Curve }
+import ../rules/gauged { Gauged }
 import ../rules/logbook { Visit }
 import ../rules/units { FineMeters }
 import ../rules/wording { flow_text }

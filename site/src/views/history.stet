@@ -1,6 +1,8 @@
 // Sets a visit beside the earlier ones at similar water levels.
 import ../preferences { Tolerance }
-import ../rules/comparison { Comparison, Gauged, gauged_visits, leading }
+import ../rules/comparison { Comparison }
+import ../rules/earlier_visits { leading }
+import ../rules/gauged { Gauged, gauged_visits }
 import ../rules/logbook { Site, Visit }
 import ./bed_overlay { BedOverlay }
 import ./finding { Finding }

@@ -3,8 +3,8 @@ import fields
 import locale
 import extra/data_table { Query, column }
 import ../notebook
-import ../rules/comparison { Gauged }
 import ../rules/curve { Curve }
+import ../rules/gauged { Gauged }
 import ../rules/rating { assess }
 import ../rules/wording { flow_text, signed }
 

@@ -1,7 +1,8 @@
 // The three things to do with a visit: to measure it, to compare it, and to check it on the rating.
 import widgets/tabs
 import ../preferences
-import ../rules/comparison { Gauged, compare_with_earlier, leading }
+import ../rules/earlier_visits { compare_with_earlier, leading }
+import ../rules/gauged { Gauged }
 import ../rules/logbook { Site, Visit }
 import ../rules/rating { Rating, assess }
 import ./history { History, NothingToCompare }
