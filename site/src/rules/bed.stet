@@ -1,7 +1,7 @@
 // Lays one visit's bed over another's, to find where it has filled and where it has been scoured.
 // A bed is straight between its readings, so the areas are worked out and not sampled.
 import ./logbook { Visit }
-import ./units { Level, Tape }
+import ./units { Level }
 
 // A length in meters. It's fine enough that rounding where two lines cross doesn't show.
 pub type Length = Decimal(5)
@@ -28,15 +28,8 @@ pub fn Bed.of(visit: Visit, level: Level) -> Bed {
   }
 }
 
-fn Bed.start(self) -> Length { @soundings.first()?.tape else 0 }
-fn Bed.end(self) -> Length { @soundings.last()?.tape else 0 }
-
-// Where one bank's tape has its zero, on the other bank's. If the distance between the markers
-// isn't known, the best guess is that the water's middle hasn't moved.
-pub fn far_marker(one: Bed, other: Bed, span: Tape?) -> Length {
-  if span is some(known) { return Length.units(known.units * 1000) }
-  Length.units((one.start() + one.end() + other.start() + other.end()).units / 2)
-}
+pub fn Bed.start(self) -> Length { @soundings.first()?.tape else 0 }
+pub fn Bed.end(self) -> Length { @soundings.last()?.tape else 0 }
 
 // The same bed, on a tape from the other bank.
 pub fn Bed.turned(self, marker: Length) -> Bed {

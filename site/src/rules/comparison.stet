@@ -1,9 +1,9 @@
 // Compares a visit with an earlier one at a similar water level. A river that's unchanged carries
 // the same flow at the same level, so a difference means that something has moved.
-import ./bed { Bed, BedChange, MeanHeight, far_marker }
+import ./alignment { Alignment, can_line_up }
+import ./bed { Bed, BedChange, Length, MeanHeight }
 import ./curve { Curve }
 import ./gauged { Gauged }
-import ./logbook { Visit }
 import ./strips { strips_of }
 import ./units { Flow, Level, Tape }
 
@@ -18,39 +18,13 @@ pub table Verdict | label: Str         | headline: Str {
 
 pub fn Verdict.is_shift(self) -> Bool { self is :filled | :scoured | :reshaped }
 
-// A distance between the markers that can't be right, and the furthest reading, which is past it.
-pub data ImpossibleSpan { span: Tape, furthest: Tape }
-
-// Tapes from the same bank are lined up without the distance, so it isn't questioned then.
-fn ImpossibleSpan.of(earlier: Visit, now: Visit, span: Tape?) -> ImpossibleSpan? {
-  entered = try span
-  furthest = max(earlier.section.furthest(), now.section.furthest())
-  if earlier.tape_from == now.tape_from or furthest <= entered { return none }
-  ImpossibleSpan { span: entered, furthest }
-}
-
-pub spec fn has_reading_past(gauged: Gauged, span: Tape) -> Bool {
-  any reading in gauged.visit.section.readings { reading.tape > span }
-}
-
-// Whether it's known where both tapes lay.
-spec fn can_line_up(earlier: Gauged, now: Gauged, span: Tape?) -> Bool {
-  earlier.visit.tape_from == now.visit.tape_from
-    or (span is some(known)
-      and not has_reading_past(earlier, known)
-      and not has_reading_past(now, known))
-}
-
 pub data Comparison {
   earlier: Gauged,
   // These three are on the later visit's tape.
   before: Bed,
   after: Bed,
   bed: BedChange,
-  // The beds were lined up by their water, for want of the distance between the markers.
-  is_roughly_aligned: Bool,
-  // A distance was entered, but couldn't be used.
-  impossible_span: ImpossibleSpan?,
+  alignment: Alignment,
   // The rating that scaled the earlier flow. Without one, Manning's formula did.
   scaled_by: Curve?,
   expected_flow: Flow,
@@ -99,8 +73,7 @@ spec fn is_shift(change: Int, now: Gauged) -> Bool {
 }
 
 // The beds are always compared from the left bank, so no rounding depends on either tape.
-pub fn bed_change(earlier: Gauged, now: Gauged, span: Tape?) -> BedChange {
-  marker = far_marker(earlier.bed(), now.bed(), span)
+pub fn bed_change(earlier: Gauged, now: Gauged, marker: Length) -> BedChange {
   BedChange.between(earlier.bed_from(:left, marker), now.bed_from(:left, marker))
 }
 
@@ -112,11 +85,11 @@ pub fn compare(earlier: Gauged, now: Gauged, span: Tape?, rating: Curve? = none)
   // The page only says that a bed has stayed put if it knows where both tapes lay.
   spec is_lined_up = can_line_up(earlier, now, span)
   claim if result.verdict is :steady | :flow_changed { is_lined_up }
-  claim result.is_roughly_aligned == not is_lined_up
+  claim (result.alignment is :by_tape(_)) == is_lined_up
 
   // A distance is never set aside in silence, and it's given with the furthest reading.
-  claim (result.impossible_span is not none) == (span is not none and not is_lined_up)
-  claim if result.impossible_span is some(wrong) {
+  claim (result.alignment is :by_water(some(_))) == (span is not none and not is_lined_up)
+  claim if result.alignment is :by_water(some(wrong)) {
     readings = earlier.visit.section.readings + now.visit.section.readings
     wrong.span == span
       and (any reading in readings { reading.tape == wrong.furthest })
@@ -148,19 +121,16 @@ pub fn compare(earlier: Gauged, now: Gauged, span: Tape?, rating: Curve? = none)
       and not is_lined_up
   }
 
-  impossible_span = ImpossibleSpan.of(earlier.visit, now.visit, span)
-  usable_span = if impossible_span is none { span } else { none }
-  marker = far_marker(earlier.bed(), now.bed(), usable_span)
-  change = bed_change(earlier, now, usable_span)
+  alignment = Alignment.of(earlier.visit, now.visit, span)
+  marker = alignment.far_marker(earlier.bed(), now.bed())
+  change = bed_change(earlier, now, marker)
   is_by_rating = rating is some(curve) and curve.covers(earlier.level) and curve.covers(now.level)
   scaled_by = if is_by_rating { rating } else { none }
   expected_flow = scaled_flow(earlier, now.level, scaled_by)
   is_flow_changed = has_flow_changed(earlier.flow, expected_flow, now.flow, is_by_rating)
-  is_roughly_aligned = earlier.visit.tape_from != now.visit.tape_from and usable_span is none
   Comparison {
-    verdict: judge(change, now, is_roughly_aligned, is_flow_changed),
-    is_roughly_aligned,
-    impossible_span,
+    verdict: judge(change, now, alignment, is_flow_changed),
+    alignment,
     flow_change: if expected_flow == 0 {
       none
     } else {
@@ -175,12 +145,12 @@ pub fn compare(earlier: Gauged, now: Gauged, span: Tape?, rating: Curve? = none)
   }
 }
 
-fn judge(bed: BedChange, now: Gauged, is_roughly_aligned: Bool, is_flow_off: Bool) -> Verdict {
+fn judge(bed: BedChange, now: Gauged, alignment: Alignment, is_flow_off: Bool) -> Verdict {
   if is_beyond_noise(bed.mean_rise(), now) { return :filled }
   if is_beyond_noise(-bed.mean_rise(), now) { return :scoured }
   if is_beyond_noise(min(bed.fill, bed.scour), now) { return :reshaped }
 
   // Lining beds up by their water hides a channel that has moved sideways and kept its shape.
-  if is_roughly_aligned { return :not_lined_up }
+  if alignment is :by_water(_) { return :not_lined_up }
   if is_flow_off { :flow_changed } else { :steady }
 }

@@ -2,7 +2,7 @@ import ./helpers {
   Point, Small, braided, edge, flume, flume_visit, four_months, gauged, river_of, section_of,
   vertical, visit_on, wall, with_edges_paired,
 }
-import ./logbook { Site }
+import ./logbook { Site, Visit }
 import ./rating { Rating }
 import ./section { Section }
 import ./units { Depth, FineMeters, Meters, Speed }
@@ -50,7 +50,7 @@ test "a visit from the opposite bank lines up, with or without the markers' dist
   turned.visit.turn_tape_around(15)
   found = compare(turned, gauged(braided()), span)
   expect found.bed.fill == 0 and found.bed.scour == 0
-  expect found.is_roughly_aligned == (span is none)
+  expect (found.alignment is :by_water(_)) == (span is none)
 }
 
 test "a changed flow isn't put down to a steady bed that can't be lined up" {

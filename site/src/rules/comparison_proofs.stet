@@ -1,6 +1,7 @@
 // The rules that relate one comparison to another. Nothing here is built into the page.
-import ./bed { Length, far_marker }
-import ./comparison { bed_change, compare, has_reading_past, shows_shift }
+import ./alignment { Alignment, has_reading_past }
+import ./bed { Length }
+import ./comparison { bed_change, compare, shows_shift }
 import ./curve { Curve }
 import ./flow { either_bank_gives_the_same_flow, same_sum_backward, strips_are_mirrored }
 import ./gauged { Gauged }
@@ -30,7 +31,7 @@ pub proof fn an_impossible_distance_lines_up_nothing(
 
   claim if compare(earlier, now, span, rating: rating) returns found
       and compare(earlier, now, none, rating: rating) returns without {
-    found.is_roughly_aligned
+    found.alignment is :by_water(_)
       and (found.verdict, found.before, found.bed) == (without.verdict, without.before, without.bed)
   }
 }
@@ -74,8 +75,9 @@ pub proof fn either_bank_gives_the_same_finding(
   same_river_has_same_sums(now, other_now, span)
   same_river_has_same_bed(earlier, other_earlier, span)
   same_river_has_same_bed(now, other_now, span)
-  prove if bed_change(earlier, now, span) returns one
-      and bed_change(other_earlier, other_now, span) returns other {
+  spec marker = Length.units(span.units * 1000)
+  prove if bed_change(earlier, now, marker) returns one
+      and bed_change(other_earlier, other_now, marker) returns other {
     one == other
   }
 
@@ -105,11 +107,12 @@ pub proof fn an_unchanged_river_is_steady(
 
   same_river_has_same_sums(earlier, now, span)
   same_river_has_same_bed(earlier, now, span)
+  spec alignment = Alignment.of(earlier.visit, now.visit, entered)
   prove if earlier.visit.tape_from != now.visit.tape_from {
-    far_marker(earlier.bed(), now.bed(), entered).units == span.units * 1000
+    alignment.far_marker(earlier.bed(), now.bed()).units == span.units * 1000
   }
 
-  prove if far_marker(earlier.bed(), now.bed(), entered) returns marker {
+  prove if alignment.far_marker(earlier.bed(), now.bed()) returns marker {
     earlier.bed_from(:left, marker) == now.bed_from(:left, marker)
   }
 }

@@ -38,9 +38,9 @@ pub view BedOverlay(comparison: Comparison, now: Gauged) {
       <span><i class="swatch scour"></i>"Scoured"</span>
       <span>"Heights are on the staff gauge."</span>
     </figcaption>
-    if comparison.is_roughly_aligned {
+    if comparison.alignment is :by_water(set_aside) {
       <p class="alert warning">
-        if comparison.impossible_span is some(wrong) {
+        if set_aside is some(wrong) {
           "The distance between the markers, {wrong.span} m, can't be right, since there's a reading at {wrong.furthest} m. "
         }
         "These tapes start on opposite banks, so the beds are only lined up by their water. Enter the distance from marker to marker in the details to line them up exactly."
