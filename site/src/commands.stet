@@ -9,29 +9,31 @@ import ./rules/example { example_logbook }
 import ./rules/export { rating_table_csv, sheet_csv }
 import ./rules/gauging { Gauging }
 import ./rules/pacing { has_unsaved_work }
+import ./rules/renumbering { Refusal }
 import ./rules/restoring { merge }
 
 pub fn turn_tape_around() {
   (site, visit) = notebook.open else return
-  span =
-    site.span else return warn("Enter the distance from marker to marker in the details first.")
-  if has_unsaved_work(entry.draft) { return warn("Finish the reading that you're typing first.") }
-
-  // A distance that fits this visit mustn't put it on the tape of one that shows it to be wrong.
-  across = site.visits.filter(it => it.tape_from != visit.tape_from)
-  if visit.section.furthest() <= span
-      and across.first_where(it => it.section.furthest() > span) is some(other) {
-    place = "{other.section.furthest()} m on {locale.date(other.date)}"
-    return warn("The reading at {place} is past the far marker, at {span} m.")
-  }
-
-  is_turned = notebook.change_open_visit(it => it.turn_tape_around(span)) catch beyond {
-    return warn("The reading at {beyond.tape} m is past the far marker, at {span} m.")
+  is_typing = has_unsaved_work(entry.draft)
+  is_turned = notebook.change_open_visit(
+    it => renumbering.turn_tape_around(edit it, site, is_typing)
+  ) catch refusal {
+    return toasts.show(explain(refusal), kind: :warning)
   }
 
   if not is_turned { return }
   entry.clear()
   toasts.show("The tape now starts on the {visit.tape_from.opposite().name} bank.")
+}
+
+fn explain(refusal: Refusal) -> Text {
+  match refusal {
+    :no_span => "Enter the distance from marker to marker in the details first."
+    :unfinished_reading => "Finish the reading that you're typing first."
+    :past_marker(tape, span) => "The reading at {tape} m is past the far marker, at {span} m."
+    :other_past_marker(tape, date, span) =>
+      "The reading at {tape} m on {locale.date(date)} is past the far marker, at {span} m."
+  }
 }
 
 pub action delete_visit() {
@@ -78,5 +80,3 @@ pub fn download_rating_table() {
 }
 
 pub fn load_example() { notebook.change(book => merge(edit book, example_logbook())) }
-
-fn warn(text: Str) { toasts.show(text, kind: :warning) }

@@ -5,7 +5,7 @@ import ./logbook { Visit }
 import ./units { Tape }
 
 pub type Alignment =
-  // It's known where both tapes lay. They need no distance between the markers if they share a bank.
+  // It's known where both tapes lay. Two from the same bank need no distance between the markers.
   | by_tape(span: Tape?)
   // They're from opposite banks, and no distance was entered, or one that can't be right.
   | by_water(set_aside: ImpossibleSpan?)

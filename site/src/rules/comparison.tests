@@ -4,11 +4,19 @@ import ./helpers {
 }
 import ./logbook { Site, Visit }
 import ./rating { Rating }
+import ./renumbering { turn_tape_around }
 import ./section { Section }
 import ./units { Depth, FineMeters, Meters, Speed }
 
 fn against_flat_bed(section: Section, level: Level = 1) -> Comparison {
   compare(gauged(flume(1, 1, 1)), gauged(section, level: level), none)
+}
+
+fn from_right_bank(gauged: Gauged, span: Tape) -> Gauged {
+  var visit = copy gauged.visit
+  site = Site { id: 0, name: "Mill Brook", span }
+  turn_tape_around(edit visit, site, false) catch _ { panic("the span is wider than the river") }
+  Gauged.of(visit) else panic("it's still finished")
 }
 
 test "higher water over the same bed isn't a shift" {
@@ -46,8 +54,7 @@ test "a flow can change over a steady bed" {
 
 test "a visit from the opposite bank lines up, with or without the markers' distance" {
   span: Tape? = each(some(15), none)
-  var turned = gauged(braided())
-  turned.visit.turn_tape_around(15)
+  turned = from_right_bank(gauged(braided()), 15)
   found = compare(turned, gauged(braided()), span)
   expect found.bed.fill == 0 and found.bed.scour == 0
   expect (found.alignment is :by_water(_)) == (span is none)
@@ -174,8 +181,7 @@ test "a pier isn't taken for a change when the tape comes from the other bank" {
       vertical(119.95, 0.5, 1),
       edge(120),
     ]))
-    var turned = copy now
-    turned.visit.turn_tape_around(123.45)
+    turned = from_right_bank(now, 123.45)
     expect (face, compare(turned, now, 123.45).verdict) == (face, :steady)
   }
 }
@@ -190,12 +196,6 @@ fn gauged_river(points: [(Small, Point)], level: Level) -> Gauged {
     )
   )
   Gauged.of(visit_on("2026-06-01", section, level: level)) else gauged_river(points[1..], level)
-}
-
-fn from_right_bank(gauged: Gauged, span: Tape) -> Gauged {
-  var visit = copy gauged.visit
-  visit.turn_tape_around(span) catch _ { panic("the span is wider than the river") }
-  Gauged.of(visit) else panic("it's still finished")
 }
 
 test "any two rivers give the same finding from either bank, and it's drawn on the later tape" (

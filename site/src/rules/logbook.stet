@@ -1,7 +1,7 @@
 // Everything that's saved: the sites, and the visits to each.
 import json { Json }
 import time
-import ./flow { either_bank_gives_the_same_flow, total_flow }
+import ./flow { total_flow }
 import ./meter { Meter }
 import ./section { Section }
 import ./units { Flow, Level, Tape }
@@ -35,27 +35,6 @@ pub data Visit is Json {
 }
 
 pub fn Visit.flow(self) -> Flow? { total_flow(@section, @meter) }
-
-pub data PastMarker { tape: Tape }
-
-// Renumbers the readings from the other bank's marker.
-pub fn Visit.turn_tape_around(edit self, span: Tape) {
-  claim @flow() == old @flow()
-  claim self == Visit { ..old self, tape_from: @tape_from, section: @section }
-  claim succeeds == every reading in old @section.readings { reading.tape <= span }
-  claim if fails { self == old self }
-  claim if succeeds {
-    @tape_from != old @tape_from and @section == (old @section).from_opposite_bank(span)
-  }
-
-  if @section.readings.last() is some(last) and last.tape > span {
-    fail PastMarker { tape: last.tape }
-  }
-
-  proof either_bank_gives_the_same_flow(@section, @meter, span)
-  @section = @section.from_opposite_bank(span)
-  @tape_from = @tape_from.opposite()
-}
 
 // `span` is the distance between the markers on the two banks, where the tape is tied. The visits
 // of any one day are in the order that they were begun.

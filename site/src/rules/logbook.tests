@@ -24,15 +24,6 @@ test "any visit reads back from a backup as it was" (visit: Visit, name: Text, s
   expect read_logbook(json.encode(book)) == book
 }
 
-test "turning the tape around renumbers the readings and keeps the flow" {
-  var visit = visit_on("2026-03-01", braided())
-  expect visit.turn_tape_around(11) fails PastMarker { tape: 11.5 }
-  visit.turn_tape_around(12)
-  expect visit.tape_from == :right
-  expect visit.section.readings[..2].map(reading => "{reading.tape}") == ["0.50", "1.00"]
-  expect visit.flow() == 2.1125
-}
-
 test "a logbook that uses an id twice is renumbered, so deleting one visit spares the other" {
   var book = Logbook()
   _ = book.add_site(site_with("Mill", ["2026-03-01", "2026-05-01"]))
