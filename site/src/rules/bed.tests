@@ -30,7 +30,7 @@ test "the fill and the scour match a walk across the river" (
   after = river_of([(0, :wall(30, 1)), (20, :open(25, 9))] + later + [(5, :dry)])
   higher_by = F64(rise) / 1000.0
   var fill = 0.0, scour = 0.0, wet_steps = 0.0
-  for step in 0..max(before.span(), after.span()).units * 50 + 500 {
+  for step in 0..max(before.overall_width(), after.overall_width()).units * 50 + 500 {
     tape = (F64(step) + 0.5) / 5000.0
     was = max(depth_at(before.readings, tape) - max(-higher_by, 0.0), 0.0)
     now = max(depth_at(after.readings, tape) - max(higher_by, 0.0), 0.0)

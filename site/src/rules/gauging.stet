@@ -54,7 +54,7 @@ pub fn Gauging.new(visit: Visit, limit: ShareLimit, rated: F64? = none) -> Gaugi
   claim result.upstream == upstream_flow(result.strips)
   claim result.area == result.strips.sum(strip => strip.area())
   claim result.wetted_width.units * 10 == result.strips.sum(strip => strip.width().units)
-  claim result.wetted_width + result.dry_width == visit.section.span()
+  claim result.wetted_width + result.dry_width == visit.section.overall_width()
 
   (section, meter) = (visit.section, visit.meter)
   strips = strips_of(section, meter)

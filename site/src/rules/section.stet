@@ -64,8 +64,8 @@ pub fn Section.water_in(self, gap: Int) -> Meters {
 // How far out the tape was read.
 pub fn Section.furthest(self) -> Tape { @readings.last()?.tape else 0 }
 
-// The distance from the first reading to the last.
-pub fn Section.span(self) -> Meters {
+// The distance from the first reading to the last, whether it's wet or dry.
+pub fn Section.overall_width(self) -> Meters {
   if @readings.is_empty() { 0 } else { @readings[@readings.size - 1].tape - @readings[0].tape }
 }
 
@@ -93,7 +93,7 @@ pub spec fn dry_up_to(readings: [Reading], count: Int) -> Int {
 pub fn Section.wetted_width(self) -> Meters {
   claim result.units == range_list(0, @readings.size - 1).sum(gap => @water_in(gap).units)
 
-  @span() - @dry_width()
+  @overall_width() - @dry_width()
 }
 
 // The same river, as it's read from a tape whose zero is where this one says `length`.

@@ -13,7 +13,7 @@ test "a second reading at the same place is refused" {
 }
 
 test "the wetted width leaves out an island" {
-  expect braided().span() == 10.5
+  expect braided().overall_width() == 10.5
   expect braided().dry_width() == 2
   expect braided().wetted_width() == 8.5
   expect Section().wetted_width() == 0

@@ -62,7 +62,7 @@ fn tape_axis(visit: Visit) -> Axis {
 fn tapes_to_show(section: Section) -> List<F64> {
   first = section.readings.first() else return [0.0, 10.0]
   last = section.readings[section.readings.size - 1]
-  room = F64(section.span()) / 2.0
+  room = F64(section.overall_width()) / 2.0
   [
     if first.is_edge() { F64(first.tape) } else { max(F64(first.tape) - room, 0.0) },
     if last.is_edge() { F64(last.tape) } else { F64(last.tape) + room },
