@@ -76,6 +76,8 @@ pub proof fn either_bank_gives_the_same_finding(
   same_river_has_same_bed(earlier, other_earlier, span)
   same_river_has_same_bed(now, other_now, span)
   spec marker = Length.units(span.units * 1000)
+  prove Alignment.of(earlier.visit, now.visit, span) == :by_tape(span)
+  prove Alignment.of(other_earlier.visit, other_now.visit, span) == :by_tape(span)
   prove if bed_change(earlier, now, marker) returns one
       and bed_change(other_earlier, other_now, marker) returns other {
     one == other

@@ -5,6 +5,7 @@ import ./copies {
 }
 import ./logbook { Logbook, Role, Site, Visit, is_copy_in_same_role, only_adds }
 import ./placing { placed_visits }
+import ./units { Tape }
 
 // No visit is in any role more often than it was before, or than it is in the backup.
 spec fn makes_up_no_role(before: [Site], backup: [Site], after: [Site]) -> Bool {
@@ -62,6 +63,10 @@ pub fn merge(edit book: Logbook, backup: Logbook) -> Int? {
   // Ids only go up, so what's added is whatever has an id from this one on.
   first_added = book.next_id
   add_missing_visits(edit book, backup)
+  prove every i, site in old book.sites {
+    book.sites[i].visits.filter(it => it.id < first_added) == site.visits
+  }
+
   place_added_visits(edit book, first_added, backup)
   fill_in_spans(edit book, backup)
 
@@ -72,13 +77,30 @@ pub fn merge(edit book: Logbook, backup: Logbook) -> Int? {
           == copies_in_same_role(backup.sites, name, visit)
     }
   } by {
-    copies_by_role(old book.sites, name, visit)
-    copies_by_role(backup.sites, name, visit)
-    copies_by_role(book.sites, name, visit)
+    new_visit_keeps_its_role(old book.sites, backup.sites, book.sites, name, visit)
   }
 
   // A new site takes its id before its visit does, so the last id is always a visit's.
   if book.next_id > first_added { book.next_id - 1 } else { none }
+}
+
+// If all of a new visit's copies came back, and none in a role too often, each is in its own role.
+proof fn new_visit_keeps_its_role(
+  before: [Site],
+  backup: [Site],
+  after: [Site],
+  name: Text,
+  visit: Visit,
+) {
+  require makes_up_no_role(before, backup, after)
+  require copies_in_any_role(after, name, visit) >= copies_in_any_role(backup, name, visit)
+
+  claim copies_in_any_role(before, name, visit) > 0
+    or copies_in_same_role(after, name, visit) == copies_in_same_role(backup, name, visit)
+
+  copies_by_role(before, name, visit)
+  copies_by_role(backup, name, visit)
+  copies_by_role(after, name, visit)
 }
 
 fn place_added_visits(edit book: Logbook, first_added: Int, backup: Logbook) {
@@ -104,14 +126,27 @@ fn place_added_visits(edit book: Logbook, first_added: Int, backup: Logbook) {
   }
 }
 
-// A site that has no distance between its markers gets the backup's.
 fn fill_in_spans(edit book: Logbook, backup: Logbook) {
-  for i in 0..book.sites.size {
-    (id, name, span) = (book.sites[i].id, book.sites[i].name, book.sites[i].span)
-    if span is not none { continue }
-    incoming = backup.sites.first_where(it => it.name == name and it.span is not none) else continue
-    book.describe_site(id, name, incoming.span)
+  claim book.sites.size == (old book.sites).size and every i, site in old book.sites {
+    book.sites[i] == Site { ..site, span: span_for(site, backup) }
   }
+
+  for i in 0..book.sites.size {
+    invariant book.sites.size == (old book.sites).size and every j, site in old book.sites {
+      book.sites[j] == if j < i { Site { ..site, span: span_for(site, backup) } } else { site }
+    }
+
+    (id, name, span) = (book.sites[i].id, book.sites[i].name, span_for(book.sites[i], backup))
+    book.describe_site(id, name, span)
+  }
+}
+
+// A site that has no distance between its markers gets the backup's.
+fn span_for(site: Site, backup: Logbook) -> Tape? {
+  claim result == site.span
+    or (site.span is none and any it in backup.sites { (it.name, it.span) == (site.name, result) })
+
+  site.span else backup.sites.first_where(it => it.name == site.name and it.span is not none)?.span
 }
 
 // What's been added to those sites has ids from `first_id` on.

@@ -3,7 +3,6 @@ import ./helpers { braided, contents, flume, site_with, visit_on }
 import ./logbook { read_logbook }
 import ./meter { pygmy }
 import ./section { Section }
-import ./units { Tape }
 
 // Restores a backup, and returns the ids of the visits that are new.
 fn ids_added_by(edit book: Logbook, backup: Logbook) -> List<Int> {
