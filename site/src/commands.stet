@@ -56,6 +56,8 @@ pub action delete_visit() {
     return
   }
 
+  // The deleted visit counts as the one last changed. So if its site goes with it, the last site's
+  // newest visit opens, and not whichever was changed before. It's the same after a Redo.
   id = visit.id
   notebook.change(book => {
     book.remove_visit(id)
