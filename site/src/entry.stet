@@ -3,7 +3,7 @@ import storage
 import widgets/dialog
 import ./notebook
 import ./rules/draft { Draft, Field, Problem, remove_opened }
-import ./rules/pacing { draft_after, fresh_after, has_unsaved_work, next_stop }
+import ./rules/pacing { draft_after, first_stop, fresh_after, has_unsaved_work }
 import ./rules/section { Reading }
 import ./rules/units { Tape }
 
@@ -51,7 +51,7 @@ pub fn focus(field: Field) { Window.focus("field-{field.name}") }
 
 fn begin(next: Draft) {
   set(next)
-  focus(next_stop(next, none) else :tape)
+  focus(first_stop(next))
 }
 
 pub fn save() {

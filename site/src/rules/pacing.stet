@@ -4,7 +4,7 @@ import ./section { Reading, Section }
 import ./units { Tape }
 
 // The fields that the form shows, in order.
-pub fn fields_of(draft: Draft) -> List<Field> {
+fn fields_of(draft: Draft) -> List<Field> {
   if draft.kind == :edge { return [:tape] }
   match draft.method {
     :one_point => [:tape, :depth, :turns, :seconds]
@@ -14,41 +14,66 @@ pub fn fields_of(draft: Draft) -> List<Field> {
 }
 
 // Its seconds may be the last vertical's.
-pub fn is_new_count(draft: Draft) -> Bool {
+fn is_new_count(draft: Draft) -> Bool {
   draft.original is none and draft.kind != :edge and draft.method != :estimate
 }
 
-// Where Enter goes from a field, which is usually the next blank one. If there's none, Enter saves
+// Where the focus starts in a draft.
+pub fn first_stop(draft: Draft) -> Field {
+  fields_of(draft).first_where(field => draft.text(field).is_blank()) else :tape
+}
+
+// Where the meter is held. A single count, or an estimate, uses the upper point's controls.
+pub table MeterPoint | turns: Field | seconds: Field {
+  upper              | :turns       | :seconds
+  lower              | :lower_turns | :lower_seconds
+}
+
+// What Enter can be pressed in: a number's field, or a point's Backward tick.
+pub type Control = field(Field) | tick(MeterPoint)
+
+// The field that Enter goes to, which is usually the next blank one. If there's none, Enter saves
 // the reading.
-pub fn next_stop(draft: Draft, after: Field?) -> Field? {
+pub fn enter_goes_to(draft: Draft, from: Control, with_shift: Bool) -> Field? {
   // Enter never takes turns without showing their seconds, which may be the last vertical's.
-  claim if after == :turns { result == :seconds }
-  claim if after == :lower_turns { result == :lower_seconds }
+  claim if from == :field(:turns) and not with_shift { result == :seconds }
+  claim if from == :field(:lower_turns) and not with_shift { result == :lower_seconds }
 
   // For a new count it only goes forward, never past a Seconds field, and saves just from the last.
   spec shown = fields_of(draft)
-  claim every from, field in shown {
-    if after == field and draft.original is none and shown.has(:seconds) {
-      if from == shown.size - 1 {
+  spec is_counting = draft.original is none and shown.has(:seconds)
+  claim every at, field in shown {
+    if from == :field(field) and is_counting {
+      if at == shown.size - 1 {
         result is none
       } else {
-        any to in from + 1..shown.size {
+        any to in at + 1..shown.size {
           result == shown[to]
-            and every i in from + 1..to { shown[i] is not :seconds | :lower_seconds }
+            and every i in at + 1..to { shown[i] is not :seconds | :lower_seconds }
         }
       }
     }
   }
 
-  if after == :turns { return :seconds }
-  if after == :lower_turns { return :lower_seconds }
+  claim if from == :tick(:upper) and is_counting { result == :seconds }
+  claim if from == :tick(:lower) and is_counting { result == :lower_seconds }
+
+  // On a tick, or with Shift, it saves at once, unless that could skip a new count's seconds.
+  is_new = is_new_count(draft)
+  if not is_new and (with_shift or from is :tick(_)) { return none }
+
+  match from {
+    :field(:turns) | :tick(:upper) => :seconds
+    :field(:lower_turns) | :tick(:lower) => :lower_seconds
+    :field(field) => fields_after(draft, field).first_where(
+      next => draft.text(next).is_blank() or (is_new and next is :seconds | :lower_seconds)
+    )
+  }
+}
+
+fn fields_after(draft: Draft, field: Field) -> List<Field> {
   fields = fields_of(draft)
-  start = if after is some(field) and fields.find(field) is some(index) { index + 1 } else { 0 }
-  stops_at_seconds = after is not none and is_new_count(draft)
-  fields[start..].first_where(
-    field => draft.text(field).is_blank()
-      or (stops_at_seconds and field is :seconds | :lower_seconds)
-  )
+  fields[(fields.find(field).map(at => at + 1) else 0)..]
 }
 
 // Whether it holds something that was measured, and that would be lost with it.

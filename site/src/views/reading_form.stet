@@ -3,7 +3,7 @@ import browser
 import ../entry
 import ../rules/draft { Draft, Field, Kind, Method }
 import ../rules/meter { Meter }
-import ../rules/pacing { is_new_count, next_stop }
+import ../rules/pacing { Control, MeterPoint, enter_goes_to }
 import ../rules/typed { read_number }
 import ../rules/units { Meters }
 
@@ -68,48 +68,49 @@ view SpeedFields(draft: Draft, meter: Meter) {
       </button>
     }
   </div>
+  <PointFields draft={draft} point={:upper}/>
+  if draft.method == :two_point { <PointFields draft={draft} point={:lower}/> }
+  <output class="speed">{speed_preview(draft, meter)}</output>
+}
+
+view PointFields(draft: Draft, point: MeterPoint) {
   <fieldset class="fields count">
     match draft.method {
       :one_point => <legend>{meter_position(draft, 0.6)}</legend>
-      :two_point => <legend>{meter_position(draft, 0.2)}</legend>
+      :two_point => <legend>
+        {meter_position(draft, if point == :upper { 0.2 } else { 0.8 })}
+      </legend>
       :estimate => <legend>"Where the meter can't be used"</legend>
     }
     if draft.method == :estimate {
       <NumberField field={:estimate} label="Speed, m/s"/>
     } else {
-      <NumberField field={:turns} label="Turns"/>
-      <NumberField field={:seconds} label="Seconds"/>
+      <NumberField field={point.turns} label="Turns" full_label={label_at(point, "Turns")}/>
+      <NumberField field={point.seconds} label="Seconds" full_label={label_at(point, "Seconds")}/>
     }
     <label class="backward">
       <input
         type="checkbox"
-        checked={draft.is_backward}
-        on.change={entry.set(Draft { ..draft, is_backward: checked })}
-        on.keydown={pace_count(event, :turns)}
+        aria-label={label_at(point, "Backward")}
+        checked={if point == :upper { draft.is_backward } else { draft.is_lower_backward }}
+        on.change={entry.set(with_tick(draft, point, checked))}
+        on.keydown={follow_enter(event, :tick(point))}
       />
       "Backward"
     </label>
   </fieldset>
-  if draft.method == :two_point { <LowerCount draft={draft}/> }
-  <output class="speed">{speed_preview(draft, meter)}</output>
 }
 
-view LowerCount(draft: Draft) {
-  <fieldset class="fields count">
-    <legend>{meter_position(draft, 0.8)}</legend>
-    <NumberField field={:lower_turns} label="Turns" full_label="Turns at the lower point"/>
-    <NumberField field={:lower_seconds} label="Seconds" full_label="Seconds at the lower point"/>
-    <label class="backward">
-      <input
-        type="checkbox"
-        aria-label="Backward at the lower point"
-        checked={draft.is_lower_backward}
-        on.change={entry.set(Draft { ..draft, is_lower_backward: checked })}
-        on.keydown={pace_count(event, :lower_turns)}
-      />
-      "Backward"
-    </label>
-  </fieldset>
+// The two points' controls look alike, so a screen reader needs more for the lower one's.
+fn label_at(point: MeterPoint, label: Str) -> Text? {
+  if point == :lower { "{label} at the lower point" } else { none }
+}
+
+fn with_tick(draft: Draft, point: MeterPoint, is_backward: Bool) -> Draft {
+  match point {
+    :upper => Draft { ..draft, is_backward }
+    :lower => Draft { ..draft, is_lower_backward: is_backward }
+  }
 }
 
 view NumberField(field: Field, label: Str, full_label: Str? = none) {
@@ -126,23 +127,18 @@ view NumberField(field: Field, label: Str, full_label: Str? = none) {
       aria-describedby={if @is_wrong { "reading-problem" }}
       value={entry.draft.text(field)}
       on.input={entry.type_in(field, value)}
-      on.keydown={if event.shift { pace_count(event, field) } else { pace(event, field) }}
+      on.keydown={follow_enter(event, :field(field))}
     />
   </label>
 }
 
-// Enter goes on from this field. If there's nowhere to go, it's left to submit the form.
-fn pace(event: KeyEvent, from: Field) {
+// If Enter has nowhere to go, it's left to submit the form.
+fn follow_enter(event: KeyEvent, from: Control) {
   if event.key != "Enter" { return }
-  next = next_stop(entry.draft, from) else return
+  next = enter_goes_to(entry.draft, from, event.shift) else return
   event.prevent_default()
   entry.focus(next)
   select_text(next)
-}
-
-// Enter on a tick, or with Shift, saves at once, unless that could skip a new count's seconds.
-fn pace_count(event: KeyEvent, from: Field) {
-  if is_new_count(entry.draft) { pace(event, from) }
 }
 
 // Seconds that were kept from the last vertical can then be typed over, or accepted with Enter.
