@@ -1,28 +1,28 @@
 // The table of the visits that a rating was made from, any of which can be opened.
 import fields
 import locale
-import extra/data_table { Query, column }
+import extra/data_table
 import ../notebook
 import ../rules/curve { Curve }
 import ../rules/gauged { Gauged }
 import ../rules/rating { assess }
 import ../rules/wording { flow_text, signed }
+import ./plain_table { number_column, one_page, text_column }
 
 data Line { id: Int, date: Text, level: Text, flow: Text, departure: Text }
 
 pub Line is fields.Fields
 
 const columns = [
-  column("date", "Visit", sortable: false),
-  column("level", "Level, m", sortable: false, numeric: true),
-  column("flow", "Flow, m³/s", sortable: false, numeric: true),
-  column("departure", "Departure", sortable: false, numeric: true),
+  text_column("date", "Visit"),
+  number_column("level", "Level, m"),
+  number_column("flow", "Flow, m³/s"),
+  number_column("departure", "Departure"),
 ]
 
 pub view RatedVisits(curve: Curve, visits: List<Gauged>) {
   live lines = visits.map(gauged => line_for(gauged, curve))
-  live table =
-    data_table.table(@lines, line => "{line.id}", columns, Query { page_size: max(@lines.size, 1) })
+  live table = data_table.table(@lines, line => "{line.id}", columns, one_page(@lines.size))
 
   <data_table.Table table={@table} label="Visits in the rating" cards={false} class="visits">
     view cell(line, field) {

@@ -1,14 +1,16 @@
 // The table of readings, with the arithmetic for each strip.
 import icons { Icon }
-import extra/data_table { Query, column }
+import extra/data_table
 import ../entry
 import ../rules/gauging { Gauging }
 import ../rules/lines { line_for, total_line }
+import ./plain_table { number_column, one_page, text_column }
 
+// The lines stay in the order of the tape, since each strip depends on its neighbors.
 const columns = [
   number_column("tape", "Tape, m"),
   number_column("depth", "Depth, m"),
-  column("counts", "Turns", sortable: false),
+  text_column("counts", "Turns"),
   number_column("speed", "Speed, m/s"),
   number_column("width", "Width, m"),
   number_column("area", "Area, m²"),
@@ -17,15 +19,9 @@ const columns = [
   data_table.actions_column("Edit", width: 48),
 ]
 
-// The lines stay in the order of the tape, since each strip depends on its neighbors.
-fn number_column(field: Str, label: Str) -> data_table.Column {
-  column(field, label, sortable: false, numeric: true)
-}
-
 pub view Sheet(gauging: Gauging) {
   live lines = gauging.strips.map(strip => line_for(strip, gauging))
-  live table =
-    data_table.table(@lines, line => line.tape, columns, Query { page_size: max(@lines.size, 1) })
+  live table = data_table.table(@lines, line => line.tape, columns, one_page(@lines.size))
 
   <data_table.Table
     table={@table}

@@ -1,9 +1,10 @@
 // The table of earlier visits at a similar level, from which one is chosen to be drawn.
 import fields
 import locale
-import extra/data_table { Query, column }
+import extra/data_table
 import ../rules/comparison { Comparison }
 import ../rules/wording { flow_text, rough_flow_text, signed }
+import ./plain_table { number_column, one_page, text_column }
 
 data Line {
   id: Int,
@@ -20,19 +21,18 @@ data Line {
 pub Line is fields.Fields
 
 const columns = [
-  column("date", "Visit", sortable: false),
-  column("level", "Level, m", sortable: false, numeric: true),
-  column("flow", "Flow, m³/s", sortable: false, numeric: true),
-  column("expected", "At this level", sortable: false, numeric: true),
-  column("flow_change", "Flow since", sortable: false, numeric: true),
-  column("bed_change", "Bed since", sortable: false, numeric: true),
-  column("verdict", "Finding", sortable: false),
+  text_column("date", "Visit"),
+  number_column("level", "Level, m"),
+  number_column("flow", "Flow, m³/s"),
+  number_column("expected", "At this level"),
+  number_column("flow_change", "Flow since"),
+  number_column("bed_change", "Bed since"),
+  text_column("verdict", "Finding"),
 ]
 
 pub view SimilarVisits(comparisons: List<Comparison>, shown_id: Int?, on.choose: Int) {
   live lines = comparisons.map(comparison => line_for(comparison))
-  live table =
-    data_table.table(@lines, line => "{line.id}", columns, Query { page_size: max(@lines.size, 1) })
+  live table = data_table.table(@lines, line => "{line.id}", columns, one_page(@lines.size))
 
   <data_table.Table table={@table} label="Similar visits" empty="There are none this close.">
     view cell(line, field) {
