@@ -74,22 +74,22 @@ fn part_way(from: Length, to: Length, part: Length, whole: Length) -> Length {
 }
 
 // The bed's height at one place, at the earlier visit and at the later one.
-pub data Sample { tape: Length, before: Length, after: Length }
+pub data BedPoint { tape: Length, before: Length, after: Length }
 
-pub fn Sample.rise(self) -> Length { @after - @before }
+pub fn BedPoint.rise(self) -> Length { @after - @before }
 
-fn Sample.under(self, surface: Length) -> Sample {
-  Sample { tape: @tape, before: min(@before, surface), after: min(@after, surface) }
+fn BedPoint.under(self, surface: Length) -> BedPoint {
+  BedPoint { tape: @tape, before: min(@before, surface), after: min(@after, surface) }
 }
 
 // A stretch over which both beds are straight.
-data Slice { from: Sample, to: Sample }
+data Slice { from: BedPoint, to: BedPoint }
 
 fn Slice.of(before: Bed, after: Bed, from: Length, to: Length) -> Slice {
   (earlier, later) = (before.heights(from, to), after.heights(from, to))
   Slice {
-    from: Sample { tape: from, before: earlier.0, after: later.0 },
-    to: Sample { tape: to, before: earlier.1, after: later.1 },
+    from: BedPoint { tape: from, before: earlier.0, after: later.0 },
+    to: BedPoint { tape: to, before: earlier.1, after: later.1 },
   }
 }
 
@@ -97,8 +97,8 @@ fn Slice.width(self) -> Length { @to.tape - @from.tape }
 
 spec fn Slice.is_unmoved(self) -> Bool { @from.before == @from.after and @to.before == @to.after }
 
-fn Slice.at(self, tape: Length) -> Sample {
-  Sample {
+fn Slice.at(self, tape: Length) -> BedPoint {
+  BedPoint {
     tape,
     before: part_way(@from.before, @to.before, tape - @from.tape, @width()),
     after: part_way(@from.after, @to.after, tape - @from.tape, @width()),
@@ -137,20 +137,20 @@ fn stretches(places: [Length]) -> List<(Length, Length)> {
 }
 
 // `fill` and `scour` are as if each were spread over the width that was wet at either visit.
-pub data BedChange { samples: List<Sample>, fill: MeanHeight, scour: MeanHeight }
+pub data BedChange { points: List<BedPoint>, fill: MeanHeight, scour: MeanHeight }
 
 // Only what was under water at both levels is compared, so a higher river isn't taken for scour.
 pub fn BedChange.between(before: Bed, after: Bed) -> BedChange {
   claim if before == after { result.fill == 0 and result.scour == 0 }
 
   surface = min(before.level, after.level)
-  var samples = List<Sample>(), wet_width = 0, twice_fill = 0, twice_scour = 0
+  var points = List<BedPoint>(), wet_width = 0, twice_fill = 0, twice_scour = 0
   for (from, to) in stretches((before.soundings + after.soundings).map(sounding => sounding.tape)) {
     invariant if before == after { twice_fill == 0 and twice_scour == 0 }
 
     for part in Slice.of(before, after, from, to).parts(surface) {
       (near, far, width) = (part.from.under(surface), part.to.under(surface), part.width().units)
-      samples.extend([near, far])
+      points.extend([near, far])
       twice_area = (near.rise() + far.rise()).units * width
       twice_fill += max(twice_area, 0)
       twice_scour += max(-twice_area, 0)
@@ -160,7 +160,7 @@ pub fn BedChange.between(before: Bed, after: Bed) -> BedChange {
     }
   }
 
-  BedChange { samples, fill: spread(twice_fill, wet_width), scour: spread(twice_scour, wet_width) }
+  BedChange { points, fill: spread(twice_fill, wet_width), scour: spread(twice_scour, wet_width) }
 }
 
 // Both are in a Length's units, of which ten make one of a MeanHeight's.
@@ -174,6 +174,6 @@ pub fn BedChange.mean_rise(self) -> MeanHeight { @fill - @scour }
 pub fn BedChange.turned(self, marker: Length) -> BedChange {
   BedChange {
     ..self,
-    samples: @samples.reversed().map(it => Sample { ..it, tape: marker - it.tape }),
+    points: @points.reversed().map(it => BedPoint { ..it, tape: marker - it.tape }),
   }
 }

@@ -211,8 +211,8 @@ test "any two rivers give the same finding from either bank, and it's drawn on t
     from_right = compare(other_earlier, from_right_bank(now, 23.45), 23.45)
     expect from_right.verdict == from_left.verdict
     expect from_right.before == from_left.before.turned(23.45)
-    expect from_right.bed.samples.reversed().map(it => (23.45 - it.tape, it.before, it.after))
-      == from_left.bed.samples.map(it => (it.tape, it.before, it.after))
+    expect from_right.bed.points.reversed().map(it => (23.45 - it.tape, it.before, it.after))
+      == from_left.bed.points.map(it => (it.tape, it.before, it.after))
   }
 }
 

@@ -68,9 +68,9 @@ type Drop = Int where 1 <= it <= 1000
 // Rounding can put a b of exactly 1 or 4 just outside that range, as in a flume of even speed.
 const rounding_slack = 1e-9
 
-fn best_line(samples: [Sample], lowest: Level) -> (Drop, Line)? {
+fn best_line(samples: [Sample], lowest: Level) -> (Drop, Regression)? {
   log_flows = samples.map(sample => F64(sample.flow).ln())
-  var best: (Drop, Line)? = none
+  var best: (Drop, Regression)? = none
   for centimeters in 1..=1000 {
     zero_level = lowest - FineMeters.units(centimeters * 10)
     line = least_squares(samples.map(sample => F64(sample.level - zero_level).ln()), log_flows)
@@ -84,9 +84,9 @@ fn best_line(samples: [Sample], lowest: Level) -> (Drop, Line)? {
   best
 }
 
-data Line { intercept: F64, slope: F64, sum_of_squares: F64 }
+data Regression { intercept: F64, slope: F64, sum_of_squares: F64 }
 
-fn least_squares(xs: [F64], ys: [F64]) -> Line {
+fn least_squares(xs: [F64], ys: [F64]) -> Regression {
   require xs.size == ys.size
 
   (mean_x, mean_y) = (xs.sum() / F64(xs.size), ys.sum() / F64(ys.size))
@@ -102,7 +102,7 @@ fn least_squares(xs: [F64], ys: [F64]) -> Line {
     sum_of_squares += (ys[i] - mean_y - slope * (x - mean_x)).powi(2)
   }
 
-  Line { intercept: mean_y - slope * mean_x, slope, sum_of_squares }
+  Regression { intercept: mean_y - slope * mean_x, slope, sum_of_squares }
 }
 
 pub fn Curve.equation(self) -> Text {

@@ -1,7 +1,7 @@
 // A visit's sheet and a site's rating table, for a spreadsheet.
 import csv
 import ./gauging { Gauging }
-import ./lines { Line, line_for, total_line }
+import ./lines { SheetLine, line_for, total_line }
 import ./logbook { Site, Visit }
 import ./rating { Rating, assess }
 import ./units { FineMeters, Meters }
@@ -49,6 +49,6 @@ pub fn rating_table_csv(site: Site) -> Text? {
 // Excel needs this mark to read the file as UTF-8.
 fn for_excel(text: Str) -> Text { "\u{feff}{text}" }
 
-fn cells(line: Line) -> List<Text> {
+fn cells(line: SheetLine) -> List<Text> {
   [line.tape, line.depth, line.counts, line.speed, line.width, line.area, line.flow, line.share]
 }

@@ -7,7 +7,7 @@ import ./strips { Strip }
 import ./units { Flow }
 import ./wording { fixed, flow_text_like, percent }
 
-pub data Line {
+pub data SheetLine {
   tape: Text,
   depth: Text = "",
   counts: Text = "",
@@ -18,15 +18,15 @@ pub data Line {
   share: Text = "",
 }
 
-pub Line is fields.Fields
+pub SheetLine is fields.Fields
 
-pub fn line_for(strip: Strip, gauging: Gauging) -> Line {
+pub fn line_for(strip: Strip, gauging: Gauging) -> SheetLine {
   // A missing speed is written as that, and never as a number.
   claim if strip.reading.depth > 0 and strip.speed is none { result.speed == "missing" }
   claim if strip.flow() is none { result.flow == "unknown" and result.share == "" }
 
   reading = strip.reading
-  Line {
+  SheetLine {
     tape: "{reading.tape}",
     depth: "{reading.depth}",
     counts: counts_text(reading),
@@ -39,10 +39,10 @@ pub fn line_for(strip: Strip, gauging: Gauging) -> Line {
 }
 
 // The width here is the sum of the column above it, and isn't taken from the wetted width.
-pub fn total_line(gauging: Gauging) -> Line {
+pub fn total_line(gauging: Gauging) -> SheetLine {
   claim if gauging.total is none { result.flow == "unknown" }
 
-  Line {
+  SheetLine {
     tape: "Total",
     width: "{gauging.strips.sum(strip => strip.width())}",
     area: fixed(F64(gauging.area), 3),

@@ -1,6 +1,6 @@
 // Two beds on one drawing, with the ground that has come and gone between them.
 import locale
-import ../rules/bed { Bed, Sample }
+import ../rules/bed { Bed, BedPoint }
 import ../rules/comparison { Comparison }
 import ../rules/gauged { Gauged }
 import ./axis { Axis, plot }
@@ -20,8 +20,8 @@ pub view BedOverlay(comparison: Comparison, now: Gauged) {
       <svg viewBox="0 0 100 100" preserveAspectRatio="none" aria-hidden="true">
         <rect class="water" x="0" y={@up.at(F64(comparison.after.level))} width="100" height="100"/>
         <polygon class="ground" points={plot(filled_below(@bed, @up.low()), @across, @up)}/>
-        <polygon class="fill" points={plot(band(comparison.bed.samples, true), @across, @up)}/>
-        <polygon class="scour" points={plot(band(comparison.bed.samples, false), @across, @up)}/>
+        <polygon class="fill" points={plot(band(comparison.bed.points, true), @across, @up)}/>
+        <polygon class="scour" points={plot(band(comparison.bed.points, false), @across, @up)}/>
         <polyline class="after" points={plot(@bed, @across, @up)}/>
         <polyline class="before" points={plot(comparison.before.outline(), @across, @up)}/>
       </svg>
@@ -55,11 +55,11 @@ fn to_both_sides(bed: Bed, across: Axis) -> List<(F64, F64)> {
 }
 
 // The outline of the fill or of the scour. It has no thickness wherever there's none.
-fn band(samples: [Sample], is_fill: Bool) -> List<(F64, F64)> {
-  moved = samples.map(
+fn band(points: [BedPoint], is_fill: Bool) -> List<(F64, F64)> {
+  moved = points.map(
     it => (it.tape, if is_fill { max(it.before, it.after) } else { min(it.before, it.after) })
   )
-  (moved + samples.reversed().map(it => (it.tape, it.before))).map(
+  (moved + points.reversed().map(it => (it.tape, it.before))).map(
     ((tape, height)) => (F64(tape), F64(height))
   )
 }

@@ -42,10 +42,10 @@ fn bed_sentence(comparison: Comparison) -> Text {
 const least_worth_naming = 0.05
 
 fn extreme(bed: BedChange, direction: F64, verb: Str) -> Text? {
-  sample = try bed.samples.max_by(it => F64(it.rise()) * direction)
-  amount = F64(sample.rise()) * direction
+  point = try bed.points.max_by(it => F64(it.rise()) * direction)
+  amount = F64(point.rise()) * direction
   if amount < least_worth_naming { return none }
-  "{verb} by up to {centimeters(amount)} near {fixed(F64(sample.tape), 1)} m"
+  "{verb} by up to {centimeters(amount)} near {fixed(F64(point.tape), 1)} m"
 }
 
 fn flow_sentence(comparison: Comparison, now: Gauged) -> Text {

@@ -9,9 +9,9 @@ import ../rules/rating { assess }
 import ../rules/wording { flow_text, signed }
 import ./plain_table { number_column, one_page, text_column }
 
-data Line { id: Int, date: Text, level: Text, flow: Text, departure: Text }
+data RatedLine { id: Int, date: Text, level: Text, flow: Text, departure: Text }
 
-pub Line is fields.Fields
+pub RatedLine is fields.Fields
 
 const columns = [
   text_column("date", "Visit"),
@@ -35,9 +35,9 @@ pub view RatedVisits(curve: Curve, visits: List<Gauged>) {
   </data_table.Table>
 }
 
-fn line_for(gauged: Gauged, curve: Curve) -> Line {
+fn line_for(gauged: Gauged, curve: Curve) -> RatedLine {
   departure = assess(gauged.visit, curve).departure else panic("a rating covers its own visits")
-  Line {
+  RatedLine {
     id: gauged.visit.id,
     date: locale.date(gauged.visit.date),
     level: "{gauged.level}",

@@ -5,7 +5,7 @@ import ../rules/earlier_visits { compare_with_earlier, leading }
 import ../rules/gauged { Gauged }
 import ../rules/logbook { Site, Visit }
 import ../rules/rating { Rating, assess }
-import ./history { History, NothingToCompare }
+import ./compare_screen { CompareScreen, NothingToCompare }
 import ./measurement { Measurement }
 import ./rating_check { RatingCheck }
 
@@ -69,7 +69,7 @@ pub view Screens(site: Site, visit: Visit, edit selected: Screen, on.edit) {
         on.edit={on.edit()}
       />
     } else if @now is some(gauged) {
-      <History
+      <CompareScreen
         key={visit.id}
         site={site}
         now={gauged}

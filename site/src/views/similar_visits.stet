@@ -6,7 +6,7 @@ import ../rules/comparison { Comparison }
 import ../rules/wording { flow_text, rough_flow_text, signed }
 import ./plain_table { number_column, one_page, text_column }
 
-data Line {
+data ComparisonLine {
   id: Int,
   date: Text,
   level: Text,
@@ -18,7 +18,7 @@ data Line {
   is_warning: Bool,
 }
 
-pub Line is fields.Fields
+pub ComparisonLine is fields.Fields
 
 const columns = [
   text_column("date", "Visit"),
@@ -53,9 +53,9 @@ pub view SimilarVisits(comparisons: List<Comparison>, shown_id: Int?, on.choose:
   </data_table.Table>
 }
 
-fn line_for(comparison: Comparison) -> Line {
+fn line_for(comparison: Comparison) -> ComparisonLine {
   earlier = comparison.earlier
-  Line {
+  ComparisonLine {
     id: earlier.visit.id,
     date: locale.date(earlier.visit.date),
     level: "{earlier.level}",

@@ -9,13 +9,13 @@ import ./finding { Finding }
 import ./flow_chart { ComparisonChart }
 import ./similar_visits { SimilarVisits }
 
-pub view History(site: Site, now: Gauged, comparisons: List<Comparison>, on.edit) {
+pub view CompareScreen(site: Site, now: Gauged, comparisons: List<Comparison>, on.edit) {
   var chosen_id: Int? = none
 
   live shown: Comparison? = comparisons.first_where(it => it.earlier.visit.id == @chosen_id)
     else leading(comparisons, now, site.span)
 
-  <div class="history">
+  <div class="compare">
     <section class="card" aria-label="Finding">
       if @shown is some(comparison) {
         <Finding comparison={comparison} now={now} on.edit={on.edit()}/>

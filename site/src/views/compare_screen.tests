@@ -65,7 +65,7 @@ test "the overlay draws each bed, with the fill above the old one and the scour 
   expect (tab.attribute(css("polyline.after"), "points") else "").contains(
     "5.357,46.449 50,67.756 94.643,89.063"
   )
-  drawing = tab.bounding_box(css(".history .drawing"))
+  drawing = tab.bounding_box(css(".compare .drawing"))
   for (shape, top, bottom) in [("polygon.fill", 0.464, 0.82), ("polygon.scour", 0.82, 0.891)] {
     box = tab.bounding_box(css(shape))
     expect ((box.y - drawing.y) / drawing.height).is_near(top, 0.005)
@@ -76,9 +76,9 @@ test "the overlay draws each bed, with the fill above the old one and the scour 
 test "beds that could only be lined up roughly say so, until the markers' distance is entered" {
   turned = Visit { ..visit_on("2026-01-01", flume(1.1, 0.5, 1)), tape_from: :right }
   tab = open_comparison([turned, visit_on("2026-03-01", flume(0.5, 1.1, 1))])
-  expect tab.count(css(".history .alert")) == 1
+  expect tab.count(css(".compare .alert")) == 1
   change_detail(tab, "Marker to marker, m", "12")
-  expect tab.count(css(".history .alert")) == 0
+  expect tab.count(css(".compare .alert")) == 0
   expect tab.is_visible("No sign of a shifting bed")
 }
 
@@ -153,7 +153,7 @@ test "a bed that creeps is found against the visit since which it has shifted" {
   expect tab.texts(css(".finding h2")) == ["The bed has risen"]
   expect tab.has_text(css(".finding"), "Since Jan 1, 2026, the bed is 6 cm higher on average.")
   expect tab.has_text(css(".finding"), "which is 8.0% less.")
-  expect tab.texts(css(".history figure:has(.drawing) .legend span"))[1] == "Jan 1, 2026"
+  expect tab.texts(css(".compare figure:has(.drawing) .legend span"))[1] == "Jan 1, 2026"
   expect tab.texts(css("tbody td")) == [
     "Feb 1, 2026", "1.000", "1.440", "1.44", "-4.2%", "+3 cm", "Steady",
     "Jan 1, 2026", "1.000", "1.500", "1.50", "-8.0%", "+6 cm", "Bed has risen",
@@ -203,7 +203,7 @@ test "beds from opposite banks aren't called steady until the markers' distance 
   expect tab.texts(css("tbody td"))
     == ["Jan 1, 2026", "1.000", "1.500", "1.50", "0.0%", "0 cm", "Not lined up"]
   expect tab.texts(css("tbody .warning")) == ["Not lined up"]
-  expect tab.count(css("polyline.before")) == 1 and tab.count(css(".history .alert")) == 1
+  expect tab.count(css("polyline.before")) == 1 and tab.count(css(".compare .alert")) == 1
 
   tab.click("Enter the distance")
   tab.type("Marker to marker, m", span)
@@ -218,12 +218,12 @@ test "a shift is reported without the markers' distance, with a note on how it w
   tab = open_comparison(from_opposite_banks(0.8))
   expect badges(tab) == Badges { compare: "Bed has risen" }
   expect tab.has_text(css(".finding"), "the bed is 15 cm higher on average.")
-  expect tab.has_text(css(".history .alert"), "the beds are only lined up by their water")
+  expect tab.has_text(css(".compare .alert"), "the beds are only lined up by their water")
 }
 
 fn says_impossible(tab: BrowserTab, span: Tape) -> Bool {
   tab.has_text(
-    css(".history"),
+    css(".compare"),
     "The distance between the markers, {span} m, can't be right, since there's a reading at 6.00 m.",
   )
 }
@@ -231,7 +231,7 @@ fn says_impossible(tab: BrowserTab, span: Tape) -> Bool {
 test "a distance that a reading is past lines up no beds, and the page says that it's wrong" {
   span: Tape = each(5.99, 3, 0)
   tab = open_comparison(from_opposite_banks(1), span: 8)
-  expect badges(tab) == Badges { compare: "Steady" } and tab.count(css(".history .alert")) == 0
+  expect badges(tab) == Badges { compare: "Steady" } and tab.count(css(".compare .alert")) == 0
   change_detail(tab, "Marker to marker, m", "{span}")
   expect badges(tab) == Badges { compare: "Not lined up" } and says_impossible(tab, span)
   tab.click("Enter the distance")
@@ -254,7 +254,7 @@ test "an earlier visit's reading can be past the far marker, but one right at it
 
 test "beds from the same bank don't need the distance, so nothing is said of it" {
   tab = open_comparison(monthly([1, 1]), span: 3)
-  expect badges(tab) == Badges { compare: "Steady" } and tab.count(css(".history .alert")) == 0
+  expect badges(tab) == Badges { compare: "Steady" } and tab.count(css(".compare .alert")) == 0
 }
 
 test "where the rating covers both levels, it scales the earlier flow" {
