@@ -7,6 +7,7 @@ import ../rules/logbook { Site, Visit }
 import ./bed_overlay { BedOverlay }
 import ./finding { Finding }
 import ./flow_chart { ComparisonChart }
+import ./missing_prompt { MissingPrompt }
 import ./similar_visits { SimilarVisits }
 
 pub view CompareScreen(site: Site, now: Gauged, comparisons: List<Comparison>, on.edit) {
@@ -73,14 +74,12 @@ view NoneSimilar(site: Site, now: Gauged) {
 
 pub view NothingToCompare(visit: Visit, on.measure, on.edit) {
   <div class="card empty">
-    if visit.level is none {
-      <h2>"This visit has no water level"</h2>
-      <p>"Flows and beds can only be compared at similar levels on the staff gauge."</p>
-      <button on.click={on.edit()}>"Enter the water level"</button>
-    } else {
-      <h2>"This measurement isn't finished"</h2>
-      <p>"A flow with something missing would look like a change in the river."</p>
-      <button on.click={on.measure()}>"See what's missing"</button>
-    }
+    <MissingPrompt
+      visit={visit}
+      why_level="Flows and beds can only be compared at similar levels on the staff gauge."
+      why_total="A flow with something missing would look like a change in the river."
+      on.measure={on.measure()}
+      on.edit={on.edit()}
+    />
   </div>
 }

@@ -1,13 +1,13 @@
 .rating { display: grid; grid-template-columns: minmax(0, 1fr); gap: 1rem; }
 section { display: grid; grid-template-columns: minmax(0, 1fr); gap: 1rem; align-content: start; }
-.rating :is(h2, p, dl, dd) { margin: 0; }
+.rating :is(h2, p, dl, dd), .outcome :global(:is(h2, p)) { margin: 0; }
 .rating h2 { font-size: 1rem; }
 .remark, dt { color: var(--muted-foreground); font-size: 0.8125rem; }
 
 .outcome, .equation { display: grid; gap: 0.375rem; overflow-wrap: anywhere; }
-.outcome button { justify-self: start; margin-top: 0.25rem; }
+.outcome :global(button) { justify-self: start; margin-top: 0.25rem; }
 
-.outcome h2 {
+.rating .outcome :global(h2) {
   color: var(--primary-text);
   font-size: 1.625rem;
   letter-spacing: -0.01em;
@@ -24,5 +24,5 @@ dd { font-size: 1.25rem; font-weight: 600; font-variant-numeric: tabular-nums; }
 }
 
 @media print {
-  .outcome button { display: none; }
+  .outcome :global(button) { display: none; }
 }

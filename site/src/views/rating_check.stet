@@ -5,6 +5,7 @@ import ../rules/logbook { Visit }
 import ../rules/rating { Assessment, Rating }
 import ../rules/wording { flow_text, rated_flow_text, signed }
 import ./flow_chart { RatingChart }
+import ./missing_prompt { MissingPrompt }
 import ./rated_visits { RatedVisits }
 
 pub view RatingCheck(visit: Visit, rating: Rating, assessment: Assessment, on.measure, on.edit) {
@@ -46,14 +47,14 @@ view Outcome(visit: Visit, assessment: Assessment, on.measure, on.edit) {
         }
         :outside => <p>"A rating gives no flow above or below the levels that it was made from."</p>
       }
-    } else if visit.level is none {
-      <h2>"This visit has no water level"</h2>
-      <p>"The rating needs the level on the staff gauge to give a flow."</p>
-      <button on.click={on.edit()}>"Enter the water level"</button>
     } else {
-      <h2>"This measurement isn't finished"</h2>
-      <p>"It can be checked against the rating once it has a total."</p>
-      <button on.click={on.measure()}>"See what's missing"</button>
+      <MissingPrompt
+        visit={visit}
+        why_level="The rating needs the level on the staff gauge to give a flow."
+        why_total="It can be checked against the rating once it has a total."
+        on.measure={on.measure()}
+        on.edit={on.edit()}
+      />
     }
   </div>
 }
