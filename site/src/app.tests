@@ -18,7 +18,8 @@ test "the README's example gives the flow, the figures and the suggestions that 
   tab.type("Site name", "Ford")
   tab.type("Water level, m", "0.600")
   tab.click("Start measuring")
-  add_edge(tab, "0")
+  tab.type("Tape, m", "0")
+  tab.click("Add reading")
   add_vertical(tab, "1", "0.50", "40")
   add_vertical(tab, "2", "0.80", "60")
   type_vertical(tab, "3", "0.40", "20", seconds: "50")
