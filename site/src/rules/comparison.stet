@@ -73,7 +73,7 @@ spec fn is_shift(change: Int, now: Gauged) -> Bool {
 }
 
 // The beds are always compared from the left bank, so no rounding depends on either tape.
-pub fn bed_change(earlier: Gauged, now: Gauged, marker: Length) -> BedChange {
+fn bed_change(earlier: Gauged, now: Gauged, marker: Length) -> BedChange {
   BedChange.between(earlier.bed_from(:left, marker), now.bed_from(:left, marker))
 }
 

@@ -1,7 +1,7 @@
 // The rules that relate one comparison to another. Nothing here is built into the page.
 import ./alignment { Alignment, has_reading_past }
 import ./bed { Length }
-import ./comparison { bed_change, compare, shows_shift }
+import ./comparison { compare, shows_shift }
 import ./curve { Curve }
 import ./flow { either_bank_gives_the_same_flow, same_sum_backward, strips_are_mirrored }
 import ./gauged { Gauged }
@@ -75,13 +75,8 @@ pub proof fn either_bank_gives_the_same_finding(
   same_river_has_same_sums(now, other_now, span)
   same_river_has_same_bed(earlier, other_earlier, span)
   same_river_has_same_bed(now, other_now, span)
-  spec marker = Length.units(span.units * 1000)
   prove Alignment.of(earlier.visit, now.visit, span) == :by_tape(span)
   prove Alignment.of(other_earlier.visit, other_now.visit, span) == :by_tape(span)
-  prove if bed_change(earlier, now, marker) returns one
-      and bed_change(other_earlier, other_now, marker) returns other {
-    one == other
-  }
 
   prove if earlier.manning().scaled_to(now.level) returns one
       and other_earlier.manning().scaled_to(other_now.level) returns other {

@@ -169,5 +169,6 @@ pub proof fn no_advice_beside_half_an_island(
   claim gauging.suggestions.is_empty()
   claim every strip in gauging.strips { not gauging.is_heavy(strip) }
 
+  // Such a reading is listed as a lone edge, which keeps the rated flow from standing in.
   prove is_lone_edge(visit.section, index)
 }
